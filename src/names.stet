@@ -12,3 +12,13 @@ fn is_name(text: Str) -> Bool {
 expect is_name("한화생명 e스포츠") and is_name("가".repeat(100))
 expect not is_name("") and not is_name("\u{3000}") and not is_name("a\nb")
 expect not is_name("a".repeat(101))
+
+// What a match is called, such as "W1" or "grand-final". It goes in paths and in slots' names.
+pub type Code = Text where is_code(it), "must be 1 to 32 ASCII letters, digits, - or _"
+
+fn is_code(text: Str) -> Bool {
+  1 <= text.size <= 32 and text.bytes.all(byte => byte is 'a'..='z' | 'A'..='Z' | '0'..='9' | '-' | '_')
+}
+
+expect is_code("grand-final_2") and is_code("a".repeat(32))
+expect not is_code("") and not is_code("W1.a") and not is_code("a".repeat(33))

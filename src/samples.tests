@@ -1,0 +1,61 @@
+// Plans for the tests of several modules.
+import ./names { Code, Name }
+import ./plan { Link, Plan, PlannedMatch, PlannedTeam, SlotName }
+
+pub fn slot_named(text: Str) -> SlotName { SlotName.read(text) else panic("not a slot") }
+
+fn link_to(text: Str) -> Link {
+  if text.to_int() is some(place) { :place(place) } else { :slot(slot_named(text)) }
+}
+
+// Each of `entries` is a team or "bye", and then its slot. Each of `matches` is a code, and then
+// the slot or the place that its winner and its loser go to.
+pub fn plan_of(entries: Str, matches: Str) -> Plan {
+  var drawn = Plan { teams: [], matches: [] }
+  for entry in entries.split(',') {
+    [name, slot] = entry.words().list() else panic("not an entry")
+    if name == "bye" {
+      drawn.byes.push(slot_named(slot))
+    } else {
+      drawn.teams.push(PlannedTeam { name, slot: slot_named(slot) })
+    }
+  }
+
+  for line in matches.split(',') {
+    [code, winner, loser] = line.words().list() else panic("not a match")
+    drawn.matches.push(PlannedMatch { code, winner: link_to(winner), loser: link_to(loser) })
+  }
+
+  drawn
+}
+
+pub const four_teams: Str = "T1 W1.a, GEN W1.b, HLE W2.a, DK W2.b"
+pub const double_elimination: Str = "W1 WF.a L1.a, W2 WF.b L1.b, WF GF.a LF.a, L1 LF.b 4, LF GF.b 3, GF 1 2"
+
+pub type Pick = Int where 0 <= it < 35
+
+// Builds a playable plan of any shape. Each match's slots pick a new team, a bye,
+// or a winner or loser that hasn't been sent on yet.
+pub fn picked_plan(picks: [(Pick, Pick)]) -> Plan {
+  var drawn = plan_of("team0 M0.a, team1 M0.b", "M0 1 2")
+  var unsent: List<(Size, Bool)> = [(0, true), (0, false)]
+  for (for_a, for_b) in picks {
+    at = drawn.matches.size
+    for (side, pick) in [("a", for_a), ("b", for_b)] {
+      slot = slot_named("M{at}.{side}")
+      if pick % 7 == 6 {
+        drawn.byes.push(slot)
+      } else if pick % 5 == 0 {
+        drawn.teams.push(PlannedTeam { name: "team{drawn.teams.size}", slot })
+      } else {
+        (from, is_winner) = unsent.remove(pick % unsent.size)
+        if is_winner { drawn.matches[from].winner = :slot(slot) } else { drawn.matches[from].loser = :slot(slot) }
+      }
+    }
+
+    drawn.matches.push(PlannedMatch { code: "M{at}", winner: :place(2 * at + 1), loser: :place(2 * at + 2) })
+    unsent.extend([(at, true), (at, false)])
+  }
+
+  drawn
+}
