@@ -1,10 +1,12 @@
 // Who is calling, and which rows they may reach. A statement takes each table from one of these
 // functions, so a handler can't forget the rule.
 
+import error
 import json { Json }
 import keys
 import sql { Row }
 import server/auth
+import server/db { Tx }
 import server/http { SignedIn, Staff }
 import server/row_ids { Id }
 import server/tables
@@ -46,6 +48,34 @@ pub fn account_id(caller: SignedIn<Text>) -> Int {
   caller.id.to_int() else panic("sign_in only gives the ids of accounts")
 }
 
+data InTournament { id: Int }
+
+// Someone who may see the tournament in the path. Anyone else gets 404.
+pub check Viewer { pub readonly tournament: Tournament, pub readonly account_id: Int }
+
+pub Viewer is verbs.Caller<Text> {
+  checks = ["sees the tournament"]
+  fn admit(take by: SignedIn<Text>, given: InTournament, edit tx: Tx) -> Viewer {
+    tournament = error.found(tx.find<Tournament>(visible_tournaments(by), given.id))
+    Viewer { tournament, account_id: account_id(by) }
+  }
+}
+
+// Every change to a tournament begins with this, so changes take turns, and what one of them has
+// read is still true when it commits. It returns the tournament as it is after the wait.
+fn Viewer.lock(self, edit tx: Tx) -> Viewer {
+  tournament = error.found(tx.find_for_update<Tournament>(@row(), @tournament.id))
+  Viewer { tournament, account_id: @account_id }
+}
+
+// A tournament's organizer, who holds its lock.
+pub check Organizer { pub readonly viewer: Viewer }
+
+pub fn Viewer.lock_as_organizer(self, edit tx: Tx) -> Organizer {
+  if @account_id != @tournament.organizer_id { fail error.forbidden() }
+  Organizer { viewer: @lock(edit tx) }
+}
+
 // ## Tables
 
 pub type Accounts {}
@@ -72,8 +102,43 @@ pub Tournaments is row_ids.Table {
   fn column() -> row_ids.Column { Tournaments.whole().ids_in("id") }
 }
 
-pub data Tournament is Json, Row { id: Id<Tournaments>, name: Text, organizer_id: Int }
+pub data Tournament is Row {
+  id: Id<Tournaments>,
+  name: Text,
+  organizer_id: Int,
+  started_at: Moment?,
+}
+
+pub Tournament is Json { writes_null = true }
+
+// A draft is private, so that nobody learns the draw early.
+pub fn visible_tournaments(caller: SignedIn<Text>) -> sql.Rows<Tournaments> {
+  Tournaments.rows()
+    .where("started_at is not null or organizer_id = {account_id(caller)}")
+    .read_only()
+}
 
 pub fn own_tournaments(organizer: AnyOrganizer) -> sql.Writable<Tournaments, sql.Everyone> {
   Tournaments.rows().restrict_to("organizer_id = {account_id(organizer.caller)}")
+}
+
+// The one tournament that the viewer was admitted to.
+fn Viewer.row(self) -> sql.Writable<Tournaments, sql.Everyone> {
+  Tournaments.rows().where("id = {@tournament.id}")
+}
+
+pub fn Organizer.start(self) -> sql.Statement { "update {@viewer.row()} set started_at = now()" }
+
+pub type Brackets {}
+
+Brackets is tables.OfParent {
+  Parent = Tournaments
+  name = "bracket"
+  parent_column = "tournament_id"
+}
+
+pub fn Viewer.bracket(self) -> sql.Rows<Brackets> { Brackets.under(@row().as_parents()).readable() }
+
+pub fn Organizer.bracket(self) -> sql.Writable<Brackets> {
+  Brackets.under(@viewer.row().as_parents()).writable().under_parent(@viewer.tournament.id)
 }

@@ -1,5 +1,6 @@
 // The tables, and the rules that the database keeps for them.
 import server/db
+import server/db_rules
 import server/idempotency_sql
 
 pub type Migrations {}
@@ -31,6 +32,20 @@ pub Migrations is db.Schema {
           name text not null,
           organizer_id bigint not null references account)
         """,
+    ),
+    db.step(
+      "create_bracket",
+      """
+        alter table tournament add column started_at timestamptz;
+        create table bracket (
+          tournament_id bigint primary key references tournament,
+          plan jsonb not null)
+        """,
+    ),
+    db_rules.on_update(
+      "started_bracket_is_fixed",
+      "bracket",
+      "exists (select 1 from tournament where id = old.tournament_id and started_at is null)",
     ),
   ]
 }

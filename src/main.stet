@@ -34,9 +34,9 @@ fn main() {
   // Check the settings first, since a migration can't be undone.
   http_config.validate(host)
 
-  // Transactions behave as if they ran one at a time, across all copies of the server. So what a
-  // handler has checked is still true when it commits.
-  var opened = db.open_from_settings(db.all_serializable())
+  // Referees all write to the same tournament, so they wait for its lock in place of conflicting
+  // and running again. access.stet only gives rows to write to a caller who holds that lock.
+  var opened = db.open_from_settings(db.all_read_committed())
   opened.migrate<database.Migrations>()
 
   // Up to four cores serve requests, and they share the database's connections.

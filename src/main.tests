@@ -7,6 +7,8 @@ import server/scenarios {
   Reply, TestClient, anonymous, as_user, becomes_true, day, kill, start, wait,
 }
 import server/test_db
+import ./plan { Plan }
+import ./samples { double_elimination, four_teams, plan_of }
 
 with scenarios
 
@@ -59,5 +61,88 @@ test "only an organizer creates a tournament" {
     for bad in [`{"name":" "}`, `{"name":"a\u0000"}`, `{}`] {
       expect ann.client.post("/tournaments", bad).status() == 400
     }
+  })
+}
+
+// ## Brackets
+
+// Returns the new tournament's path.
+fn add_draft(organizer: Person, drawn: Plan = plan_of(four_teams, double_elimination)) -> Text {
+  body = json.object().text("name", "Cup of {organizer.client.name}").finish()
+  path = "/tournaments/{organizer.client.post("/tournaments", body).int_at("id")}"
+  expect organizer.client.put("{path}/bracket", json.encode(drawn)).status() == 200
+  path
+}
+
+fn is_refused(reply: Reply, code: Str) -> Bool {
+  reply.status() == 409 and reply.text_at("code") == code
+}
+
+test "a bracket with a loop or an unfilled slot is saved, but can't start until it's mended" {
+  with_server(() => {
+    ann = add_person("ann", :organizer)
+    cup = add_draft(ann, plan_of("T1 A.a, GEN B.a", "A B.b 2, B 1 A.b"))
+    refused = ann.client.post("{cup}/start", "")
+    expect is_refused(refused, "unplayable")
+      and refused.text_at("problems.0.kind") == "looping_links"
+
+    unfilled = `[{"kind":"unfilled_slot","slot":"A.b"}]`
+    saved =
+      ann.client.put("{cup}/bracket", json.encode(plan_of("T1 A.a, GEN B.a", "A B.b 3, B 1 2")))
+    expect saved.json_at("problems") == unfilled
+    expect ann.client.get("{cup}/bracket").json_at("problems") == unfilled
+    expect ann.client.post("{cup}/start", "").json_at("problems") == unfilled
+    expect ann.client.get(cup).json_at("started_at") == "null"
+
+    mended = json.encode(plan_of("T1 A.a, GEN B.a, bye A.b", "A B.b 3, B 1 2"))
+    expect ann.client.put("{cup}/bracket", mended).json_at("problems") == "[]"
+    expect ann.client.post("{cup}/start", "").status() == 204
+    expect ann.client.get("{cup}/bracket").json_at("bracket") == mended
+  })
+}
+
+test "a tournament with no bracket can't start" {
+  with_server(() => {
+    ann = add_person("ann", :organizer).client
+    id = ann.post("/tournaments", `{"name":"Cup"}`).int_at("id")
+    expect ann.post("/tournaments/{id}/start", "").text_at("problems.0.kind") == "too_few_teams"
+  })
+}
+
+test "a draft is its organizer's alone, and a started bracket is public and fixed" {
+  with_server(() => {
+    (ann, bo) = (add_person("ann", :organizer), add_person("bo", :organizer).client)
+    (cup, other) = (add_draft(ann), json.encode(plan_of("T1 F.a, GEN F.b", "F 1 2")))
+    expect bo.get("{cup}/bracket").status() == 404 and bo.post("{cup}/start", "").status() == 404
+    expect bo.get("/tournaments").int_at("items.size") == 0
+
+    expect ann.client.post("{cup}/start", "").status() == 204
+    expect bo.get("{cup}/bracket").int_at("bracket.teams.size") == 4
+    expect bo.get("/tournaments").text_at("items.0.name") == "Cup of ann"
+    expect bo.put("{cup}/bracket", other).status() == 403
+    expect is_refused(ann.client.put("{cup}/bracket", other), "already_started")
+    expect is_refused(ann.client.post("{cup}/start", ""), "already_started")
+    with db.Pool = db.new_pool(), Db = test_db.of_scene() {
+      expect db.transaction(tx => tx.execute("update bracket set plan = '[]'")) fails _
+    }
+  })
+}
+
+test "a broken bracket that's saved during the start never ends up started" {
+  with_server(() => {
+    ann = add_person("ann", :organizer)
+    (cup, broken) = (add_draft(ann), json.encode(plan_of("T1 F.a, GEN F.a", "F 1 2")))
+    first = each(0, 1)
+    statuses = tasks.map_index(2, i => {
+      if i == first {
+        ann.client.post("{cup}/start", "").status()
+      } else {
+        ann.client.put("{cup}/bracket", broken).status()
+      }
+    })
+
+    expect statuses.count(status => status == 409) == 1
+    is_started = ann.client.get(cup).json_at("started_at") != "null"
+    expect is_started == (ann.client.get("{cup}/bracket").json_at("problems") == "[]")
   })
 }

@@ -17,7 +17,8 @@ expect not is_name("a".repeat(101))
 pub type Code = Text where is_code(it), "must be 1 to 32 ASCII letters, digits, - or _"
 
 fn is_code(text: Str) -> Bool {
-  1 <= text.size <= 32 and text.bytes.all(byte => byte is 'a'..='z' | 'A'..='Z' | '0'..='9' | '-' | '_')
+  1 <= text.size <= 32
+    and text.bytes.all(byte => byte is 'a'..='z' | 'A'..='Z' | '0'..='9' | '-' | '_')
 }
 
 expect is_code("grand-final_2") and is_code("a".repeat(32))

@@ -1,5 +1,4 @@
 // Plans for the tests of several modules.
-import ./names { Code, Name }
 import ./plan { Link, Plan, PlannedMatch, PlannedTeam, SlotName }
 
 pub fn slot_named(text: Str) -> SlotName { SlotName.read(text) else panic("not a slot") }
@@ -30,7 +29,9 @@ pub fn plan_of(entries: Str, matches: Str) -> Plan {
 }
 
 pub const four_teams: Str = "T1 W1.a, GEN W1.b, HLE W2.a, DK W2.b"
-pub const double_elimination: Str = "W1 WF.a L1.a, W2 WF.b L1.b, WF GF.a LF.a, L1 LF.b 4, LF GF.b 3, GF 1 2"
+
+pub const double_elimination: Str =
+  "W1 WF.a L1.a, W2 WF.b L1.b, WF GF.a LF.a, L1 LF.b 4, LF GF.b 3, GF 1 2"
 
 pub type Pick = Int where 0 <= it < 35
 
@@ -49,11 +50,20 @@ pub fn picked_plan(picks: [(Pick, Pick)]) -> Plan {
         drawn.teams.push(PlannedTeam { name: "team{drawn.teams.size}", slot })
       } else {
         (from, is_winner) = unsent.remove(pick % unsent.size)
-        if is_winner { drawn.matches[from].winner = :slot(slot) } else { drawn.matches[from].loser = :slot(slot) }
+        if is_winner {
+          drawn.matches[from].winner = :slot(slot)
+        } else {
+          drawn.matches[from].loser = :slot(slot)
+        }
       }
     }
 
-    drawn.matches.push(PlannedMatch { code: "M{at}", winner: :place(2 * at + 1), loser: :place(2 * at + 2) })
+    drawn.matches.push(PlannedMatch {
+      code: "M{at}",
+      winner: :place(2 * at + 1),
+      loser: :place(2 * at + 2),
+    })
+
     unsent.extend([(at, true), (at, false)])
   }
 

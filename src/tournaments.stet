@@ -1,13 +1,30 @@
 // The routes that set a tournament up.
+import error
 import json { Json }
-import server/db { Tx }
-import server/http { Created }
+import server/db { Page, Tx }
+import server/http { Created, SignedIn }
+import server/owned
 import server/row
 import server/verbs { Verbs }
-import ./access { AnyOrganizer, Tournament }
+import ./access { AnyOrganizer, Tournament, Viewer }
 import ./names { Name }
+import ./plan { Plan, Problem }
 
-pub fn add_routes(edit router: http.Router<Text>) { router.change("POST /tournaments", create) }
+pub fn add_routes(edit router: http.Router<Text>) {
+  router.change("POST /tournaments", create)
+  router.read("GET /tournaments", list)
+  router.query("GET /tournaments/:id", show)
+  router.query("GET /tournaments/:id/bracket", show_plan)
+  router.change("POST /tournaments/:id/start", start)
+
+  // This holds the largest plan, even if all of its names are escaped. Saving one twice is
+  // harmless.
+  router.with(http.Options { max_body: 4 << 20 }, group => {
+    group.change("PUT /tournaments/:id/bracket", save_plan, key: :ignored)
+  })
+}
+
+pub type Paging = owned.Wanted<100>
 
 data NewTournament is Json { name: Name }
 
@@ -17,4 +34,61 @@ fn create(organizer: AnyOrganizer, edit tx: Tx, new: NewTournament) -> Created<T
     values ({new.name}, {access.account_id(organizer.caller)})
     returning *
     """)))
+}
+
+fn list(caller: SignedIn<Text>, paging: Paging) -> Page<Tournament> {
+  db.page<Tournament>(access.visible_tournaments(caller), "id desc", paging.page())
+}
+
+fn show(viewer: Viewer, edit _tx: Tx) -> Tournament { viewer.tournament }
+
+// A tournament's plan is empty until one is saved.
+pub fn load_plan(edit tx: Tx, viewer: Viewer) -> Plan {
+  saved = tx.one<json.AsText<Plan>>("select plan from {viewer.bracket()}")
+  if saved is some(found) { found.value } else { Plan { teams: [], matches: [] } }
+}
+
+data PlanView is Json { bracket: Plan, problems: List<Problem> }
+
+fn show_plan(viewer: Viewer, edit tx: Tx) -> PlanView {
+  drawn = load_plan(edit tx, viewer)
+  PlanView { problems: drawn.problems(), bracket: drawn }
+}
+
+data Checked is Json { problems: List<Problem> }
+
+// A plan with problems is saved too, so that it can be finished later.
+fn save_plan(viewer: Viewer, edit tx: Tx, drawn: Plan) -> http.Response {
+  organizer = viewer.lock_as_organizer(edit tx)
+  check_is_draft(organizer.viewer.tournament)
+  tx.execute("""
+    insert into {organizer.bracket()} (plan) values ({json.AsText(copy drawn)})
+    on conflict (tournament_id) do update set plan = excluded.plan
+    """)
+  http.json(200, json.encode(Checked { problems: drawn.problems() }))
+}
+
+data CannotStart is Json { error: Text, code: Text, problems: List<Problem> }
+
+fn start(viewer: Viewer, edit tx: Tx) -> http.Response {
+  organizer = viewer.lock_as_organizer(edit tx)
+  check_is_draft(organizer.viewer.tournament)
+  _ = load_plan(edit tx, organizer.viewer).to_bracket() catch plan.Unplayable(e) {
+    refusal = CannotStart {
+      error: "The bracket has problems.",
+      code: "unplayable",
+      problems: e.problems,
+    }
+
+    return http.json(409, json.encode(refusal))
+  }
+
+  tx.must_change(organizer.start())
+  http.empty(204)
+}
+
+fn check_is_draft(tournament: Tournament) {
+  if tournament.started_at is not none {
+    fail error.conflict("The tournament has already started.", code: "already_started")
+  }
 }
