@@ -1,4 +1,6 @@
 // Plans for the tests of several modules.
+import ./board { Board }
+import ./pairing { Result }
 import ./plan { Link, Plan, PlannedMatch, PlannedTeam, SlotName }
 
 pub fn slot_named(text: Str) -> SlotName { SlotName.read(text) else panic("not a slot") }
@@ -68,4 +70,49 @@ pub fn picked_plan(picks: [(Pick, Pick)]) -> Plan {
   }
 
   drawn
+}
+
+pub fn new_board(drawn: Plan) -> Board {
+  Board.of(drawn.to_bracket(), List<Result?>.filled(drawn.matches.size, none))
+}
+
+pub fn match_called(played: Board, code: Str) -> Size {
+  played.bracket.matches.find_where(each => each.code == code) else panic("no such match")
+}
+
+pub fn team_called(played: Board, name: Str) -> Size {
+  played.bracket.teams.find_where(team => team.name == name) else panic("no such team")
+}
+
+// Each of `results` is a match's code, its winner and its loser.
+pub fn after(take start: Board, results: Str) -> Board {
+  var played = start
+  for line in results.split(',') {
+    [code, winner, loser] = line.words().list() else panic("not a result")
+    entered = Result { winner: team_called(played, winner), loser: team_called(played, loser) }
+    played = played.enter(match_called(played, code), entered)
+  }
+
+  played
+}
+
+// Each step picks a live match, and says whether its side a wins.
+pub fn after_picks(take start: Board, steps: [(Pick, Bool)]) -> Board {
+  var played = start
+  for (pick, a_wins) in steps {
+    var live = List<(Size, Result)>()
+    for at, each in played.pairings {
+      if each.result is none and each.a is :team(a) and each.b is :team(b) {
+        live.push(
+          (at, if a_wins { Result { winner: a, loser: b } } else { Result { winner: b, loser: a } })
+        )
+      }
+    }
+
+    if live.is_empty() { break }
+    (at, entered) = live[pick % live.size]
+    played = played.enter(at, entered)
+  }
+
+  played
 }

@@ -1,0 +1,102 @@
+// A tournament in play. Only results are ever stored. Who is in each match is worked out from them
+// by following the links, so there's nothing else for a ruling to put right.
+import ./bracket { Bracket, Outcome, Side, Slot, Source }
+import ./pairing { Occupant, Pairing, Result }
+
+pub type Board { pub readonly bracket: Bracket, pub readonly pairings: List<Pairing> }
+  claim @pairings.size == @bracket.matches.size
+  claim every at in 0..@pairings.size { follows_links(@bracket, @pairings, at) }
+
+  // No result counts for a team that isn't in its match.
+  claim every each in @pairings {
+    if each.result is some(entered) { each.fits(entered) }
+  }
+
+spec fn follows_links(bracket: Bracket, pairings: [Pairing], at: Int) -> Bool {
+  0 <= at < pairings.size
+    and at < bracket.matches.size
+    and delivers(pairings, bracket.matches[at].a, pairings[at].a)
+    and delivers(pairings, bracket.matches[at].b, pairings[at].b)
+}
+
+spec fn delivers(pairings: [Pairing], source: Source, occupant: Occupant) -> Bool {
+  match source {
+    :seed(seed) => occupant == :team(seed)
+    :bye => occupant is :bye
+    :earlier(at, outcome) => at < pairings.size and occupant == pairings[at].sends(outcome)
+  }
+}
+
+// Plays `results` through the bracket. One whose teams don't both reach its match is dropped.
+pub fn Board.of(take bracket: Bracket, results: [Result?]) -> Board {
+  require results.size == bracket.matches.size
+  claim result.bracket == bracket
+  claim every at, each in result.pairings { each.result == kept(each, results[at]) }
+
+  var pairings = List<Pairing>()
+  for at, planned in bracket.matches {
+    invariant pairings.size == at
+    invariant every done in 0..at { follows_links(bracket, pairings, done) }
+    invariant every done in 0..at { pairings[done].result == kept(pairings[done], results[done]) }
+
+    var next = Pairing { a: arrival(pairings, planned.a), b: arrival(pairings, planned.b) }
+    if results[at] is some(entered) and next.fits(entered) { next.result = entered }
+    pairings.push(next)
+  }
+
+  Board { bracket, pairings }
+}
+
+spec fn kept(pairing: Pairing, given: Result?) -> Result? {
+  if given is some(entered) and pairing.fits(entered) { given } else { none }
+}
+
+fn arrival(pairings: [Pairing], source: Source) -> Occupant {
+  match source {
+    :seed(seed) => :team(seed)
+    :bye => :bye
+    :earlier(at, outcome) => pairings[at].sends(outcome)
+  }
+}
+
+pub fn Board.results(self) -> List<Result?> { @pairings.map(each => each.result) }
+
+// Returns the board as it would be with another result for one match, or with none.
+pub fn Board.with_result(self, at: Size, entered: Result?) -> Board {
+  require at < @pairings.size
+
+  var results = @results()
+  results[at] = entered
+  Board.of(@bracket, results)
+}
+
+pub type EntryRefusal = not_live | wrong_teams
+
+// Returns the board after a referee's result.
+pub fn Board.enter(self, at: Size, entered: Result) -> Board {
+  require at < @pairings.size
+  claim succeeds == (@pairings[at].status() is :live and @pairings[at].fits(entered))
+
+  if @pairings[at].status() is not :live { fail EntryRefusal.not_live }
+  if not @pairings[at].fits(entered) { fail EntryRefusal.wrong_teams }
+  @with_result(at, entered)
+}
+
+// A team is in a slot of a match that's waiting or live, or was placed by the last that it was in.
+pub type Spot = in_slot(Slot) | placed(Size, Outcome)
+
+pub fn Board.spot_of(self, seed: Size) -> Spot {
+  require seed < @bracket.teams.size
+
+  var here = @bracket.teams[seed].first_slot
+  loop {
+    current = @pairings[here.at]
+    if current.status() is :waiting | :live { return :in_slot(here) }
+    outcome: Outcome = if current.sends(:winner) == :team(seed) { :winner } else { :loser }
+    :slot(next) =
+      @bracket.matches[here.at].destination(outcome) else return :placed(here.at, outcome)
+    here = next
+  }
+}
+
+pub fn Board.is_finished(self) -> Bool { @pairings.all(each => each.status() is :played | :bye) }

@@ -1,0 +1,53 @@
+// One match as it stands: who is in it, and what it sends onward.
+import json { Json }
+import ./bracket { Outcome, Side }
+
+pub type Occupant = team(Size) | bye | unknown
+
+// A result names its teams and not their sides, so it can tell whether it still applies.
+pub data Result { winner: Size, loser: Size }
+
+pub data Pairing { a: Occupant, b: Occupant, result: Result? = none }
+
+pub type Status = waiting | live | played | bye
+pub Status is Json
+
+pub fn Pairing.occupant(self, side: Side) -> Occupant {
+  match side {
+    :a => @a
+    :b => @b
+  }
+}
+
+pub fn Pairing.status(self) -> Status {
+  if @result is not none { return :played }
+  if @a is :bye or @b is :bye { return :bye }
+  if @a is :unknown or @b is :unknown { :waiting } else { :live }
+}
+
+// Returns true if these are the match's two participants, on whichever sides.
+pub fn Pairing.is_between(self, one: Occupant, other: Occupant) -> Bool {
+  (@a == one and @b == other) or (@a == other and @b == one)
+}
+
+pub fn Pairing.fits(self, entered: Result) -> Bool {
+  @is_between(:team(entered.winner), :team(entered.loser))
+}
+
+// A bye always loses, so it moves on at once, even before its opponent is known.
+pub fn Pairing.sends(self, outcome: Outcome) -> Occupant {
+  (winner, loser): (Occupant, Occupant) = if @result is some(entered) {
+    (:team(entered.winner), :team(entered.loser))
+  } else if @a is :bye {
+    (@b, :bye)
+  } else if @b is :bye {
+    (@a, :bye)
+  } else {
+    (:unknown, :unknown)
+  }
+
+  match outcome {
+    :winner => winner
+    :loser => loser
+  }
+}
