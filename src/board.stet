@@ -1,5 +1,7 @@
 // A tournament in play. Only results are ever stored. Who is in each match is worked out from them
 // by following the links, so there's nothing else for a ruling to put right.
+part proofs/board
+
 import ./bracket { Bracket, Outcome, Side, Slot, Source }
 import ./pairing { Occupant, Pairing, Result }
 
@@ -85,11 +87,38 @@ pub fn Board.enter(self, at: Size, entered: Result) -> Board {
 // A team is in a slot of a match that's waiting or live, or was placed by the last that it was in.
 pub type Spot = in_slot(Slot) | placed(Size, Outcome)
 
+// This goes by what the matches show, and not by the team's path through them.
+pub spec fn Board.occupies(self, seed: Size, spot: Spot) -> Bool {
+  match spot {
+    :in_slot(slot) => @holds(slot, seed) and @pairings[slot.at].status() is :waiting | :live
+    :placed(at, outcome) => at < @pairings.size
+      and @pairings[at].sends(outcome) == :team(seed)
+      and @bracket.matches[at].destination(outcome) is :place(_)
+  }
+}
+
+pub spec fn Board.holds(self, slot: Slot, seed: Size) -> Bool {
+  slot.at < @pairings.size and @pairings[slot.at].occupant(slot.side) == :team(seed)
+}
+
 pub fn Board.spot_of(self, seed: Size) -> Spot {
   require seed < @bracket.teams.size
 
+  // The team is in this spot, and in no other.
+  claim @occupies(seed, result)
+  claim every spot: Spot {
+    if @occupies(seed, spot) { spot == result }
+  } by {
+    one_spot(self, seed, spot, result)
+  }
+
+  claim terminates
+
   var here = @bracket.teams[seed].first_slot
   loop {
+    invariant @holds(here, seed)
+    decreases @pairings.size - here.at
+
     current = @pairings[here.at]
     if current.status() is :waiting | :live { return :in_slot(here) }
     outcome: Outcome = if current.sends(:winner) == :team(seed) { :winner } else { :loser }

@@ -1,0 +1,98 @@
+// Lemmas for the claims in board.stet.
+part of board
+
+// The slot from which a match sent this team on.
+spec fn came_from(board: Board, at: Size, seed: Size) -> Slot {
+  if board.holds(Slot { at, side: :a }, seed) {
+    Slot { at, side: :a }
+  } else {
+    Slot { at, side: :b }
+  }
+}
+
+spec fn moves_on_by(board: Board, seed: Size, at: Size, outcome: Outcome, goal: Slot) -> Bool {
+  at < board.pairings.size
+    and board.pairings[at].sends(outcome) == :team(seed)
+    and board.bracket.matches[at].destination(outcome) is :slot(next)
+    and (next == goal or next.at < goal.at)
+}
+
+// Of two slots that hold a team, one is in an earlier match, which sent the team on toward the
+// other. So the team's slots form a single path.
+proof fn one_path(board: Board, seed: Size, first: Slot, second: Slot) {
+  require board.holds(first, seed),
+    board.holds(second, seed),
+    first != second,
+    first.at <= second.at
+  claim first.at < second.at
+  claim moves_on_by(board, seed, first.at, :winner, second)
+    or moves_on_by(board, seed, first.at, :loser, second)
+  decreases first.at + second.at
+
+  prove follows_links(board.bracket, board.pairings, first.at)
+  prove follows_links(board.bracket, board.pairings, second.at)
+
+  if board.bracket.matches[second.at].source(second.side) is :earlier(at, _) {
+    before = came_from(board, at, seed)
+    prove board.holds(before, seed)
+    if before != first {
+      if first.at <= at {
+        one_path(board, seed, first, before)
+      } else {
+        one_path(board, seed, before, first)
+        if board.holds(Slot { at, side: :a }, seed) and board.holds(Slot { at, side: :b }, seed) {
+          one_path(board, seed, Slot { at, side: :a }, Slot { at, side: :b })
+        }
+      }
+    }
+  } else if board.bracket.matches[first.at].source(first.side) is :earlier(at, _) {
+    starts_the_path(board, seed, first)
+  }
+}
+
+// A team is only ever in its first slot and in later matches.
+proof fn starts_the_path(board: Board, seed: Size, slot: Slot) {
+  require board.holds(slot, seed)
+  claim seed < board.bracket.teams.size
+  claim slot == board.bracket.teams[seed].first_slot
+    or slot.at > board.bracket.teams[seed].first_slot.at
+  decreases slot.at
+
+  prove follows_links(board.bracket, board.pairings, slot.at)
+
+  if board.bracket.matches[slot.at].source(slot.side) is :earlier(at, _) {
+    starts_the_path(board, seed, came_from(board, at, seed))
+  }
+}
+
+spec fn last_slot(board: Board, seed: Size, spot: Spot) -> Slot {
+  match spot {
+    :in_slot(slot) => slot
+    :placed(at, _) => came_from(board, at, seed)
+  }
+}
+
+proof fn one_spot(board: Board, seed: Size, one: Spot, other: Spot) {
+  require board.occupies(seed, one), board.occupies(seed, other)
+  claim one == other
+
+  (first, second) = (last_slot(board, seed, one), last_slot(board, seed, other))
+  never_twice(board, seed, first.at)
+  never_twice(board, seed, second.at)
+  if first != second {
+    if first.at <= second.at {
+      one_path(board, seed, first, second)
+    } else {
+      one_path(board, seed, second, first)
+    }
+  }
+}
+
+// No team plays itself.
+proof fn never_twice(board: Board, seed: Size, at: Size) {
+  claim not (board.holds(Slot { at, side: :a }, seed) and board.holds(Slot { at, side: :b }, seed))
+
+  if board.holds(Slot { at, side: :a }, seed) and board.holds(Slot { at, side: :b }, seed) {
+    one_path(board, seed, Slot { at, side: :a }, Slot { at, side: :b })
+  }
+}
