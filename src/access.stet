@@ -76,17 +76,33 @@ pub fn Viewer.lock_as_organizer(self, edit tx: Tx) -> Organizer {
   Organizer { viewer: @lock(edit tx) }
 }
 
+// Someone who may enter a tournament's results, and who holds its lock.
+pub check Official { pub readonly viewer: Viewer }
+
+// The appointment is read under the lock, so a dismissal that has been answered has taken effect.
+pub fn Viewer.lock_as_official(self, edit tx: Tx) -> Official {
+  viewer = @lock(edit tx)
+  is_appointed = tx.one<Int>(
+    "select account_id from {@appointments()} where account_id = {@account_id}"
+  ) is not none
+  if not is_appointed and @account_id != @tournament.organizer_id { fail error.forbidden() }
+  Official { viewer }
+}
+
 // ## Tables
 
 pub type Accounts {}
-
-Accounts is tables.OfMember {
-  name = "account"
-  member_column = "id"
-}
+Accounts is tables.Shared { name = "account" }
 
 pub fn accounts_for_staff(staff: Staff<Text>) -> sql.Writable<Accounts, sql.Everyone> {
   Accounts.whole().for_staff(staff)
+}
+
+pub data Referee is Json, Row { id: Int, name: Text }
+
+// A captain can't referee.
+pub fn possible_referees() -> sql.Rows<Referee> {
+  "select id, name from {Accounts.rows()} where role in ('referee', 'organizer', 'staff')"
 }
 
 pub type Tournaments {}
@@ -107,6 +123,7 @@ pub data Tournament is Row {
   name: Text,
   organizer_id: Int,
   started_at: Moment?,
+  revision: Int,  // Each result and each ruling adds one.
 }
 
 pub Tournament is Json { writes_null = true }
@@ -129,6 +146,10 @@ fn Viewer.row(self) -> sql.Writable<Tournaments, sql.Everyone> {
 
 pub fn Organizer.start(self) -> sql.Statement { "update {@viewer.row()} set started_at = now()" }
 
+pub fn Official.raise_revision(self) -> sql.Statement<sql.Returning<Int>> {
+  "update {@viewer.row()} set revision = revision + 1 returning revision"
+}
+
 pub type Brackets {}
 
 Brackets is tables.OfParent {
@@ -141,4 +162,34 @@ pub fn Viewer.bracket(self) -> sql.Rows<Brackets> { Brackets.under(@row().as_par
 
 pub fn Organizer.bracket(self) -> sql.Writable<Brackets> {
   Brackets.under(@viewer.row().as_parents()).writable().under_parent(@viewer.tournament.id)
+}
+
+pub type Appointments {}
+
+Appointments is tables.OfParent {
+  Parent = Tournaments
+  name = "appointment"
+  parent_column = "tournament_id"
+}
+
+pub fn Viewer.appointments(self) -> sql.Rows<Appointments> {
+  Appointments.under(@row().as_parents()).readable()
+}
+
+pub fn Organizer.appointments(self) -> sql.Writable<Appointments> {
+  Appointments.under(@viewer.row().as_parents()).writable().under_parent(@viewer.tournament.id)
+}
+
+pub type Results {}
+
+Results is tables.OfParent {
+  Parent = Tournaments
+  name = "result"
+  parent_column = "tournament_id"
+}
+
+pub fn Viewer.results(self) -> sql.Rows<Results> { Results.under(@row().as_parents()).readable() }
+
+pub fn Official.results(self) -> sql.Writable<Results> {
+  Results.under(@viewer.row().as_parents()).writable().under_parent(@viewer.tournament.id)
 }

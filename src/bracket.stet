@@ -1,5 +1,6 @@
 // A bracket that can be played: every slot has one source, and every link leads forward. A team is
 // known by its position in `teams`, which is called its seed, and a match by its position, `at`.
+import unicode
 
 pub type Side = a | b
 pub type Outcome = winner | loser
@@ -44,6 +45,12 @@ pub fn Bracket.of(take teams: List<Team>, take matches: List<Match>) -> Bracket?
   }
 
   Bracket { teams, matches }
+}
+
+// Case doesn't matter, and nor does whether Hangul was typed as syllables or as their letters.
+pub fn Bracket.team_called(self, name: Str) -> Size? {
+  key = unicode.name_key(name)
+  @teams.find_where(team => unicode.name_key(team.name) == key)
 }
 
 fn is_seeded(teams: [Team], matches: [Match], seed: Size) -> Bool {

@@ -47,5 +47,30 @@ pub Migrations is db.Schema {
       "bracket",
       "exists (select 1 from tournament where id = old.tournament_id and started_at is null)",
     ),
+    db.step(
+      "create_appointment",
+      """
+        create table appointment (
+          tournament_id bigint not null references tournament,
+          account_id bigint not null references account,
+          primary key (tournament_id, account_id))
+        """,
+    ),
+    db.step(
+      "create_result",
+      """
+        alter table tournament add column revision bigint not null default 0;
+        create table result (
+          tournament_id bigint not null references tournament,
+          revision bigint not null,
+          match_code text not null,
+          winner text not null,
+          loser text not null check (loser <> winner),
+          entered_by bigint not null references account,
+          entered_at timestamptz not null default now(),
+          primary key (tournament_id, revision));
+        create unique index one_result_per_match on result (tournament_id, match_code)
+        """,
+    ),
   ]
 }

@@ -11,11 +11,15 @@ import server/http
 import ./access { Role }
 import ./accounts
 import ./database
+import ./play
+import ./referees
 import ./tournaments
 
 fn add_routes(edit router: http.Router<Text>) {
   accounts.add_routes(edit router)
   tournaments.add_routes(edit router)
+  referees.add_routes(edit router)
+  play.add_routes(edit router)
   router.health("/healthz", () => true)
 }
 

@@ -146,3 +146,124 @@ test "a broken bracket that's saved during the start never ends up started" {
     expect is_started == (ann.client.get("{cup}/bracket").json_at("problems") == "[]")
   })
 }
+
+// ## Referees
+
+fn add_started(organizer: Person, drawn: Plan = plan_of(four_teams, double_elimination)) -> Text {
+  path = add_draft(organizer, drawn)
+  expect organizer.client.post("{path}/start", "").status() == 204
+  path
+}
+
+test "an organizer appoints and dismisses referees, and a captain can't be one" {
+  with_server(() => {
+    (ann, ryu, cho) =
+      (add_person("ann", :organizer), add_person("ryu", :referee), add_person("cho", :captain))
+    (cup, other_cup) = (add_started(ann), add_started(ann))
+    expect ryu.client.put("{cup}/referees/{ryu.id}", "").status() == 403
+    expect ann.client.put("{cup}/referees/{cho.id}", "").status() == 404
+    expect ann.client.put("{cup}/referees/999", "").status() == 404
+
+    for _ in 0..2 {
+      expect ann.client.put("{cup}/referees/{ryu.id}", "").status() == 204
+    }
+
+    expect cho.client.get("{cup}/referees").json_at("items")
+      == "[\{\"id\":{ryu.id},\"name\":\"ryu\"}]"
+    expect cho.client.get("{other_cup}/referees").int_at("items.size") == 0
+
+    expect ryu.client.delete("{cup}/referees/{ryu.id}").status() == 403
+    expect ann.client.delete("{other_cup}/referees/{ryu.id}").status() == 404
+    expect ann.client.delete("{cup}/referees/{ryu.id}").status() == 204
+    expect cho.client.get("{cup}/referees").int_at("items.size") == 0
+  })
+}
+
+// ## Results
+
+// `line` is a match's code, its winner and its loser.
+fn enter(client: TestClient, cup: Str, line: Str) -> Reply {
+  [code, winner, loser] = line.words().list() else panic("not a result")
+  client.post(
+    "{cup}/matches/{code}/result",
+    json.object().text("winner", winner).text("loser", loser).finish(),
+  )
+}
+
+fn enter_all(client: TestClient, cup: Str, lines: Str) {
+  for line in lines.split(',') { expect enter(client, cup, line).status() == 201 }
+}
+
+test "results advance teams past byes to their places, and outlast a restart" {
+  with_server(() => {
+    ann = add_person("ann", :organizer)
+    cup = add_started(ann, plan_of("T1 W1.a, bye W1.b, 한화 W2.a, DK W2.b", double_elimination))
+    shown = ann.client.get("{cup}/board")
+    expect shown.json_at("matches.0") == `{"code":"W1","status":"bye","a":{"team":"T1"},"b":"bye"}`
+    expect shown.json_at("matches.2")
+      == `{"code":"WF","status":"waiting","a":{"team":"T1"},"b":"unknown"}`
+    expect shown.json_at("teams.0.spot") == `{"waiting":"WF.a"}`
+    expect shown.json_at("teams.1.spot") == `{"live":"W2.a"}`
+
+    enter_all(ann.client, cup, "W2 한화 dk, WF 한화 T1, LF DK T1")
+    expect ann.client.get("{cup}/board").json_at("is_finished") == "false"
+    kill()
+    start([])
+    expect enter(ann.client, cup, "GF DK 한화").int_at("revision") == 4
+
+    ended = ann.client.get("{cup}/board")
+    expect ended.json_at("is_finished") == "true" and ended.text_at("matches.5.winner") == "DK"
+    expect ended.json_at("teams")
+      == `[{"name":"T1","spot":{"place":3}},{"name":"한화","spot":{"place":2}},{"name":"DK","spot":{"place":1}}]`
+  })
+}
+
+test "a result is refused unless its match is live between those teams" {
+  with_server(() => {
+    ann = add_person("ann", :organizer)
+    expect is_refused(enter(ann.client, add_draft(ann), "W1 T1 GEN"), "not_started")
+
+    cup = add_started(ann)
+    expect enter(ann.client, cup, "W9 T1 GEN").status() == 404
+    expect enter(ann.client, cup, "W1 T1 KT").text_at("field") == "loser"
+    expect is_refused(enter(ann.client, cup, "W1 T1 DK"), "wrong_teams")
+    expect is_refused(enter(ann.client, cup, "WF T1 DK"), "not_live")
+    expect ann.client.get("{cup}/board").int_at("revision") == 0
+  })
+}
+
+test "a referee enters results only where and while they're appointed" {
+  with_server(() => {
+    (ann, ryu) = (add_person("ann", :organizer), add_person("ryu", :referee))
+    (cup, other_cup) = (add_started(ann), add_started(ann))
+    expect ann.client.put("{cup}/referees/{ryu.id}", "").status() == 204
+    for outsider in [
+      add_person("cho", :captain).client,
+      add_person("bo", :organizer).client,
+      admin(),
+    ] {
+      expect enter(outsider, cup, "W1 T1 GEN").status() == 403
+    }
+
+    expect enter(ryu.client, other_cup, "W1 T1 GEN").status() == 403
+    expect enter(ryu.client, cup, "W1 T1 GEN").status() == 201
+    expect ann.client.get("{other_cup}/board").text_at("matches.0.status") == "live"
+    expect ann.client.delete("{cup}/referees/{ryu.id}").status() == 204
+    expect enter(ryu.client, cup, "W2 HLE DK").status() == 403
+  })
+}
+
+test "of results that arrive at once, each match takes one" {
+  with_server(() => {
+    ann = add_person("ann", :organizer)
+    (cup, lines) = (add_started(ann), ["W1 T1 GEN", "W1 GEN T1", "W2 HLE DK"])
+    replies = tasks.map_index(3, i => enter(ann.client, cup, lines[i]))
+    expect replies[2].status() == 201
+      and is_refused(replies[0], "not_live") != is_refused(replies[1], "not_live")
+
+    shown = ann.client.get("{cup}/board")
+    expect shown.int_at("revision") == 2
+    expect shown.text_at("matches.0.winner")
+      == if replies[0].status() == 201 { "T1" } else { "GEN" }
+  })
+}

@@ -1,0 +1,114 @@
+// The routes for a tournament in play, and how its board is loaded and its results are saved.
+import error
+import json { Json }
+import sql { Row }
+import server/db { Tx }
+import server/http { Created }
+import server/row
+import server/verbs { Verbs }
+import ./access { Official, Viewer }
+import ./board { Board }
+import ./names { Name }
+import ./pairing { Result }
+import ./tournaments
+import ./views { MatchView, TeamView }
+
+pub fn add_routes(edit router: http.Router<Text>) {
+  router.query("GET /tournaments/:id/board", show_board)
+  router.change("POST /tournaments/:id/matches/:code/result", enter_result)
+}
+
+data SavedResult is Row { match_code: Text, winner: Text, loser: Text }
+
+pub fn load_board(edit tx: Tx, viewer: Viewer) -> Board {
+  if viewer.tournament.started_at is none {
+    fail error.conflict("The tournament hasn't started.", code: "not_started")
+  }
+
+  playable = tournaments.load_plan(edit tx, viewer).to_bracket() catch _ {
+    panic("a started plan is playable")
+  }
+
+  saved = tx.all<SavedResult>("select * from {viewer.results()}")
+  by_code = Map.of(saved, each => (each.match_code, each))
+  var seeds = Map<Text, Size>()
+  for seed, team in playable.teams { seeds[team.name] = seed }
+
+  results = playable.matches.map(planned => by_code.get(planned.code).map(found => Result {
+    winner: seeds.get(found.winner) else panic("a saved winner is in the bracket"),
+    loser: seeds.get(found.loser) else panic("a saved loser is in the bracket"),
+  }))
+
+  played = Board.of(playable, results)
+  if played.pairings.count(each => each.result is not none) != saved.size {
+    panic("every saved result fits its match")
+  }
+
+  played
+}
+
+pub fn match_in_path(played: Board, code: Str) -> Size {
+  error.found(played.bracket.matches.find_where(each => each.code == code))
+}
+
+pub fn team_in_field(played: Board, field: Str, name: Str) -> Size {
+  error.check_field(field, played.bracket.team_called(name), "isn't a team of this tournament")
+}
+
+data BoardView is Json {
+  revision: Int,
+  is_finished: Bool,
+  teams: List<TeamView>,
+  matches: List<MatchView>,
+}
+
+fn show_board(viewer: Viewer, edit tx: Tx) -> BoardView {
+  played = load_board(edit tx, viewer)
+  BoardView {
+    revision: viewer.tournament.revision,
+    is_finished: played.is_finished(),
+    teams: List.filled_by(played.bracket.teams.size, seed => views.team_view(played, seed)),
+    matches: List.filled_by(played.pairings.size, at => views.match_view(played, at)),
+  }
+}
+
+// It names the loser too, so that it's refused if a ruling has changed the winner's opponent.
+data NewResult is Json { winner: Name, loser: Name }
+data Entered is Json { revision: Int }
+
+fn enter_result(viewer: Viewer, edit tx: Tx, code: Str, new: NewResult) -> Created<Entered> {
+  official = viewer.lock_as_official(edit tx)
+  played = load_board(edit tx, official.viewer)
+  at = match_in_path(played, code)
+  entered = Result {
+    winner: team_in_field(played, "winner", new.winner),
+    loser: team_in_field(played, "loser", new.loser),
+  }
+
+  advanced = played.enter(at, entered) catch e {
+    fail match e {
+      :not_live => error.conflict("That match isn't live.", code: "not_live")
+      :wrong_teams => error.conflict("Those aren't the match's two teams.", code: "wrong_teams")
+    }
+  }
+
+  revision = next_revision(edit tx, official)
+  save_result(edit tx, official, revision, advanced, at)
+  Created(Entered { revision })
+}
+
+pub fn next_revision(edit tx: Tx, official: Official) -> Int {
+  row.required(tx.execute_one<Int>(official.raise_revision()))
+}
+
+// Saves the result that the board has for this match.
+pub fn save_result(edit tx: Tx, official: Official, revision: Int, played: Board, at: Size) {
+  entered = played.pairings[at].result else panic("the match has just been given a result")
+  teams = played.bracket.teams
+  tx.execute("""
+    insert into {official.results()} (revision, match_code, winner, loser, entered_by)
+    values (
+      {revision}, {played.bracket.matches[at].code}, {teams[entered.winner].name},
+      {teams[entered.loser].name}, {official.viewer.account_id})
+    """)
+}
