@@ -1,0 +1,93 @@
+import ./bracket { Outcome }
+import ./plan { Plan }
+import ./samples {
+  Pick, after, after_picks, double_elimination, four_teams, match_called, new_board, picked_plan,
+  plan_of, team_called,
+}
+
+fn effects_of(before: Board, code: Str, remedy: Remedy = :award_to_loser) -> Text {
+  effects = overturn(before, match_called(before, code), remedy).effects
+  List
+    .filled_by(effects.size, at => "{before.bracket.matches[at].code} {effects[at].name}")
+    .join(", ")
+}
+
+fn four_after(results: Str) -> Board {
+  after(new_board(plan_of(four_teams, double_elimination)), results)
+}
+
+test "a ruling ripples along both links, and leaves the other half alone" {
+  played = four_after("W1 T1 GEN, W2 HLE DK, WF HLE T1, L1 DK GEN")
+  expect effects_of(played, "W1")
+    == "W1 overturned, W2 stands, WF voided, L1 voided, LF voided, GF changed"
+  expect effects_of(played, "L1")
+    == "W1 stands, W2 stands, WF stands, L1 overturned, LF voided, GF untouched"
+}
+
+test "a match is voided if its teams become unknown, even though they may yet be the same" {
+  played = four_after("W1 T1 GEN, W2 HLE DK, WF HLE T1, L1 DK GEN, LF DK T1, GF HLE DK")
+  expect effects_of(played, "W1").ends_with("GF voided")
+}
+
+test "a rematch stands if its teams only swap sides, and so does all that follows it" {
+  drawn = plan_of("T1 A.a, GEN A.b, bye B.b, DK F.b", "A R.a B.a, B R.b 4, R F.a 3, F 1 2")
+  played = after(new_board(drawn), "A T1 GEN, R T1 GEN, F T1 DK")
+  expect effects_of(played, "A") == "A overturned, B changed, R stands, F stands"
+  expect overturn(played, 0, :award_to_loser).after.results()[1..] == played.results()[1..]
+  expect effects_of(played, "A", :replay) == "A overturned, B changed, R voided, F voided"
+}
+
+test "a voided result doesn't return when the ruling is overturned too" {
+  played = four_after("W1 T1 GEN, W2 HLE DK, WF HLE T1")
+  twice = overturn(overturn(played, 0, :award_to_loser).after, 0, :award_to_loser).after
+  expect twice.pairings == four_after("W1 T1 GEN, W2 HLE DK").pairings
+}
+
+test "only a result can be overturned" {
+  played = new_board(plan_of("T1 W1.a, bye W1.b, HLE W2.a, DK W2.b", double_elimination))
+  expect effects_of(played, each("W1", "W2", "WF")) fails NotPlayed {}
+}
+
+// The model holds the tournament again from the start, in which any match that the same two teams
+// come to has the same result.
+fn held_again(drawn: Plan, before: Board, at: Size, remedy: Remedy) -> Board {
+  var played = new_board(drawn)
+  for other, earlier in before.pairings {
+    var entered = earlier.result else continue
+    if other == at {
+      if remedy is :replay { continue }
+      entered = Result { winner: entered.loser, loser: entered.winner }
+    }
+
+    now = [played.pairings[other].a, played.pairings[other].b]
+    if now.has(earlier.a) and now.has(earlier.b) { played = played.enter(other, entered) }
+  }
+
+  played
+}
+
+test "a ruling is like holding the tournament again, and reaches only along links" (
+  picks: List<(Pick, Pick)>,
+  steps: List<(Pick, Bool)>,
+  remedy: Remedy,
+) {
+  drawn = picked_plan(picks.first_items(12))
+  before = after_picks(new_board(drawn), steps)
+  for at, disputed in before.pairings {
+    if disputed.result is none { continue }
+    ripple = overturn(before, at, remedy)
+    expect ripple.after.pairings == held_again(drawn, before, at, remedy).pairings
+
+    var reached = Set.of([at])
+    for other, planned in before.bracket.matches {
+      if not reached.has(other) {
+        expect ripple.after.pairings[other] == before.pairings[other]
+        continue
+      }
+
+      for outcome in Outcome.all {
+        if planned.destination(outcome) is :slot(next) { reached.add(next.at) }
+      }
+    }
+  }
+}
