@@ -11,7 +11,11 @@ pub type Board { pub readonly bracket: Bracket, pub readonly pairings: List<Pair
 
   // No result counts for a team that isn't in its match.
   claim every each in @pairings {
-    if each.result is some(entered) { each.fits(entered) }
+    if each.result is some(entered) {
+      each.a is :team(a)
+        and each.b is :team(b)
+        and (entered == Result { winner: a, loser: b } or entered == Result { winner: b, loser: a })
+    }
   }
 
 spec fn follows_links(bracket: Bracket, pairings: [Pairing], at: Int) -> Bool {
@@ -49,7 +53,7 @@ pub fn Board.of(take bracket: Bracket, results: [Result?]) -> Board {
   Board { bracket, pairings }
 }
 
-spec fn kept(pairing: Pairing, given: Result?) -> Result? {
+pub spec fn kept(pairing: Pairing, given: Result?) -> Result? {
   if given is some(entered) and pairing.fits(entered) { given } else { none }
 }
 
@@ -66,10 +70,19 @@ pub fn Board.results(self) -> List<Result?> { @pairings.map(each => each.result)
 // Returns the board as it would be with another result for one match, or with none.
 pub fn Board.with_result(self, at: Size, entered: Result?) -> Board {
   require at < @pairings.size
+  claim result.bracket == @bracket
+  claim every other, each in result.pairings {
+    each.result == kept(each, if other == at { entered } else { @pairings[other].result })
+  }
+
+  claim result.pairings[..at] == @pairings[..at]
+  claim result.pairings[at].a == @pairings[at].a and result.pairings[at].b == @pairings[at].b
 
   var results = @results()
   results[at] = entered
-  Board.of(@bracket, results)
+  after = Board.of(@bracket, results)
+  proof same_until(self, after, at)
+  after
 }
 
 pub type EntryRefusal = not_live | wrong_teams
@@ -79,9 +92,18 @@ pub fn Board.enter(self, at: Size, entered: Result) -> Board {
   require at < @pairings.size
   claim succeeds == (@pairings[at].status() is :live and @pairings[at].fits(entered))
 
+  // It takes this result, and disturbs no other.
+  claim if succeeds {
+    every other, each in result.pairings {
+      each.result == if other == at { some(entered) } else { @pairings[other].result }
+    }
+  }
+
   if @pairings[at].status() is not :live { fail EntryRefusal.not_live }
   if not @pairings[at].fits(entered) { fail EntryRefusal.wrong_teams }
-  @with_result(at, entered)
+  after = @with_result(at, entered)
+  proof only_fills_in(self, after, at, @pairings.size)
+  after
 }
 
 // A team is in a slot of a match that's waiting or live, or was placed by the last that it was in.

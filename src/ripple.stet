@@ -22,6 +22,34 @@ pub data NotPlayed {}
 
 pub fn overturn(before: Board, at: Size, remedy: Remedy) -> Ripple {
   require at < before.pairings.size
+  claim fails == (before.pairings[at].result is none)
+  claim if succeeds {
+    result.after.bracket == before.bracket and result.effects.size == before.pairings.size
+  }
+
+  claim if succeeds {
+    is_remedied(before.pairings[at], result.after.pairings[at], remedy)
+  }
+
+  claim if succeeds { result.effects[at] is :overturned }
+
+  // Any other match keeps its result if it keeps its participants, and only then.
+  claim if succeeds {
+    every other, now in result.after.pairings {
+      was = before.pairings[other]
+      other == at or now.result == if has_same_participants(was, now) { was.result } else { none }
+    }
+  }
+
+  // What's reported of each is what happened to it.
+  claim if succeeds {
+    every other, effect in result.effects {
+      other == at or describes(effect, before.pairings[other], result.after.pairings[other])
+    }
+  }
+
+  // Nothing that came before the disputed match is touched.
+  claim if succeeds { result.after.pairings[..at] == before.pairings[..at] }
 
   disputed = before.pairings[at].result else fail NotPlayed {}
   ruled: Result? = match remedy {
@@ -35,6 +63,31 @@ pub fn overturn(before: Board, at: Size, remedy: Remedy) -> Ripple {
   })
 
   Ripple { after, effects }
+}
+
+spec fn has_same_participants(was: Pairing, now: Pairing) -> Bool {
+  (now.a, now.b) == (was.a, was.b) or (now.a, now.b) == (was.b, was.a)
+}
+
+spec fn is_remedied(was: Pairing, now: Pairing, remedy: Remedy) -> Bool {
+  now.a == was.a and now.b == was.b and match remedy {
+    :award_to_loser => was.result is some(disputed)
+      and now.result is some(ruled)
+      and ruled.winner == disputed.loser
+      and ruled.loser == disputed.winner
+    :replay => now.result is none
+  }
+}
+
+spec fn describes(effect: Effect, was: Pairing, now: Pairing) -> Bool {
+  had_two_teams = was.a is :team(_) and was.b is :team(_)
+  match effect {
+    :overturned => false
+    :voided => had_two_teams and not has_same_participants(was, now)
+    :stands => had_two_teams and has_same_participants(was, now)
+    :changed => not had_two_teams and not has_same_participants(was, now)
+    :untouched => not had_two_teams and has_same_participants(was, now)
+  }
 }
 
 fn effect_on(before: Pairing, after: Pairing) -> Effect {

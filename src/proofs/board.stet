@@ -96,3 +96,43 @@ proof fn never_twice(board: Board, seed: Size, at: Size) {
     one_path(board, seed, Slot { at, side: :a }, Slot { at, side: :b })
   }
 }
+
+// A change to one match's result can't reach the matches before it, or its own participants.
+proof fn same_until(before: Board, after: Board, at: Size) {
+  require before.bracket == after.bracket, at < before.pairings.size
+  require every other in 0..at {
+    after.pairings[other].result == kept(after.pairings[other], before.pairings[other].result)
+  }
+
+  claim every other in 0..at { after.pairings[other] == before.pairings[other] }
+  claim after.pairings[at].a == before.pairings[at].a
+    and after.pairings[at].b == before.pairings[at].b
+
+  if at > 0 { same_until(before, after, at - 1) }
+  prove follows_links(before.bracket, before.pairings, at)
+  prove follows_links(after.bracket, after.pairings, at)
+}
+
+spec fn fills_in(before: Occupant, after: Occupant) -> Bool {
+  before == after or (before is :unknown and after is :team(_))
+}
+
+// A first result for a live match only makes unknown participants known.
+proof fn only_fills_in(before: Board, after: Board, at: Size, count: Size) {
+  require before.bracket == after.bracket, at < before.pairings.size, count <= before.pairings.size
+  require before.pairings[at].status() is :live
+  require every other, each in after.pairings {
+    other == at or each.result == kept(each, before.pairings[other].result)
+  }
+
+  claim every other in 0..count {
+    fills_in(before.pairings[other].a, after.pairings[other].a)
+      and fills_in(before.pairings[other].b, after.pairings[other].b)
+  }
+
+  if count > 0 {
+    only_fills_in(before, after, at, count - 1)
+    prove follows_links(before.bracket, before.pairings, count - 1)
+    prove follows_links(after.bracket, after.pairings, count - 1)
+  }
+}
