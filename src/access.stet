@@ -89,6 +89,8 @@ pub fn Viewer.lock_as_official(self, edit tx: Tx) -> Official {
   Official { viewer }
 }
 
+pub fn Organizer.as_official(self) -> Official { Official { viewer: @viewer } }
+
 // ## Tables
 
 pub type Accounts {}
@@ -185,6 +187,7 @@ pub type Results {}
 Results is tables.OfParent {
   Parent = Tournaments
   name = "result"
+  mentions = ["undone_by"]
   parent_column = "tournament_id"
 }
 
@@ -192,4 +195,16 @@ pub fn Viewer.results(self) -> sql.Rows<Results> { Results.under(@row().as_paren
 
 pub fn Official.results(self) -> sql.Writable<Results> {
   Results.under(@viewer.row().as_parents()).writable().under_parent(@viewer.tournament.id)
+}
+
+pub type Rulings {}
+
+Rulings is tables.OfParent {
+  Parent = Tournaments
+  name = "ruling"
+  parent_column = "tournament_id"
+}
+
+pub fn Organizer.rulings(self) -> sql.Writable<Rulings> {
+  Rulings.under(@viewer.row().as_parents()).writable().under_parent(@viewer.tournament.id)
 }

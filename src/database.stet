@@ -72,5 +72,26 @@ pub Migrations is db.Schema {
         create unique index one_result_per_match on result (tournament_id, match_code)
         """,
     ),
+    // A result is never deleted. A ruling marks it as undone, with the ruling's own revision.
+    db.step(
+      "create_ruling",
+      """
+        create table ruling (
+          tournament_id bigint not null references tournament,
+          revision bigint not null,
+          match_code text not null,
+          remedy text not null,
+          reason text not null,
+          voided text[] not null,
+          ruled_by bigint not null references account,
+          ruled_at timestamptz not null default now(),
+          primary key (tournament_id, revision));
+        alter table result add column undone_by bigint,
+          add foreign key (tournament_id, undone_by) references ruling;
+        drop index one_result_per_match;
+        create unique index one_result_per_match on result (tournament_id, match_code)
+          where undone_by is null
+        """,
+    ),
   ]
 }

@@ -13,6 +13,7 @@ import ./accounts
 import ./database
 import ./play
 import ./referees
+import ./rulings
 import ./tournaments
 
 fn add_routes(edit router: http.Router<Text>) {
@@ -20,6 +21,7 @@ fn add_routes(edit router: http.Router<Text>) {
   tournaments.add_routes(edit router)
   referees.add_routes(edit router)
   play.add_routes(edit router)
+  rulings.add_routes(edit router)
   router.health("/healthz", () => true)
 }
 

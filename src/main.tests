@@ -267,3 +267,138 @@ test "of results that arrive at once, each match takes one" {
       == if replies[0].status() == 201 { "T1" } else { "GEN" }
   })
 }
+
+// ## Rulings
+
+fn rule(
+  client: TestClient,
+  cup: Str,
+  code: Str,
+  revision: Int,
+  remedy: Str = "award_to_loser",
+) -> Reply {
+  body = json.object().text("remedy", remedy).text("reason", "부정 선수").int("revision", revision)
+  client.post("{cup}/matches/{code}/ruling", body.finish())
+}
+
+fn statuses_in(client: TestClient, cup: Str) -> Text {
+  shown = client.get("{cup}/board")
+  List.filled_by(shown.int_at("matches.size"), at => shown.text_at("matches.{at}.status")).join(" ")
+}
+
+test "a preview changes nothing, and the ruling does just what it showed" {
+  with_server(() => {
+    (ann, cho) = (add_person("ann", :organizer), add_person("cho", :captain).client)
+    (cup, other_cup) = (add_started(ann), add_started(ann))
+    for path in [cup, other_cup] {
+      enter_all(ann.client, path, "W1 T1 GEN, W2 HLE DK, WF HLE T1, L1 DK GEN")
+    }
+
+    before = cho.get("{cup}/board")
+    shown = cho.get("{cup}/matches/L1/ruling")
+    expect cho.get("{cup}/board").body == before.body
+    expect shown.text_at("ripple.overturned.after.winner") == "GEN"
+    expect shown.json_at("ripple.stands") == `["W1","W2","WF"]`
+      and shown.json_at("ripple.changed") == "[]"
+    expect shown.int_at("ripple.voided.size") == 1
+    expect shown.json_at("ripple.voided.0.before") == before.json_at("matches.4")
+    expect shown.json_at("ripple.moves.0")
+      == `{"name":"GEN","from":{"place":4},"to":{"live":"LF.b"}}`
+    expect shown.json_at("ripple.moves.1")
+      == `{"name":"DK","from":{"live":"LF.b"},"to":{"place":4}}`
+    expect shown.int_at("ripple.moves.size") == 2
+
+    ruled = rule(ann.client, cup, "L1", shown.int_at("revision"))
+    expect ruled.status() == 201 and ruled.json_at("ripple") == shown.json_at("ripple")
+    expect cho.get("{cup}/board").json_at("matches.4") == shown.json_at("ripple.voided.0.after")
+    expect cho.get("{other_cup}/board").body == before.body
+
+    // The referee of the voided match hasn't heard yet.
+    expect is_refused(enter(ann.client, cup, "LF T1 DK"), "wrong_teams")
+  })
+}
+
+test "a finished tournament reopens, and its voided matches are played again" {
+  with_server(() => {
+    ann = add_person("ann", :organizer)
+    cup = add_started(ann)
+    enter_all(ann.client, cup, "W1 T1 GEN, W2 HLE DK, WF HLE T1, L1 DK GEN, LF T1 DK, GF T1 HLE")
+    expect ann.client.get("{cup}/matches/W1/ruling?remedy=replay")
+        .text_at("ripple.overturned.after.status")
+      == "live"
+    expect rule(ann.client, cup, "W1", 6, "replay").int_at("ripple.voided.size") == 4
+    expect statuses_in(ann.client, cup) == "live played waiting waiting waiting waiting"
+
+    // The same teams meet again, but the old results are gone for good.
+    enter_all(ann.client, cup, "W1 T1 GEN")
+    expect statuses_in(ann.client, cup) == "played played live live waiting waiting"
+    enter_all(ann.client, cup, "WF T1 HLE, L1 GEN DK, LF GEN HLE, GF GEN T1")
+    expect ann.client.get("{cup}/board").json_at("teams.1.spot") == `{"place":1}`
+  })
+}
+
+test "a ruling needs the organizer, a result and a fresh preview" {
+  with_server(() => {
+    (ann, ryu) = (add_person("ann", :organizer), add_person("ryu", :referee))
+    cup = add_started(ann)
+    expect ann.client.put("{cup}/referees/{ryu.id}", "").status() == 204
+    enter_all(ryu.client, cup, "W1 T1 GEN")
+    expect rule(ryu.client, cup, "W1", 1).status() == 403
+    expect is_refused(rule(ann.client, cup, "W2", 1), "not_played")
+    expect is_refused(ann.client.get("{cup}/matches/W2/ruling"), "not_played")
+    unsaveable = `{"remedy":"replay","reason":"a\u0000","revision":1}`
+    expect ann.client.post("{cup}/matches/W1/ruling", unsaveable).status() == 400
+
+    enter_all(ryu.client, cup, "W2 HLE DK")
+    expect is_refused(rule(ann.client, cup, "W1", 1), "stale_preview")
+    expect rule(ann.client, cup, "W1", 2).status() == 201
+    expect is_refused(rule(ann.client, cup, "W1", 2), "stale_preview")
+  })
+}
+
+test "if a ruling races a result that it would void, only one of them is taken" {
+  with_server(() => {
+    ann = add_person("ann", :organizer)
+    cup = add_started(ann)
+    enter_all(ann.client, cup, "W1 T1 GEN, W2 HLE DK")
+    ruling = each(0, 1)
+    replies = tasks.map_index(2, i => {
+      if i == ruling { rule(ann.client, cup, "W1", 2) } else { enter(ann.client, cup, "WF T1 HLE") }
+    })
+
+    if replies[ruling].status() == 201 {
+      expect is_refused(replies[1 - ruling], "wrong_teams")
+      expect statuses_in(ann.client, cup) == "played played live live waiting waiting"
+    } else {
+      expect is_refused(replies[ruling], "stale_preview")
+      expect statuses_in(ann.client, cup) == "played played played live waiting waiting"
+    }
+  })
+}
+
+test "whatever fails, a retried ruling is made once and in full" {
+  set_time_limit(5m)
+  with_server(() => {
+    ann = add_person("ann", :organizer)
+    cup = add_started(ann)
+    enter_all(ann.client, cup, "W1 T1 GEN, W2 HLE DK, WF HLE T1")
+    retrying = ann.client.with_header("idempotency-key", "ruling-1")
+    _ = simulate(() => rule(retrying, cup, "W1", 3))
+    expect becomes_true(2m, () => rule(retrying, cup, "W1", 3).end is :status(201))
+
+    shown = ann.client.get("{cup}/board")
+    expect shown.int_at("revision") == 4 and shown.text_at("matches.0.winner") == "GEN"
+    expect statuses_in(ann.client, cup) == "played played live live waiting waiting"
+  })
+}
+
+test "a database failure while the plan is read isn't taken for a broken plan" {
+  with_server(() => {
+    ann = add_person("ann", :organizer)
+    cup = add_started(ann)
+    enter_all(ann.client, cup, "W1 T1 GEN, W2 HLE DK, WF HLE T1")
+    retrying = ann.client.with_header("idempotency-key", "ruling-1")
+    _ = simulate(replay: "lost_reply(sql_reply, 6)", () => rule(retrying, cup, "W1", 3))
+    expect rule(retrying, cup, "W1", 3).int_at("revision") == 4
+  })
+}

@@ -10,6 +10,7 @@ import ./access { Official, Viewer }
 import ./board { Board }
 import ./names { Name }
 import ./pairing { Result }
+import ./plan
 import ./tournaments
 import ./views { MatchView, TeamView }
 
@@ -25,11 +26,9 @@ pub fn load_board(edit tx: Tx, viewer: Viewer) -> Board {
     fail error.conflict("The tournament hasn't started.", code: "not_started")
   }
 
-  playable = tournaments.load_plan(edit tx, viewer).to_bracket() catch _ {
-    panic("a started plan is playable")
-  }
-
-  saved = tx.all<SavedResult>("select * from {viewer.results()}")
+  drawn = tournaments.load_plan(edit tx, viewer)
+  playable = drawn.to_bracket() catch plan.Unplayable(_) { panic("a started plan is playable") }
+  saved = tx.all<SavedResult>("select * from {viewer.results()} where undone_by is null")
   by_code = Map.of(saved, each => (each.match_code, each))
   var seeds = Map<Text, Size>()
   for seed, team in playable.teams { seeds[team.name] = seed }

@@ -18,6 +18,19 @@ pub type Effect =
 // There's an effect for each match.
 pub data Ripple { after: Board, effects: List<Effect> }
 
+pub fn Ripple.matches_that(self, wanted: Effect) -> List<Size> {
+  var found = List<Size>()
+  for at, effect in @effects {
+    if effect == wanted { found.push(at) }
+  }
+
+  found
+}
+
+pub fn Ripple.codes_of(self, wanted: Effect) -> List<Text> {
+  @matches_that(wanted).map(at => @after.bracket.matches[at].code)
+}
+
 pub data NotPlayed {}
 
 pub fn overturn(before: Board, at: Size, remedy: Remedy) -> Ripple {

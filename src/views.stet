@@ -3,6 +3,7 @@ import json { Json }
 import ./board { Board }
 import ./pairing { Occupant, Status }
 import ./plan { SlotName }
+import ./ripple { Ripple }
 
 pub type OccupantView = team(Text) | bye | unknown
 
@@ -40,7 +41,7 @@ pub fn team_view(played: Board, seed: Size) -> TeamView {
   TeamView { name: played.bracket.teams[seed].name, spot: spot_view(played, seed) }
 }
 
-pub fn spot_view(played: Board, seed: Size) -> SpotView {
+fn spot_view(played: Board, seed: Size) -> SpotView {
   match played.spot_of(seed) {
     :in_slot(slot) => {
       name = SlotName { code: played.bracket.matches[slot.at].code, side: slot.side }
@@ -52,4 +53,36 @@ pub fn spot_view(played: Board, seed: Size) -> SpotView {
       :place(place)
     }
   }
+}
+
+pub data MatchChange { before: MatchView, after: MatchView }
+pub data TeamMove { name: Text, from: SpotView, to: SpotView }
+
+pub data RippleView is Json {
+  overturned: MatchChange,
+  voided: List<MatchChange>,
+  changed: List<MatchChange>,
+  stands: List<Text>,
+  moves: List<TeamMove>,
+}
+
+pub fn ripple_view(before: Board, outcome: Ripple) -> RippleView {
+  var moves = List<TeamMove>()
+  for seed, team in before.bracket.teams {
+    (from, to) = (spot_view(before, seed), spot_view(outcome.after, seed))
+    if from != to { moves.push(TeamMove { name: team.name, from, to }) }
+  }
+
+  [disputed] = outcome.matches_that(:overturned) else panic("a ruling overturns one match")
+  RippleView {
+    overturned: match_change(before, outcome.after, disputed),
+    voided: outcome.matches_that(:voided).map(at => match_change(before, outcome.after, at)),
+    changed: outcome.matches_that(:changed).map(at => match_change(before, outcome.after, at)),
+    stands: outcome.codes_of(:stands),
+    moves,
+  }
+}
+
+fn match_change(before: Board, after: Board, at: Size) -> MatchChange {
+  MatchChange { before: match_view(before, at), after: match_view(after, at) }
 }

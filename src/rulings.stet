@@ -1,0 +1,69 @@
+// The routes that preview a ruling on a disputed match, and make one.
+import error
+import json { Json }
+import server/db { Tx }
+import server/http { Created }
+import server/row_ids
+import server/verbs { Verbs }
+import ./access { Viewer }
+import ./board { Board }
+import ./play
+import ./ripple { Remedy, Ripple }
+import ./views { RippleView }
+
+pub fn add_routes(edit router: http.Router<Text>) {
+  router.query("GET /tournaments/:id/matches/:code/ruling", preview)
+  router.change("POST /tournaments/:id/matches/:code/ruling", rule)
+}
+
+fn ripple_of(before: Board, at: Size, remedy: Remedy) -> Ripple {
+  ripple.overturn(before, at, remedy) catch _ {
+    fail error.conflict("That match has no result to overturn.", code: "not_played")
+  }
+}
+
+data Proposal is http.Query { remedy: Remedy = :award_to_loser }
+
+data Report is Json { revision: Int, ripple: RippleView }
+
+// A started tournament is public and is never deleted, so a repeat may always show its names.
+Report is row_ids.Searchable { skip ripple }
+
+fn preview(viewer: Viewer, edit tx: Tx, code: Str, proposal: Proposal) -> Report {
+  before = play.load_board(edit tx, viewer)
+  outcome = ripple_of(before, play.match_in_path(before, code), proposal.remedy)
+  Report { revision: viewer.tournament.revision, ripple: views.ripple_view(before, outcome) }
+}
+
+type Reason = Text where 1 <= it.char_count() <= 2_000
+
+// `revision` is the preview's. If the board has moved on since, this could undo more than it
+// showed.
+data NewRuling is Json { remedy: Remedy, reason: Reason, revision: Int }
+
+fn rule(viewer: Viewer, edit tx: Tx, code: Str, new: NewRuling) -> Created<Report> {
+  organizer = viewer.lock_as_organizer(edit tx)
+  before = play.load_board(edit tx, organizer.viewer)
+  at = play.match_in_path(before, code)
+  if new.revision != organizer.viewer.tournament.revision {
+    fail error.conflict("The board has changed. Preview the ruling again.", code: "stale_preview")
+  }
+
+  outcome = ripple_of(before, at, new.remedy)
+  voided = outcome.codes_of(:voided)
+  official = organizer.as_official()
+  revision = play.next_revision(edit tx, official)
+  tx.execute("""
+    insert into {organizer.rulings()} (revision, match_code, remedy, reason, voided, ruled_by)
+    values ({revision}, {code}, {new.remedy}, {new.reason}, {voided}::text[], {viewer.account_id})
+    """)
+  tx.execute("""
+    update {official.results()} set undone_by = {revision}
+    where undone_by is null and (match_code = {code} or match_code = any({voided}))
+    """)
+  if new.remedy is :award_to_loser {
+    play.save_result(edit tx, official, revision, outcome.after, at)
+  }
+
+  Created(Report { revision, ripple: views.ripple_view(before, outcome) })
+}
