@@ -402,3 +402,25 @@ test "a database failure while the plan is read isn't taken for a broken plan" {
     expect rule(retrying, cup, "W1", 3).int_at("revision") == 4
   })
 }
+
+// ## Meetings
+
+test "a captain sees where a rival could next be met, and a ruling changes that" {
+  with_server(() => {
+    (ann, cho) = (add_person("ann", :organizer), add_person("cho", :captain).client)
+    cup = add_started(ann, plan_of("T1 W1.a, GEN W1.b, 한화 W2.a, DK W2.b", double_elimination))
+    enter_all(ann.client, cup, "W1 T1 GEN, W2 한화 DK")
+    path = "{cup}/meetings?team=t1&rival={"한화".percent_encode()}"
+    expect cho.get(path).json_at("meetings")
+      == `[{"code":"WF","status":"live","a":{"team":"T1"},"b":{"team":"한화"}}]`
+
+    expect rule(ann.client, cup, "W1", 2).status() == 201
+    shown = cho.get(path)
+    expect shown.json_at("team") == `{"name":"T1","spot":{"live":"L1.a"}}`
+    expect shown.int_at("meetings.size") == 2
+    expect shown.text_at("meetings.0.code") == "LF" and shown.text_at("meetings.1.code") == "GF"
+
+    expect cho.get("{cup}/meetings?team=T1&rival=KT").text_at("field") == "rival"
+    expect cho.get("{cup}/meetings?team=T1&rival=t1").text_at("code") == "same_team"
+  })
+}

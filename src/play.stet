@@ -8,6 +8,7 @@ import server/row
 import server/verbs { Verbs }
 import ./access { Official, Viewer }
 import ./board { Board }
+import ./meetings
 import ./names { Name }
 import ./pairing { Result }
 import ./plan
@@ -16,6 +17,7 @@ import ./views { MatchView, TeamView }
 
 pub fn add_routes(edit router: http.Router<Text>) {
   router.query("GET /tournaments/:id/board", show_board)
+  router.query("GET /tournaments/:id/meetings", show_meetings)
   router.change("POST /tournaments/:id/matches/:code/result", enter_result)
 }
 
@@ -50,7 +52,7 @@ pub fn match_in_path(played: Board, code: Str) -> Size {
   error.found(played.bracket.matches.find_where(each => each.code == code))
 }
 
-pub fn team_in_field(played: Board, field: Str, name: Str) -> Size {
+fn team_in_field(played: Board, field: Str, name: Str) -> Size {
   error.check_field(field, played.bracket.team_called(name), "isn't a team of this tournament")
 }
 
@@ -68,6 +70,31 @@ fn show_board(viewer: Viewer, edit tx: Tx) -> BoardView {
     is_finished: played.is_finished(),
     teams: List.filled_by(played.bracket.teams.size, seed => views.team_view(played, seed)),
     matches: List.filled_by(played.pairings.size, at => views.match_view(played, at)),
+  }
+}
+
+data Rivals is http.Query { team: Name, rival: Name }
+
+data MeetingsView is Json {
+  revision: Int,
+  team: TeamView,
+  rival: TeamView,
+  meetings: List<MatchView>,
+}
+
+fn show_meetings(viewer: Viewer, edit tx: Tx, asked: Rivals) -> MeetingsView {
+  played = load_board(edit tx, viewer)
+  team = team_in_field(played, "team", asked.team)
+  rival = team_in_field(played, "rival", asked.rival)
+  if team == rival {
+    fail error.bad_request("A team can't be its own rival.", code: "same_team")
+  }
+
+  MeetingsView {
+    revision: viewer.tournament.revision,
+    team: views.team_view(played, team),
+    rival: views.team_view(played, rival),
+    meetings: meetings.next_meetings(played, team, rival).map(at => views.match_view(played, at)),
   }
 }
 
