@@ -205,6 +205,8 @@ Rulings is tables.OfParent {
   parent_column = "tournament_id"
 }
 
+pub fn Viewer.rulings(self) -> sql.Rows<Rulings> { Rulings.under(@row().as_parents()).readable() }
+
 pub fn Organizer.rulings(self) -> sql.Writable<Rulings> {
   Rulings.under(@viewer.row().as_parents()).writable().under_parent(@viewer.tournament.id)
 }

@@ -72,7 +72,7 @@ pub Migrations is db.Schema {
         create unique index one_result_per_match on result (tournament_id, match_code)
         """,
     ),
-    // A result is never deleted. A ruling marks it as undone, with the ruling's own revision.
+    // A ruling marks each result that it undoes with its own revision.
     db.step(
       "create_ruling",
       """
@@ -91,6 +91,16 @@ pub Migrations is db.Schema {
         drop index one_result_per_match;
         create unique index one_result_per_match on result (tournament_id, match_code)
           where undone_by is null
+        """,
+    ),
+    db_rules.on_delete("result_is_kept", "result", "false"),
+    db_rules.on_update(
+      "result_is_only_undone",
+      "result",
+      """
+        old.undone_by is null
+          and (new.revision, new.match_code, new.winner, new.loser)
+            = (old.revision, old.match_code, old.winner, old.loser)
         """,
     ),
   ]

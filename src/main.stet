@@ -11,6 +11,7 @@ import server/http
 import ./access { Role }
 import ./accounts
 import ./database
+import ./history
 import ./play
 import ./referees
 import ./rulings
@@ -22,6 +23,7 @@ fn add_routes(edit router: http.Router<Text>) {
   referees.add_routes(edit router)
   play.add_routes(edit router)
   rulings.add_routes(edit router)
+  history.add_routes(edit router)
   router.health("/healthz", () => true)
 }
 

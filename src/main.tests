@@ -424,3 +424,40 @@ test "a captain sees where a rival could next be met, and a ruling changes that"
     expect cho.get("{cup}/meetings?team=T1&rival=t1").text_at("code") == "same_team"
   })
 }
+
+// ## History
+
+test "the record keeps undone results, with the ruling that undid them" {
+  with_server(() => {
+    ann = add_person("ann", :organizer)
+    (cup, other_cup) = (add_started(ann), add_started(ann))
+    enter_all(ann.client, cup, "W1 T1 GEN, W2 HLE DK, WF HLE T1")
+    expect rule(ann.client, cup, "W1", 3).status() == 201
+
+    results = ann.client.get("{cup}/results")
+    lines = List.filled_by(results.int_at("items.size"), i => {
+      ["match_code", "winner"].map(field => results.text_at("items.{i}.{field}")).join(" ")
+        + " {results.json_at("items.{i}.undone_by")}"
+    })
+
+    expect lines.join(", ") == "W1 T1 4, W2 HLE null, WF HLE 4, W1 GEN null"
+    rulings = ann.client.get("{cup}/rulings")
+    expect rulings.json_at("items.0.voided") == `["WF","L1"]`
+      and rulings.int_at("items.0.ruled_by") == ann.id
+    expect rulings.text_at("items.0.reason") == "부정 선수"
+      and rulings.int_at("items.0.revision") == 4
+    for list in ["results", "rulings"] {
+      expect ann.client.get("{other_cup}/{list}").int_at("items.size") == 0
+    }
+
+    with db.Pool = db.new_pool(), Db = test_db.of_scene() {
+      expect db.transaction(tx => tx.execute("delete from result")) fails _
+      expect db.transaction(
+        tx => tx.execute("update result set undone_by = null where match_code = 'WF'")
+      ) fails _
+      expect db.transaction(
+        tx => tx.execute("update result set winner = 'KT' where match_code = 'W2'")
+      ) fails _
+    }
+  })
+}
