@@ -2,6 +2,7 @@
 import json
 import keys { FakeKeys }
 import tasks
+import server/access_test { Customer }
 import server/db { Schema }
 import server/scenarios {
   Reply, TestClient, anonymous, as_user, becomes_true, day, kill, start, wait,
@@ -459,5 +460,63 @@ test "the record keeps undone results, with the ruling that undid them" {
         tx => tx.execute("update result set winner = 'KT' where match_code = 'W2'")
       ) fails _
     }
+  })
+}
+
+// ## Access
+
+fn set_up_organizer(name: Str) -> Customer {
+  organizer = add_person(name, :organizer)
+  referee = add_person("referee of {name}", :referee)
+  captain = add_person("captain of {name}", :captain)
+  _ = add_draft(organizer, plan_of("{name}-one F.a, {name}-two F.b", "F 1 2"))
+
+  cup = add_started(organizer)
+  expect organizer.client.put("{cup}/referees/{referee.id}", "").status() == 204
+  enter_all(referee.client, cup, "W1 T1 GEN")
+  expect rule(organizer.client, cup, "W1", 1).status() == 201
+  for read in ["matches/W1/ruling", "meetings?team=T1&rival=DK"] {
+    expect captain.client.get("{cup}/{read}").status() == 200
+  }
+
+  Customer {
+    people: [organizer.client, referee.client, captain.client],
+    refused: [
+      (captain.client, "POST PUT DELETE /tournaments/*"),
+      (
+        referee.client,
+        "POST PUT DELETE /tournaments/* except /tournaments/:id/matches/:code/result",
+      ),
+    ],
+  }
+}
+
+// This finds each route by itself, and fails if one lets an organizer change another's tournament,
+// or lets a referee or a captain do more than they may.
+test "each route keeps to its roles" {
+  set_time_limit(5m)
+  access_test.run(with_server, set_up_organizer, [
+    :shared("GET /tournaments/*"),  // Any account may read a started one. The next test has drafts.
+    // Referees work for the arena, so any organizer may appoint one.
+    :shared_input("PUT /tournaments/:id/referees/:account_id", "account_id"),
+    :untested("/accounts/*"),  // Only staff can call these, as the first test shows.
+  ])
+}
+
+test "no read shows a draft to anyone but its organizer" {
+  with_server(() => {
+    (ann, ryu) = (add_person("ann", :organizer), add_person("ryu", :referee))
+    cup = add_draft(ann)
+    expect ann.client.put("{cup}/referees/{ryu.id}", "").status() == 204
+    reads = [
+      "", "/bracket", "/referees", "/board", "/results", "/rulings", "/matches/W1/ruling",
+      "/meetings?team=T1&rival=DK",
+    ]
+    for other in [ryu.client, add_person("bo", :organizer).client, admin()] {
+      expect other.get("/tournaments").int_at("items.size") == 0
+      for read in reads { expect other.get("{cup}{read}").status() == 404 }
+    }
+
+    for read in reads { expect anonymous().get("{cup}{read}").status() == 401 }
   })
 }
