@@ -1,0 +1,25 @@
+#!/usr/bin/env python3
+"""Like test/largest.py, but plays all 4,096 matches before the ruling, which takes minutes.
+
+It needs PROGRAM, a free PORT, and an empty database in DATABASE_URL."""
+import pathlib
+import sys
+
+sys.path.insert(0, str(pathlib.Path(__file__).resolve().parent.parent / "test"))
+from desk import code, running, swiss_plan, team
+from largest import check
+
+with running() as desk:
+    before, ripple = check(desk, matches_per_round=512)
+    assert before["is_finished"]
+
+    # Each voided match voids two in the next round.
+    assert len(ripple["voided"]) == 2 + 4 + 8 + 16 + 32 + 64 + 128
+
+    # The longest ripple: two teams play every match, and the first is to be played again.
+    cup = desk.start_tournament(swiss_plan(teams=2, rounds=4096))
+    for game in range(4096):
+        desk.ok("POST", f"{cup}/matches/{code(game, 0)}/result", {"winner": team(0), "loser": team(1)})
+    ruling = {"remedy": "replay", "reason": "Disputed.", "revision": 4096}
+    ruled = desk.ok("POST", f"{cup}/matches/{code(0, 0)}/ruling", ruling)
+    assert len(ruled["ripple"]["voided"]) == 4095

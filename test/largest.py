@@ -1,0 +1,60 @@
+#!/usr/bin/env python3
+"""Sends the largest bracket through each route: 1,024 teams and 4,096 matches."""
+import time
+import urllib.parse
+
+from desk import code, running, swiss_plan, team, win_for_a
+
+TEAMS, ROUNDS = 1024, 8
+
+
+def check(desk, matches_per_round):
+    """Plays the first few live matches of each round, and then overturns the very first."""
+
+    def timed(method, path, body=None):
+        began = time.monotonic()
+        reply = desk.ok(method, cup + path, body)
+        print(f"{time.monotonic() - began:6.3f} s  {method} {path[:60]}")
+        return reply
+
+    plan = swiss_plan(TEAMS, ROUNDS)
+    plan["matches"].reverse()
+    cup = "/tournaments/%d" % desk.ok("POST", "/tournaments", {"name": "Cup"})["id"]
+    for part in ["teams", "matches"]:
+        too_large = {**plan, part: plan[part] + plan[part][:1]}
+        assert desk.send("PUT", cup + "/bracket", too_large)[0] == 400
+
+    crowded = {**plan, "byes": [f"{m['code']}.{side}" for m in plan["matches"] for side in "ab"]}
+    assert len(timed("PUT", "/bracket", crowded)["problems"]) == 8192
+    assert timed("PUT", "/bracket", plan)["problems"] == []
+    assert timed("GET", "/bracket")["bracket"]["matches"] == plan["matches"]
+    timed("POST", "/start")
+
+    for round_number in range(ROUNDS):
+        codes = {code(round_number, at) for at in range(matches_per_round)}
+        for match in desk.ok("GET", cup + "/board")["matches"]:
+            if match["code"] in codes and match["status"] == "live":
+                desk.ok("POST", f"{cup}/matches/{match['code']}/result", win_for_a(match))
+
+    before = timed("GET", "/board")
+    first = f"/matches/{code(0, 0)}"
+    shown = timed("GET", first + "/ruling?remedy=replay")
+    ruling = {"remedy": "replay", "reason": "🎮" * 2000, "revision": shown["revision"]}
+    assert timed("POST", first + "/ruling", ruling)["ripple"] == shown["ripple"]
+
+    ripple = shown["ripple"]
+    changes = [ripple["overturned"]] + ripple["voided"] + ripple["changed"]
+    expected = {change["after"]["code"]: change["after"] for change in changes}
+    after = timed("GET", "/board")
+    assert after["matches"] == [expected.get(m["code"], m) for m in before["matches"]]
+
+    timed("POST", first + "/result", win_for_a(ripple["overturned"]["after"]))
+    timed("GET", "/meetings?" + urllib.parse.urlencode({"team": team(0), "rival": team(TEAMS - 1)}))
+    timed("GET", "/results")
+    assert len(timed("GET", "/rulings")["items"][0]["voided"]) == len(ripple["voided"]) > 0
+    return before, ripple
+
+
+if __name__ == "__main__":
+    with running() as desk:
+        check(desk, matches_per_round=16)
