@@ -1,4 +1,5 @@
 // These tests run the real server beside an empty database, on a simulated network and clock.
+import error
 import json
 import keys { FakeKeys }
 import tasks
@@ -452,6 +453,10 @@ test "the record keeps undone results, with the ruling that undid them" {
     }
 
     with db.Pool = db.new_pool(), Db = test_db.of_scene() {
+      expect db.transaction(tx => tx.execute("""
+        insert into result (tournament_id, revision, match_code, winner, loser, entered_by)
+        values (1, 5, 'W2', 'DK', 'HLE', 1)
+        """)) fails error.Error { status: 409, .. }
       expect db.transaction(tx => tx.execute("delete from result")) fails _
       expect db.transaction(
         tx => tx.execute("update result set undone_by = null where match_code = 'WF'")
