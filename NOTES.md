@@ -16,3 +16,27 @@ SPEC.md is silent on these. Each has the answer that the program gives today.
 5. A bracket with a loop, or with a slot that nothing fills, never starts.
 6. If I'm told that we could next meet a rival in some match, we really could, and there's no other.
 7. Only a tournament's own referees and organizer enter its results, and only its organizer rules.
+
+## Other rules
+- A bye loses every match, and follows its loser link at once. Two byes send a bye both ways. A place
+  that a bye reaches stays empty, and a bye's match can't be overturned.
+- Places are whatever the organizer draws. They may be shared or skipped.
+- A bracket needs two teams to start. Codes have to differ, and so do teams' names.
+- Teams' names are compared without regard to case, outer spaces or how Hangul is composed. Codes
+  are compared exactly.
+- A name has 1 to 100 printable characters, and a reason 1 to 2,000. A code has 1 to 32 ASCII
+  letters, digits, `-` or `_`.
+- Only one loop is reported at a time, and if two matches share a code, no links are checked yet.
+- Matches are shown in the order drawn, except that each comes after those that feed it.
+- A match whose two teams only swap sides keeps its participants, so it stands.
+- A voided result never returns, even if the same two teams come to that match again.
+- A result is taken whenever its match is live between its two teams. So one that's sent late, for a
+  game that was then ordered to be replayed, counts as the replay's.
+- A referee's slip is corrected by a ruling. A ruling's own award can be overturned in turn, and a
+  ruling can reopen a finished tournament.
+- Any result or ruling in a tournament makes its earlier previews stale.
+- Two teams that are in the same live match can next meet only there.
+- A captain can't be appointed as a referee. A captain's account isn't tied to a team, and may ask
+  about any two.
+- Staff have no special rights over another organizer's tournament. Nothing is ever deleted, apart
+  from a referee's appointment.

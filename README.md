@@ -3,3 +3,84 @@
 A tournament service that follows winner and loser links through custom brackets. It shows where two
 teams could next meet, and exactly what an overturned result undoes. It speaks JSON over HTTP, and
 keeps its data in Postgres.
+
+## Running it
+Build it with `stet build`. It needs an empty database on Postgres 14 or later, and makes its own
+tables. It listens on 127.0.0.1:8080, unless you set HOST or PORT.
+
+    export ADMIN_TOKEN=$(openssl rand -hex 16)
+    DATABASE_URL=postgres://desk@localhost/desk tmp/main
+
+To try it on a development database, run `kit/bin/with-database tmp/main` in place of that last
+line. Then, in a shell with the same ADMIN_TOKEN:
+
+```sh
+desk() { path=$1; shift; curl -s "127.0.0.1:8080$path" -H "Authorization: Bearer $ADMIN_TOKEN" "$@"; echo; }
+
+desk /tournaments --json '{"name": "서울 오픈"}'
+desk /tournaments/1/bracket -X PUT --json '{
+  "teams": [{"name": "T1", "slot": "S1.a"}, {"name": "GEN", "slot": "S2.a"}, {"name": "DK", "slot": "S2.b"}],
+  "byes": ["S1.b"],
+  "matches": [
+    {"code": "S1", "winner": {"slot": "F.a"}, "loser": {"place": 3}},
+    {"code": "S2", "winner": {"slot": "F.b"}, "loser": {"place": 3}},
+    {"code": "F", "winner": {"place": 1}, "loser": {"place": 2}}]}'
+desk /tournaments/1/start -X POST
+desk '/tournaments/1/meetings?team=T1&rival=DK'    # They could meet in F.
+desk /tournaments/1/matches/S2/result --json '{"winner": "GEN", "loser": "DK"}'
+desk /tournaments/1/matches/F/result --json '{"winner": "T1", "loser": "GEN"}'
+desk /tournaments/1/matches/S2/ruling              # Overturning S2 would void F.
+desk /tournaments/1/matches/S2/ruling --json '{"remedy": "award_to_loser", "reason": "Ineligible player", "revision": 2}'
+desk /tournaments/1/board                          # F is live again, between T1 and DK.
+```
+
+## Routes
+Each takes a bearer token. ADMIN_TOKEN belongs to the first staff account. An account's role is
+`captain`, `referee`, `organizer` or `staff`. Below, `…` is `/tournaments/:id`.
+
+| Route | Who | What it does |
+|-|-|-|
+| `POST /accounts` | Staff | Adds an account, from its `name` and `role` |
+| `POST /accounts/:id/token` | Staff | Returns a new token for it, and ends the last |
+| `POST /tournaments` | An organizer, or staff | Creates a draft, from its `name`. The caller is its organizer |
+| `PUT …/bracket` | Its organizer | Saves a draft's bracket, and returns its `problems` |
+| `POST …/start` | Its organizer | Starts it, unless there are `problems` |
+| `PUT` or `DELETE …/referees/:account_id` | Its organizer | Appoints or dismisses a referee |
+| `POST …/matches/:code/result` | Its referees and organizer | Enters a live match's `winner` and `loser` |
+| `GET …/matches/:code/ruling` | Any account | Previews a ruling. `?remedy=` is `award_to_loser`, the default, or `replay` |
+| `POST …/matches/:code/ruling` | Its organizer | Makes one, from a `remedy`, a `reason` and the preview's `revision` |
+| `GET …/meetings?team=&rival=` | Any account | Lists the matches in which the two could next meet |
+| `GET …/board` | Any account | Shows each match, and each team's spot |
+| `GET /tournaments`, `…`, `…/bracket`, `…/referees`, `…/results`, `…/rulings` | Any account | Shows those. For a list's next page, pass its `next` as `?after=` |
+
+Only its organizer can see a draft. A bracket has up to 1,024 teams and 4,096 matches.
+
+A preview, and a ruling's reply, has the match that's `overturned`, and then:
+- `voided`: live or played matches whose participants change or become unknown.
+- `changed`: matches that hadn't begun, and get other participants.
+- `stands`: every other live or played match.
+- `moves`: the teams whose slot, match or place changes.
+
+A refusal has an `error`, and often a `code`: `unplayable`, `already_started`, `not_started`,
+`not_live`, `wrong_teams`, `not_played`, `stale_preview` or `same_team`. To retry a result or a ruling
+safely, send an `idempotency-key` header.
+
+## What's proved, and what isn't
+These are proved of the code that works out the board, for every bracket and every set of results:
+- Every team is in exactly one spot: a slot of a waiting or live match, or a final placing.
+- No result counts for a team that isn't in its match.
+- A live match takes a result between its two teams, and no other result is disturbed by that.
+- After a ruling, each other match keeps its result if it keeps its participants, and loses it if it
+  doesn't. Whether it's reported as voided, standing or changed is right too.
+
+Checked whenever a bracket is started or loaded: every slot has exactly one source, and no link
+leads backward, so there's no loop. On each load, every saved result has to fit its match too. The
+database refuses a second standing result for a match, the deletion of a result, and an update to a
+started bracket.
+
+Only tested:
+- That a bracket is wired as it was drawn, and which problems are reported.
+- That winners, losers and byes take the right links.
+- Possible meetings, against a model that plays out every future of small brackets.
+- That a ruling saves what its preview showed, even with races, retries and crashes.
+- Who may do what, and all of the JSON and SQL.
