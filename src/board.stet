@@ -41,10 +41,6 @@ pub fn Board.of(take bracket: Bracket, results: [Result?]) -> Board {
 
   var pairings = List<Pairing>()
   for at, planned in bracket.matches {
-    invariant pairings.size == at
-    invariant every done in 0..at { follows_links(bracket, pairings, done) }
-    invariant every done in 0..at { pairings[done].result == kept(pairings[done], results[done]) }
-
     var next = Pairing { a: arrival(pairings, planned.a), b: arrival(pairings, planned.b) }
     if results[at] is some(entered) and next.fits(entered) { next.result = entered }
     pairings.push(next)

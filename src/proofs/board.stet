@@ -29,12 +29,8 @@ proof fn one_path(board: Board, seed: Size, first: Slot, second: Slot) {
     or moves_on_by(board, seed, first.at, :loser, second)
   decreases first.at + second.at
 
-  prove follows_links(board.bracket, board.pairings, first.at)
-  prove follows_links(board.bracket, board.pairings, second.at)
-
   if board.bracket.matches[second.at].source(second.side) is :earlier(at, _) {
     before = came_from(board, at, seed)
-    prove board.holds(before, seed)
     if before != first {
       if first.at <= at {
         one_path(board, seed, first, before)
@@ -57,8 +53,6 @@ proof fn starts_the_path(board: Board, seed: Size, slot: Slot) {
   claim slot == board.bracket.teams[seed].first_slot
     or slot.at > board.bracket.teams[seed].first_slot.at
   decreases slot.at
-
-  prove follows_links(board.bracket, board.pairings, slot.at)
 
   if board.bracket.matches[slot.at].source(slot.side) is :earlier(at, _) {
     starts_the_path(board, seed, came_from(board, at, seed))
@@ -109,8 +103,6 @@ proof fn same_until(before: Board, after: Board, at: Size) {
     and after.pairings[at].b == before.pairings[at].b
 
   if at > 0 { same_until(before, after, at - 1) }
-  prove follows_links(before.bracket, before.pairings, at)
-  prove follows_links(after.bracket, after.pairings, at)
 }
 
 spec fn fills_in(before: Occupant, after: Occupant) -> Bool {
@@ -130,9 +122,5 @@ proof fn only_fills_in(before: Board, after: Board, at: Size, count: Size) {
       and fills_in(before.pairings[other].b, after.pairings[other].b)
   }
 
-  if count > 0 {
-    only_fills_in(before, after, at, count - 1)
-    prove follows_links(before.bracket, before.pairings, count - 1)
-    prove follows_links(after.bracket, after.pairings, count - 1)
-  }
+  if count > 0 { only_fills_in(before, after, at, count - 1) }
 }
