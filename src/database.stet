@@ -103,5 +103,26 @@ pub Migrations is db.Schema {
             = (old.revision, old.match_code, old.winner, old.loser)
         """,
     ),
+    // Moving a row to another tournament would take it from this one, just as deleting it does.
+    db_rules.on_update(
+      "result_keeps_its_origin",
+      "result",
+      """
+        (new.tournament_id, new.entered_by, new.entered_at)
+          = (old.tournament_id, old.entered_by, old.entered_at)
+        """,
+    ),
+    db_rules.on_delete("ruling_is_kept", "ruling", "false"),
+    db_rules.on_update("ruling_is_final", "ruling", "false"),
+    db_rules.on_delete("bracket_is_kept", "bracket", "false"),
+    db_rules.on_delete("tournament_is_kept", "tournament", "false"),
+    db_rules.on_delete("account_is_kept", "account", "false"),
+    db_rules.on_update(
+      "start_is_final",
+      "tournament",
+      "old.started_at is null or new.started_at is not distinct from old.started_at",
+    ),
+    // If a revision came round again, a stale preview would pass for a fresh one.
+    db_rules.on_update("revision_never_falls", "tournament", "new.revision >= old.revision"),
   ]
 }

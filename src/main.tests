@@ -2,6 +2,7 @@
 import error
 import json
 import keys { FakeKeys }
+import sql
 import tasks
 import server/access_test { Customer }
 import server/db { Schema }
@@ -465,6 +466,72 @@ test "the record keeps undone results, with the ruling that undid them" {
         tx => tx.execute("update result set winner = 'KT' where match_code = 'W2'")
       ) fails _
     }
+  })
+}
+
+// No route sends these, so they go straight to the database. Naming the rule shows that it wasn't a
+// foreign key or a slip in the statement that refused it.
+fn expect_breaks(rule_name: Str, statement: sql.Statement) {
+  with db.Pool = db.new_pool(), Db = test_db.of_scene() {
+    _ = db.transaction(tx => tx.execute(statement)) catch e {
+      expect "{e}".contains(rule_name)
+      return
+    }
+  }
+
+  panic("the database took a statement that breaks a rule")
+}
+
+test "the database keeps the record, and a started tournament stays started" {
+  with_server(() => {
+    ann = add_person("ann", :organizer)
+    (cup, _, _) = (add_started(ann), add_started(ann), add_draft(ann))
+    expect ann.client.post("/tournaments", `{"name":"Empty"}`).status() == 201
+    _ = add_person("cho", :captain)
+    enter_all(ann.client, cup, "W1 T1 GEN, W2 HLE DK")
+    expect rule(ann.client, cup, "W1", 2).status() == 201
+
+    // No result refers to this copy of the ruling, so no foreign key keeps it.
+    with db.Pool = db.new_pool(), Db = test_db.of_scene() {
+      _ = db.transaction(tx => tx.execute("""
+        insert into ruling
+        select 2, revision, match_code, remedy, reason, voided, ruled_by from ruling
+        """))
+    }
+
+    expect_breaks("ruling_is_kept", "delete from ruling where tournament_id = 2")
+    expect_breaks("ruling_is_final", "update ruling set reason = 'Another'")
+    expect_breaks("ruling_is_final", "update ruling set voided = array['GF']")
+
+    expect_breaks("result_is_kept", "delete from result where match_code = 'W2'")
+    expect_breaks(
+      "result_keeps_its_origin",
+      "update result set tournament_id = 2 where match_code = 'W2'",
+    )
+    expect_breaks(
+      "result_keeps_its_origin",
+      "update result set entered_by = 1 where match_code = 'W2'",
+    )
+    expect_breaks(
+      "result_keeps_its_origin",
+      "update result set entered_at = 'epoch' where match_code = 'W2'",
+    )
+
+    expect_breaks("bracket_is_kept", "delete from bracket where tournament_id = 1")
+    expect_breaks("bracket_is_kept", "delete from bracket where tournament_id = 3")
+    expect_breaks("tournament_is_kept", "delete from tournament where name = 'Empty'")
+    expect_breaks("account_is_kept", "delete from account where name = 'cho'")
+
+    expect_breaks("start_is_final", "update tournament set started_at = null where id = 2")
+    expect_breaks("start_is_final", "update tournament set started_at = 'epoch' where id = 2")
+    expect_breaks("revision_never_falls", "update tournament set revision = 2 where id = 1")
+
+    // This refusal doesn't name its rule.
+    with db.Pool = db.new_pool(), Db = test_db.of_scene() {
+      expect db.transaction(tx => tx.execute("truncate bracket, result, ruling")) fails _
+    }
+
+    enter_all(ann.client, cup, "WF GEN HLE")
   })
 }
 
