@@ -10,6 +10,7 @@ import server/scenarios {
   Reply, TestClient, anonymous, as_user, becomes_true, day, kill, start, wait,
 }
 import server/test_db
+import server/two_worlds
 import ./plan { Plan }
 import ./samples { double_elimination, four_teams, plan_of }
 
@@ -541,7 +542,8 @@ fn set_up_organizer(name: Str) -> Customer {
   organizer = add_person(name, :organizer)
   referee = add_person("referee of {name}", :referee)
   captain = add_person("captain of {name}", :captain)
-  _ = add_draft(organizer, plan_of("{name}-one F.a, {name}-two F.b", "F 1 2"))
+  entries = "{name}-one W1.a, bye W1.b, {name}-two W2.a, bye W2.b"
+  _ = add_draft(organizer, plan_of(entries, double_elimination))
 
   cup = add_started(organizer)
   expect organizer.client.put("{cup}/referees/{referee.id}", "").status() == 204
@@ -575,6 +577,37 @@ test "each route keeps to its roles" {
   ])
 }
 
+test "nobody but its organizer saves a tournament's bracket, starts it, picks its referees or rules" {
+  with_server(() => {
+    (ann, bo) = (add_person("ann", :organizer), add_person("bo", :organizer))
+    (ryu, sol) = (add_person("ryu", :referee), add_person("sol", :referee))
+    others = [add_person("cho", :captain).client, ryu.client, sol.client, bo.client, admin()]
+    (draft, cup) = (add_draft(ann), add_started(ann))
+    enter_all(ann.client, cup, "W1 T1 GEN")
+    redrawn = json.encode(plan_of("T1 F.a, GEN F.b", "F 1 2"))
+    reads = ["", "/bracket", "/referees", "/results", "/rulings"]
+    for (path, refusal) in [(draft, 404), (cup, 403)] {
+      for id in [ryu.id, bo.id] {
+        expect ann.client.put("{path}/referees/{id}", "").status() == 204
+      }
+
+      before = reads.map(read => ann.client.get("{path}{read}").body)
+      for other in others {
+        expect other.put("{path}/bracket", redrawn).status() == refusal
+        expect other.post("{path}/start", "").status() == refusal
+        expect other.put("{path}/referees/{sol.id}", "").status() == refusal
+        expect other.delete("{path}/referees/{ryu.id}").status() == refusal
+        expect rule(other, path, "W1", 1).status() == refusal
+      }
+
+      expect reads.map(read => ann.client.get("{path}{read}").body) == before
+    }
+
+    expect ann.client.put("{draft}/bracket", redrawn).status() == 200
+    expect rule(ann.client, cup, "W1", 1).status() == 201
+  })
+}
+
 test "no read shows a draft to anyone but its organizer" {
   with_server(() => {
     (ann, ryu) = (add_person("ann", :organizer), add_person("ryu", :referee))
@@ -591,4 +624,44 @@ test "no read shows a draft to anyone but its organizer" {
 
     for read in reads { expect anonymous().get("{cup}{read}").status() == 401 }
   })
+}
+
+// The outsider is the most trusted that there can be: staff, and one of the draft's referees.
+test "no reply to anyone else depends on a draft's draw" {
+  set_time_limit(5m)
+  playable = json.encode(plan_of("T1 F.a, GEN F.b", "F 1 2"))
+  broken = json.encode(plan_of("DK G.a, bye G.a", "G 1 2"))
+
+  // The scene sends these itself, which is far quicker than two more worlds for each.
+  sent_in_scene = [
+    "PUT /tournaments/:id/bracket",
+    "POST /tournaments/:id/start",
+    "PUT /tournaments/:id/referees/:account_id",
+    "DELETE /tournaments/:id/referees/:account_id",
+    "POST /tournaments/:id/matches/:code/result",
+    "POST /tournaments/:id/matches/:code/ruling",
+  ]
+
+  two_worlds.run(with_server, worlds => {
+    (ann, outsider) = (add_person("ann", :organizer), admin())
+    cup = "/tournaments/{ann.client.post("/tournaments", `{"name":"Cup"}`).int_at("id")}"
+    expect ann.client.put("{cup}/referees/1", "").status() == 204
+    _ = worlds.secretly_either(
+      owner: ann.client,
+      outsiders: [outsider],
+      () => ann.client.put("{cup}/bracket", playable),
+      () => ann.client.put("{cup}/bracket", broken),
+    )
+
+    for read in ["matches/F/ruling", "meetings?team=T1&rival=GEN"] {
+      _ = outsider.get("{cup}/{read}")
+    }
+
+    _ = outsider.put("{cup}/bracket", playable)
+    _ = outsider.post("{cup}/start", "")
+    _ = outsider.put("{cup}/referees/{ann.id}", "")
+    _ = outsider.delete("{cup}/referees/1")
+    _ = enter(outsider, cup, "F T1 GEN")
+    _ = rule(outsider, cup, "F", 0)
+  }, except: sent_in_scene)
 }
