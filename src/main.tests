@@ -2,6 +2,7 @@
 import error
 import json
 import keys { FakeKeys }
+import random
 import sql
 import tasks
 import server/access_test { Customer }
@@ -11,8 +12,12 @@ import server/scenarios {
 }
 import server/test_db
 import server/two_worlds
+import ./bracket { Side }
+import ./model { Entry, Model, Ruling, ShownBoard }
 import ./plan { Plan }
-import ./samples { double_elimination, four_teams, plan_of }
+import ./ripple { Remedy }
+import ./samples { Pick, double_elimination, four_teams, picked_plan, plan_of }
+import ./views { MatchView, RippleView }
 
 with scenarios
 
@@ -404,6 +409,166 @@ test "a database failure while the plan is read isn't taken for a broken plan" {
     retrying = ann.client.with_header("idempotency-key", "ruling-1")
     _ = simulate(replay: "lost_reply(sql_reply, 6)", () => rule(retrying, cup, "W1", 3))
     expect rule(retrying, cup, "W1", 3).int_at("revision") == 4
+  })
+}
+
+// ## Runs of results and rulings
+
+// A step picks among the matches that allow it. An appeal is a ruling on the latest ruling's match.
+type Step = result(Pick, Side) | ruling(Pick, Remedy) | appeal(Remedy)
+type Steps = List<Step> where it.size <= 16
+type Shape = List<(Pick, Pick)> where it.size <= 7
+
+// What a ruling can come across that a run could easily miss.
+type Twist =
+  | played_match_voided
+  | bye_changed
+  | live_rematch_swapped
+  | played_rematch_swapped
+  | award_overturned
+
+data Run { client: TestClient, cup: Text, expected: Model, twists: Set<Twist> = Set() }
+
+// Takes each step in the server and in the model, and returns the twists that came up.
+fn expect_run_agrees(organizer: Person, drawn: Plan, steps: [Step]) -> Set<Twist> {
+  var run = Run {
+    client: organizer.client,
+    cup: add_started(organizer, drawn),
+    expected: Model { drawn },
+  }
+
+  for step in steps {
+    before = run.reload()
+    live = before.matches.filter(each => each.status is :live)
+    played = before.matches.filter(each => each.status is :played).map(each => each.code)
+    match step {
+      :result(pick, side) => if not live.is_empty() { run.enter(live[pick % live.size], side) }
+      :ruling(pick, remedy) => if not played.is_empty() {
+        run.rule(before, played[pick % played.size], remedy)
+      }
+      :appeal(remedy) => {
+        code = copy run.expected.rulings.last()?.match_code else continue
+        if played.has(code) { run.rule(before, code, remedy) }
+      }
+    }
+  }
+
+  _ = run.reload()
+  expect json.decode<List<Entry>>(run.client.get("{run.cup}/results?limit=100").json_at("items"))
+    == run.expected.entries
+  expect json.decode<List<Ruling>>(run.client.get("{run.cup}/rulings?limit=100").json_at("items"))
+    == run.expected.rulings
+  run.twists
+}
+
+fn Run.reload(self) -> ShownBoard {
+  shown = json.decode<ShownBoard>(@client.get("{@cup}/board").body)
+  expect shown == @expected.board()
+  shown
+}
+
+fn Run.enter(edit self, live: MatchView, winning_side: Side) {
+  (:team(a), :team(b)) = (live.a, live.b) else panic("a live match has two teams")
+  (winner, loser) = if winning_side is :a { (a, b) } else { (b, a) }
+  @expected.enter(live.code, winner, loser)
+  expect enter(@client, @cup, "{live.code} {winner} {loser}").int_at("revision")
+    == @expected.revision
+}
+
+fn Run.rule(edit self, before: ShownBoard, code: Str, remedy: Remedy) {
+  shown = @client.get("{@cup}/matches/{code}/ruling?remedy={remedy.name}")
+  ruled = rule(@client, @cup, code, shown.int_at("revision"), remedy.name)
+  expect ruled.status() == 201 and ruled.json_at("ripple") == shown.json_at("ripple")
+
+  preview = json.decode<RippleView>(shown.json_at("ripple"))
+  expect preview == @expected.rule(code, remedy)
+  after = @reload()
+  expect_as_previewed(before, preview, after)
+  @note_twists(before, preview, after)
+}
+
+// The board changed as the preview said and in no other way, except that teams may swap sides.
+fn expect_as_previewed(before: ShownBoard, preview: RippleView, after: ShownBoard) {
+  changes = [preview.overturned] + preview.voided + preview.changed
+  for at, was in before.matches {
+    now = after.matches[at]
+    if changes.first_where(change => change.before.code == was.code) is some(change) {
+      expect change.before == was and change.after == now and not preview.stands.has(was.code)
+    } else {
+      expect now == was or now == MatchView { ..was, a: was.b, b: was.a }
+      expect preview.stands.has(was.code) == (was.status is :live | :played)
+    }
+  }
+
+  for seed, was in before.teams {
+    now = after.teams[seed]
+    if preview.moves.first_where(moved => moved.name == was.name) is some(moved) {
+      expect moved.from == was.spot and moved.to == now.spot and now != was
+    } else {
+      expect now == was
+    }
+  }
+}
+
+fn Run.note_twists(edit self, before: ShownBoard, preview: RippleView, after: ShownBoard) {
+  if preview.voided.any(change => change.before.status is :played) {
+    @twists.add(:played_match_voided)
+  }
+
+  if preview.changed.any(change => change.before.status is :bye) { @twists.add(:bye_changed) }
+  for at, was in before.matches {
+    if preview.stands.has(was.code) and after.matches[at].a != was.a {
+      @twists.add(if was.status is :live { :live_rematch_swapped } else { :played_rematch_swapped })
+    }
+  }
+
+  // An award is the entry that has its ruling's revision.
+  for entry in @expected.entries {
+    if entry.match_code == preview.overturned.before.code
+        and entry.undone_by == after.revision
+        and @expected.rulings.any(earlier => earlier.revision == entry.revision) {
+      @twists.add(:award_overturned)
+    }
+  }
+}
+
+test "any run of results and rulings leaves the board that each preview showed" (
+  shape: Shape,
+  is_drawn_backward: Bool,
+  steps: Steps,
+) {
+  set_time_limit(5m)
+  var drawn = picked_plan(shape)
+  if is_drawn_backward { drawn.matches.reverse() }
+  with_server(() => {
+    _ = expect_run_agrees(add_person("ann", :organizer), drawn, steps)
+  })
+}
+
+fn random_step(edit rng: random.Rng) -> Step {
+  remedy: Remedy = if rng.below(4) == 0 { :replay } else { :award_to_loser }
+  match rng.below(10) {
+    0 => :appeal(remedy)
+    1 | 2 => :ruling(rng.below(35), remedy)
+    else => :result(rng.below(35), Side.all[rng.below(2)])
+  }
+}
+
+// Generated runs are mostly short. These share one database, and their codes and teams' names too.
+test "so do long runs, which between them have every twist" {
+  set_time_limit(5m)
+  with_server(() => {
+    ann = add_person("ann", :organizer)
+    var rng = random.new(1), twists = Set<Twist>()
+    for _ in 0..12 {
+      var drawn = picked_plan(
+        List<(Pick, Pick)>.filled_by(3 + rng.below(6), _ => (rng.below(35), rng.below(35)))
+      )
+      rng.shuffle(edit drawn.matches)
+      twists.add_all(expect_run_agrees(ann, drawn, List.filled_by(30, _ => random_step(edit rng))))
+    }
+
+    expect Twist.all.filter(twist => not twists.has(twist)) == []
   })
 }
 

@@ -1,0 +1,158 @@
+// A slow, plain tournament for the server to be compared with. It pushes names along the links of
+// the plan as it was drawn, and shares only the shapes of its replies with the program.
+import json { Json }
+import ./bracket { Side }
+import ./plan { Link, Plan, SlotName }
+import ./ripple { Remedy }
+import ./views { MatchChange, MatchView, OccupantView, RippleView, SpotView, TeamMove, TeamView }
+
+pub data Entry is Json {
+  revision: Int,
+  match_code: Text,
+  winner: Text,
+  loser: Text,
+  undone_by: Int? = none,
+}
+
+pub data Ruling is Json { revision: Int, match_code: Text, remedy: Remedy, voided: List<Text> }
+
+pub data Model {
+  drawn: Plan,
+  revision: Int = 0,
+  entries: List<Entry> = [],
+  rulings: List<Ruling> = [],
+}
+
+pub data ShownBoard is Json {
+  revision: Int,
+  is_finished: Bool,
+  teams: List<TeamView>,
+  matches: List<MatchView>,
+}
+
+pub fn Model.board(self) -> ShownBoard {
+  var seats = Map<SlotName, OccupantView>(), spots = Map<Text, SpotView>()
+  for team in @drawn.teams { seats[team.slot] = :team(team.name) }
+  for slot in @drawn.byes { seats[slot] = :bye }
+
+  var left = copy @drawn.matches, matches = List<MatchView>()
+  while left.find_where(each => slots_of(each.code).all(slot => seats.has(slot))) is some(next) {
+    planned = left.remove(next)
+    [a, b] = slots_of(planned.code).filter_map(slot => seats.get(slot)) else panic("it's seated")
+    shown = @match_between(planned.code, a, b)
+    for slot in slots_of(planned.code) {
+      if seats.get(slot) is some(:team(name)) {
+        spots[name] = if shown.status is :live { :live(slot) } else { :waiting(slot) }
+      }
+    }
+
+    (winner, loser) = winner_and_loser(shown)
+    for (link, sent) in [(planned.winner, winner), (planned.loser, loser)] {
+      match link {
+        :slot(slot) => seats[slot] = sent
+        :place(place) => if sent is :team(name) { spots[name] = :place(place) }
+      }
+    }
+
+    matches.push(shown)
+  }
+
+  teams = @drawn.teams.map(team => TeamView {
+    name: team.name,
+    spot: spots.get(team.name) else panic("every team is somewhere"),
+  })
+
+  is_finished = teams.all(team => team.spot is :place(_))
+  ShownBoard { revision: @revision, is_finished, teams, matches }
+}
+
+fn slots_of(code: Str) -> List<SlotName> { Side.all.map(side => SlotName { code, side }) }
+
+fn Model.match_between(self, code: Str, a: OccupantView, b: OccupantView) -> MatchView {
+  waiting = MatchView { code, status: :waiting, a, b, winner: none }
+  if [a, b].has(:bye) { return MatchView { ..waiting, status: :bye } }
+  if [a, b].has(:unknown) { return waiting }
+  for entry in @entries {
+    if entry.match_code == code
+        and entry.undone_by is none
+        and [a, b].has(:team(entry.winner))
+        and [a, b].has(:team(entry.loser)) {
+      return MatchView { ..waiting, status: :played, winner: entry.winner }
+    }
+  }
+
+  MatchView { ..waiting, status: :live }
+}
+
+fn winner_and_loser(shown: MatchView) -> (OccupantView, OccupantView) {
+  if shown.status is :waiting | :live { return (:unknown, :unknown) }
+  a_wins = shown.b is :bye or (shown.winner is some(name) and shown.a == :team(name))
+  if a_wins { (shown.a, shown.b) } else { (shown.b, shown.a) }
+}
+
+pub fn Model.enter(edit self, match_code: Str, winner: Str, loser: Str) {
+  @revision += 1
+  @entries.push(Entry { revision: @revision, match_code, winner, loser })
+}
+
+// Makes a ruling, and returns what its preview should have shown.
+pub fn Model.rule(edit self, match_code: Str, remedy: Remedy) -> RippleView {
+  before = @board()
+  disputed =
+    copy @entries.last_where(entry => entry.match_code == match_code) else panic("it's played")
+  @revision += 1
+  @undo(match_code)
+  if remedy is :award_to_loser {
+    @entries.push(Entry {
+      revision: @revision,
+      match_code,
+      winner: disputed.loser,
+      loser: disputed.winner,
+    })
+  }
+
+  report = difference(before, @board(), match_code)
+  voided = report.voided.map(change => change.before.code)
+  for code in voided { @undo(code) }
+  @rulings.push(Ruling { revision: @revision, match_code, remedy, voided })
+  report
+}
+
+fn Model.undo(edit self, code: Str) {
+  for edit entry in @entries {
+    if entry.match_code == code and entry.undone_by is none { entry.undone_by = @revision }
+  }
+}
+
+fn difference(before: ShownBoard, after: ShownBoard, disputed: Str) -> RippleView {
+  var others = List.filled_by(before.matches.size, at => MatchChange {
+    before: before.matches[at],
+    after: after.matches[at],
+  })
+
+  overturned = others.remove(
+    others.find_where(each => each.before.code == disputed) else panic("it's a match")
+  )
+  moves = List.filled_by(before.teams.size, seed => TeamMove {
+    name: before.teams[seed].name,
+    from: before.teams[seed].spot,
+    to: after.teams[seed].spot,
+  })
+
+  RippleView {
+    overturned,
+    voided: others.filter(each => had_begun(each) and not keeps_participants(each)),
+    changed: others.filter(each => not had_begun(each) and not keeps_participants(each)),
+    stands: others
+      .filter(each => had_begun(each) and keeps_participants(each))
+      .map(each => each.before.code),
+    moves: moves.filter(each => each.from != each.to),
+  }
+}
+
+fn had_begun(change: MatchChange) -> Bool { change.before.status is :live | :played }
+
+fn keeps_participants(change: MatchChange) -> Bool {
+  (was, now) = (change.before, change.after)
+  (now.a == was.a and now.b == was.b) or (now.a == was.b and now.b == was.a)
+}
