@@ -18,6 +18,28 @@ pub type Board { pub readonly bracket: Bracket, pub readonly pairings: List<Pair
     }
   }
 
+// A match's winner is in the slot that its winner link names, and its loser in the loser link's.
+pub proof fn each_takes_its_link(board: Board, at: Size) {
+  require at < board.pairings.size
+  claim if board.bracket.matches[at].winner_to is :slot(next) {
+    board.pairings[at].is_won_by(board.occupant_of(next))
+  }
+
+  claim if board.bracket.matches[at].loser_to is :slot(next) {
+    board.pairings[at].is_lost_by(board.occupant_of(next))
+  }
+}
+
+pub proof fn each_starts_in_its_slot(board: Board, seed: Size) {
+  require seed < board.bracket.teams.size
+  claim board.occupant_of(board.bracket.teams[seed].first_slot) == :team(seed)
+}
+
+pub spec fn Board.occupant_of(self, slot: Slot) -> Occupant {
+  current = @pairings.get(slot.at) else return :unknown
+  if slot.side is :a { current.a } else { current.b }
+}
+
 spec fn follows_links(bracket: Bracket, pairings: [Pairing], at: Int) -> Bool {
   0 <= at < pairings.size
     and at < bracket.matches.size

@@ -20,6 +20,13 @@ pub fn Pairing.occupant(self, side: Side) -> Occupant {
 }
 
 pub fn Pairing.status(self) -> Status {
+  claim match result {
+    :played => @result is not none
+    :live => @result is none and @a is :team(_) and @b is :team(_)
+    :bye => @result is none and (@a is :bye or @b is :bye)
+    :waiting => @result is none and (@a is :unknown or @b is :unknown) and @a != :bye and @b != :bye
+  }
+
   if @result is not none { return :played }
   if @a is :bye or @b is :bye { return :bye }
   if @a is :unknown or @b is :unknown { :waiting } else { :live }
@@ -36,6 +43,8 @@ pub fn Pairing.fits(self, entered: Result) -> Bool {
 
 // A bye always loses, so it moves on at once, even before its opponent is known.
 pub fn Pairing.sends(self, outcome: Outcome) -> Occupant {
+  claim if outcome is :winner { @is_won_by(result) } else { @is_lost_by(result) }
+
   (winner, loser): (Occupant, Occupant) = if @result is some(entered) {
     (:team(entered.winner), :team(entered.loser))
   } else if @a is :bye {
@@ -49,5 +58,21 @@ pub fn Pairing.sends(self, outcome: Outcome) -> Occupant {
   match outcome {
     :winner => winner
     :loser => loser
+  }
+}
+
+// Without a result, only a bye's opponent wins.
+pub spec fn Pairing.is_won_by(self, occupant: Occupant) -> Bool {
+  if @result is some(entered) { return occupant == :team(entered.winner) }
+  if @a != :bye and @b != :bye { return occupant is :unknown }
+  (@a, @b) == (occupant, Occupant.bye) or (@a, @b) == (Occupant.bye, occupant)
+}
+
+// Without a result, only a bye loses.
+pub spec fn Pairing.is_lost_by(self, occupant: Occupant) -> Bool {
+  match occupant {
+    :team(seed) => @result is some(entered) and entered.loser == seed
+    :bye => @result is none and (@a is :bye or @b is :bye)
+    :unknown => @result is none and @a != :bye and @b != :bye
   }
 }
