@@ -36,6 +36,8 @@ pub type Bracket { pub readonly teams: List<Team>, pub readonly matches: List<Ma
 
 // Returns none if a link is broken, or leads back to the same match or an earlier one.
 pub fn Bracket.of(take teams: List<Team>, take matches: List<Match>) -> Bracket? {
+  claim if result is some(made) { made.teams == teams and made.matches == matches }
+
   for seed in 0..teams.size {
     if not is_seeded(teams, matches, seed) { return none }
   }

@@ -1,5 +1,7 @@
 // A bracket as its organizer draws it. A plan may be unfinished or wrong, and is only played once
 // it has been turned into a Bracket.
+part proofs/plan
+
 import json { Json }
 import unicode
 import ./bracket { Bracket, Destination, Match, Outcome, Place, Side, Slot, Source, Team }
@@ -61,6 +63,8 @@ pub fn Plan.problems(self) -> List<Problem> {
 
 // The bracket keeps the plan's order of matches, except that each comes after those that feed it.
 pub fn Plan.to_bracket(self) -> Bracket {
+  claim if succeeds { @is_played_as(result) }
+
   var problems = naming_problems(self)
   positions = positions_of(@matches)
 
@@ -90,7 +94,99 @@ pub fn Plan.to_bracket(self) -> Bracket {
   }
 
   if not problems.is_empty() { fail Unplayable { problems } }
+  proof has_no_repeats(order)
   wire(Plan { ..self, matches: order.map(at => @matches[at]) })
+}
+
+// The bracket has the plan's teams, matches, links and byes, and no others.
+pub spec fn Plan.is_played_as(self, playable: Bracket) -> Bool {
+  has_teams(playable, @teams) and has_matches(playable, @matches) and has_byes(playable, @byes)
+}
+
+spec fn has_teams(playable: Bracket, drawn: [PlannedTeam]) -> Bool {
+  playable.teams.size == drawn.size and every seed, team in playable.teams {
+    team.name == drawn[seed].name and is_slot_named(playable, team.first_slot, drawn[seed].slot)
+  }
+}
+
+spec fn has_matches(playable: Bracket, drawn: [PlannedMatch]) -> Bool {
+  matches = playable.matches
+  (every planned in drawn {
+    any each in matches { is_as_planned(playable, each, planned) }
+  })
+    and (every each in matches {
+      any planned in drawn { is_as_planned(playable, each, planned) }
+    })
+    and every at in 0..matches.size {
+      every other in 0..at { matches[other].code != matches[at].code }
+    }
+}
+
+spec fn has_byes(playable: Bracket, drawn: [SlotName]) -> Bool {
+  every each in playable.matches {
+    (each.a is :bye) == (any slot in drawn { slot.code == each.code and slot.side is :a })
+      and (each.b is :bye) == (any slot in drawn { slot.code == each.code and slot.side is :b })
+  }
+}
+
+spec fn is_as_planned(playable: Bracket, wired: Match, planned: PlannedMatch) -> Bool {
+  wired.code == planned.code
+    and leads_as_drawn(playable, wired.winner_to, planned.winner)
+    and leads_as_drawn(playable, wired.loser_to, planned.loser)
+}
+
+spec fn leads_as_drawn(playable: Bracket, destination: Destination, link: Link) -> Bool {
+  match link {
+    :slot(name) => destination is :slot(slot) and is_slot_named(playable, slot, name)
+    :place(place) => destination == :place(place)
+  }
+}
+
+spec fn is_slot_named(playable: Bracket, slot: Slot, name: SlotName) -> Bool {
+  slot.at < playable.matches.size
+    and playable.matches[slot.at].code == name.code
+    and slot.side == name.side
+}
+
+// So in a plan that's played, something is sent to every slot.
+pub proof fn no_slot_is_unfilled(
+  drawn: Plan,
+  playable: Bracket,
+  planned: PlannedMatch,
+  slot: SlotName,
+) {
+  require drawn.is_played_as(playable), drawn.matches.has(planned), slot.code == planned.code
+  claim drawn.byes.has(slot)
+    or drawn.teams.any(team => team.slot == slot)
+    or drawn.matches.any(each => each.winner == :slot(slot) or each.loser == :slot(slot))
+
+  at = position_in(playable, planned)
+  prove 0 <= at < playable.matches.size and playable.matches[at].code == slot.code
+  match playable.matches[at].source(slot.side) {
+    :seed(seed) => { prove drawn.teams[seed].slot == slot }
+    :bye => { prove drawn.byes.has(slot) }
+    :earlier(from, _) => {
+      prove any each in drawn.matches { is_as_planned(playable, playable.matches[from], each) }
+    }
+  }
+}
+
+// Nor does any path along its links come back to where it began.
+pub proof fn no_path_is_a_loop(drawn: Plan, playable: Bracket, path: [PlannedMatch]) {
+  require drawn.is_played_as(playable), drawn.has_path(path), path.size >= 2
+  claim path[0] != path[path.size - 1]
+
+  path_leads_forward(drawn, playable, path, path.size - 1)
+}
+
+pub spec fn Plan.has_path(self, path: [PlannedMatch]) -> Bool {
+  (every planned in path { @matches.has(planned) })
+    and every step in 1..path.size { path[step - 1].feeds(path[step]) }
+}
+
+spec fn PlannedMatch.feeds(self, next: PlannedMatch) -> Bool {
+  (@winner is :slot(won) and won.code == next.code)
+    or (@loser is :slot(lost) and lost.code == next.code)
 }
 
 fn naming_problems(plan: Plan) -> List<Problem> {
@@ -112,17 +208,41 @@ fn naming_problems(plan: Plan) -> List<Problem> {
 }
 
 fn positions_of(matches: [PlannedMatch]) -> Map<Text, Size> {
+  claim every code, at in result { at < matches.size and matches[at].code == code }
+  claim result.size < matches.size or has_distinct_codes(matches)
+
   var positions = Map<Text, Size>()
-  for at, planned in matches { positions[planned.code] = at }
+  for at, planned in matches {
+    invariant every code, found in positions { found < at and matches[found].code == code }
+    invariant every other in 0..at { positions.has(matches[other].code) }
+    invariant positions.size <= at and (positions.size < at or has_distinct_codes(matches[..at]))
+
+    positions[planned.code] = at
+  }
+
   positions
 }
 
 // Returns all that the plan sends to each slot that it names.
 fn feeds_of(plan: Plan) -> Map<SlotName, List<Source>> {
+  claim every slot: SlotName { is_fed_a_bye(result, slot) == plan.byes.has(slot) }
+
   var feeds = Map<SlotName, List<Source>>()
-  for seed, team in plan.teams { feeds.get_or_insert(team.slot, []).push(:seed(seed)) }
-  for slot in plan.byes { feeds.get_or_insert(slot, []).push(:bye) }
+  for seed, team in plan.teams {
+    invariant every each: SlotName { not is_fed_a_bye(feeds, each) }
+
+    feeds.get_or_insert(team.slot, []).push(:seed(seed))
+  }
+
+  for index, slot in plan.byes {
+    invariant every each: SlotName { is_fed_a_bye(feeds, each) == plan.byes[..index].has(each) }
+
+    feeds.get_or_insert(slot, []).push(:bye)
+  }
+
   for at, planned in plan.matches {
+    invariant every each: SlotName { is_fed_a_bye(feeds, each) == plan.byes.has(each) }
+
     if planned.winner is :slot(slot) { feeds.get_or_insert(slot, []).push(:earlier(at, :winner)) }
     if planned.loser is :slot(slot) { feeds.get_or_insert(slot, []).push(:earlier(at, :loser)) }
   }
@@ -139,6 +259,11 @@ fn PlannedMatch.next_codes(self) -> List<Text> {
 
 // The plan has no problems, and its matches are in playing order.
 fn wire(plan: Plan) -> Bracket {
+  claim has_teams(result, plan.teams)
+  claim has_byes(result, plan.byes)
+  claim result.matches.size == plan.matches.size
+  claim every at, each in result.matches { is_as_planned(result, each, plan.matches[at]) }
+
   positions = positions_of(plan.matches)
   feeds = feeds_of(plan)
   teams = plan.teams.map(team => Team { name: team.name, first_slot: team.slot.among(positions) })
