@@ -168,4 +168,16 @@ pub fn Board.spot_of(self, seed: Size) -> Spot {
   }
 }
 
-pub fn Board.is_finished(self) -> Bool { @pairings.all(each => each.status() is :played | :bye) }
+pub fn Board.is_finished(self) -> Bool {
+  // Once it's finished, every team has its place. Until then, there's always a match to play.
+  claim if result {
+    every seed: Size {
+      every slot: Slot { not @occupies(seed, :in_slot(slot)) }
+    }
+  }
+
+  claim result or any each in @pairings { each.status() is :live }
+
+  proof none_waits_forever(self, @pairings.size)
+  @pairings.all(each => each.status() is :played | :bye)
+}

@@ -24,6 +24,13 @@ pub fn add_routes(edit router: http.Router<Text>) {
 data SavedResult is Row { match_code: Text, winner: Text, loser: Text }
 
 pub fn load_board(edit tx: Tx, viewer: Viewer) -> Board {
+  // What's played is the plan that this tournament has saved.
+  claim if succeeds {
+    any tournaments.load_plan(_, whose) returned drawn {
+      whose == viewer and drawn.is_played_as(result.bracket)
+    }
+  }
+
   if viewer.tournament.started_at is none {
     fail error.conflict("The tournament hasn't started.", code: "not_started")
   }
@@ -63,7 +70,19 @@ data BoardView is Json {
   matches: List<MatchView>,
 }
 
+spec fn BoardView.shows(self, played: Board) -> Bool {
+  @is_finished == played.is_finished()
+    and @teams.size == played.bracket.teams.size
+    and @matches.size == played.pairings.size
+    and (every seed, team in @teams { team.shows(played, seed) })
+    and every at, each in @matches { each.shows(played, at) }
+}
+
 fn show_board(viewer: Viewer, edit tx: Tx) -> BoardView {
+  claim if succeeds {
+    any load_board(_, _) returned played { result.shows(played) }
+  }
+
   played = load_board(edit tx, viewer)
   BoardView {
     revision: viewer.tournament.revision,

@@ -1,6 +1,6 @@
 // A board as callers see it, with names in place of positions.
 import json { Json }
-import ./board { Board }
+import ./board { Board, Spot }
 import ./pairing { Occupant, Status }
 import ./plan { SlotName }
 import ./ripple { Ripple }
@@ -19,6 +19,8 @@ pub type SpotView = waiting(SlotName) | live(SlotName) | place(Int)
 pub data TeamView is Json { name: Text, spot: SpotView }
 
 pub fn match_view(played: Board, at: Size) -> MatchView {
+  claim result.shows(played, at)
+
   current = played.pairings[at]
   MatchView {
     code: played.bracket.matches[at].code,
@@ -27,6 +29,30 @@ pub fn match_view(played: Board, at: Size) -> MatchView {
     b: occupant_view(played, current.b),
     winner: current.result.map(entered => played.bracket.teams[entered.winner].name),
   }
+}
+
+pub spec fn MatchView.shows(self, played: Board, at: Int) -> Bool {
+  current = played.pairings.get(at) else return false
+  @code == played.bracket.matches[at].code
+    and @status == current.status()
+    and @a.shows(played, current.a)
+    and @b.shows(played, current.b)
+    and match current.result {
+      some(entered) => @winner is some(name) and is_name_of(played, entered.winner, name)
+      none => @winner is none
+    }
+}
+
+spec fn OccupantView.shows(self, played: Board, occupant: Occupant) -> Bool {
+  match self {
+    :team(name) => occupant is :team(seed) and is_name_of(played, seed, name)
+    :bye => occupant is :bye
+    :unknown => occupant is :unknown
+  }
+}
+
+spec fn is_name_of(played: Board, seed: Int, name: Text) -> Bool {
+  played.bracket.teams.get(seed) is some(team) and team.name == name
 }
 
 fn occupant_view(played: Board, occupant: Occupant) -> OccupantView {
@@ -38,10 +64,49 @@ fn occupant_view(played: Board, occupant: Occupant) -> OccupantView {
 }
 
 pub fn team_view(played: Board, seed: Size) -> TeamView {
+  claim result.shows(played, seed)
+
   TeamView { name: played.bracket.teams[seed].name, spot: spot_view(played, seed) }
 }
 
+pub spec fn TeamView.shows(self, played: Board, seed: Size) -> Bool {
+  is_name_of(played, seed, @name) and @spot.shows(played, seed)
+}
+
+// A team occupies exactly one spot, as `Board.spot_of` claims.
+spec fn SpotView.shows(self, played: Board, seed: Size) -> Bool {
+  any spot: Spot { played.occupies(seed, spot) and @names(played, spot) }
+}
+
+// A team's match is live if its opponent is known, and the team is waiting if not.
+spec fn SpotView.names(self, played: Board, spot: Spot) -> Bool {
+  match spot {
+    :in_slot(slot) => {
+      planned = played.bracket.matches.get(slot.at) else return false
+      opponent = if slot.side is :a {
+        played.pairings[slot.at].b
+      } else {
+        played.pairings[slot.at].a
+      }
+
+      match self {
+        :live(name) => name.code == planned.code and name.side == slot.side and opponent is :team(_)
+        :waiting(name) =>
+          name.code == planned.code and name.side == slot.side and opponent is :unknown
+        :place(_) => false
+      }
+    }
+    :placed(at, outcome) => {
+      planned = played.bracket.matches.get(at) else return false
+      link = if outcome is :winner { planned.winner_to } else { planned.loser_to }
+      self is :place(shown) and link is :place(place) and shown == place
+    }
+  }
+}
+
 fn spot_view(played: Board, seed: Size) -> SpotView {
+  claim result.shows(played, seed)
+
   match played.spot_of(seed) {
     :in_slot(slot) => {
       name = SlotName { code: played.bracket.matches[slot.at].code, side: slot.side }

@@ -124,3 +124,13 @@ proof fn only_fills_in(before: Board, after: Board, at: Size, count: Size) {
 
   if count > 0 { only_fills_in(before, after, at, count - 1) }
 }
+
+// A participant is only unknown while an earlier match is live.
+proof fn none_waits_forever(board: Board, count: Size) {
+  require count <= board.pairings.size
+  claim (any at in 0..count { board.pairings[at].status() is :live }) or every at in 0..count {
+    board.pairings[at].a != :unknown and board.pairings[at].b != :unknown
+  }
+
+  if count > 0 { none_waits_forever(board, count - 1) }
+}
