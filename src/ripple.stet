@@ -19,6 +19,8 @@ pub type Effect =
 pub data Ripple { after: Board, effects: List<Effect> }
 
 pub fn Ripple.matches_that(self, wanted: Effect) -> List<Size> {
+  claim result == range_list(0, @effects.size).filter(at => @effects[at] == wanted)
+
   var found = List<Size>()
   for at, effect in @effects {
     if effect == wanted { found.push(at) }
@@ -29,6 +31,36 @@ pub fn Ripple.matches_that(self, wanted: Effect) -> List<Size> {
 
 pub fn Ripple.codes_of(self, wanted: Effect) -> List<Text> {
   @matches_that(wanted).map(at => @after.bracket.matches[at].code)
+}
+
+// The effects are those of a ruling on this match.
+pub spec fn Ripple.is_of(self, before: Board, disputed: Size) -> Bool {
+  @effects.size == before.pairings.size
+    and @after.bracket == before.bracket
+    and @effects.get(disputed) == :overturned
+    and every at, effect in @effects {
+      at == disputed or describes(effect, before.pairings[at], @after.pairings[at])
+    }
+}
+
+// This goes by the two boards alone, and not by the effects that were worked out.
+pub spec fn others_that(wanted: Effect, before: Board, after: Board, disputed: Size) -> [Int] {
+  range_list(0, before.pairings.size).filter(at => {
+    at != disputed
+      and after.pairings.get(at) is some(now)
+      and describes(wanted, before.pairings[at], now)
+  })
+}
+
+pub proof fn effects_pick_out_the_others(
+  outcome: Ripple,
+  before: Board,
+  disputed: Size,
+  wanted: Effect,
+) {
+  require outcome.is_of(before, disputed), wanted != :overturned
+  claim range_list(0, outcome.effects.size).filter(at => outcome.effects[at] == wanted)
+    == others_that(wanted, before, outcome.after, disputed)
 }
 
 pub data NotPlayed {}

@@ -30,9 +30,23 @@ data Report is Json { revision: Int, ripple: RippleView }
 Report is row_ids.Searchable { skip ripple }
 
 fn preview(viewer: Viewer, edit tx: Tx, code: Str, proposal: Proposal) -> Report {
+  claim if succeeds { result.revision == viewer.tournament.revision }
+  claim if succeeds { reports_the_ruling(result.ripple, code, proposal.remedy) }
+
   before = play.load_board(edit tx, viewer)
   outcome = ripple_of(before, play.match_in_path(before, code), proposal.remedy)
   Report { revision: viewer.tournament.revision, ripple: views.ripple_view(before, outcome) }
+}
+
+// It shows what this remedy for this match does to the board that was loaded.
+spec fn reports_the_ruling(shown: RippleView, code: Str, asked: Remedy) -> Bool {
+  any ripple.overturn(before, at, remedy) returned outcome {
+    (any play.load_board(_, _) returned loaded { loaded == before })
+      and before.bracket.matches.get(at) is some(disputed)
+      and disputed.code == code
+      and remedy == asked
+      and shown.shows(before, outcome.after, at)
+  }
 }
 
 type Reason = Text where 1 <= it.char_count() <= 2_000
@@ -42,6 +56,8 @@ type Reason = Text where 1 <= it.char_count() <= 2_000
 data NewRuling is Json { remedy: Remedy, reason: Reason, revision: Int }
 
 fn rule(viewer: Viewer, edit tx: Tx, code: Str, new: NewRuling) -> Created<Report> {
+  claim if succeeds { reports_the_ruling(result.value.ripple, code, new.remedy) }
+
   organizer = viewer.lock_as_organizer(edit tx)
   before = play.load_board(edit tx, organizer.viewer)
   at = play.match_in_path(before, code)

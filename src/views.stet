@@ -3,7 +3,7 @@ import json { Json }
 import ./board { Board, Spot }
 import ./pairing { Occupant, Status }
 import ./plan { SlotName }
-import ./ripple { Ripple }
+import ./ripple { Ripple, others_that }
 
 pub type OccupantView = team(Text) | bye | unknown
 
@@ -74,8 +74,9 @@ pub spec fn TeamView.shows(self, played: Board, seed: Size) -> Bool {
 }
 
 // A team occupies exactly one spot, as `Board.spot_of` claims.
-spec fn SpotView.shows(self, played: Board, seed: Size) -> Bool {
-  any spot: Spot { played.occupies(seed, spot) and @names(played, spot) }
+spec fn SpotView.shows(self, played: Board, seed: Int) -> Bool {
+  0 <= seed < played.bracket.teams.size
+    and any spot: Spot { played.occupies(seed, spot) and @names(played, spot) }
 }
 
 // A team's match is live if its opponent is known, and the team is waiting if not.
@@ -106,6 +107,9 @@ spec fn SpotView.names(self, played: Board, spot: Spot) -> Bool {
 
 fn spot_view(played: Board, seed: Size) -> SpotView {
   claim result.shows(played, seed)
+  claim every other: SpotView {
+    if other.shows(played, seed) { other == result }
+  }
 
   match played.spot_of(seed) {
     :in_slot(slot) => {
@@ -132,8 +136,18 @@ pub data RippleView is Json {
 }
 
 pub fn ripple_view(before: Board, outcome: Ripple) -> RippleView {
+  claim every at: Size {
+    if outcome.is_of(before, at) { result.shows(before, outcome.after, at) }
+  } by {
+    ripple.effects_pick_out_the_others(outcome, before, at, :voided)
+    ripple.effects_pick_out_the_others(outcome, before, at, :changed)
+    ripple.effects_pick_out_the_others(outcome, before, at, :stands)
+  }
+
   var moves = List<TeamMove>()
   for seed, team in before.bracket.teams {
+    invariant lists_moves(moves, before, outcome.after, seed)
+
     (from, to) = (spot_view(before, seed), spot_view(outcome.after, seed))
     if from != to { moves.push(TeamMove { name: team.name, from, to }) }
   }
@@ -146,6 +160,42 @@ pub fn ripple_view(before: Board, outcome: Ripple) -> RippleView {
     stands: outcome.codes_of(:stands),
     moves,
   }
+}
+
+// Each list has just the matches or the teams that it should, once each and in the board's order.
+pub spec fn RippleView.shows(self, before: Board, after: Board, disputed: Size) -> Bool {
+  standing = others_that(:stands, before, after, disputed)
+  @overturned.shows(before, after, disputed)
+    and lists_changes(@voided, before, after, others_that(:voided, before, after, disputed))
+    and lists_changes(@changed, before, after, others_that(:changed, before, after, disputed))
+    and @stands.size == standing.size
+    and (every index, at in standing {
+      before.bracket.matches.get(at) is some(planned) and @stands[index] == planned.code
+    })
+    and lists_moves(@moves, before, after, before.bracket.teams.size)
+}
+
+spec fn lists_changes(listed: [MatchChange], before: Board, after: Board, wanted: [Int]) -> Bool {
+  listed.size == wanted.size
+    and every index, at in wanted { listed[index].shows(before, after, at) }
+}
+
+spec fn MatchChange.shows(self, before: Board, after: Board, at: Int) -> Bool {
+  @before.shows(before, at) and @after.shows(after, at)
+}
+
+// Of the first `count` teams, these are the ones whose spots aren't shown alike on both boards.
+spec fn lists_moves(listed: [TeamMove], before: Board, after: Board, count: Int) -> Bool {
+  moved = range_list(0, count).filter(seed => not stays(before, after, seed))
+  listed.size == moved.size and every index, seed in moved {
+    is_name_of(before, seed, listed[index].name)
+      and listed[index].from.shows(before, seed)
+      and listed[index].to.shows(after, seed)
+  }
+}
+
+spec fn stays(before: Board, after: Board, seed: Int) -> Bool {
+  any spot: SpotView { spot.shows(before, seed) and spot.shows(after, seed) }
 }
 
 fn match_change(before: Board, after: Board, at: Size) -> MatchChange {
