@@ -12,10 +12,18 @@ import ./access { Role }
 import ./accounts
 import ./database
 import ./history
+import ./plan
 import ./play
 import ./referees
 import ./rulings
 import ./tournaments
+
+// No route starts a tournament unless its saved plan, read in the same transaction, can be played.
+claim before access.Organizer.start(organizer) inside db.change {
+  any tournaments.load_plan(_, whose) returned saved {
+    whose == organizer.viewer and any plan.Plan.to_bracket(drawn) returned _ { drawn == saved }
+  }
+}
 
 fn add_routes(edit router: http.Router<Text>) {
   accounts.add_routes(edit router)

@@ -122,6 +122,16 @@ data NewResult is Json { winner: Name, loser: Name }
 data Entered is Json { revision: Int }
 
 fn enter_result(viewer: Viewer, edit tx: Tx, code: Str, new: NewResult) -> Created<Entered> {
+  // The board is read under the lock, and only a result that it took is saved.
+  claim before load_board(_, _) { Viewer.lock_as_official returned _ }
+  claim before save_result(_, _, _, saved, saved_at) {
+    any Board.enter(from, taken_at, _) returned taken {
+      taken == saved
+        and taken_at == saved_at
+        and any load_board(_, _) returned loaded { loaded == from }
+    }
+  }
+
   official = viewer.lock_as_official(edit tx)
   played = load_board(edit tx, official.viewer)
   at = match_in_path(played, code)

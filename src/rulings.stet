@@ -58,6 +58,15 @@ data NewRuling is Json { remedy: Remedy, reason: Reason, revision: Int }
 fn rule(viewer: Viewer, edit tx: Tx, code: Str, new: NewRuling) -> Created<Report> {
   claim if succeeds { reports_the_ruling(result.value.ripple, code, new.remedy) }
 
+  // It's only made at the revision that was previewed, which is read under the lock.
+  claim if succeeds {
+    any Viewer.lock_as_organizer(_, _) returned held {
+      held.viewer.tournament.revision == new.revision
+    }
+  }
+
+  claim before play.load_board(_, _) { Viewer.lock_as_organizer returned _ }
+
   organizer = viewer.lock_as_organizer(edit tx)
   before = play.load_board(edit tx, organizer.viewer)
   at = play.match_in_path(before, code)
