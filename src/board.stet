@@ -124,6 +124,13 @@ pub fn Board.enter(self, at: Size, entered: Result) -> Board {
   after
 }
 
+// More results can lead to that board, with no ruling.
+pub spec fn Board.can_become(self, future: Board) -> Bool {
+  future.bracket == @bracket and every at, each in @pairings {
+    each.result is none or future.pairings[at].result == each.result
+  }
+}
+
 // A team is in a slot of a match that's waiting or live, or was placed by the last that it was in.
 pub type Spot = in_slot(Slot) | placed(Size, Outcome)
 

@@ -4,6 +4,8 @@
 // they have routes to it that share no match on the way. By Menger's theorem, such routes exist
 // unless all routes from either team pass through one point, a bottleneck. This finds each match's
 // earliest bottleneck in one pass.
+part proofs/meetings
+
 import ./board { Board }
 import ./bracket { Outcome, Side, Slot }
 
@@ -14,12 +16,32 @@ type Bottleneck = spot_of(Size) | meeting(Size)
 pub fn next_meetings(played: Board, team: Size, rival: Size) -> List<Size> {
   require team < played.bracket.teams.size, rival < played.bracket.teams.size, team != rival
 
-  var routes = Map<Slot, Bottleneck>(), found = List<Size>()
-  for seed in [team, rival] {
-    if played.spot_of(seed) is :in_slot(slot) { routes[slot] = :spot_of(seed) }
+  // However the rest is played, if they meet again, the first such match is listed.
+  claim every future: Board {
+    every at: Size {
+      if next_meet_in(played, future, team, rival, at) { result.has(at) }
+    }
+  } by {
+    no_meeting_is_missed(Rivalry { played, team, rival }, future)
   }
 
+  spec rivalry = Rivalry { played, team, rival }
+  var routes = Map<Slot, Bottleneck>(), found = List<Size>()
+  if played.spot_of(team) is :in_slot(slot) { routes[slot] = :spot_of(team) }
+  if played.spot_of(rival) is :in_slot(slot) { routes[slot] = :spot_of(rival) }
+
   for at, planned in played.bracket.matches {
+    invariant every slot: Slot {
+      routes.get(slot) == if rivalry.is_reached(slot, at) { rivalry.bottleneck(slot) } else { none }
+    }
+
+    invariant every other: Size {
+      found.has(other) == (other < at and rivalry.is_listed(other))
+    }
+
+    proof route_is_open(rivalry, Slot { at, side: :a })
+    proof route_is_open(rivalry, Slot { at, side: :b })
+
     into_a = routes.get(Slot { at, side: :a })
     into_b = routes.get(Slot { at, side: :b })
     var onward = into_a else into_b else continue
@@ -37,4 +59,19 @@ pub fn next_meetings(played: Board, team: Size, rival: Size) -> List<Size> {
   }
 
   found
+}
+
+// In this future, it's the first match between the two that hadn't been played yet.
+pub spec fn next_meet_in(played: Board, future: Board, team: Size, rival: Size, at: Int) -> Bool {
+  played.can_become(future)
+    and meet_in(played, future, team, rival, at)
+    and every earlier in 0..at { not meet_in(played, future, team, rival, earlier) }
+}
+
+spec fn meet_in(played: Board, future: Board, team: Size, rival: Size, at: Int) -> Bool {
+  played.pairings.get(at) is some(now)
+    and now.result is none
+    and future.pairings.get(at) is some(then)
+    and ((then.a == :team(team) and then.b == :team(rival))
+      or (then.a == :team(rival) and then.b == :team(team)))
 }

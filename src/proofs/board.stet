@@ -125,6 +125,17 @@ proof fn only_fills_in(before: Board, after: Board, at: Size, count: Size) {
   if count > 0 { only_fills_in(before, after, at, count - 1) }
 }
 
+// So do any number of results.
+pub proof fn future_only_fills_in(before: Board, after: Board, count: Int) {
+  require before.can_become(after), 0 <= count <= before.pairings.size
+  claim every at in 0..count {
+    fills_in(before.pairings[at].a, after.pairings[at].a)
+      and fills_in(before.pairings[at].b, after.pairings[at].b)
+  }
+
+  if count > 0 { future_only_fills_in(before, after, count - 1) }
+}
+
 // A participant is only unknown while an earlier match is live.
 proof fn none_waits_forever(board: Board, count: Size) {
   require count <= board.pairings.size
