@@ -25,6 +25,15 @@ pub fn next_meetings(played: Board, team: Size, rival: Size) -> List<Size> {
     no_meeting_is_missed(Rivalry { played, team, rival }, future)
   }
 
+  // And for each that's listed, some way of playing the rest has them next meet there.
+  claim every at in result {
+    any future: Board { next_meet_in(played, future, team, rival, at) }
+  } by {
+    listed_meeting_can_happen(Rivalry { played, team, rival }, at)
+  }
+
+  claim every index in 1..result.size { result[index - 1] < result[index] }
+
   spec rivalry = Rivalry { played, team, rival }
   var routes = Map<Slot, Bottleneck>(), found = List<Size>()
   if played.spot_of(team) is :in_slot(slot) { routes[slot] = :spot_of(team) }

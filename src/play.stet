@@ -102,6 +102,18 @@ data MeetingsView is Json {
 }
 
 fn show_meetings(viewer: Viewer, edit tx: Tx, asked: Rivals) -> MeetingsView {
+  claim if succeeds {
+    any meetings.next_meetings(loaded, one, other) returned found {
+      (any load_board(_, _) returned saved { saved == loaded })
+        and loaded.bracket.team_called(asked.team) == one
+        and loaded.bracket.team_called(asked.rival) == other
+        and result.team.shows(loaded, one)
+        and result.rival.shows(loaded, other)
+        and result.meetings.size == found.size
+        and every index, at in found { result.meetings[index].shows(loaded, at) }
+    }
+  }
+
   played = load_board(edit tx, viewer)
   team = team_in_field(played, "team", asked.team)
   rival = team_in_field(played, "rival", asked.rival)

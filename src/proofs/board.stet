@@ -137,11 +137,60 @@ pub proof fn future_only_fills_in(before: Board, after: Board, count: Int) {
 }
 
 // A participant is only unknown while an earlier match is live.
-proof fn none_waits_forever(board: Board, count: Size) {
+pub proof fn none_waits_forever(board: Board, count: Size) {
   require count <= board.pairings.size
   claim (any at in 0..count { board.pairings[at].status() is :live }) or every at in 0..count {
     board.pairings[at].a != :unknown and board.pairings[at].b != :unknown
   }
 
   if count > 0 { none_waits_forever(board, count - 1) }
+}
+
+// A team that's in a live match isn't in any later one.
+pub proof fn goes_no_further(board: Board, seed: Size, at: Size, other: Slot) {
+  require at < board.pairings.size, board.holds(other, seed), other.at > at
+  claim if board.pairings[at].status() is :live {
+    board.pairings[at].a != :team(seed) and board.pairings[at].b != :team(seed)
+  }
+
+  here = came_from(board, at, seed)
+  if board.holds(here, seed) { one_path(board, seed, here, other) }
+}
+
+// This side has won the match, if it was live, and no other result differs.
+pub spec fn decides(before: Board, after: Board, at: Size, winning: Side) -> Bool {
+  after.bracket == before.bracket
+    and at < before.pairings.size
+    and (every other in 0..at { after.pairings[other] == before.pairings[other] })
+    and (every other in at + 1..before.pairings.size {
+      after.pairings[other].result == before.pairings[other].result
+    })
+    and after.pairings[at].a == before.pairings[at].a
+    and after.pairings[at].b == before.pairings[at].b
+    and if before.pairings[at].status() is :live {
+      after.pairings[at].result is some(entered)
+        and before.pairings[at].occupant(winning) == :team(entered.winner)
+    } else {
+      after.pairings[at] == before.pairings[at]
+    }
+}
+
+pub proof fn either_side_can_win(board: Board, at: Size, winning: Side) {
+  require at < board.pairings.size
+  claim any after: Board { decides(board, after, at, winning) }
+
+  current = board.pairings[at]
+  if current.result is none and current.a is :team(a) and current.b is :team(b) {
+    entered = if winning is :a {
+      Result { winner: a, loser: b }
+    } else {
+      Result { winner: b, loser: a }
+    }
+
+    after = board.with_result(at, entered)
+    only_fills_in(board, after, at, board.pairings.size)
+    prove decides(board, after, at, winning)
+  } else {
+    prove decides(board, board, at, winning)
+  }
 }

@@ -104,3 +104,138 @@ proof fn no_meeting_is_missed(rivalry: Rivalry, future: Board) {
     next_meeting_is_listed(rivalry, future, at)
   }
 }
+
+// ## Each listed meeting can happen
+// This is the half of Menger's theorem that finds the routes. It builds a future a match at a time.
+
+// The first `count` matches could leave the teams in these two slots, going by their bottlenecks.
+spec fn Rivalry.are_apart(self, count: Int, first: Slot, second: Slot) -> Bool {
+  count <= first.at
+    and count <= second.at
+    and @is_reached(first, count)
+    and @is_reached(second, count)
+    and differ(@bottleneck(first), @bottleneck(second))
+}
+
+// This future plays out just those matches, and does leave them there, without their having met.
+spec fn Rivalry.is_steered(self, future: Board, count: Int, first: Slot, second: Slot) -> Bool {
+  @played.can_become(future)
+    and 0 <= count <= future.pairings.size
+    and (every at in 0..count { future.pairings[at].status() is not :live })
+    and (every at in 0..count { not meet_in(@played, future, @team, @rival, at) })
+    and (every at in count..future.pairings.size {
+      future.pairings[at].result == @played.pairings[at].result
+    })
+    and ((future.holds(first, @team) and future.holds(second, @rival))
+      or (future.holds(first, @rival) and future.holds(second, @team)))
+}
+
+proof fn can_be_steered(rivalry: Rivalry, count: Size, first: Slot, second: Slot) {
+  require rivalry.are_apart(count, first, second)
+  claim any future: Board { rivalry.is_steered(future, count, first, second) }
+  decreases count
+
+  if count == 0 {
+    prove rivalry.is_steered(rivalry.played, 0, first, second)
+    return
+  }
+
+  at = count - 1
+  if rivalry.is_reached(first, at) and rivalry.is_reached(second, at) {
+    can_be_steered(rivalry, at, first, second)
+    prove every before: Board {
+      if rivalry.is_steered(before, at, first, second) {
+        any after: Board { rivalry.is_steered(after, count, first, second) }
+      }
+    } by {
+      steer_past(rivalry, before, at, first, second)
+    }
+
+    return
+  }
+
+  // The last match feeds just one of the two slots, or they would have the same bottleneck. One of
+  // its own slots has another bottleneck than the slot that it doesn't feed, so come by that one.
+  (fed, other) = if rivalry.is_reached(first, at) { (second, first) } else { (first, second) }
+  side: Side = if differ(rivalry.bottleneck(Slot { at, side: :a }), rivalry.bottleneck(other)) {
+    :a
+  } else {
+    :b
+  }
+
+  from = Slot { at, side }
+  can_be_steered(rivalry, at, from, other)
+  prove every before: Board {
+    if rivalry.is_steered(before, at, from, other) {
+      any after: Board { rivalry.is_steered(after, count, fed, other) }
+    }
+  } by {
+    steer_through(rivalry, before, from, fed, other)
+  }
+}
+
+// Neither team is in this match, so it doesn't matter who wins.
+proof fn steer_past(rivalry: Rivalry, before: Board, at: Size, first: Slot, second: Slot) {
+  require rivalry.is_steered(before, at, first, second), at < first.at, at < second.at
+  claim any after: Board { rivalry.is_steered(after, at + 1, first, second) }
+
+  board.either_side_can_win(before, at, :a)
+  board.goes_no_further(
+    before,
+    rivalry.team,
+    at,
+    if before.holds(first, rivalry.team) { first } else { second },
+  )
+  prove every after: Board {
+    if board.decides(before, after, at, :a) { rivalry.is_steered(after, at + 1, first, second) }
+  } by {
+    board.future_only_fills_in(before, after, before.pairings.size)
+  }
+}
+
+// The team in `from` wins or loses its match, whichever sends it to `fed`.
+proof fn steer_through(rivalry: Rivalry, before: Board, from: Slot, fed: Slot, other: Slot) {
+  require rivalry.is_steered(before, from.at, from, other), from.at < other.at
+  require rivalry.bottleneck(from) is not none, rivalry.bottleneck(fed) is not none
+  require rivalry.is_reached(fed, from.at + 1), not rivalry.is_reached(fed, from.at)
+  claim any after: Board { rivalry.is_steered(after, from.at + 1, fed, other) }
+
+  has_to_win = before.bracket.matches[from.at].winner_to == :slot(fed)
+  winning: Side = if has_to_win == (from.side is :a) { :a } else { :b }
+  board.either_side_can_win(before, from.at, winning)
+  board.goes_no_further(
+    before,
+    if before.holds(other, rivalry.team) { rivalry.team } else { rivalry.rival },
+    from.at,
+    other,
+  )
+  board.none_waits_forever(before, from.at)
+  route_is_open(rivalry, from)
+  board.future_only_fills_in(rivalry.played, before, before.pairings.size)
+  prove before.pairings[from.at].a != :unknown and before.pairings[from.at].b != :unknown
+  prove before.pairings[from.at].result is none
+  prove every after: Board {
+    if board.decides(before, after, from.at, winning) {
+      rivalry.is_steered(after, from.at + 1, fed, other)
+    }
+  } by {
+    board.future_only_fills_in(before, after, before.pairings.size)
+    prove after.occupant_of(fed) == before.occupant_of(from)
+  }
+}
+
+proof fn listed_meeting_can_happen(rivalry: Rivalry, at: Size) {
+  require rivalry.is_listed(at)
+  claim any future: Board {
+    next_meet_in(rivalry.played, future, rivalry.team, rivalry.rival, at)
+  }
+
+  (a, b) = (Slot { at, side: :a }, Slot { at, side: :b })
+  route_is_open(rivalry, a)
+  can_be_steered(rivalry, at, a, b)
+  prove every future: Board {
+    if rivalry.is_steered(future, at, a, b) {
+      next_meet_in(rivalry.played, future, rivalry.team, rivalry.rival, at)
+    }
+  }
+}
