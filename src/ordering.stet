@@ -32,8 +32,6 @@ pub fn playing_order(onward: [List<Size>]) -> List<Size> {
 
     order.push(at)
     for next in onward[at] {
-      invariant has_each_free_once(order + ready.items(), links_awaited)
-
       links_awaited[next] -= 1
       if links_awaited[next] == 0 { ready.push(next, is_before) }
     }

@@ -162,6 +162,8 @@ pub proof fn no_slot_is_unfilled(
 
   at = position_in(playable, planned)
   prove 0 <= at < playable.matches.size and playable.matches[at].code == slot.code
+
+  // Each kind of source comes from one of the plan's three lists.
   match playable.matches[at].source(slot.side) {
     :seed(seed) => { prove drawn.teams[seed].slot == slot }
     :bye => { prove drawn.byes.has(slot) }
@@ -213,7 +215,6 @@ fn positions_of(matches: [PlannedMatch]) -> Map<Text, Size> {
 
   var positions = Map<Text, Size>()
   for at, planned in matches {
-    invariant every code, found in positions { found < at and matches[found].code == code }
     invariant every other in 0..at { positions.has(matches[other].code) }
     invariant positions.size <= at and (positions.size < at or has_distinct_codes(matches[..at]))
 

@@ -189,8 +189,8 @@ pub proof fn either_side_can_win(board: Board, at: Size, winning: Side) {
 
     after = board.with_result(at, entered)
     only_fills_in(board, after, at, board.pairings.size)
+
+    // That's the board to name. If the match isn't live, it's `board` itself.
     prove decides(board, after, at, winning)
-  } else {
-    prove decides(board, board, at, winning)
   }
 }

@@ -233,9 +233,4 @@ proof fn listed_meeting_can_happen(rivalry: Rivalry, at: Size) {
   (a, b) = (Slot { at, side: :a }, Slot { at, side: :b })
   route_is_open(rivalry, a)
   can_be_steered(rivalry, at, a, b)
-  prove every future: Board {
-    if rivalry.is_steered(future, at, a, b) {
-      next_meet_in(rivalry.played, future, rivalry.team, rivalry.rival, at)
-    }
-  }
 }

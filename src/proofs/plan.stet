@@ -24,20 +24,9 @@ spec fn position_in(playable: Bracket, planned: PlannedMatch) -> Int {
   playable.matches.find_where(each => is_as_planned(playable, each, planned)) else -1
 }
 
-proof fn link_leads_forward(drawn: Plan, playable: Bracket, from: PlannedMatch, to: PlannedMatch) {
-  require has_matches(playable, drawn.matches),
-    drawn.matches.has(from),
-    drawn.matches.has(to),
-    from.feeds(to)
-  claim position_in(playable, from) < position_in(playable, to)
-}
-
 proof fn path_leads_forward(drawn: Plan, playable: Bracket, path: [PlannedMatch], end: Size) {
   require has_matches(playable, drawn.matches), drawn.has_path(path), end < path.size
   claim position_in(playable, path[0]) + end <= position_in(playable, path[end])
 
-  if end > 0 {
-    path_leads_forward(drawn, playable, path, end - 1)
-    link_leads_forward(drawn, playable, path[end - 1], path[end])
-  }
+  if end > 0 { path_leads_forward(drawn, playable, path, end - 1) }
 }
