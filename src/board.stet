@@ -109,6 +109,7 @@ pub type EntryRefusal = not_live | wrong_teams
 pub fn Board.enter(self, at: Size, entered: Result) -> Board {
   require at < @pairings.size
   claim succeeds == (@pairings[at].status() is :live and @pairings[at].fits(entered))
+  claim if succeeds { @can_become(result) }
 
   // It takes this result, and disturbs no other.
   claim if succeeds {

@@ -16,6 +16,8 @@ pub data Team { name: Text, first_slot: Slot }
 pub data Match { code: Text, a: Source, b: Source, winner_to: Destination, loser_to: Destination }
 
 pub fn Match.source(self, side: Side) -> Source {
+  claim result == if side is :a { @a } else { @b }
+
   match side {
     :a => @a
     :b => @b
@@ -23,6 +25,8 @@ pub fn Match.source(self, side: Side) -> Source {
 }
 
 pub fn Match.destination(self, outcome: Outcome) -> Destination {
+  claim result == if outcome is :winner { @winner_to } else { @loser_to }
+
   match outcome {
     :winner => @winner_to
     :loser => @loser_to
@@ -51,6 +55,12 @@ pub fn Bracket.of(take teams: List<Team>, take matches: List<Match>) -> Bracket?
 
 // Case doesn't matter, and nor does whether Hangul was typed as syllables or as their letters.
 pub fn Bracket.team_called(self, name: Str) -> Size? {
+  claim match result {
+    some(seed) =>
+      seed < @teams.size and unicode.name_key(@teams[seed].name) == unicode.name_key(name)
+    none => every team in @teams { unicode.name_key(team.name) != unicode.name_key(name) }
+  }
+
   key = unicode.name_key(name)
   @teams.find_where(team => unicode.name_key(team.name) == key)
 }

@@ -13,6 +13,8 @@ pub type Status = waiting | live | played | bye
 pub Status is Json
 
 pub fn Pairing.occupant(self, side: Side) -> Occupant {
+  claim result == if side is :a { @a } else { @b }
+
   match side {
     :a => @a
     :b => @b
@@ -38,6 +40,11 @@ pub fn Pairing.is_between(self, one: Occupant, other: Occupant) -> Bool {
 }
 
 pub fn Pairing.fits(self, entered: Result) -> Bool {
+  claim result
+    == (@a is :team(a)
+      and @b is :team(b)
+      and (entered == Result { winner: a, loser: b } or entered == Result { winner: b, loser: a }))
+
   @is_between(:team(entered.winner), :team(entered.loser))
 }
 
