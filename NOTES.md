@@ -16,6 +16,12 @@ SPEC.md is silent on these. Each has the answer that the program gives today.
 5. A bracket with a loop, or with a slot that nothing fills, never starts.
 6. If I'm told that we could next meet a rival in some match, we really could, and there's no other.
 7. Only a tournament's own referees and organizer enter its results, and only its organizer rules.
+8. The bracket that we play is the one that was drawn: a winner takes the winner link, and a loser
+   the loser link.
+9. Only its organizer saves a bracket or sees a draft's draw. Once started, a bracket never changes,
+   and a tournament is never a draft again.
+10. Nothing is ever deleted, apart from a referee's appointment. A ruling's record never changes, and
+    a result's only by being undone.
 
 ## Other rules
 - A bye loses every match, and follows its loser link at once. Two byes send a bye both ways. A place
@@ -38,5 +44,5 @@ SPEC.md is silent on these. Each has the answer that the program gives today.
 - Two teams that are in the same live match can next meet only there.
 - A captain can't be appointed as a referee. A captain's account isn't tied to a team, and may ask
   about any two.
-- Staff have no special rights over another organizer's tournament. Nothing is ever deleted, apart
-  from a referee's appointment.
+- Staff have no special rights over another organizer's tournament.
+- Tournaments' ids count up, so a gap in them can show that someone has a draft.

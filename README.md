@@ -59,28 +59,50 @@ A preview, and a ruling's reply, has the match that's `overturned`, and then:
 - `voided`: live or played matches whose participants change or become unknown.
 - `changed`: matches that hadn't begun, and get other participants.
 - `stands`: every other live or played match.
-- `moves`: the teams whose slot, match or place changes.
+- `moves`: the teams whose spot changes, even if it's only between live and waiting in one slot.
 
 A refusal has an `error`, and often a `code`: `unplayable`, `already_started`, `not_started`,
 `not_live`, `wrong_teams`, `not_played`, `stale_preview` or `same_team`. To retry a result or a ruling
 safely, send an `idempotency-key` header.
 
 ## What's proved, and what isn't
-These are proved of the code that works out the board, for every bracket and every set of results:
+These are proved, for every bracket and every set of results:
+- The bracket that's played has the teams, byes, matches and links of the saved plan, and no others.
+- A match's winner takes its winner link, and its loser its loser link. A bye always loses.
 - Every team is in exactly one spot: a slot of a waiting or live match, or a final placing.
 - No result counts for a team that isn't in its match.
 - A live match takes a result between its two teams, and no other result is disturbed by that.
+- Until the tournament is finished there's a live match, and once it is, every team has a place.
+- The board shows each match as it is, and each team in its spot: live if its opponent is known,
+  waiting if not, or in the place that its last link led to.
 - After a ruling, each other match keeps its result if it keeps its participants, and loses it if it
-  doesn't. Whether it's reported as voided, standing or changed is right too.
+  doesn't.
+- In a preview and in a ruling's reply, `overturned`, `voided`, `changed`, `stands` and `moves` have
+  just what that ruling does to the board. A ruling only succeeds at the revision that it names.
+- A match is listed as a meeting if some way of playing the rest, with no more rulings, has the two
+  teams next meet there, and only then.
 
-Checked whenever a bracket is started or loaded: every slot has exactly one source, and no link
-leads backward, so there's no loop. On each load, every saved result has to fit its match too. The
-database refuses a second standing result for a match, the deletion of a result, and an update to a
-started bracket.
+Where those proofs stop:
+- They begin at the plan and the revision that were read, and at results that are already matched to
+  their matches and teams. They end at the reply, before it's written as JSON. No proof sees what a
+  SQL statement reads, locks or saves.
+- They don't rule out a panic, which would be a 500 that saves nothing.
+
+Checked at run time:
+- At each start and load, that every slot has exactly one source and no link leads backward. It's
+  proved that a plan which passes has no loop or unfilled slot, and that a start follows that check.
+- At each load, that every saved result fits its match.
+- At each commit, by the database, whichever program is writing. It refuses:
+  - to delete an account, a tournament, a bracket, a result or a ruling
+  - to change a ruling or a started bracket, or a result except by undoing it once
+  - to undo a start or change its time, or to lower a revision
+  - a second standing result for a match
 
 Only tested:
-- That a bracket is wired as it was drawn, and which problems are reported.
-- That winners, losers and byes take the right links.
-- Possible meetings, against a model that plays out every future of small brackets.
-- That a ruling saves what its preview showed, even with races, retries and crashes.
-- Who may do what, and all of the JSON and SQL.
+- That a plan with no problems does start, and which problems are reported.
+- That results and rulings are saved and loaded rightly, so that a ruling undoes what its preview
+  showed. Generated runs go through the routes, with byes, rematches whose teams swap sides and
+  rulings on rulings. Each reloaded board is compared with its preview, and with the plain model in
+  src/model.tests. Fixed scenes add races, retries and crashes.
+- Who may do what, and that no reply to anyone but its organizer depends on a draft's draw.
+- All of the JSON and SQL.
