@@ -56,6 +56,23 @@ test "only staff hand out tokens, and a new token ends the last one" {
   })
 }
 
+test "a stolen token that has been replaced can't take its account back" {
+  with_server(() => {
+    sam = add_person("sam", :staff)
+    path = "/accounts/{sam.id}/token"
+    (held, replaced) = tasks.all(
+      () => sam.client.with_slow_body(2s).post(path, `{      }`),
+      () => {
+        wait(1s)
+        admin().post(path, "")
+      },
+    )
+
+    expect held.status() == 401
+    expect with_token("sam", replaced.text_at("token")).get("/tournaments").status() == 200
+  })
+}
+
 test "only an organizer creates a tournament" {
   with_server(() => {
     body = `{"name":"서울 오픈"}`
