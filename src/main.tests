@@ -8,7 +8,7 @@ import tasks
 import server/access_test { Customer }
 import server/db { Schema }
 import server/scenarios {
-  Reply, TestClient, anonymous, as_user, becomes_true, day, kill, start, wait,
+  Reply, TestClient, anonymous, as_user, becomes_true, day, kill, served_routes, start, wait,
 }
 import server/test_db
 import server/two_worlds
@@ -787,6 +787,87 @@ test "nobody but its organizer saves a tournament's bracket, starts it, picks it
 
     expect ann.client.put("{draft}/bracket", redrawn).status() == 200
     expect rule(ann.client, cup, "W1", 1).status() == 201
+  })
+}
+
+fn changing_routes() -> List<(Text, Text)> {
+  routes = served_routes().filter(((method, _)) => method != "GET")
+  expect not routes.is_empty()
+  routes
+}
+
+data Change { method: Text, path: Text, body: Text }
+
+fn Change.send(self, client: TestClient) -> Reply { client.call(@method, @path, @body) }
+
+// Sets up a request that this route takes from `staff`. A new route has to be added here.
+fn working_change(staff: Person, method: Str, pattern: Str) -> Change {
+  (draft, cup) = (add_draft(staff), add_started(staff))
+  enter_all(staff.client, cup, "W1 T1 GEN")
+  expect staff.client.put("{cup}/referees/1", "").status() == 204
+  (path, body): (Text, Text) = match "{method} {pattern}" {
+    "POST /accounts" => ("/accounts", `{"name":"me","role":"staff"}`)
+    "POST /accounts/:id/token" => ("/accounts/{add_person("cho", :captain).id}/token", `{}`)
+    "POST /tournaments" => ("/tournaments", `{"name":"Cup"}`)
+    "PUT /tournaments/:id/bracket" => ("{draft}/bracket", `{"teams":[],"matches":[]}`)
+    "POST /tournaments/:id/start" => ("{draft}/start", `{}`)
+    "PUT /tournaments/:id/referees/:account_id" => ("{cup}/referees/{staff.id}", `{}`)
+    "DELETE /tournaments/:id/referees/:account_id" => ("{cup}/referees/1", `{}`)
+    "POST /tournaments/:id/matches/:code/result" =>
+      ("{cup}/matches/W2/result", `{"winner":"HLE","loser":"DK"}`)
+    "POST /tournaments/:id/matches/:code/ruling" =>
+      ("{cup}/matches/W1/ruling", `{"remedy":"replay","reason":"Lag","revision":1}`)
+    else => panic("this route needs a working request")
+  }
+
+  Change { method, path, body }
+}
+
+// Stands for other changes that are ahead in the queue.
+fn hold_tournaments(time: Duration) {
+  with db.Pool = db.new_pool(), Db = test_db.of_scene() {
+    db.transaction_no_retry(tx => {
+      _ = tx.all<Int>("select id from tournament for no key update")
+      wait(time)
+    })
+  }
+}
+
+type Delay = slow_body | busy_tournament
+
+// The request is signed in at once, and can go on after two seconds.
+fn Change.send_delayed(self, client: TestClient, delay: Delay) -> Reply {
+  match delay {
+    :slow_body => @send(client.with_slow_body(2s))
+    :busy_tournament => tasks.all(
+      () => hold_tournaments(2s),
+      () => {
+        wait(200ms)
+        @send(client)
+      },
+    ).1
+  }
+}
+
+test "no route makes a change for a token that was replaced while its request waited" {
+  set_time_limit(5m)
+  delay = each(Delay.all)
+  with_server(() => {
+    for (method, pattern) in changing_routes() {
+      if delay is :busy_tournament and not pattern.starts_with("/tournaments/:id") { continue }
+      sam = add_person("sam", :staff)
+      change = working_change(sam, method, pattern)
+      (held, replaced) = tasks.all(
+        () => change.send_delayed(sam.client, delay),
+        () => {
+          wait(500ms)
+          admin().post("/accounts/{sam.id}/token", "")
+        },
+      )
+
+      expect (method, pattern, held.status()) == (method, pattern, 401)
+      expect change.send(with_token("sam", replaced.text_at("token"))).status() is 200..=204
+    }
   })
 }
 
