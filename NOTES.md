@@ -22,6 +22,7 @@ SPEC.md is silent on these. Each has the answer that the program gives today.
    and a tournament is never a draft again.
 10. Nothing is ever deleted, apart from a referee's appointment. A ruling's record never changes, and
     a result's only by being undone.
+11. Once a token has been replaced, it changes nothing, even by a request that was already under way.
 
 ## Other rules
 - A bye loses every match, and follows its loser link at once. Two byes send a bye both ways. A place

@@ -105,4 +105,5 @@ Only tested:
   rulings on rulings. Each reloaded board is compared with its preview, and with the plain model in
   src/model.tests. Fixed scenes add races, retries and crashes.
 - Who may do what, and that no reply to anyone but its organizer depends on a draft's draw.
+- That no route makes a change for a token that was replaced while its request waited.
 - All of the JSON and SQL.

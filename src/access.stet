@@ -20,44 +20,61 @@ pub Role is Json
 pub Role is Row
 
 // The first migration adds this account, which is staff.
-const admin_id: Str = "1"
+const admin_id = 1
+
+// Who sent a request, and with which token. The admin's has no hash.
+pub type Bearer { account_id: Int, token_hash: [u8; 32]? }
 
 data TokenOwner is Row { id: Int, role: Role }
 
 // The admin's token is a setting. Every other is stored, as its hash.
-pub fn sign_in(request: http.SignInRequest, admin_token: keys.Key) -> auth.SignIn<Text> {
+pub fn sign_in(request: http.SignInRequest, admin_token: keys.Key) -> auth.SignIn<Bearer> {
   proof = auth.verify_key("ADMIN_TOKEN", request.bearer(), admin_token) catch e {
     return auth.key_unavailable(e)
   }
 
   if proof is not none {
-    return auth.by_proof_lookup(proof, _ => :found(copy admin_id, Int(Role.staff)))
+    admin = Bearer { account_id: admin_id, token_hash: none }
+    return auth.by_proof_lookup_with_id(proof, _ => :found(admin, Int(Role.staff)), id_as_text)
   }
 
-  auth.by_hash(request.bearer(), hash => {
+  auth.by_hash_with_id(request.bearer(), hash => {
     owner = Accounts.whole().find_by_token<TokenOwner>("token_hash", hash) else return :unknown
-    :found("{owner.id}", Int(owner.role))
-  })
+    :found(Bearer { account_id: owner.id, token_hash: hash }, Int(owner.role))
+  }, id_as_text)
+}
+
+fn id_as_text(bearer: Bearer) -> Text { "{bearer.account_id}" }
+
+// A request may wait long after it's signed in, so every change checks its token again. The lock
+// keeps the token from being replaced until the change commits. It isn't a shared lock, since a
+// thief could hold one of those forever, with requests that overlap.
+fn Bearer.hold_token(self, edit tx: Tx) {
+  hash = @token_hash else return
+  holders = Accounts.rows().where("token_hash = {hash}")
+  if tx.find_for_update<TokenOwner>(holders, @account_id) is none {
+    fail error.new(401, "That token has been replaced.")
+  }
 }
 
 // Someone whose role lets them run tournaments of their own.
-pub type AnyOrganizer = verbs.HasRole<Text, 2>
+pub type AnyOrganizer = verbs.HasRole<Bearer, 2>
 expect Int(Role.organizer) == 2
 
-pub fn account_id(caller: SignedIn<Text>) -> Int {
-  caller.id.to_int() else panic("sign_in only gives the ids of accounts")
-}
+pub fn account_id(caller: SignedIn<Bearer>) -> Int { caller.id.account_id }
 
 data InTournament { id: Int }
 
 // Someone who may see the tournament in the path. Anyone else gets 404.
-pub check Viewer { pub readonly tournament: Tournament, pub readonly account_id: Int }
+pub check Viewer { pub readonly tournament: Tournament, bearer: Bearer }
 
-pub Viewer is verbs.Caller<Text> {
+pub fn Viewer.account_id(self) -> Int { @bearer.account_id }
+
+pub Viewer is verbs.Caller<Bearer> {
   checks = ["sees the tournament"]
-  fn admit(take by: SignedIn<Text>, given: InTournament, edit tx: Tx) -> Viewer {
+  fn admit(take by: SignedIn<Bearer>, given: InTournament, edit tx: Tx) -> Viewer {
     tournament = error.found(tx.find<Tournament>(visible_tournaments(by), given.id))
-    Viewer { tournament, account_id: account_id(by) }
+    Viewer { tournament, bearer: by.id }
   }
 }
 
@@ -65,14 +82,15 @@ pub Viewer is verbs.Caller<Text> {
 // read is still true when it commits. It returns the tournament as it is after the wait.
 fn Viewer.lock(self, edit tx: Tx) -> Viewer {
   tournament = error.found(tx.find_for_update<Tournament>(@row(), @tournament.id))
-  Viewer { tournament, account_id: @account_id }
+  @bearer.hold_token(edit tx)
+  Viewer { tournament, bearer: @bearer }
 }
 
 // A tournament's organizer, who holds its lock.
 pub check Organizer { pub readonly viewer: Viewer }
 
 pub fn Viewer.lock_as_organizer(self, edit tx: Tx) -> Organizer {
-  if @account_id != @tournament.organizer_id { fail error.forbidden() }
+  if @account_id() != @tournament.organizer_id { fail error.forbidden() }
   Organizer { viewer: @lock(edit tx) }
 }
 
@@ -83,9 +101,9 @@ pub check Official { pub readonly viewer: Viewer }
 pub fn Viewer.lock_as_official(self, edit tx: Tx) -> Official {
   viewer = @lock(edit tx)
   is_appointed = tx.one<Int>(
-    "select account_id from {@appointments()} where account_id = {@account_id}"
+    "select account_id from {@appointments()} where account_id = {@account_id()}"
   ) is not none
-  if not is_appointed and @account_id != @tournament.organizer_id { fail error.forbidden() }
+  if not is_appointed and @account_id() != @tournament.organizer_id { fail error.forbidden() }
   Official { viewer }
 }
 
@@ -96,7 +114,11 @@ pub fn Organizer.as_official(self) -> Official { Official { viewer: @viewer } }
 pub type Accounts {}
 Accounts is tables.Shared { name = "account" }
 
-pub fn accounts_for_staff(staff: Staff<Text>) -> sql.Writable<Accounts, sql.Everyone> {
+pub fn accounts_for_staff(
+  edit tx: Tx,
+  staff: Staff<Bearer>,
+) -> sql.Writable<Accounts, sql.Everyone> {
+  staff.id.hold_token(edit tx)
   Accounts.whole().for_staff(staff)
 }
 
@@ -131,13 +153,17 @@ pub data Tournament is Row {
 pub Tournament is Json { writes_null = true }
 
 // A draft is private, so that nobody learns the draw early.
-pub fn visible_tournaments(caller: SignedIn<Text>) -> sql.Rows<Tournaments> {
+pub fn visible_tournaments(caller: SignedIn<Bearer>) -> sql.Rows<Tournaments> {
   Tournaments.rows()
     .where("started_at is not null or organizer_id = {account_id(caller)}")
     .read_only()
 }
 
-pub fn own_tournaments(organizer: AnyOrganizer) -> sql.Writable<Tournaments, sql.Everyone> {
+pub fn own_tournaments(
+  edit tx: Tx,
+  organizer: AnyOrganizer,
+) -> sql.Writable<Tournaments, sql.Everyone> {
+  organizer.caller.id.hold_token(edit tx)
   Tournaments.rows().restrict_to("organizer_id = {account_id(organizer.caller)}")
 }
 

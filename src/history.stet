@@ -5,11 +5,11 @@ import sql { Row }
 import server/db { Page, Tx }
 import server/http
 import server/verbs { Verbs }
-import ./access { Viewer }
+import ./access { Bearer, Viewer }
 import ./ripple { Remedy }
 import ./tournaments { Paging }
 
-pub fn add_routes(edit router: http.Router<Text>) {
+pub fn add_routes(edit router: http.Router<Bearer>) {
   router.query("GET /tournaments/:id/results", list_results)
   router.query("GET /tournaments/:id/rulings", list_rulings)
 }

@@ -8,7 +8,7 @@ import system
 import server/config
 import server/db { Db, Tx }
 import server/http
-import ./access { Role }
+import ./access { Bearer, Role }
 import ./accounts
 import ./database
 import ./history
@@ -25,7 +25,7 @@ claim before access.Organizer.start(organizer) inside db.change {
   }
 }
 
-fn add_routes(edit router: http.Router<Text>) {
+fn add_routes(edit router: http.Router<Bearer>) {
   accounts.add_routes(edit router)
   tournaments.add_routes(edit router)
   referees.add_routes(edit router)

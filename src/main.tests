@@ -73,6 +73,19 @@ test "a stolen token that has been replaced can't take its account back" {
   })
 }
 
+test "if a thief races the replacement of their token, the owner's is the one that works" {
+  set_time_limit(5m)
+  with_server(() => {
+    sam = add_person("sam", :staff)
+    path = "/accounts/{sam.id}/token"
+    (_, replaced) = simulate(
+      only: [],
+      () => tasks.all(() => sam.client.post(path, ""), () => admin().post(path, "")),
+    )
+    expect with_token("sam", replaced.text_at("token")).get("/tournaments").status() == 200
+  })
+}
+
 test "only an organizer creates a tournament" {
   with_server(() => {
     body = `{"name":"서울 오픈"}`

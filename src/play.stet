@@ -6,7 +6,7 @@ import server/db { Tx }
 import server/http { Created }
 import server/row
 import server/verbs { Verbs }
-import ./access { Official, Viewer }
+import ./access { Bearer, Official, Viewer }
 import ./board { Board }
 import ./meetings
 import ./names { Name }
@@ -15,7 +15,7 @@ import ./plan
 import ./tournaments
 import ./views { MatchView, TeamView }
 
-pub fn add_routes(edit router: http.Router<Text>) {
+pub fn add_routes(edit router: http.Router<Bearer>) {
   router.query("GET /tournaments/:id/board", show_board)
   router.query("GET /tournaments/:id/meetings", show_meetings)
   router.change("POST /tournaments/:id/matches/:code/result", enter_result)
@@ -176,6 +176,6 @@ pub fn save_result(edit tx: Tx, official: Official, revision: Int, played: Board
     insert into {official.results()} (revision, match_code, winner, loser, entered_by)
     values (
       {revision}, {played.bracket.matches[at].code}, {teams[entered.winner].name},
-      {teams[entered.loser].name}, {official.viewer.account_id})
+      {teams[entered.loser].name}, {official.viewer.account_id()})
     """)
 }

@@ -3,10 +3,10 @@ import error
 import server/db { Page, Tx }
 import server/http
 import server/verbs { Verbs }
-import ./access { Referee, Viewer }
+import ./access { Bearer, Referee, Viewer }
 import ./tournaments { Paging }
 
-pub fn add_routes(edit router: http.Router<Text>) {
+pub fn add_routes(edit router: http.Router<Bearer>) {
   router.query("GET /tournaments/:id/referees", list)
   router.change("PUT /tournaments/:id/referees/:account_id", appoint)
   router.change("DELETE /tournaments/:id/referees/:account_id", dismiss)

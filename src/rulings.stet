@@ -5,13 +5,13 @@ import server/db { Tx }
 import server/http { Created }
 import server/row_ids
 import server/verbs { Verbs }
-import ./access { Viewer }
+import ./access { Bearer, Viewer }
 import ./board { Board }
 import ./play
 import ./ripple { Remedy, Ripple }
 import ./views { RippleView }
 
-pub fn add_routes(edit router: http.Router<Text>) {
+pub fn add_routes(edit router: http.Router<Bearer>) {
   router.query("GET /tournaments/:id/matches/:code/ruling", preview)
   router.change("POST /tournaments/:id/matches/:code/ruling", rule)
 }
@@ -80,7 +80,7 @@ fn rule(viewer: Viewer, edit tx: Tx, code: Str, new: NewRuling) -> Created<Repor
   revision = play.next_revision(edit tx, official)
   tx.execute("""
     insert into {organizer.rulings()} (revision, match_code, remedy, reason, voided, ruled_by)
-    values ({revision}, {code}, {new.remedy}, {new.reason}, {voided}::text[], {viewer.account_id})
+    values ({revision}, {code}, {new.remedy}, {new.reason}, {voided}::text[], {viewer.account_id()})
     """)
   tx.execute("""
     update {official.results()} set undone_by = {revision}

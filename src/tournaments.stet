@@ -6,11 +6,11 @@ import server/http { Created, SignedIn }
 import server/owned
 import server/row
 import server/verbs { Verbs }
-import ./access { AnyOrganizer, Tournament, Viewer }
+import ./access { AnyOrganizer, Bearer, Tournament, Viewer }
 import ./names { Name }
 import ./plan { Plan, Problem }
 
-pub fn add_routes(edit router: http.Router<Text>) {
+pub fn add_routes(edit router: http.Router<Bearer>) {
   router.change("POST /tournaments", create)
   router.read("GET /tournaments", list)
   router.query("GET /tournaments/:id", show)
@@ -29,14 +29,15 @@ pub type Paging = owned.Wanted<100>
 data NewTournament is Json { name: Name }
 
 fn create(organizer: AnyOrganizer, edit tx: Tx, new: NewTournament) -> Created<Tournament> {
+  own = access.own_tournaments(edit tx, organizer)
   Created(row.required(tx.execute_one<Tournament>("""
-    insert into {access.own_tournaments(organizer)} (name, organizer_id)
+    insert into {own} (name, organizer_id)
     values ({new.name}, {access.account_id(organizer.caller)})
     returning *
     """)))
 }
 
-fn list(caller: SignedIn<Text>, paging: Paging) -> Page<Tournament> {
+fn list(caller: SignedIn<Bearer>, paging: Paging) -> Page<Tournament> {
   db.page<Tournament>(access.visible_tournaments(caller), "id desc", paging.page())
 }
 
