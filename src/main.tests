@@ -56,6 +56,14 @@ test "only staff hand out tokens, and a new token ends the last one" {
   })
 }
 
+test "the admin can't be given a token that would outlast a change of ADMIN_TOKEN" {
+  with_server(() => {
+    for staff in [admin(), add_person("sam", :staff).client] {
+      expect is_refused(staff.post("/accounts/1/token", ""), "admin_token")
+    }
+  })
+}
+
 test "a stolen token that has been replaced can't take its account back" {
   with_server(() => {
     sam = add_person("sam", :staff)
