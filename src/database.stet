@@ -124,5 +124,14 @@ pub Migrations is db.Schema {
     ),
     // If a revision came round again, a stale preview would pass for a fresh one.
     db_rules.on_update("revision_never_falls", "tournament", "new.revision >= old.revision"),
+    // The admin's one token is ADMIN_TOKEN, so changing that setting ends all use of the account.
+    db.step(
+      "admin_has_no_stored_token",
+      """
+        update account set token_hash = null where id = 1;
+        alter table account
+          add constraint admin_has_no_stored_token check (id <> 1 or token_hash is null)
+        """,
+    ),
   ]
 }

@@ -64,6 +64,24 @@ test "the admin can't be given a token that would outlast a change of ADMIN_TOKE
   })
 }
 
+test "a token that an older build stored for the admin is ended, and nobody else's is" {
+  older = database.Migrations.steps[..19]
+  stored: Sql = """
+    update account set token_hash = sha256('the token of the admin');
+    insert into account (name, role, token_hash) values ('sam', 'staff', sha256('the token of sam'))
+    """
+  test_db.run(main, older, inserts: [stored], () => {
+    expect with_token("admin", "the token of the admin").get("/tournaments").status() == 401
+    expect with_token("sam", "the token of sam").get("/tournaments").status() == 200
+    with db.Pool = db.new_pool(), Db = test_db.of_scene() {
+      expect db.transaction(
+        tx => tx.execute("update account set token_hash = 'a' where id = 1")
+      ) fails error.Error { status: 400, .. }
+      db.transaction(tx => tx.must_change("update account set token_hash = 'a' where id = 2"))
+    }
+  })
+}
+
 test "a stolen token that has been replaced can't take its account back" {
   with_server(() => {
     sam = add_person("sam", :staff)
