@@ -41,7 +41,7 @@ Each takes a bearer token. ADMIN_TOKEN belongs to the first staff account. An ac
 | Route | Who | What it does |
 |-|-|-|
 | `POST /accounts` | Staff | Adds an account, from its `name` and `role` |
-| `POST /accounts/:id/token` | Staff | Returns a new token for it, and ends the last |
+| `POST /accounts/:id/token` | Staff | Returns a new token for it, and ends the last. For the first account, change ADMIN_TOKEN instead |
 | `POST /tournaments` | An organizer, or staff | Creates a draft, from its `name`. The caller is its organizer |
 | `PUT …/bracket` | Its organizer | Saves a draft's bracket, and returns its `problems` |
 | `POST …/start` | Its organizer | Starts it, unless there are `problems` |
@@ -62,8 +62,8 @@ A preview, and a ruling's reply, has the match that's `overturned`, and then:
 - `moves`: the teams whose spot changes, even if it's only between live and waiting in one slot.
 
 A refusal has an `error`, and often a `code`: `unplayable`, `already_started`, `not_started`,
-`not_live`, `wrong_teams`, `not_played`, `stale_preview` or `same_team`. To retry a result or a ruling
-safely, send an `idempotency-key` header.
+`not_live`, `wrong_teams`, `not_played`, `stale_preview`, `same_team` or `admin_token`. To retry a
+result or a ruling safely, send an `idempotency-key` header.
 
 ## What's proved, and what isn't
 These are proved, for every bracket and every set of results:

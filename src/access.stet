@@ -20,7 +20,7 @@ pub Role is Json
 pub Role is Row
 
 // The first migration adds this account, which is staff.
-const admin_id = 1
+pub const admin_id = 1
 
 // Who sent a request, and with which token. The admin's has no hash.
 pub type Bearer { account_id: Int, token_hash: [u8; 32]? }
