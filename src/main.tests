@@ -318,6 +318,24 @@ test "a referee enters results only where and while they're appointed" {
   })
 }
 
+test "a captain's results for a busy tournament don't hold up another tournament" {
+  with_server(() => {
+    (ann, cho) = (add_person("ann", :organizer), add_person("cho", :captain).client)
+    (cup, other_cup) = (add_started(ann), add_started(ann))
+    _ = tasks.all(
+      () => hold_tournaments(2s),
+      () => {
+        wait(200ms)
+        tasks.map_index(20, _ => enter(cho, cup, "W1 T1 GEN"))
+      },
+      () => {
+        wait(400ms)
+        expect ann.client.with_timeout(1s).get("{other_cup}/board").end is :status(200)
+      },
+    )
+  })
+}
+
 test "of results that arrive at once, each match takes one" {
   with_server(() => {
     ann = add_person("ann", :organizer)
