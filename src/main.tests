@@ -922,8 +922,24 @@ test "no route makes a change for a token that was replaced while its request wa
         },
       )
 
-      expect (method, pattern, held.status()) == (method, pattern, 401)
+      expect held.status() == 401
       expect change.send(with_token("sam", replaced.text_at("token"))).status() is 200..=204
+    }
+  })
+}
+
+test "no route lets an outsider queue for a tournament's lock" {
+  set_time_limit(5m)
+  with_server(() => {
+    sam = add_person("sam", :staff)
+    outsiders = Role.all.map(role => add_person(role.name, role).client.with_timeout(1s))
+    for (method, pattern) in changing_routes() {
+      if not pattern.starts_with("/tournaments/:id") { continue }
+      change = working_change(sam, method, pattern)
+      refusal = if pattern.ends_with("/bracket") or pattern.ends_with("/start") { 404 } else { 403 }
+      for outsider in outsiders {
+        expect change.send_delayed(outsider, :busy_tournament).end == :status(refusal)
+      }
     }
   })
 }
