@@ -97,14 +97,20 @@ pub fn Viewer.lock_as_organizer(self, edit tx: Tx) -> Organizer {
 // Someone who may enter a tournament's results, and who holds its lock.
 pub check Official { pub readonly viewer: Viewer }
 
-// The appointment is read under the lock, so a dismissal that has been answered has taken effect.
+// An outsider is refused before the wait, which ties up a connection. The appointment is read again
+// under the lock, so a dismissal that has been answered has taken effect.
 pub fn Viewer.lock_as_official(self, edit tx: Tx) -> Official {
+  @check_is_official(edit tx)
   viewer = @lock(edit tx)
+  viewer.check_is_official(edit tx)
+  Official { viewer }
+}
+
+fn Viewer.check_is_official(self, edit tx: Tx) {
   is_appointed = tx.one<Int>(
     "select account_id from {@appointments()} where account_id = {@account_id()}"
   ) is not none
   if not is_appointed and @account_id() != @tournament.organizer_id { fail error.forbidden() }
-  Official { viewer }
 }
 
 pub fn Organizer.as_official(self) -> Official { Official { viewer: @viewer } }

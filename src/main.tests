@@ -318,6 +318,25 @@ test "a referee enters results only where and while they're appointed" {
   })
 }
 
+test "a result that's queued behind its referee's dismissal is refused" {
+  with_server(() => {
+    (ann, ryu) = (add_person("ann", :organizer), add_person("ryu", :referee))
+    cup = add_started(ann)
+    expect ann.client.put("{cup}/referees/{ryu.id}", "").status() == 204
+    _ = tasks.all(
+      () => hold_tournaments(2s),
+      () => {
+        wait(200ms)
+        expect ann.client.delete("{cup}/referees/{ryu.id}").status() == 204
+      },
+      () => {
+        wait(400ms)
+        expect enter(ryu.client, cup, "W1 T1 GEN").status() == 403
+      },
+    )
+  })
+}
+
 test "a captain's results for a busy tournament don't hold up another tournament" {
   with_server(() => {
     (ann, cho) = (add_person("ann", :organizer), add_person("cho", :captain).client)
