@@ -5,6 +5,7 @@ import keys { FakeKeys }
 import random
 import sql
 import tasks
+import unicode
 import server/access_test { Customer }
 import server/db { Schema }
 import server/scenarios {
@@ -294,6 +295,14 @@ test "a result is refused unless its match is live between those teams" {
     expect is_refused(enter(ann.client, cup, "W1 T1 DK"), "wrong_teams")
     expect is_refused(enter(ann.client, cup, "WF T1 DK"), "not_live")
     expect ann.client.get("{cup}/board").int_at("revision") == 0
+  })
+}
+
+test "a long Hangul name is known when it's typed as separate letters" {
+  with_server(() => {
+    (ann, name) = (add_person("ann", :organizer), "한".repeat(34))
+    cup = add_started(ann, plan_of("{name} F.a, GEN F.b", "F 1 2"))
+    expect enter(ann.client, cup, "F {unicode.nfd(name)} GEN").status() == 201
   })
 }
 
