@@ -306,6 +306,27 @@ test "a long Hangul name is known when it's typed as separate letters" {
   })
 }
 
+// Each of these takes more characters in some other spelling.
+test "a name of the greatest length is known in every spelling, wherever a team is named" {
+  spelling = each(0..3)
+  with_server(() => {
+    ann = add_person("ann", :organizer)
+    (one, other) = ("한ß".repeat(50), "éﬁ".repeat(50))
+    cup = add_started(ann, plan_of("{one} F.a, {other} F.b", "F 1 2"))
+    typed = [one, other].map(
+      name => [unicode.nfd(name), unicode.upper(name), " {name}\u{3000}"][spelling]
+    )
+    asked = "team={typed[0].percent_encode()}&rival={typed[1].percent_encode()}"
+    shown = ann.client.get("{cup}/meetings?{asked}")
+    expect shown.status() == 200
+    expect shown.text_at("team.name") == one and shown.text_at("rival.name") == other
+
+    body = json.object().text("winner", typed[0]).text("loser", typed[1]).finish()
+    expect ann.client.post("{cup}/matches/F/result", body).status() == 201
+    expect ann.client.get("{cup}/results").text_at("items.0.winner") == one
+  })
+}
+
 test "a referee enters results only where and while they're appointed" {
   with_server(() => {
     (ann, ryu) = (add_person("ann", :organizer), add_person("ryu", :referee))
