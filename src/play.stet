@@ -9,7 +9,6 @@ import server/verbs { Verbs }
 import ./access { Bearer, Official, Viewer }
 import ./board { Board }
 import ./meetings
-import ./names { Name }
 import ./pairing { Result }
 import ./plan
 import ./tournaments
@@ -92,7 +91,7 @@ fn show_board(viewer: Viewer, edit tx: Tx) -> BoardView {
   }
 }
 
-data Rivals is http.Query { team: Name, rival: Name }
+data Rivals is http.Query { team: Text, rival: Text }
 
 data MeetingsView is Json {
   revision: Int,
@@ -130,7 +129,7 @@ fn show_meetings(viewer: Viewer, edit tx: Tx, asked: Rivals) -> MeetingsView {
 }
 
 // It names the loser too, so that it's refused if a ruling has changed the winner's opponent.
-data NewResult is Json { winner: Name, loser: Name }
+data NewResult is Json { winner: Text, loser: Text }
 data Entered is Json { revision: Int }
 
 fn enter_result(viewer: Viewer, edit tx: Tx, code: Str, new: NewResult) -> Created<Entered> {
