@@ -824,6 +824,20 @@ test "the database keeps the record, and a started tournament stays started" {
   })
 }
 
+// A foreign key doesn't stop this, since some row has the old id when the statement ends.
+test "the database doesn't let a draft take a started tournament's id" {
+  with_server(() => {
+    _ = add_started(add_person("ann", :organizer))
+    expect_breaks(
+      "tournament_keeps_its_id",
+      """
+        with moved as (update tournament set id = 100 returning organizer_id)
+        insert into tournament (id, name, organizer_id) select 1, 'Draft', organizer_id from moved
+        """,
+    )
+  })
+}
+
 // ## Access
 
 fn set_up_organizer(name: Str) -> Customer {
