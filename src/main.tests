@@ -838,6 +838,34 @@ test "the database doesn't let a draft take a started tournament's id" {
   })
 }
 
+test "nor can any row that others refer to be given another key" {
+  with_server(() => {
+    ann = add_person("ann", :organizer)
+    cup = add_started(ann)
+    enter_all(ann.client, cup, "W1 T1 GEN")
+    expect rule(ann.client, cup, "W1", 1).status() == 201
+
+    parents = test_db.rows(
+      "select distinct confrelid::regclass::text from pg_constraint where contype = 'f' order by 1"
+    )
+    expect parents.filter_map(parent => parent[0]) == ["account", "ruling", "tournament"]
+    expect_breaks(
+      "account_keeps_its_id",
+      """
+        with moved as (update account set id = 100 where id = 2 returning role)
+        insert into account (id, name, role) select 2, 'bo', role from moved
+        """,
+    )
+    expect_breaks(
+      "ruling_is_final",
+      """
+        with moved as (update ruling set revision = 100 returning *)
+        insert into ruling select 1, 2, match_code, remedy, 'Another', voided, ruled_by from moved
+        """,
+    )
+  })
+}
+
 // ## Access
 
 fn set_up_organizer(name: Str) -> Customer {
