@@ -96,6 +96,7 @@ Checked at run time:
   - to delete an account, a tournament, a bracket, a result or a ruling
   - to change a ruling or a started bracket, or a result except by undoing it once
   - to undo a start or change its time, or to lower a revision
+  - to renumber an account or a tournament, or to store a token for the first account
   - a second standing result for a match
 
 Only tested:

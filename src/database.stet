@@ -133,5 +133,8 @@ pub Migrations is db.Schema {
           add constraint admin_has_no_stored_token check (id <> 1 or token_hash is null)
         """,
     ),
+    // A foreign key lets a row be renumbered if another takes its id, along with its record.
+    db_rules.on_update("tournament_keeps_its_id", "tournament", "new.id = old.id"),
+    db_rules.on_update("account_keeps_its_id", "account", "new.id = old.id"),
   ]
 }
