@@ -8,6 +8,7 @@ import sql { Row }
 import server/auth
 import server/db { Tx }
 import server/http { SignedIn, Staff }
+import server/row
 import server/row_ids { Id }
 import server/tables
 import server/verbs
@@ -165,12 +166,15 @@ pub fn visible_tournaments(caller: SignedIn<Bearer>) -> sql.Rows<Tournaments> {
     .read_only()
 }
 
-pub fn own_tournaments(
-  edit tx: Tx,
-  organizer: AnyOrganizer,
-) -> sql.Writable<Tournaments, sql.Everyone> {
+// No other module is given tournaments' rows to write, so none can start a tournament except by
+// `Organizer.start`.
+pub fn add_draft(edit tx: Tx, organizer: AnyOrganizer, name: Str) -> Tournament {
   organizer.caller.id.hold_token(edit tx)
-  Tournaments.rows().restrict_to("organizer_id = {account_id(organizer.caller)}")
+  row.required(tx.execute_one<Tournament>("""
+    insert into {Tournaments.rows()} (name, organizer_id)
+    values ({name}, {account_id(organizer.caller)})
+    returning *
+    """))
 }
 
 // The one tournament that the viewer was admitted to.

@@ -4,7 +4,6 @@ import json { Json }
 import server/db { Page, Tx }
 import server/http { Created, SignedIn }
 import server/owned
-import server/row
 import server/verbs { Verbs }
 import ./access { AnyOrganizer, Bearer, Tournament, Viewer }
 import ./names { Name }
@@ -29,12 +28,7 @@ pub type Paging = owned.Wanted<100>
 data NewTournament is Json { name: Name }
 
 fn create(organizer: AnyOrganizer, edit tx: Tx, new: NewTournament) -> Created<Tournament> {
-  own = access.own_tournaments(edit tx, organizer)
-  Created(row.required(tx.execute_one<Tournament>("""
-    insert into {own} (name, organizer_id)
-    values ({new.name}, {access.account_id(organizer.caller)})
-    returning *
-    """)))
+  Created(access.add_draft(edit tx, organizer, new.name))
 }
 
 fn list(caller: SignedIn<Bearer>, paging: Paging) -> Page<Tournament> {
