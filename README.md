@@ -71,7 +71,8 @@ These are proved, for every bracket and every set of results:
 - A match's winner takes its winner link, and its loser its loser link. A bye always loses.
 - Every team is in exactly one spot: a slot of a waiting or live match, or a final placing.
 - No result counts for a team that isn't in its match.
-- A live match takes a result between its two teams, and no other result is disturbed by that.
+- A result is only taken for a live match between its two teams, and it disturbs no other. It's
+  passed on to be saved with the match, the winner and the loser that its referee named.
 - Until the tournament is finished there's a live match, and once it is, every team has a place.
 - The board shows each match as it is, and each team in its spot: live if its opponent is known,
   waiting if not, or in the place that its last link led to.
@@ -79,6 +80,7 @@ These are proved, for every bracket and every set of results:
   doesn't.
 - In a preview and in a ruling's reply, `overturned`, `voided`, `changed`, `stands` and `moves` have
   just what that ruling does to the board. A ruling only succeeds at the revision that it names.
+  An award is passed on to be saved as its reply shows it, and a replay saves no result.
 - A match is listed as a meeting if some way of playing the rest, with no more rulings, has the two
   teams next meet there, and only then.
 
@@ -86,7 +88,8 @@ Where those proofs stop:
 - They begin at the plan and the revision that were read, and at results that are already matched to
   their matches and teams. They end at the reply, before it's written as JSON. No proof sees what a
   SQL statement reads, locks or saves.
-- They don't rule out a panic, which would be a 500 that saves nothing.
+- They don't rule out a panic, which would be a 500 that saves nothing, or a route's refusing a
+  request that it should take.
 
 Checked at run time:
 - At each start and load, that every slot has exactly one source and no link leads backward. It's
@@ -101,6 +104,7 @@ Checked at run time:
 
 Only tested:
 - That a plan with no problems does start, and which problems are reported.
+- That the routes do take a good result or ruling, and which saved results a ruling marks as undone.
 - That results and rulings are saved and loaded rightly, so that a ruling undoes what its preview
   showed. Generated runs go through the routes, with byes, rematches whose teams swap sides and
   rulings on rulings. Each reloaded board is compared with its preview, and with the plain model in

@@ -91,6 +91,10 @@ fn Viewer.lock(self, edit tx: Tx) -> Viewer {
 pub check Organizer { pub readonly viewer: Viewer }
 
 pub fn Viewer.lock_as_organizer(self, edit tx: Tx) -> Organizer {
+  claim if succeeds {
+    @account_id() == @tournament.organizer_id and Viewer.lock returned _
+  }
+
   if @account_id() != @tournament.organizer_id { fail error.forbidden() }
   Organizer { viewer: @lock(edit tx) }
 }

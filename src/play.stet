@@ -78,6 +78,7 @@ spec fn BoardView.shows(self, played: Board) -> Bool {
 }
 
 fn show_board(viewer: Viewer, edit tx: Tx) -> BoardView {
+  claim if succeeds { result.revision == viewer.tournament.revision }
   claim if succeeds {
     any load_board(_, _) returned played { result.shows(played) }
   }
@@ -101,6 +102,7 @@ data MeetingsView is Json {
 }
 
 fn show_meetings(viewer: Viewer, edit tx: Tx, asked: Rivals) -> MeetingsView {
+  claim if succeeds { result.revision == viewer.tournament.revision }
   claim if succeeds {
     any meetings.next_meetings(loaded, one, other) returned found {
       (any load_board(_, _) returned saved { saved == loaded })
@@ -143,6 +145,13 @@ fn enter_result(viewer: Viewer, edit tx: Tx, code: Str, new: NewResult) -> Creat
     }
   }
 
+  // A referee is only told that it's entered once their winner and loser are saved for their match.
+  claim if succeeds {
+    any save_result(_, _, saved_revision, saved, saved_at) returned _ {
+      saved_revision == result.value.revision and new.is_result_of(code, saved, saved_at)
+    }
+  }
+
   official = viewer.lock_as_official(edit tx)
   played = load_board(edit tx, official.viewer)
   at = match_in_path(played, code)
@@ -161,6 +170,14 @@ fn enter_result(viewer: Viewer, edit tx: Tx, code: Str, new: NewResult) -> Creat
   revision = next_revision(edit tx, official)
   save_result(edit tx, official, revision, advanced, at)
   Created(Entered { revision })
+}
+
+spec fn NewResult.is_result_of(self, code: Str, played: Board, at: Size) -> Bool {
+  played.bracket.matches.get(at) is some(planned)
+    and planned.code == code
+    and played.pairings[at].result is some(entered)
+    and played.bracket.team_called(@winner) == entered.winner
+    and played.bracket.team_called(@loser) == entered.loser
 }
 
 pub fn next_revision(edit tx: Tx, official: Official) -> Int {

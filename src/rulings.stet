@@ -67,6 +67,14 @@ fn rule(viewer: Viewer, edit tx: Tx, code: Str, new: NewRuling) -> Created<Repor
 
   claim before play.load_board(_, _) { Viewer.lock_as_organizer returned _ }
 
+  // An award saves the result that the reply shows, and a replay saves none.
+  claim if succeeds { (play.save_result called) == (new.remedy is :award_to_loser) }
+  claim before play.save_result(_, _, _, saved, saved_at) {
+    any ripple.overturn(_, disputed, _) returned ruled {
+      saved == ruled.after and saved_at == disputed
+    }
+  }
+
   organizer = viewer.lock_as_organizer(edit tx)
   before = play.load_board(edit tx, organizer.viewer)
   at = play.match_in_path(before, code)
