@@ -7,12 +7,29 @@ SPEC.md is silent on these. Each has the answer that the program gives today.
 - **When does a match become live?** As soon as both of its teams are known. Nobody has to open it.
 - **Is a grand final with a "bracket reset" needed?** It can't be drawn, since a link can't depend
   on which team won.
+- **Should a result say which playing of its match it's for?** It doesn't, so one that's sent late or
+  twice, for a game that was then ordered to be replayed, counts as the replay's. An
+  `idempotency-key` only stops that if its first try was saved. Referees could instead have to send
+  the board's `revision`, and be refused if a ruling has undone their match since.
+- **May staff act as an organizer?** Their own token has no rights over another's tournament, but
+  they can issue themselves that organizer's token, and then read a draft or rule in that name.
+  Handing out tokens could instead be left to the admin alone.
+- **Should accounts be listed, or closed?** Neither can be done, so an account that a thief added
+  with a staff token has to be found in the database, and then have its token replaced.
+- **Does a replay void a rematch of the same two teams?** It does, since both slots become unknown,
+  even where no other team could reach them. It could stand instead, as it does after an award.
+- **Must a ruling be the one that was previewed?** Only its `revision` is compared, so an organizer
+  can preview an award and then order a replay, which may void more. A preview could instead return
+  a ticket for its match and remedy.
+- **May a name be invisible, or look like another?** It may. A lone Hangul filler (U+3164) is a name,
+  and "T1" differs from "Ｔ１", and from "T1" with a zero-width space. New brackets could refuse those.
+  Started ones would have to be let off, since their names are checked again at each load.
 
 ## What must always hold
 1. My team is always in exactly one spot: a waiting slot, a live match or a final placing.
 2. A ruling never voids my match unless its teams change or become unknown.
 3. No result ever counts for a team that is no longer in that match.
-4. A ruling undoes exactly what its preview showed.
+4. A ruling undoes exactly what a preview of the same match and remedy showed.
 5. A bracket with a loop, or with a slot that nothing fills, never starts.
 6. If I'm told that we could next meet a rival in some match, we really could, and there's no other.
 7. Only a tournament's own referees and organizer enter its results, and only its organizer rules.
@@ -31,19 +48,18 @@ SPEC.md is silent on these. Each has the answer that the program gives today.
 - A bracket needs two teams to start. Codes have to differ, and so do teams' names.
 - Teams' names are compared without regard to case, outer spaces or how Hangul is composed. Codes
   are compared exactly.
-- A name has 1 to 100 printable characters, and a reason 1 to 2,000. A code has 1 to 32 ASCII
-  letters, digits, `-` or `_`.
+- A name has 1 to 100 characters, isn't all spaces, and has no control characters, line breaks or
+  direction marks. A reason has 1 to 2,000 of any but NUL. A code has 1 to 32 ASCII letters, digits,
+  `-` or `_`.
 - Only one loop is reported at a time, and if two matches share a code, no links are checked yet.
 - Matches are shown in the order drawn, except that each comes after those that feed it.
 - A match whose two teams only swap sides keeps its participants, so it stands.
 - A voided result never returns, even if the same two teams come to that match again.
-- A result is taken whenever its match is live between its two teams. So one that's sent late, for a
-  game that was then ordered to be replayed, counts as the replay's.
+- A result is taken whenever its match is live between its two teams.
 - A referee's slip is corrected by a ruling. A ruling's own award can be overturned in turn, and a
   ruling can reopen a finished tournament.
 - Any result or ruling in a tournament makes its earlier previews stale.
 - Two teams that are in the same live match can next meet only there.
 - A captain can't be appointed as a referee. A captain's account isn't tied to a team, and may ask
   about any two.
-- Staff have no special rights over another organizer's tournament.
 - Tournaments' ids count up, so a gap in them can show that someone has a draft.

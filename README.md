@@ -63,7 +63,8 @@ A preview, and a ruling's reply, has the match that's `overturned`, and then:
 
 A refusal has an `error`, and often a `code`: `unplayable`, `already_started`, `not_started`,
 `not_live`, `wrong_teams`, `not_played`, `stale_preview`, `same_team` or `admin_token`. To retry a
-result or a ruling safely, send an `idempotency-key` header.
+result or a ruling safely, send an `idempotency-key` header. A repeat gets the first reply, or 409
+`already_done` if that was over 1 MiB.
 
 ## What's proved, and what isn't
 These are proved, for every bracket and every set of results:

@@ -524,6 +524,20 @@ test "whatever fails, a retried ruling is made once and in full" {
   })
 }
 
+// Whether it should count is an open question in NOTES.md.
+test "a result that's sent again after a replay is ordered counts, unless its key was saved" {
+  with_server(() => {
+    ann = add_person("ann", :organizer)
+    (cup, retrying) = (add_started(ann), ann.client.with_header("idempotency-key", "result-1"))
+    enter_all(retrying, cup, "W1 T1 GEN")
+    expect rule(ann.client, cup, "W1", 1, "replay").status() == 201
+
+    expect enter(retrying, cup, "W1 T1 GEN").int_at("revision") == 1
+    expect ann.client.get("{cup}/board").text_at("matches.0.status") == "live"
+    expect enter(ann.client, cup, "W1 T1 GEN").int_at("revision") == 3
+  })
+}
+
 test "a database failure while the plan is read isn't taken for a broken plan" {
   with_server(() => {
     ann = add_person("ann", :organizer)
