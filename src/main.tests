@@ -524,20 +524,6 @@ test "whatever fails, a retried ruling is made once and in full" {
   })
 }
 
-// Whether it should count is an open question in NOTES.md.
-test "a result that's sent again after a replay is ordered counts, unless its key was saved" {
-  with_server(() => {
-    ann = add_person("ann", :organizer)
-    (cup, retrying) = (add_started(ann), ann.client.with_header("idempotency-key", "result-1"))
-    enter_all(retrying, cup, "W1 T1 GEN")
-    expect rule(ann.client, cup, "W1", 1, "replay").status() == 201
-
-    expect enter(retrying, cup, "W1 T1 GEN").int_at("revision") == 1
-    expect ann.client.get("{cup}/board").text_at("matches.0.status") == "live"
-    expect enter(ann.client, cup, "W1 T1 GEN").int_at("revision") == 3
-  })
-}
-
 test "a database failure while the plan is read isn't taken for a broken plan" {
   with_server(() => {
     ann = add_person("ann", :organizer)
@@ -546,6 +532,39 @@ test "a database failure while the plan is read isn't taken for a broken plan" {
     retrying = ann.client.with_header("idempotency-key", "ruling-1")
     _ = simulate(replay: "lost_reply(sql_reply, 6)", () => rule(retrying, cup, "W1", 3))
     expect rule(retrying, cup, "W1", 3).int_at("revision") == 4
+  })
+}
+
+// ## Late results
+
+fn semifinals() -> Plan {
+  plan_of("T1 S1.a, HLE S1.b, GEN S2.a, DK S2.b", "S1 F.a 3, S2 F.b 3, F 1 2")
+}
+
+test "a result that's sent again after a replay is ordered is refused, unless its key was saved" {
+  with_server(() => {
+    ann = add_person("ann", :organizer)
+    cup = add_started(ann, semifinals())
+    retrying = ann.client.with_header("idempotency-key", "result-1")
+    enter_all(retrying, cup, "S2 GEN DK")
+    expect rule(ann.client, cup, "S2", 1, "replay").status() == 201
+
+    repeated = enter(retrying, cup, "S2 GEN DK")
+    expect repeated.status() == 201 and repeated.int_at("revision") == 1
+    expect is_refused(enter(ann.client, cup, "S2 GEN DK"), "stale_result")
+    expect statuses_in(ann.client, cup) == "live live waiting"
+  })
+}
+
+test "a voided final's late result crowns nobody, once the same two teams are back in it" {
+  with_server(() => {
+    ann = add_person("ann", :organizer)
+    cup = add_started(ann, semifinals())
+    enter_all(ann.client, cup, "S1 T1 HLE, S2 GEN DK")
+    for revision in [2, 3] { expect rule(ann.client, cup, "S2", revision).status() == 201 }
+
+    expect is_refused(enter(ann.client, cup, "F T1 GEN"), "stale_result")
+    expect statuses_in(ann.client, cup) == "played played live"
   })
 }
 
