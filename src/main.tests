@@ -248,16 +248,15 @@ test "an organizer appoints and dismisses referees, and a captain can't be one" 
 // ## Results
 
 // `line` is a match's code, its winner and its loser.
-fn enter(client: TestClient, cup: Str, line: Str) -> Reply {
+fn enter(client: TestClient, cup: Str, line: Str, revision: Int? = none) -> Reply {
   [code, winner, loser] = line.words().list() else panic("not a result")
-  client.post(
-    "{cup}/matches/{code}/result",
-    json.object().text("winner", winner).text("loser", loser).finish(),
-  )
+  var body = json.object().text("winner", winner).text("loser", loser)
+  if revision is some(cited) { body = body.int("revision", cited) }
+  client.post("{cup}/matches/{code}/result", body.finish())
 }
 
-fn enter_all(client: TestClient, cup: Str, lines: Str) {
-  for line in lines.split(',') { expect enter(client, cup, line).status() == 201 }
+fn enter_all(client: TestClient, cup: Str, lines: Str, revision: Int? = none) {
+  for line in lines.split(',') { expect enter(client, cup, line, revision).status() == 201 }
 }
 
 test "results advance teams past byes to their places, and outlast a restart" {
@@ -568,22 +567,58 @@ test "a voided final's late result crowns nobody, once the same two teams are ba
   })
 }
 
+test "a result that's queued behind the order to replay its match is refused" {
+  with_server(() => {
+    (ann, ryu) = (add_person("ann", :organizer), add_person("ryu", :referee))
+    cup = add_started(ann, semifinals())
+    expect ann.client.put("{cup}/referees/{ryu.id}", "").status() == 204
+    enter_all(ryu.client, cup, "S2 GEN DK", revision: 0)
+    _ = tasks.all(
+      () => hold_tournaments(2s),
+      () => {
+        wait(200ms)
+        expect rule(ann.client, cup, "S2", 1, "replay").status() == 201
+      },
+      () => {
+        wait(400ms)
+        expect is_refused(enter(ryu.client, cup, "S2 GEN DK", revision: 0), "stale_result")
+      },
+    )
+  })
+}
+
 // ## Runs of results and rulings
 
 // A step picks among the matches that allow it. An appeal is a ruling on the latest ruling's match.
-type Step = result(Pick, Side) | ruling(Pick, Remedy) | appeal(Remedy)
+// A late result first picks how many revisions old its board is.
+type Step =
+  | result(Pick, Side)
+  | late_result(Pick, Pick, Side, Cited)
+  | ruling(Pick, Remedy)
+  | appeal(Remedy)
+
+type Cited = its_board | nothing | next_board
 type Steps = List<Step> where it.size <= 16
 type Shape = List<(Pick, Pick)> where it.size <= 7
 
-// What a ruling can come across that a run could easily miss.
+// What a ruling or a late result can come across that a run could easily miss.
 type Twist =
   | played_match_voided
   | bye_changed
   | live_rematch_swapped
   | played_rematch_swapped
   | award_overturned
+  | late_for_overturned_match
+  | late_for_voided_match
+  | late_for_standing_match
 
-data Run { client: TestClient, cup: Text, expected: Model, twists: Set<Twist> = Set() }
+data Run {
+  client: TestClient,
+  cup: Text,
+  expected: Model,
+  boards: Map<Int, ShownBoard> = Map(),  // by revision
+  twists: Set<Twist> = Set(),
+}
 
 // Takes each step in the server and in the model, and returns the twists that came up.
 fn expect_run_agrees(organizer: Person, drawn: Plan, steps: [Step]) -> Set<Twist> {
@@ -598,7 +633,11 @@ fn expect_run_agrees(organizer: Person, drawn: Plan, steps: [Step]) -> Set<Twist
     live = before.matches.filter(each => each.status is :live)
     played = before.matches.filter(each => each.status is :played).map(each => each.code)
     match step {
-      :result(pick, side) => if not live.is_empty() { run.enter(live[pick % live.size], side) }
+      :result(pick, side) => if not live.is_empty() {
+        expect run.enter(live[pick % live.size], side, before.revision).status() == 201
+      }
+      :late_result(age, pick, side, cited) =>
+        run.enter_late(before.revision - age % (before.revision + 1), pick, side, cited)
       :ruling(pick, remedy) => if not played.is_empty() {
         run.rule(before, played[pick % played.size], remedy)
       }
@@ -617,18 +656,59 @@ fn expect_run_agrees(organizer: Person, drawn: Plan, steps: [Step]) -> Set<Twist
   run.twists
 }
 
-fn Run.reload(self) -> ShownBoard {
+fn Run.reload(edit self) -> ShownBoard {
   shown = json.decode<ShownBoard>(@client.get("{@cup}/board").body)
   expect shown == @expected.board()
+  @boards[shown.revision] = shown
   shown
 }
 
-fn Run.enter(edit self, live: MatchView, winning_side: Side) {
-  (:team(a), :team(b)) = (live.a, live.b) else panic("a live match has two teams")
+fn Run.enter(edit self, game: MatchView, winning_side: Side, revision: Int?) -> Reply {
+  (:team(a), :team(b)) = (game.a, game.b) else panic("a live match has two teams")
   (winner, loser) = if winning_side is :a { (a, b) } else { (b, a) }
-  @expected.enter(live.code, winner, loser)
-  expect enter(@client, @cup, "{live.code} {winner} {loser}").int_at("revision")
-    == @expected.revision
+  reply = enter(@client, @cup, "{game.code} {winner} {loser}", revision)
+  if @expected.refusal(game.code, winner, loser, revision else 0) is some(code) {
+    expect is_refused(reply, code)
+  } else {
+    @expected.enter(game.code, winner, loser)
+    expect reply.int_at("revision") == @expected.revision
+  }
+
+  reply
+}
+
+// Sends a result for a game that was live on the board of revision `taken_at`.
+fn Run.enter_late(edit self, taken_at: Int, pick: Pick, side: Side, cited: Cited) {
+  taken = @boards.get(taken_at) else panic("every board was read")
+  games = taken.matches.filter(each => each.status is :live)
+  if games.is_empty() { return }
+  game = games[pick % games.size]
+  revision: Int? = match cited {
+    :its_board => taken_at
+    :nothing => none
+    :next_board => @expected.revision + 1
+  }
+
+  reply = @enter(game, side, revision)
+  if cited is not :its_board { return }
+
+  // This goes by the boards alone: a result counts just if its game has been on ever since.
+  swapped = MatchView { ..game, a: game.b, b: game.a }
+  is_still_on = @boards.all(
+    (shown_at, shown) => shown_at < taken_at
+      or shown.matches.has(game)
+      or shown.matches.has(swapped)
+  )
+  expect (reply.status() == 201) == is_still_on
+
+  for ruling in @expected.rulings.filter(each => each.revision > taken_at) {
+    if is_still_on {
+      @twists.add(:late_for_standing_match)
+    } else if is_refused(reply, "stale_result") {
+      if ruling.match_code == game.code { @twists.add(:late_for_overturned_match) }
+      if ruling.voided.has(game.code) { @twists.add(:late_for_voided_match) }
+    }
+  }
 }
 
 fn Run.rule(edit self, before: ShownBoard, code: Str, remedy: Remedy) {
@@ -703,9 +783,11 @@ test "any run of results and rulings leaves the board that each preview showed" 
 
 fn random_step(edit rng: random.Rng) -> Step {
   remedy: Remedy = if rng.below(4) == 0 { :replay } else { :award_to_loser }
-  match rng.below(10) {
+  match rng.below(15) {
     0 => :appeal(remedy)
     1 | 2 => :ruling(rng.below(35), remedy)
+    3..=6 => :late_result(rng.below(8), rng.below(35), Side.all[rng.below(2)], :its_board)
+    7 => :late_result(0, rng.below(35), :a, if rng.below(2) == 0 { :nothing } else { :next_board })
     else => :result(rng.below(35), Side.all[rng.below(2)])
   }
 }
@@ -721,7 +803,7 @@ test "so do long runs, which between them have every twist" {
         List<(Pick, Pick)>.filled_by(3 + rng.below(6), _ => (rng.below(35), rng.below(35)))
       )
       rng.shuffle(edit drawn.matches)
-      twists.add_all(expect_run_agrees(ann, drawn, List.filled_by(30, _ => random_step(edit rng))))
+      twists.add_all(expect_run_agrees(ann, drawn, List.filled_by(45, _ => random_step(edit rng))))
     }
 
     expect Twist.all.filter(twist => not twists.has(twist)) == []

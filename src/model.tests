@@ -90,6 +90,20 @@ fn winner_and_loser(shown: MatchView) -> (OccupantView, OccupantView) {
   if a_wins { (shown.a, shown.b) } else { (shown.b, shown.a) }
 }
 
+// Returns the code that a result is refused with, if its referee read the board at `revision`.
+pub fn Model.refusal(self, match_code: Str, winner: Str, loser: Str, revision: Int) -> Text? {
+  shown = copy @board().matches.first_where(each => each.code == match_code) else panic("no match")
+  if shown.status is not :live { return "not_live" }
+  if not [winner, loser].all(name => [shown.a, shown.b].has(:team(name))) { return "wrong_teams" }
+  if revision > @revision { return "stale_result" }
+  for ruling in @rulings {
+    undid = [ruling.match_code] + ruling.voided
+    if ruling.revision > revision and undid.has(match_code) { return "stale_result" }
+  }
+
+  none
+}
+
 pub fn Model.enter(edit self, match_code: Str, winner: Str, loser: Str) {
   @revision += 1
   @entries.push(Entry { revision: @revision, match_code, winner, loser })

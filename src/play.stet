@@ -130,8 +130,11 @@ fn show_meetings(viewer: Viewer, edit tx: Tx, asked: Rivals) -> MeetingsView {
   }
 }
 
+type Revision = Int where it >= 0
+
 // It names the loser too, so that it's refused if a ruling has changed the winner's opponent.
-data NewResult is Json { winner: Text, loser: Text }
+// `revision` is that of the board from which the referee took the game.
+data NewResult is Json { winner: Text, loser: Text, revision: Revision = 0 }
 data Entered is Json { revision: Int }
 
 fn enter_result(viewer: Viewer, edit tx: Tx, code: Str, new: NewResult) -> Created<Entered> {

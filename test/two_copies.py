@@ -7,17 +7,26 @@ from desk import running, swiss_plan, win_for_a
 
 
 def act(desk, cup, seed):
-    """Acts on a board that may be stale by then, and returns the revisions that it made."""
+    """Acts on a board that may be stale by then, and returns the revisions that it made.
+
+    It also returns each result that was taken or was stale: its match, its board's revision, and
+    the revision that it made, if any."""
     choices = random.Random(seed)
-    made = []
+    made, sent, games = [], [], []
     for _ in range(40):
-        matches = desk.ok("GET", cup + "/board")["matches"]
-        match = choices.choice([m for m in matches if m["status"] in ("live", "played")])
-        path = f"{cup}/matches/{match['code']}"
+        board = desk.ok("GET", cup + "/board")
+        match = choices.choice([m for m in board["matches"] if m["status"] in ("live", "played")])
         if match["status"] == "live":
-            status, reply = desk.send("POST", path + "/result", win_for_a(match))
-            assert status == 201 or reply["code"] in ("not_live", "wrong_teams"), reply
+            games.append((match, board["revision"]))
+            match, seen = choices.choice(games) if choices.random() < 0.3 else games[-1]
+            result = {**win_for_a(match), "revision": seen}
+            status, reply = desk.send("POST", f"{cup}/matches/{match['code']}/result", result)
+            if status == 201 or reply["code"] == "stale_result":
+                sent.append((match["code"], seen, reply.get("revision")))
+            else:
+                assert reply["code"] in ("not_live", "wrong_teams"), reply
         else:
+            path = f"{cup}/matches/{match['code']}"
             remedy = choices.choice(["award_to_loser", "replay"])
             status, shown = desk.send("GET", f"{path}/ruling?remedy={remedy}")
             if status != 200:
@@ -31,14 +40,14 @@ def act(desk, cup, seed):
                 assert reply["code"] == "stale_preview", reply
         if status == 201:
             made.append(reply["revision"])
-    return made
+    return made, sent
 
 
-def all_results(desk, cup):
-    page = desk.ok("GET", cup + "/results")
+def all_items(desk, path):
+    page = desk.ok("GET", path)
     yield from page["items"]
     while page.get("next"):
-        page = desk.ok("GET", f"{cup}/results?after={page['next']}")
+        page = desk.ok("GET", f"{path}?after={page['next']}")
         yield from page["items"]
 
 
@@ -46,10 +55,18 @@ with running(0) as first, running(1) as second:
     cup = first.start_tournament(swiss_plan(teams=8, rounds=4))
     with concurrent.futures.ThreadPoolExecutor(8) as pool:
         runs = [pool.submit(act, [first, second][seed % 2], cup, seed) for seed in range(8)]
-    revisions = sorted(revision for run in runs for revision in run.result())
+    revisions = sorted(revision for run in runs for revision in run.result()[0])
 
     board = second.ok("GET", cup + "/board")
     assert revisions and revisions == list(range(1, board["revision"] + 1))
     shown = {m["code"]: m["winner"] for m in board["matches"] if m["status"] == "played"}
-    standing = [result for result in all_results(first, cup) if result["undone_by"] is None]
+    standing = [each for each in all_items(first, cup + "/results") if each["undone_by"] is None]
     assert shown == {result["match_code"]: result["winner"] for result in standing}
+
+    rulings = list(all_items(first, cup + "/rulings"))
+    for code, seen, made in (each for run in runs for each in run.result()[1]):
+        undone_at = [r["revision"] for r in rulings if code in [r["match_code"], *r["voided"]]]
+        if made is None:
+            assert any(seen < at for at in undone_at), f"{code} wasn't stale at {seen}"
+        else:
+            assert not any(seen < at < made for at in undone_at), f"{code} was stale at {seen}"
