@@ -7,10 +7,6 @@ SPEC.md is silent on these. Each has the answer that the program gives today.
 - **When does a match become live?** As soon as both of its teams are known. Nobody has to open it.
 - **Is a grand final with a "bracket reset" needed?** It can't be drawn, since a link can't depend
   on which team won.
-- **Should a result say which playing of its match it's for?** It doesn't, so one that's sent late or
-  twice, for a game that was then ordered to be replayed, counts as the replay's. An
-  `idempotency-key` only stops that if its first try was saved. Referees could instead have to send
-  the board's `revision`, and be refused if a ruling has undone their match since.
 - **May staff act as an organizer?** Their own token has no rights over another's tournament, but
   they can issue themselves that organizer's token, and then read a draft or rule in that name.
   Handing out tokens could instead be left to the admin alone.
@@ -40,6 +36,10 @@ SPEC.md is silent on these. Each has the answer that the program gives today.
 10. Nothing is ever deleted, apart from a referee's appointment. A ruling's record never changes, and
     a result's only by being undone.
 11. Once a token has been replaced, it changes nothing, even by a request that was already under way.
+12. A result never counts if a ruling has overturned or voided its match since the board that it
+    names, however late or often it arrives, and even if it races that ruling.
+13. If no ruling has overturned or voided my live match since the board that I read, my result for
+    its two teams is never refused as stale.
 
 ## Other rules
 - A bye loses every match, and follows its loser link at once. Two byes send a bye both ways. A place
@@ -55,7 +55,8 @@ SPEC.md is silent on these. Each has the answer that the program gives today.
 - Matches are shown in the order drawn, except that each comes after those that feed it.
 - A match whose two teams only swap sides keeps its participants, so it stands.
 - A voided result never returns, even if the same two teams come to that match again.
-- A result is taken whenever its match is live between its two teams.
+- A result is taken whenever its match is live between its two teams, unless it's stale. A `revision`
+  that's negative, null, not a whole number or too large for 64 bits gets 400.
 - A referee's slip is corrected by a ruling. A ruling's own award can be overturned in turn, and a
   ruling can reopen a finished tournament.
 - Any result or ruling in a tournament makes its earlier previews stale.

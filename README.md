@@ -34,6 +34,17 @@ desk /tournaments/1/matches/S2/ruling --json '{"remedy": "award_to_loser", "reas
 desk /tournaments/1/board                          # F is live again, between T1 and DK.
 ```
 
+A result may carry the `revision` of the board from which its referee took the game. Left out, that
+counts as 0. If a later ruling has overturned or voided the match, the result gets 409
+`stale_result`, as it does if the board hasn't reached that revision. So a replay's result needs one:
+
+```sh
+desk /tournaments/1/matches/S2/ruling --json '{"remedy": "replay", "reason": "Server crash", "revision": 3}'
+desk /tournaments/1/matches/S2/result --json '{"winner": "GEN", "loser": "DK"}'    # stale_result
+desk /tournaments/1/board                          # The referee sees S2 live, at revision 4.
+desk /tournaments/1/matches/S2/result --json '{"winner": "DK", "loser": "GEN", "revision": 4}'
+```
+
 ## Routes
 Each takes a bearer token. ADMIN_TOKEN belongs to the first staff account. An account's role is
 `captain`, `referee`, `organizer` or `staff`. Below, `…` is `/tournaments/:id`.
@@ -46,7 +57,7 @@ Each takes a bearer token. ADMIN_TOKEN belongs to the first staff account. An ac
 | `PUT …/bracket` | Its organizer | Saves a draft's bracket, and returns its `problems` |
 | `POST …/start` | Its organizer | Starts it, unless there are `problems` |
 | `PUT` or `DELETE …/referees/:account_id` | Its organizer | Appoints or dismisses a referee |
-| `POST …/matches/:code/result` | Its referees and organizer | Enters a live match's `winner` and `loser` |
+| `POST …/matches/:code/result` | Its referees and organizer | Enters a live match's `winner` and `loser`, with the board's `revision` |
 | `GET …/matches/:code/ruling` | Any account | Previews a ruling. `?remedy=` is `award_to_loser`, the default, or `replay` |
 | `POST …/matches/:code/ruling` | Its organizer | Makes one, from a `remedy`, a `reason` and the preview's `revision` |
 | `GET …/meetings?team=&rival=` | Any account | Lists the matches in which the two could next meet |
@@ -62,8 +73,9 @@ A preview, and a ruling's reply, has the match that's `overturned`, and then:
 - `moves`: the teams whose spot changes, even if it's only between live and waiting in one slot.
 
 A refusal has an `error`, and often a `code`: `unplayable`, `already_started`, `not_started`,
-`not_live`, `wrong_teams`, `not_played`, `stale_preview`, `same_team` or `admin_token`. To retry a
-result or a ruling safely, send an `idempotency-key` header. A repeat gets the first reply, or 409
+`not_live`, `wrong_teams`, `stale_result`, `not_played`, `stale_preview`, `same_team` or
+`admin_token`. A result only gets `stale_result` if nothing else is wrong with it. To retry a result
+or a ruling safely, send an `idempotency-key` header. A repeat gets the first reply, or 409
 `already_done` if that was over 1 MiB.
 
 ## What's proved, and what isn't
@@ -74,6 +86,8 @@ These are proved, for every bracket and every set of results:
 - No result counts for a team that isn't in its match.
 - A result is only taken for a live match between its two teams, and it disturbs no other. It's
   passed on to be saved with the match, the winner and the loser that its referee named.
+- A result is only taken if the board has reached its `revision`, and a search under the
+  tournament's lock found no later ruling that undid its match. The search itself is only tested.
 - Until the tournament is finished there's a live match, and once it is, every team has a place.
 - The board shows each match as it is, and each team in its spot: live if its opponent is known,
   waiting if not, or in the place that its last link led to.
@@ -110,6 +124,9 @@ Only tested:
   showed. Generated runs go through the routes, with byes, rematches whose teams swap sides and
   rulings on rulings. Each reloaded board is compared with its preview, and with the plain model in
   src/model.tests. Fixed scenes add races, retries and crashes.
+- That the search for later rulings finds just those that overturned or voided the match, so that a
+  cancelled game's result never counts and no other is called stale. The generated runs send results
+  from earlier boards, and a script races them against rulings through two copies of the server.
 - Who may do what, and that no reply to anyone but its organizer depends on a draft's draw.
 - That no route makes a change for a token that was replaced while its request waited.
 - All of the JSON and SQL.

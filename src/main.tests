@@ -461,9 +461,9 @@ test "a finished tournament reopens, and its voided matches are played again" {
     expect statuses_in(ann.client, cup) == "live played waiting waiting waiting waiting"
 
     // The same teams meet again, but the old results are gone for good.
-    enter_all(ann.client, cup, "W1 T1 GEN")
+    enter_all(ann.client, cup, "W1 T1 GEN", revision: 7)
     expect statuses_in(ann.client, cup) == "played played live live waiting waiting"
-    enter_all(ann.client, cup, "WF T1 HLE, L1 GEN DK, LF GEN HLE, GF GEN T1")
+    enter_all(ann.client, cup, "WF T1 HLE, L1 GEN DK, LF GEN HLE, GF GEN T1", revision: 8)
     expect ann.client.get("{cup}/board").json_at("teams.1.spot") == `{"place":1}`
   })
 }
@@ -567,6 +567,83 @@ test "a voided final's late result crowns nobody, once the same two teams are ba
   })
 }
 
+test "a replay's result needs the revision of a board that shows the replay" {
+  with_server(() => {
+    ann = add_person("ann", :organizer)
+    cup = add_started(ann, semifinals())
+    enter_all(ann.client, cup, "S2 GEN DK")
+    expect rule(ann.client, cup, "S2", 1, "replay").status() == 201
+    for revision in [none, some(0), some(1), some(3)] {
+      expect is_refused(enter(ann.client, cup, "S2 GEN DK", revision), "stale_result")
+    }
+
+    expect ann.client.get("{cup}/board").int_at("revision") == 2
+    expect statuses_in(ann.client, cup) == "live live waiting"
+    expect ann.client.get("{cup}/results").int_at("items.size") == 1
+    replayed = enter(ann.client, cup, "S2 DK GEN", revision: 2)
+    expect replayed.status() == 201 and replayed.int_at("revision") == 3
+  })
+}
+
+test "a replay makes results stale for the live match that it voids" {
+  with_server(() => {
+    ann = add_person("ann", :organizer)
+    cup = add_started(ann, semifinals())
+    enter_all(ann.client, cup, "S1 T1 HLE, S2 GEN DK")
+    expect rule(ann.client, cup, "S2", 2, "replay").text_at("ripple.voided.0.before.code") == "F"
+    expect is_refused(enter(ann.client, cup, "F T1 GEN", revision: 2), "not_live")
+
+    enter_all(ann.client, cup, "S2 GEN DK", revision: 3)
+    expect is_refused(enter(ann.client, cup, "F T1 GEN", revision: 2), "stale_result")
+    enter_all(ann.client, cup, "F T1 GEN", revision: 4)
+  })
+}
+
+test "so does each award that voids it, and the wrong teams are reported first" {
+  with_server(() => {
+    ann = add_person("ann", :organizer)
+    cup = add_started(ann, semifinals())
+    enter_all(ann.client, cup, "S1 T1 HLE, S2 GEN DK")
+    expect rule(ann.client, cup, "S2", 2).status() == 201
+    expect is_refused(enter(ann.client, cup, "F T1 GEN", revision: 2), "wrong_teams")
+    expect is_refused(enter(ann.client, cup, "F T1 DK", revision: 2), "stale_result")
+
+    expect rule(ann.client, cup, "S2", 3).status() == 201
+    for revision in [2, 3] {
+      expect is_refused(enter(ann.client, cup, "F T1 GEN", revision), "stale_result")
+    }
+
+    enter_all(ann.client, cup, "F T1 GEN", revision: 4)
+  })
+}
+
+test "a ruling makes no result stale for a match that stands, or that it only changes" {
+  with_server(() => {
+    ann = add_person("ann", :organizer)
+    cup = add_started(ann, semifinals())
+    enter_all(ann.client, cup, "S2 GEN DK")
+    expect rule(ann.client, cup, "S2", 1).text_at("ripple.changed.0.before.code") == "F"
+    expect enter(ann.client, cup, "S1 T1 HLE", revision: 0).int_at("revision") == 3
+    expect enter(ann.client, cup, "F T1 DK").int_at("revision") == 4
+  })
+}
+
+test "a revision is a whole number from 0, and a captain is refused before it's compared" {
+  with_server(() => {
+    (ann, cho) = (add_person("ann", :organizer), add_person("cho", :captain).client)
+    cup = add_started(ann, semifinals())
+    enter_all(ann.client, cup, "S2 GEN DK")
+    expect rule(ann.client, cup, "S2", 1, "replay").status() == 201
+    for bad in ["-1", "1.5", `"2"`, "null"] {
+      body = `{"winner":"GEN","loser":"DK","revision":` + bad + `}`
+      refused = ann.client.post("{cup}/matches/S2/result", body)
+      expect refused.status() == 400 and refused.text_at("field") == "revision"
+    }
+
+    expect enter(cho, cup, "S2 GEN DK", revision: 0).status() == 403
+  })
+}
+
 test "a result that's queued behind the order to replay its match is refused" {
   with_server(() => {
     (ann, ryu) = (add_person("ann", :organizer), add_person("ryu", :referee))
@@ -590,10 +667,12 @@ test "a result that's queued behind the order to replay its match is refused" {
 // ## Runs of results and rulings
 
 // A step picks among the matches that allow it. An appeal is a ruling on the latest ruling's match.
-// A late result first picks how many revisions old its board is.
+// A late result first picks how many revisions old its board is. An earliest result is for a match
+// that's live, from the first board on which it was.
 type Step =
   | result(Pick, Side)
   | late_result(Pick, Pick, Side, Cited)
+  | earliest_result(Pick, Side)
   | ruling(Pick, Remedy)
   | appeal(Remedy)
 
@@ -636,8 +715,16 @@ fn expect_run_agrees(organizer: Person, drawn: Plan, steps: [Step]) -> Set<Twist
       :result(pick, side) => if not live.is_empty() {
         expect run.enter(live[pick % live.size], side, before.revision).status() == 201
       }
-      :late_result(age, pick, side, cited) =>
-        run.enter_late(before.revision - age % (before.revision + 1), pick, side, cited)
+      :late_result(age, pick, side, cited) => {
+        taken_at = before.revision - age % (before.revision + 1)
+        games = run.games_at(taken_at)
+        if not games.is_empty() {
+          run.enter_late(games[pick % games.size], side, taken_at, cited)
+        }
+      }
+      :earliest_result(pick, side) => if not live.is_empty() {
+        run.enter_earliest(live[pick % live.size].code, side)
+      }
       :ruling(pick, remedy) => if not played.is_empty() {
         run.rule(before, played[pick % played.size], remedy)
       }
@@ -677,12 +764,20 @@ fn Run.enter(edit self, game: MatchView, winning_side: Side, revision: Int?) -> 
   reply
 }
 
-// Sends a result for a game that was live on the board of revision `taken_at`.
-fn Run.enter_late(edit self, taken_at: Int, pick: Pick, side: Side, cited: Cited) {
-  taken = @boards.get(taken_at) else panic("every board was read")
-  games = taken.matches.filter(each => each.status is :live)
-  if games.is_empty() { return }
-  game = games[pick % games.size]
+fn Run.games_at(self, revision: Int) -> List<MatchView> {
+  shown = @boards.get(revision) else panic("every board was read")
+  shown.matches.filter(each => each.status is :live)
+}
+
+fn Run.enter_earliest(edit self, code: Str, side: Side) {
+  for taken_at in 0..=@expected.revision {
+    game = copy @games_at(taken_at).first_where(each => each.code == code) else continue
+    return @enter_late(game, side, taken_at, :its_board)
+  }
+}
+
+// The game was live on the board of revision `taken_at`.
+fn Run.enter_late(edit self, game: MatchView, side: Side, taken_at: Int, cited: Cited) {
   revision: Int? = match cited {
     :its_board => taken_at
     :nothing => none
@@ -786,7 +881,8 @@ fn random_step(edit rng: random.Rng) -> Step {
   match rng.below(15) {
     0 => :appeal(remedy)
     1 | 2 => :ruling(rng.below(35), remedy)
-    3..=6 => :late_result(rng.below(8), rng.below(35), Side.all[rng.below(2)], :its_board)
+    3 | 4 => :earliest_result(rng.below(35), Side.all[rng.below(2)])
+    5 | 6 => :late_result(rng.below(8), rng.below(35), Side.all[rng.below(2)], :its_board)
     7 => :late_result(0, rng.below(35), :a, if rng.below(2) == 0 { :nothing } else { :next_board })
     else => :result(rng.below(35), Side.all[rng.below(2)])
   }
@@ -935,7 +1031,7 @@ test "the database keeps the record, and a started tournament stays started" {
       expect db.transaction(tx => tx.execute("truncate bracket, result, ruling")) fails _
     }
 
-    enter_all(ann.client, cup, "WF GEN HLE")
+    enter_all(ann.client, cup, "WF GEN HLE", revision: 3)
   })
 }
 

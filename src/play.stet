@@ -155,6 +155,18 @@ fn enter_result(viewer: Viewer, edit tx: Tx, code: Str, new: NewResult) -> Creat
     }
   }
 
+  // It's only taken if the tournament has reached its referee's board, and no ruling has undone its
+  // match since. Both are read under the lock, so a ruling can't slip in between.
+  claim before is_undone_since(_, _, _, _) { Viewer.lock_as_official returned _ }
+  claim if succeeds {
+    any Viewer.lock_as_official(_, _) returned held {
+      new.revision <= held.viewer.tournament.revision
+        and any is_undone_since(_, whose, asked, since) returned false {
+          whose == held.viewer and asked == code and since == new.revision
+        }
+    }
+  }
+
   official = viewer.lock_as_official(edit tx)
   played = load_board(edit tx, official.viewer)
   at = match_in_path(played, code)
@@ -170,9 +182,28 @@ fn enter_result(viewer: Viewer, edit tx: Tx, code: Str, new: NewResult) -> Creat
     }
   }
 
+  if new.revision > official.viewer.tournament.revision {
+    fail error.conflict("The board hasn't reached that revision.", code: "stale_result")
+  }
+
+  if is_undone_since(edit tx, official.viewer, code, new.revision) {
+    fail error.conflict("A ruling has undone that match since that revision.", code: "stale_result")
+  }
+
   revision = next_revision(edit tx, official)
   save_result(edit tx, official, revision, advanced, at)
   Created(Entered { revision })
+}
+
+// This asks the rulings and not the undone results, since a match that's voided while it's live has
+// no result to undo.
+fn is_undone_since(edit tx: Tx, viewer: Viewer, code: Str, revision: Revision) -> Bool {
+  undone_at = tx.one<Int>("""
+    select revision from {viewer.rulings()}
+    where revision > {revision} and (match_code = {code} or {code} = any(voided))
+    limit 1
+    """)
+  undone_at is not none
 }
 
 spec fn NewResult.is_result_of(self, code: Str, played: Board, at: Size) -> Bool {

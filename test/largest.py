@@ -48,7 +48,9 @@ def check(desk, matches_per_round):
     after = timed("GET", "/board")
     assert after["matches"] == [expected.get(m["code"], m) for m in before["matches"]]
 
-    timed("POST", first + "/result", win_for_a(ripple["overturned"]["after"]))
+    replayed = win_for_a(ripple["overturned"]["after"])
+    assert desk.send("POST", cup + first + "/result", replayed)[1]["code"] == "stale_result"
+    timed("POST", first + "/result", {**replayed, "revision": after["revision"]})
     timed("GET", "/meetings?" + urllib.parse.urlencode({"team": team(0), "rival": team(TEAMS - 1)}))
     timed("GET", "/results")
     assert len(timed("GET", "/rulings")["items"][0]["voided"]) == len(ripple["voided"]) > 0
