@@ -167,6 +167,33 @@ test "a bracket with a loop or an unfilled slot is saved, but can't start until 
   })
 }
 
+fn semifinals() -> Plan {
+  plan_of("T1 S1.a, HLE S1.b, GEN S2.a, DK S2.b", "S1 F.a 3, S2 F.b 3, F 1 2")
+}
+
+fn save_renamed(organizer: Person, cup: Str, seed: Size, name: Str) -> Reply {
+  var drawn = semifinals()
+  drawn.teams[seed].name = name
+  organizer.client.put("{cup}/bracket", json.encode(drawn))
+}
+
+fn is_bad_field(reply: Reply, field: Str) -> Bool {
+  reply.status() == 400 and reply.text_at("field") == field
+}
+
+test "a team's name can't hide a zero-width space or be a filler, but may look like another" {
+  with_server(() => {
+    ann = add_person("ann", :organizer)
+    cup = add_draft(ann, semifinals())
+    for name in ["T1\u{200b}", "\u{3164}"] {
+      expect is_bad_field(save_renamed(ann, cup, 0, name), "teams[0].name")
+      expect ann.client.get("{cup}/bracket").json_at("bracket") == json.encode(semifinals())
+    }
+
+    expect save_renamed(ann, cup, 1, "Ｔ１").json_at("problems") == "[]"
+  })
+}
+
 test "a tournament with no bracket can't start" {
   with_server(() => {
     ann = add_person("ann", :organizer).client
@@ -536,10 +563,6 @@ test "a database failure while the plan is read isn't taken for a broken plan" {
 
 // ## Late results
 
-fn semifinals() -> Plan {
-  plan_of("T1 S1.a, HLE S1.b, GEN S2.a, DK S2.b", "S1 F.a 3, S2 F.b 3, F 1 2")
-}
-
 test "a result that's sent again after a replay is ordered is refused, unless its key was saved" {
   with_server(() => {
     ann = add_person("ann", :organizer)
@@ -636,8 +659,7 @@ test "a revision is a whole number from 0, and a captain is refused before it's 
     expect rule(ann.client, cup, "S2", 1, "replay").status() == 201
     for bad in ["-1", "1.5", `"2"`, "null"] {
       body = `{"winner":"GEN","loser":"DK","revision":` + bad + `}`
-      refused = ann.client.post("{cup}/matches/S2/result", body)
-      expect refused.status() == 400 and refused.text_at("field") == "revision"
+      expect is_bad_field(ann.client.post("{cup}/matches/S2/result", body), "revision")
     }
 
     expect enter(cho, cup, "S2 GEN DK", revision: 0).status() == 403
