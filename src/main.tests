@@ -194,6 +194,30 @@ test "a team's name can't hide a zero-width space or be a filler, but may look l
   })
 }
 
+const invisible: Str = "\u{ad}\u{115f}\u{1160}\u{200b}\u{2060}\u{3164}\u{feff}\u{ffa0}"
+
+// These are next to those in Unicode, and the joiners are a part of some emoji and scripts.
+const allowed: Str = "\u{ac}\u{ae}\u{115e}\u{1161}\u{200c}\u{200d}\u{3163}\u{3165}\u{ffa1}"
+
+test "no team is saved with an invisible character anywhere in its name, and others are let in" {
+  with_server(() => {
+    ann = add_person("ann", :organizer)
+    cup = add_draft(ann, semifinals())
+    for char in invisible.char_list() + allowed.char_list() {
+      for seed, name in ["{char}", "{char}한화", "한{char}화", "한화{char}"] {
+        before = ann.client.get("{cup}/bracket").body
+        saved = save_renamed(ann, cup, seed, name)
+        after = ann.client.get("{cup}/bracket")
+        if invisible.contains("{char}") {
+          expect is_bad_field(saved, "teams[{seed}].name") and after.body == before
+        } else {
+          expect saved.status() == 200 and after.text_at("bracket.teams.{seed}.name") == name
+        }
+      }
+    }
+  })
+}
+
 test "a tournament with no bracket can't start" {
   with_server(() => {
     ann = add_person("ann", :organizer).client
@@ -1096,6 +1120,58 @@ test "nor can any row that others refer to be given another key" {
         insert into ruling select 1, 2, match_code, remedy, 'Another', voided, ruled_by from moved
         """,
     )
+  })
+}
+
+// ## What an older build saved
+
+// Tournament 1 has started, and its S2 was ordered replayed. Tournament 2 is a draft, in which a
+// team's name has every invisible character.
+const older_rows: Sql = """
+  insert into tournament (name, organizer_id, started_at, revision)
+    values ('Cup', 1, now(), 2), ('Draft', 1, null, 0);
+  insert into bracket
+    select id, jsonb_set('\{
+      "teams": [
+        \{"slot": "S1.a"}, \{"name": "HLE", "slot": "S1.b"},
+        \{"name": "GEN", "slot": "S2.a"}, \{"name": "DK", "slot": "S2.b"}],
+      "byes": [],
+      "matches": [
+        \{"code": "S1", "winner": \{"slot": "F.a"}, "loser": \{"place": 3}},
+        \{"code": "S2", "winner": \{"slot": "F.b"}, "loser": \{"place": 3}},
+        \{"code": "F", "winner": \{"place": 1}, "loser": \{"place": 2}}]
+      }', array['teams', '0', 'name'], to_jsonb(name))
+    from (values
+      (1, 'T1\u{200b}'),
+      (2, '\u{ad}\u{115f}\u{1160}\u{200b}\u{2060}\u{3164}\u{feff}\u{ffa0}')) as first (id, name);
+  insert into ruling (tournament_id, revision, match_code, remedy, reason, voided, ruled_by)
+    values (1, 2, 'S2', 'replay', ' ', array[]::text[], 1);
+  insert into result (tournament_id, revision, match_code, winner, loser, entered_by, undone_by)
+    values (1, 1, 'S2', 'GEN', 'DK', 1, 2)
+  """
+
+test "a tournament with an invisible name and a blank reason is still read, and played to its end" {
+  test_db.run(main, database.Migrations.steps, inserts: [older_rows], () => {
+    (cup, name) = ("/tournaments/1", "T1\u{200b}")
+    expect admin().get("{cup}/board").text_at("teams.0.name") == name
+    expect statuses_in(admin(), cup) == "live live waiting"
+    expect admin().get("{cup}/rulings").text_at("items.0.reason") == " "
+
+    enter_all(admin(), cup, "S1 {name} HLE")
+    expect is_refused(enter(admin(), cup, "S2 GEN DK"), "stale_result")
+    enter_all(admin(), cup, "S2 GEN DK", revision: 2)
+    enter_all(admin(), cup, "F {name} GEN")
+    expect admin().get("{cup}/board").json_at("is_finished") == "true"
+  })
+}
+
+test "a draft with an invisible name is still read, started and played" {
+  test_db.run(main, database.Migrations.steps, inserts: [older_rows], () => {
+    cup = "/tournaments/2"
+    expect admin().get("{cup}/bracket").text_at("bracket.teams.0.name") == invisible
+    expect admin().post("{cup}/start", "").status() == 204
+    enter_all(admin(), cup, "S1 {invisible} HLE, S2 GEN DK, F {invisible} GEN")
+    expect admin().get("{cup}/board").json_at("teams.0.spot") == `{"place":1}`
   })
 }
 
