@@ -17,9 +17,6 @@ SPEC.md is silent on these. Each has the answer that the program gives today.
 - **Must a ruling be the one that was previewed?** Only its `revision` is compared, so an organizer
   can preview an award and then order a replay, which may void more. A preview could instead return
   a ticket for its match and remedy.
-- **May a name be invisible, or look like another?** It may. A lone Hangul filler (U+3164) is a name,
-  and "T1" differs from "Ｔ１", and from "T1" with a zero-width space. New brackets could refuse those.
-  Started ones would have to be let off, since their names are checked again at each load.
 
 ## What must always hold
 1. My team is always in exactly one spot: a waiting slot, a live match or a final placing.
@@ -40,6 +37,7 @@ SPEC.md is silent on these. Each has the answer that the program gives today.
     names, however late or often it arrives, and even if it races that ruling.
 13. If no ruling has overturned or voided my live match since the board that I read, my result for
     its two teams is never refused as stale.
+14. Every tournament that an older build saved can still be read, and played to its end.
 
 ## Other rules
 - A bye loses every match, and follows its loser link at once. Two byes send a bye both ways. A place
@@ -51,6 +49,8 @@ SPEC.md is silent on these. Each has the answer that the program gives today.
 - A name has 1 to 100 characters, isn't all spaces, and has no control characters, line breaks or
   direction marks. A reason has 1 to 2,000 of any but NUL. A code has 1 to 32 ASCII letters, digits,
   `-` or `_`.
+- Only teams' names are checked for invisible characters, and not accounts' or tournaments'. An older
+  draft that has one can't be saved again until it's taken out.
 - Only one loop is reported at a time, and if two matches share a code, no links are checked yet.
 - Matches are shown in the order drawn, except that each comes after those that feed it.
 - A match whose two teams only swap sides keeps its participants, so it stands.

@@ -66,6 +66,11 @@ Each takes a bearer token. ADMIN_TOKEN belongs to the first staff account. An ac
 
 Only its organizer can see a draft. A bracket has up to 1,024 teams and 4,096 matches.
 
+Saving a bracket gets 400 if a team's name has one of these invisible characters: U+00AD, U+115F,
+U+1160, U+200B, U+2060, U+3164, U+FEFF or U+FFA0. Nothing else is done about names that look alike,
+so "Ｔ１" and "T1" are different teams. A bracket that was already saved with such a character still
+loads, starts and plays, and its team has to be named with that character.
+
 A preview, and a ruling's reply, has the match that's `overturned`, and then:
 - `voided`: live or played matches whose participants change or become unknown.
 - `changed`: matches that hadn't begun, and get other participants.
@@ -127,6 +132,7 @@ Only tested:
 - That the search for later rulings finds just those that overturned or voided the match, so that a
   cancelled game's result never counts and no other is called stale. The generated runs send results
   from earlier boards, and a script races them against rulings through two copies of the server.
+- That invisible characters are refused in teams' names, and that older brackets with them still play.
 - Who may do what, and that no reply to anyone but its organizer depends on a draft's draw.
 - That no route makes a change for a token that was replaced while its request waited.
 - All of the JSON and SQL.

@@ -54,6 +54,7 @@ data Checked is Json { problems: List<Problem> }
 
 // A plan with problems is saved too, so that it can be finished later.
 fn save_plan(viewer: Viewer, edit tx: Tx, drawn: Plan) -> http.Response {
+  check_names_are_visible(drawn)
   organizer = viewer.lock_as_organizer(edit tx)
   check_is_draft(organizer.viewer.tournament)
   tx.execute("""
@@ -61,6 +62,13 @@ fn save_plan(viewer: Viewer, edit tx: Tx, drawn: Plan) -> http.Response {
     on conflict (tournament_id) do update set plan = excluded.plan
     """)
   http.json(200, json.encode(Checked { problems: drawn.problems() }))
+}
+
+fn check_names_are_visible(drawn: Plan) {
+  if drawn.teams.find_where(team => names.has_invisible_char(team.name)) is some(seed) {
+    refusal = error.bad_request("can't have an invisible character, such as a zero-width space")
+    fail error.with_field(refusal, "teams[{seed}].name")
+  }
 }
 
 data CannotStart is Json { error: Text, code: Text, problems: List<Problem> }
