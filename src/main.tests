@@ -458,8 +458,9 @@ fn rule(
   code: Str,
   revision: Int,
   remedy: Str = "award_to_loser",
+  reason: Str = "부정 선수",
 ) -> Reply {
-  body = json.object().text("remedy", remedy).text("reason", "부정 선수").int("revision", revision)
+  body = json.object().text("remedy", remedy).text("reason", reason).int("revision", revision)
   client.post("{cup}/matches/{code}/ruling", body.finish())
 }
 
@@ -535,6 +536,21 @@ test "a ruling needs the organizer, a result and a fresh preview" {
     expect is_refused(rule(ann.client, cup, "W1", 1), "stale_preview")
     expect rule(ann.client, cup, "W1", 2).status() == 201
     expect is_refused(rule(ann.client, cup, "W1", 2), "stale_preview")
+  })
+}
+
+test "a ruling needs a reason, which is saved with its outer spaces" {
+  with_server(() => {
+    ann = add_person("ann", :organizer)
+    cup = add_started(ann, semifinals())
+    enter_all(ann.client, cup, "S2 GEN DK")
+    for blank in [" ", " \n\u{3000}"] {
+      expect is_bad_field(rule(ann.client, cup, "S2", 1, reason: blank), "reason")
+    }
+
+    expect ann.client.get("{cup}/board").int_at("revision") == 1
+    expect rule(ann.client, cup, "S2", 1, reason: " 부정 선수 ").status() == 201
+    expect ann.client.get("{cup}/rulings").text_at("items.0.reason") == " 부정 선수 "
   })
 }
 
