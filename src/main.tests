@@ -554,6 +554,29 @@ test "a ruling needs a reason, which is saved with its outer spaces" {
   })
 }
 
+const spaces_and_breaks: Str = " \t\n\u{b}\u{c}\r\u{85}\u{a0}\u{1680}\u{2000}\u{2009}\u{200a}\u{2028}\u{2029}\u{202f}\u{205f}\u{3000}"
+
+test "no kind of space or line break is a reason, and any other text is saved as it was sent" {
+  with_server(() => {
+    ann = add_person("ann", :organizer)
+    cup = add_started(ann, semifinals())
+    enter_all(ann.client, cup, "S2 GEN DK")
+    blanks = spaces_and_breaks.char_list().map(char => "{char}")
+    for blank in blanks + ["", blanks.join(""), " ".repeat(2_000)] {
+      expect is_bad_field(rule(ann.client, cup, "S2", 1, reason: blank), "reason")
+    }
+
+    reasons = blanks.map(blank => "{blank}a{blank}b{blank}") + ["\u{200b}", ".".pad_start(2_000)]
+    for at, reason in reasons {
+      expect rule(ann.client, cup, "S2", 1 + at, reason: reason).status() == 201
+      expect ann.client.get("{cup}/rulings?limit=100").text_at("items.{at}.reason") == reason
+    }
+
+    too_long = ".".pad_start(2_001)
+    expect is_bad_field(rule(ann.client, cup, "S2", 1 + reasons.size, reason: too_long), "reason")
+  })
+}
+
 test "if a ruling races a result that it would void, only one of them is taken" {
   with_server(() => {
     ann = add_person("ann", :organizer)
