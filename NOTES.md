@@ -47,8 +47,9 @@ SPEC.md is silent on these. Each has the answer that the program gives today.
 - Teams' names are compared without regard to case, outer spaces or how Hangul is composed. Codes
   are compared exactly.
 - A name has 1 to 100 characters, isn't all spaces, and has no control characters, line breaks or
-  direction marks. A reason has 1 to 2,000 of any but NUL. A code has 1 to 32 ASCII letters, digits,
-  `-` or `_`.
+  direction marks. A code has 1 to 32 ASCII letters, digits, `-` or `_`.
+- A reason has 1 to 2,000 of any character but NUL, and is saved as it was sent. It can't be all
+  spaces, tabs or line breaks, though an older ruling's may be. A zero-width character isn't a space.
 - Only teams' names are checked for invisible characters, and not accounts' or tournaments'. An older
   draft that has one can't be saved again until it's taken out.
 - Only one loop is reported at a time, and if two matches share a code, no links are checked yet.

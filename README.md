@@ -132,7 +132,8 @@ Only tested:
 - That the search for later rulings finds just those that overturned or voided the match, so that a
   cancelled game's result never counts and no other is called stale. The generated runs send results
   from earlier boards, and a script races them against rulings through two copies of the server.
-- That invisible characters are refused in teams' names, and that older brackets with them still play.
+- That invisible characters in teams' names are refused, and blank reasons too, and that older
+  tournaments which have them can still be read and played.
 - Who may do what, and that no reply to anyone but its organizer depends on a draft's draw.
 - That no route makes a change for a token that was replaced while its request waited.
 - All of the JSON and SQL.

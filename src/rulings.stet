@@ -1,6 +1,7 @@
 // The routes that preview a ruling on a disputed match, and make one.
 import error
 import json { Json }
+import unicode
 import server/db { Tx }
 import server/http { Created }
 import server/row_ids
@@ -49,7 +50,9 @@ spec fn reports_the_ruling(shown: RippleView, code: Str, asked: Remedy) -> Bool 
   }
 }
 
-type Reason = Text where 1 <= it.char_count() <= 2_000
+type Reason = Text
+  where it.char_count() <= 2_000 and not unicode.trim(it).is_empty(),
+    "must be 1 to 2,000 characters, and not blank"
 
 // `revision` is the preview's. If the board has moved on since, this could undo more than it
 // showed.
