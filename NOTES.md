@@ -1,22 +1,7 @@
 # Notes
 
 ## Open questions
-SPEC.md is silent on these. Each has the answer that the program gives today.
-
-- **Does an overturned match go to the other team, or is it played again?** The ruling says which.
-- **When does a match become live?** As soon as both of its teams are known. Nobody has to open it.
-- **Is a grand final with a "bracket reset" needed?** It can't be drawn, since a link can't depend
-  on which team won.
-- **May staff act as an organizer?** Their own token has no rights over another's tournament, but
-  they can issue themselves that organizer's token, and then read a draft or rule in that name.
-  Handing out tokens could instead be left to the admin alone.
-- **Should accounts be listed, or closed?** Neither can be done, so an account that a thief added
-  with a staff token has to be found in the database, and then have its token replaced.
-- **Does a replay void a rematch of the same two teams?** It does, since both slots become unknown,
-  even where no other team could reach them. It could stand instead, as it does after an award.
-- **Must a ruling be the one that was previewed?** Only its `revision` is compared, so an organizer
-  can preview an award and then order a replay, which may void more. A preview could instead return
-  a ticket for its match and remedy.
+None.
 
 ## What must always hold
 1. My team is always in exactly one spot: a waiting slot, a live match or a final placing.
@@ -43,6 +28,7 @@ SPEC.md is silent on these. Each has the answer that the program gives today.
 - A bye loses every match, and follows its loser link at once. Two byes send a bye both ways. A place
   that a bye reaches stays empty, and a bye's match can't be overturned.
 - Places are whatever the organizer draws. They may be shared or skipped.
+- A bracket reset can't be drawn, since a link can't depend on which team won.
 - A bracket needs two teams to start. Codes have to differ, and so do teams' names.
 - Teams' names are compared without regard to case, outer spaces or how Hangul is composed. Codes
   are compared exactly.
@@ -54,6 +40,9 @@ SPEC.md is silent on these. Each has the answer that the program gives today.
   draft that has one can't be saved again until it's taken out.
 - Only one loop is reported at a time, and if two matches share a code, no links are checked yet.
 - Matches are shown in the order drawn, except that each comes after those that feed it.
+- A match is live once both of its teams are known.
+- A ruling says whether it awards or replays. Only its `revision` ties it to a preview.
+- A replay voids a later rematch of the same two teams.
 - A match whose two teams only swap sides keeps its participants, so it stands.
 - A voided result never returns, even if the same two teams come to that match again.
 - A result is taken whenever its match is live between its two teams, unless it's stale. A `revision`
@@ -62,6 +51,8 @@ SPEC.md is silent on these. Each has the answer that the program gives today.
   ruling can reopen a finished tournament.
 - Any result or ruling in a tournament makes its earlier previews stale.
 - Two teams that are in the same live match can next meet only there.
+- Staff are trusted to issue any account's token but the admin's.
+- Accounts aren't listed or closed.
 - A captain can't be appointed as a referee. A captain's account isn't tied to a team, and may ask
   about any two.
 - Tournaments' ids count up, so a gap in them can show that someone has a draft.

@@ -64,6 +64,9 @@ Each takes a bearer token. ADMIN_TOKEN belongs to the first staff account. An ac
 | `GET …/board` | Any account | Shows each match, and each team's spot |
 | `GET /tournaments`, `…`, `…/bracket`, `…/referees`, `…/results`, `…/rulings` | Any account | Shows those. For a list's next page, pass its `next` as `?after=` |
 
+Staff can issue a token for any account but the first, which lets them act as that account. With an
+organizer's token, they can read that organizer's drafts and rule in their name.
+
 Only its organizer can see a draft. A bracket has up to 1,024 teams and 4,096 matches.
 
 Saving a bracket gets 400 if a team's name has one of these invisible characters: U+00AD, U+115F,
