@@ -132,9 +132,10 @@ Only tested:
   showed. Generated runs go through the routes, with byes, rematches whose teams swap sides and
   rulings on rulings. Each reloaded board is compared with its preview, and with the plain model in
   src/model.tests. Fixed scenes add races, retries and crashes.
-- That the search for later rulings finds just those that overturned or voided the match, so that a
-  cancelled game's result never counts and no other is called stale. The generated runs send results
-  from earlier boards, and a script races them against rulings through two copies of the server.
+- That the search for later rulings finds just those that overturned or voided the match. So a
+  cancelled game's result never counts, and a live game's isn't stale if it names a board that showed
+  that game. The generated runs send results from earlier boards, and a script races them against
+  rulings through two copies of the server.
 - That invisible characters in teams' names are refused, and blank reasons too, and that older
   tournaments which have them can still be read and played.
 - Who may do what, and that no reply to anyone but its organizer depends on a draft's draw.
