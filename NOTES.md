@@ -7,22 +7,29 @@ None.
 1. My team is always in exactly one spot: a waiting slot, a live match or a final placing.
 2. A ruling never voids my match unless its teams change or become unknown.
 3. No result ever counts for a team that is no longer in that match.
-4. A ruling undoes exactly what a preview of the same match and remedy showed.
+4. A ruling undoes exactly what a preview of the same match and remedy showed. A withdrawal or a
+   reinstatement does exactly what its preview showed.
 5. A bracket with a loop, or with a slot that nothing fills, never starts.
 6. If I'm told that we could next meet a rival in some match, we really could, and there's no other.
-7. Only a tournament's own referees and organizer enter its results, and only its organizer rules.
+   That allows for the forfeits to come. A forfeit isn't a meeting.
+7. Only a tournament's own referees and organizer enter its results, and only its organizer rules,
+   withdraws a team or reinstates one.
 8. The bracket that we play is the one that was drawn: a winner takes the winner link, and a loser
    the loser link.
 9. Only its organizer saves a bracket or sees a draft's draw. Once started, a bracket never changes,
    and a tournament is never a draft again.
-10. Nothing is ever deleted, apart from a referee's appointment. A ruling's record never changes, and
-    a result's only by being undone.
+10. Nothing is ever deleted, apart from a referee's appointment. The record of a ruling, a
+    withdrawal or a reinstatement never changes, and a result's only by being undone.
 11. Once a token has been replaced, it changes nothing, even by a request that was already under way.
 12. A result never counts if a ruling has overturned or voided its match since the board that it
-    names, however late or often it arrives, and even if it races that ruling.
+    names, however late or often it arrives, and even if it races that ruling. Here and in 13, a
+    match that a withdrawal or a reinstatement voids counts as voided by a ruling.
 13. If no ruling has overturned or voided my live match since the board that I read, my result for
     its two teams is never refused as stale.
 14. Every tournament that an older build saved can still be read, and played to its end.
+15. A withdrawn team is never in a live match, and never holds a tournament up: until it's finished,
+    some match is live.
+16. A withdrawal never undoes a played result, and stops no game but that team's own.
 
 ## Other rules
 - A bye loses every match, and follows its loser link at once. Two byes send a bye both ways. A place
@@ -40,16 +47,25 @@ None.
   draft that has one can't be saved again until it's taken out.
 - Only one loop is reported at a time, and if two matches share a code, no links are checked yet.
 - Matches are shown in the order drawn, except that each comes after those that feed it.
-- A match is live once both of its teams are known.
+- A match is live once both of its teams are known, unless either is withdrawn. Then it's a forfeit,
+  which the withdrawn team loses. If both are, the one whose latest withdrawal came later wins.
+- A withdrawn team keeps its played results, waits while its opponent is unknown, beats a bye, and
+  gets whatever place its links lead to. A team that has a place may be withdrawn too.
+- A withdrawn team's played match can be overturned. An award to it counts, and a replay is a forfeit
+  at once.
+- A reinstatement works the team's forfeits out afresh, and voids matches as a ruling does. It can
+  reopen a finished tournament.
+- A preview gets `already_withdrawn` or `not_withdrawn`, just as the change itself would.
+- Only the board has `is_withdrawn`. The `team` and `rival` of a reply about meetings don't.
 - A ruling says whether it awards or replays. Only its `revision` ties it to a preview.
-- A replay voids a later rematch of the same two teams.
+- A replay voids a later rematch of the same two teams, unless the replay is a forfeit.
 - A match whose two teams only swap sides keeps its participants, so it stands.
 - A voided result never returns, even if the same two teams come to that match again.
 - A result is taken whenever its match is live between its two teams, unless it's stale. A `revision`
   that's negative, null, not a whole number or too large for 64 bits gets 400.
 - A referee's slip is corrected by a ruling. A ruling's own award can be overturned in turn, and a
   ruling can reopen a finished tournament.
-- Any result or ruling in a tournament makes its earlier previews stale.
+- Any result, ruling, withdrawal or reinstatement in a tournament makes its earlier previews stale.
 - Two teams that are in the same live match can next meet only there.
 - Staff are trusted to issue any account's token but the admin's.
 - Accounts aren't listed or closed.
