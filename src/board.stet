@@ -1,13 +1,18 @@
-// A tournament in play. Only results are ever stored. Who is in each match is worked out from them
-// by following the links, so there's nothing else for a ruling to put right.
+// A tournament in play. Only results and withdrawals are ever stored. Who is in each match is
+// worked out from them by following the links, so there's nothing else for a ruling to put right.
 part proofs/board
 
 import ./bracket { Bracket, Outcome, Side, Slot, Source }
 import ./pairing { Occupant, Pairing, Result }
 
-pub type Board { pub readonly bracket: Bracket, pub readonly pairings: List<Pairing> }
+pub type Board {
+  pub readonly bracket: Bracket,
+  pub readonly withdrawn: List<Size>,  // in the order of their latest withdrawals
+  pub readonly pairings: List<Pairing>,
+}
   claim @pairings.size == @bracket.matches.size
   claim every at in 0..@pairings.size { follows_links(@bracket, @pairings, at) }
+  claim every each in @pairings { each.has_due_forfeit(@withdrawn) }
 
   // No result counts for a team that isn't in its match.
   claim every each in @pairings {
@@ -35,6 +40,11 @@ pub proof fn each_starts_in_its_slot(board: Board, seed: Size) {
   claim board.occupant_of(board.bracket.teams[seed].first_slot) == :team(seed)
 }
 
+pub proof fn no_withdrawn_team_is_live(board: Board, slot: Slot, seed: Size) {
+  require board.withdrawn.has(seed), board.holds(slot, seed)
+  claim board.pairings[slot.at].status() is not :live
+}
+
 pub spec fn Board.occupant_of(self, slot: Slot) -> Occupant {
   current = @pairings.get(slot.at) else return :unknown
   if slot.side is :a { current.a } else { current.b }
@@ -56,19 +66,20 @@ spec fn delivers(pairings: [Pairing], source: Source, occupant: Occupant) -> Boo
 }
 
 // Plays `results` through the bracket. One whose teams don't both reach its match is dropped.
-pub fn Board.of(take bracket: Bracket, results: [Result?]) -> Board {
+pub fn Board.of(take bracket: Bracket, take withdrawn: List<Size>, results: [Result?]) -> Board {
   require results.size == bracket.matches.size
-  claim result.bracket == bracket
+  claim result.bracket == bracket and result.withdrawn == withdrawn
   claim every at, each in result.pairings { each.result == kept(each, results[at]) }
 
   var pairings = List<Pairing>()
   for at, planned in bracket.matches {
     var next = Pairing { a: arrival(pairings, planned.a), b: arrival(pairings, planned.b) }
     if results[at] is some(entered) and next.fits(entered) { next.result = entered }
+    next.forfeit = next.forfeit_among(withdrawn)
     pairings.push(next)
   }
 
-  Board { bracket, pairings }
+  Board { bracket, withdrawn, pairings }
 }
 
 pub spec fn kept(pairing: Pairing, given: Result?) -> Result? {
@@ -88,7 +99,7 @@ pub fn Board.results(self) -> List<Result?> { @pairings.map(each => each.result)
 // Returns the board as it would be with another result for one match, or with none.
 pub fn Board.with_result(self, at: Size, entered: Result?) -> Board {
   require at < @pairings.size
-  claim result.bracket == @bracket
+  claim result.bracket == @bracket and result.withdrawn == @withdrawn
   claim every other, each in result.pairings {
     each.result == kept(each, if other == at { entered } else { @pairings[other].result })
   }
@@ -98,7 +109,7 @@ pub fn Board.with_result(self, at: Size, entered: Result?) -> Board {
 
   var results = @results()
   results[at] = entered
-  after = Board.of(@bracket, results)
+  after = Board.of(@bracket, @withdrawn, results)
   proof same_until(self, after, at)
   after
 }
@@ -125,11 +136,61 @@ pub fn Board.enter(self, at: Size, entered: Result) -> Board {
   after
 }
 
-// More results can lead to that board, with no ruling.
+// More results can lead to that board, with no ruling, withdrawal or reinstatement. A withdrawn
+// team plays in none of them.
 pub spec fn Board.can_become(self, future: Board) -> Bool {
-  future.bracket == @bracket and every at, each in @pairings {
-    each.result is none or future.pairings[at].result == each.result
+  future.bracket == @bracket and future.withdrawn == @withdrawn and every at, each in @pairings {
+    future.pairings[at].result == each.result
+      or (each.result is none and not future.pairings[at].has_any_of(@withdrawn))
   }
+}
+
+pub type WithdrawalRefusal = already_withdrawn | not_withdrawn
+
+pub fn Board.withdraw(self, seed: Size) -> Board {
+  claim fails == @withdrawn.has(seed)
+  claim if succeeds {
+    result.bracket == @bracket and result.withdrawn == @withdrawn + [seed]
+  }
+
+  // It undoes no result and no forfeit, and takes nobody out of a match.
+  claim if succeeds {
+    every at, was in @pairings { is_kept_in(was, result.pairings[at]) }
+  }
+
+  // It stops no game but the team's own.
+  claim if succeeds {
+    every at, was in @pairings {
+      if was.status() is :live and was.a != :team(seed) and was.b != :team(seed) {
+        result.pairings[at] == was
+      }
+    }
+  }
+
+  if @withdrawn.has(seed) { fail WithdrawalRefusal.already_withdrawn }
+  Board.of(@bracket, @withdrawn + [seed], @results())
+}
+
+spec fn is_kept_in(was: Pairing, now: Pairing) -> Bool {
+  now.result == was.result
+    and (was.forfeit is none or now.forfeit == was.forfeit)
+    and (was.a is :unknown or now.a == was.a)
+    and (was.b is :unknown or now.b == was.b)
+}
+
+// Returns the board with the team's forfeits worked out afresh.
+pub fn Board.reinstate(self, seed: Size) -> Board {
+  claim succeeds == @withdrawn.has(seed)
+  claim if succeeds {
+    result.bracket == @bracket and result.withdrawn == @withdrawn.filter(other => other != seed)
+  }
+
+  claim if succeeds {
+    every at, each in result.pairings { each.result == kept(each, @pairings[at].result) }
+  }
+
+  if not @withdrawn.has(seed) { fail WithdrawalRefusal.not_withdrawn }
+  Board.of(@bracket, @withdrawn.filter(other => other != seed), @results())
 }
 
 // A team is in a slot of a match that's waiting or live, or was placed by the last that it was in.
@@ -187,5 +248,5 @@ pub fn Board.is_finished(self) -> Bool {
   claim result or any each in @pairings { each.status() is :live }
 
   proof none_waits_forever(self, @pairings.size)
-  @pairings.all(each => each.status() is :played | :bye)
+  @pairings.all(each => each.status() is :played | :bye | :forfeit)
 }

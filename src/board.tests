@@ -1,5 +1,6 @@
 import ./samples {
-  Pick, after, after_picks, double_elimination, four_teams, new_board, picked_plan, plan_of,
+  Pick, after, after_picks, after_toggles, double_elimination, four_teams, new_board, picked_plan,
+  plan_of, without,
 }
 
 fn spots(played: Board) -> Text {
@@ -47,14 +48,50 @@ test "a bye doesn't wait for its opponent before it moves on" {
   expect spots(played) == "A.a A.b F.b"
 }
 
+test "a withdrawn team waits for each opponent, and forfeits its way to a place" {
+  var played = without(new_board(plan_of(four_teams, double_elimination)), "GEN")
+  expect spots(played) == "WF.a L1.a W2.a W2.b"
+  expect after(played, "W1 GEN T1") fails EntryRefusal.not_live
+  played = after(played, "W2 HLE DK")
+  expect spots(played) == "WF.a place(4) WF.b LF.b"
+  expect played.pairings.map(each => each.status().name).join(" ")
+    == "forfeit played live forfeit waiting waiting"
+}
+
+test "of two withdrawn teams, the one whose latest withdrawal came later wins" {
+  played = without(new_board(plan_of("T1 F.a, GEN F.b", "F 1 2")), "T1 GEN")
+  expect spots(played) == "place(2) place(1)" and played.is_finished()
+  expect spots(without(played.reinstate(0), "T1")) == "place(1) place(2)"
+}
+
+test "a withdrawn team beats a bye, and keeps what it has won" {
+  start = new_board(plan_of("T1 W1.a, bye W1.b, HLE W2.a, DK W2.b", double_elimination))
+  expect spots(without(start, "T1")) == "WF.a W2.a W2.b"
+  expect spots(without(after(start, "W2 HLE DK, WF T1 HLE"), "T1")) == "GF.a LF.a LF.b"
+}
+
+test "a reinstatement drops just the results that followed from the team's forfeits" {
+  start = new_board(plan_of(four_teams, double_elimination))
+  played = after(without(start, "GEN"), "W2 HLE DK, WF T1 HLE")
+  expect played.reinstate(1) == after(start, "W2 HLE DK")
+  expect played.reinstate(0) fails WithdrawalRefusal.not_withdrawn
+  expect played.withdraw(1) fails WithdrawalRefusal.already_withdrawn
+}
+
 test "each team is in one spot, and play goes on until all are placed" (
   picks: List<(Pick, Pick)>,
   steps: List<(Pick, Bool)>,
+  toggles: List<Pick>,
 ) {
   played = after_picks(new_board(picked_plan(picks)), steps)
+  expect_each_in_one_spot(played)
+  expect_each_in_one_spot(after_picks(after_toggles(played, toggles), steps))
+}
+
+fn expect_each_in_one_spot(played: Board) {
   var found = List<(Int, Spot)>()
   for at, current in played.pairings {
-    is_open = current.result is none and current.a != :bye and current.b != :bye
+    is_open = current.decision() is none and current.a != :bye and current.b != :bye
     for side in Side.all {
       if is_open and current.occupant(side) is :team(seed) {
         found.push((seed, :in_slot(Slot { at, side })))

@@ -46,7 +46,7 @@ pub fn load_board(edit tx: Tx, viewer: Viewer) -> Board {
     loser: seeds.get(found.loser) else panic("a saved loser is in the bracket"),
   }))
 
-  played = Board.of(playable, results)
+  played = Board.of(playable, [], results)
   if played.pairings.count(each => each.result is not none) != saved.size {
     panic("every saved result fits its match")
   }

@@ -73,7 +73,7 @@ pub fn picked_plan(picks: [(Pick, Pick)]) -> Plan {
 }
 
 pub fn new_board(drawn: Plan) -> Board {
-  Board.of(drawn.to_bracket(), List<Result?>.filled(drawn.matches.size, none))
+  Board.of(drawn.to_bracket(), [], List<Result?>.filled(drawn.matches.size, none))
 }
 
 pub fn match_called(played: Board, code: Str) -> Size {
@@ -96,13 +96,31 @@ pub fn after(take start: Board, results: Str) -> Board {
   played
 }
 
+// `names` are withdrawn in turn.
+pub fn without(take start: Board, names: Str) -> Board {
+  var played = start
+  for name in names.words() { played = played.withdraw(team_called(played, name)) }
+  played
+}
+
+// Each pick withdraws a team, or reinstates it if it's withdrawn.
+pub fn after_toggles(take start: Board, picks: [Pick]) -> Board {
+  var played = start
+  for pick in picks {
+    seed = pick % played.bracket.teams.size
+    played = if played.withdrawn.has(seed) { played.reinstate(seed) } else { played.withdraw(seed) }
+  }
+
+  played
+}
+
 // Each step picks a live match, and says whether its side a wins.
 pub fn after_picks(take start: Board, steps: [(Pick, Bool)]) -> Board {
   var played = start
   for (pick, a_wins) in steps {
     var live = List<(Size, Result)>()
     for at, each in played.pairings {
-      if each.result is none and each.a is :team(a) and each.b is :team(b) {
+      if each.status() is :live and each.a is :team(a) and each.b is :team(b) {
         live.push(
           (at, if a_wins { Result { winner: a, loser: b } } else { Result { winner: b, loser: a } })
         )

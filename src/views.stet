@@ -12,7 +12,7 @@ pub data MatchView is Json {
   status: Status,
   a: OccupantView,
   b: OccupantView,
-  winner: Text?,  // Only a match that was played has one.
+  winner: Text?,  // Only a match that was played or forfeited has one.
 }
 
 pub type SpotView = waiting(SlotName) | live(SlotName) | place(Int)
@@ -27,7 +27,7 @@ pub fn match_view(played: Board, at: Size) -> MatchView {
     status: current.status(),
     a: occupant_view(played, current.a),
     b: occupant_view(played, current.b),
-    winner: current.result.map(entered => played.bracket.teams[entered.winner].name),
+    winner: current.decision().map(decided => played.bracket.teams[decided.winner].name),
   }
 }
 
@@ -37,8 +37,8 @@ pub spec fn MatchView.shows(self, played: Board, at: Int) -> Bool {
     and @status == current.status()
     and @a.shows(played, current.a)
     and @b.shows(played, current.b)
-    and match current.result {
-      some(entered) => @winner is some(name) and is_name_of(played, entered.winner, name)
+    and match current.decision() {
+      some(decided) => @winner is some(name) and is_name_of(played, decided.winner, name)
       none => @winner is none
     }
 }
