@@ -4,6 +4,9 @@
 // they have routes to it that share no match on the way. By Menger's theorem, such routes exist
 // unless all routes from either team pass through one point, a bottleneck. This finds each match's
 // earliest bottleneck in one pass.
+//
+// A withdrawn team loses to any team that's still playing, so its path doesn't depend on any
+// result. To the others, it's just like a bye.
 part proofs/meetings
 
 import ./board { Board }
@@ -12,7 +15,8 @@ import ./bracket { Outcome, Side, Slot }
 // What every route to a slot has to pass: one team's own spot, or a match where they could meet.
 type Bottleneck = spot_of(Size) | meeting(Size)
 
-// Returns the matches in playing order. There are none once either team has been placed.
+// Returns the matches in playing order. There are none once either team has been placed, or if
+// either is withdrawn.
 pub fn next_meetings(played: Board, team: Size, rival: Size) -> List<Size> {
   require team < played.bracket.teams.size, rival < played.bracket.teams.size, team != rival
 
@@ -34,6 +38,9 @@ pub fn next_meetings(played: Board, team: Size, rival: Size) -> List<Size> {
 
   claim every index in 1..result.size { result[index - 1] < result[index] }
 
+  if played.withdrawn.has(team) or played.withdrawn.has(rival) { return [] }
+
+  absences = absences_in(played)
   spec rivalry = Rivalry { played, team, rival }
   var routes = Map<Slot, Bottleneck>(), found = List<Size>()
   if played.spot_of(team) is :in_slot(slot) { routes[slot] = :spot_of(team) }
@@ -61,16 +68,36 @@ pub fn next_meetings(played: Board, team: Size, rival: Size) -> List<Size> {
 
     if planned.winner_to is :slot(next) { routes[next] = onward }
 
-    // Nobody can lose to a bye.
-    if planned.loser_to is :slot(next) and played.pairings[at].status() is not :bye {
-      routes[next] = onward
-    }
+    // Neither can lose to a bye or to a withdrawn team.
+    if planned.loser_to is :slot(next) and absences[at] == 0 { routes[next] = onward }
   }
 
   found
 }
 
-// In this future, it's the first match between the two that hadn't been played yet.
+// Returns how many of each match's two sides have, or are bound to get, a bye or a withdrawn team.
+fn absences_in(played: Board) -> List<Int> {
+  var absences = List<Int>()
+  for at in 0..played.pairings.size {
+    a = is_absent(played, absences, Slot { at, side: :a })
+    b = is_absent(played, absences, Slot { at, side: :b })
+    absences.push(if a and b { 2 } else if a or b { 1 } else { 0 })
+  }
+
+  absences
+}
+
+fn is_absent(played: Board, absences: [Int], slot: Slot) -> Bool {
+  match played.pairings[slot.at].occupant(slot.side) {
+    :team(seed) => played.withdrawn.has(seed)
+    :bye => true
+    :unknown => played.bracket.matches[slot.at].source(slot.side) is :earlier(at, outcome)
+      and absences[at] >= if outcome is :winner { 2 } else { 1 }
+  }
+}
+
+// In this future, it's the first match between the two that hadn't been played yet. A forfeit isn't
+// one.
 pub spec fn next_meet_in(played: Board, future: Board, team: Size, rival: Size, at: Int) -> Bool {
   played.can_become(future)
     and meet_in(played, future, team, rival, at)
@@ -81,6 +108,7 @@ spec fn meet_in(played: Board, future: Board, team: Size, rival: Size, at: Int) 
   played.pairings.get(at) is some(now)
     and now.result is none
     and future.pairings.get(at) is some(then)
+    and then.status() is not :forfeit
     and ((then.a == :team(team) and then.b == :team(rival))
       or (then.a == :team(rival) and then.b == :team(team)))
 }

@@ -2,7 +2,7 @@ import random
 import ./pairing { Result }
 import ./samples {
   Pick, after, after_picks, double_elimination, four_teams, new_board, picked_plan, plan_of,
-  team_called,
+  team_called, after_toggles, without,
 }
 
 fn meetings_of(played: Board, team: Str, rival: Str) -> Text {
@@ -33,6 +33,19 @@ test "teams in separate groups never meet" {
   expect meetings_of(new_board(plan_of(four_teams, "W1 1 2, W2 1 2")), "T1", "DK") == ""
 }
 
+test "a withdrawn team meets nobody, and nobody can lose to it" {
+  played = without(new_board(plan_of(four_teams, double_elimination)), "GEN")
+  expect meetings_of(played, "T1", "HLE") == "WF LF GF"
+  expect meetings_of(played, "GEN", "HLE") == "" and meetings_of(played, "HLE", "GEN") == ""
+}
+
+// DK is still waiting in B, but it's bound to lose there, and then to HLE in C.
+test "nor can a team lose to a withdrawn one that has yet to reach its match" {
+  drawn = plan_of("T1 A.a, GEN A.b, DK B.b, HLE C.b, KT D.b", "A B.a 5, B 1 C.a, C 2 D.a, D 3 4")
+  expect meetings_of(new_board(drawn), "HLE", "KT") == "D"
+  expect meetings_of(without(new_board(drawn), "DK"), "HLE", "KT") == ""
+}
+
 // The model plays out every future, and notes where each pair of teams first meets in it.
 fn note_first_meetings(
   played: Board,
@@ -40,7 +53,7 @@ fn note_first_meetings(
   edit found: Set<(Size, Size, Size)>,
 ) {
   for at, current in played.pairings {
-    if current.result is none and current.a is :team(a) and current.b is :team(b) {
+    if current.status() is :live and current.a is :team(a) and current.b is :team(b) {
       if not met.has((a, b)) { found.extend([(a, b, at), (b, a, at)]) }
       for entered in [Result { winner: a, loser: b }, Result { winner: b, loser: a }] {
         note_first_meetings(played.enter(at, entered), met + [(a, b), (b, a)], edit found)
@@ -66,8 +79,11 @@ fn expect_agreement(played: Board) {
 test "the meetings are just those that some future has" (
   picks: List<(Pick, Pick)>,
   steps: List<(Pick, Bool)>,
+  toggles: List<Pick>,
 ) {
-  expect_agreement(after_picks(new_board(picked_plan(picks.first_items(7))), steps.first_items(3)))
+  played = after_picks(new_board(picked_plan(picks.first_items(7))), steps.first_items(3))
+  expect_agreement(played)
+  expect_agreement(after_toggles(played, toggles))
 }
 
 // Generated lists are mostly short, so these make sure of tangled brackets.
@@ -75,5 +91,10 @@ test "they are in brackets of ten matches too" {
   var rng = random.new(each(0..100))
   picks = List<(Pick, Pick)>.filled_by(9, _ => (rng.below(35), rng.below(35)))
   steps = List<(Pick, Bool)>.filled_by(rng.below(3), _ => (rng.below(35), rng.below(2) == 0))
-  expect_agreement(after_picks(new_board(picked_plan(picks)), steps))
+  var played = after_picks(new_board(picked_plan(picks)), steps)
+  expect_agreement(played)
+  for _ in 0..3 {
+    played = after_toggles(played, [rng.below(35)])
+    expect_agreement(played)
+  }
 }
