@@ -905,7 +905,8 @@ fn Run.rule(edit self, before: ShownBoard, code: Str, remedy: Remedy) {
 
 // The board changed as the preview said and in no other way, except that teams may swap sides.
 fn expect_as_previewed(before: ShownBoard, preview: RippleView, after: ShownBoard) {
-  changes = [preview.overturned] + preview.voided + preview.changed
+  var changes = preview.voided + preview.changed
+  if preview.overturned is some(change) { changes.push(change) }
   for at, was in before.matches {
     now = after.matches[at]
     if changes.first_where(change => change.before.code == was.code) is some(change) {
@@ -940,7 +941,7 @@ fn Run.note_twists(edit self, before: ShownBoard, preview: RippleView, after: Sh
 
   // An award is the entry that has its ruling's revision.
   for entry in @expected.entries {
-    if entry.match_code == preview.overturned.before.code
+    if preview.overturned?.before.code == entry.match_code
         and entry.undone_by == after.revision
         and @expected.rulings.any(earlier => earlier.revision == entry.revision) {
       @twists.add(:award_overturned)

@@ -1,4 +1,4 @@
-// What overturning a result does to the rest of the board. The preview and the ruling both use it.
+// What a ruling, a withdrawal or a reinstatement does to the board. Its preview uses the same code.
 import json { Json }
 import sql { Row }
 import ./board { Board }
@@ -8,11 +8,16 @@ pub type Remedy = award_to_loser | replay
 pub Remedy is Json
 pub Remedy is Row
 
+pub type Action = withdraw | reinstate
+pub Action is Json
+pub Action is Row
+
+// A forfeit counts as not begun.
 pub type Effect =
   | overturned  // It's the disputed match.
-  | voided      // It was live or played, and its participants change or become unknown.
+  | voided      // It was live or played, and gets other or unknown participants, or is forfeited.
   | stands      // It's live or played, and keeps its two teams.
-  | changed     // It hadn't begun, and gets other participants.
+  | changed     // It hadn't begun, and gets other participants, or its forfeit changes or ends.
   | untouched
 
 // There's an effect for each match.
@@ -33,20 +38,20 @@ pub fn Ripple.codes_of(self, wanted: Effect) -> List<Text> {
   @matches_that(wanted).map(at => @after.bracket.matches[at].code)
 }
 
-// The effects are those of a ruling on this match.
-pub spec fn Ripple.is_of(self, before: Board, disputed: Size) -> Bool {
+// The effects are those of a change to this board. Only a ruling has a disputed match.
+pub spec fn Ripple.is_of(self, before: Board, disputed: Size?) -> Bool {
   @effects.size == before.pairings.size
     and @after.bracket == before.bracket
-    and @effects.get(disputed) == :overturned
+    and (if disputed is some(at) { @effects.get(at) == :overturned })
     and every at, effect in @effects {
-      at == disputed or describes(effect, before.pairings[at], @after.pairings[at])
+      disputed == at or describes(effect, before.pairings[at], @after.pairings[at])
     }
 }
 
 // This goes by the two boards alone, and not by the effects that were worked out.
-pub spec fn others_that(wanted: Effect, before: Board, after: Board, disputed: Size) -> [Int] {
+pub spec fn others_that(wanted: Effect, before: Board, after: Board, disputed: Size?) -> [Int] {
   range_list(0, before.pairings.size).filter(at => {
-    at != disputed
+    not (disputed is some(overturned) and overturned == at)
       and after.pairings.get(at) is some(now)
       and describes(wanted, before.pairings[at], now)
   })
@@ -55,7 +60,7 @@ pub spec fn others_that(wanted: Effect, before: Board, after: Board, disputed: S
 pub proof fn effects_pick_out_the_others(
   outcome: Ripple,
   before: Board,
-  disputed: Size,
+  disputed: Size?,
   wanted: Effect,
 ) {
   require outcome.is_of(before, disputed), wanted != :overturned
@@ -77,6 +82,7 @@ pub fn overturn(before: Board, at: Size, remedy: Remedy) -> Ripple {
   }
 
   claim if succeeds { result.effects[at] is :overturned }
+  claim if succeeds { result.after.withdrawn == before.withdrawn }
 
   // Any other match keeps its result if it keeps its participants, and only then.
   claim if succeeds {
@@ -110,6 +116,44 @@ pub fn overturn(before: Board, at: Size, remedy: Remedy) -> Ripple {
   Ripple { after, effects }
 }
 
+pub fn take_action(before: Board, seed: Size, action: Action) -> Ripple {
+  claim succeeds == (before.withdrawn.has(seed) == (action is :reinstate))
+  claim if succeeds { result.is_of(before, none) }
+  claim if succeeds {
+    result.after.withdrawn == match action {
+      :withdraw => before.withdrawn + [seed]
+      :reinstate => before.withdrawn.filter(other => other != seed)
+    }
+  }
+
+  // A match keeps its result if it keeps its participants, and only then.
+  claim if succeeds {
+    every at, now in result.after.pairings {
+      was = before.pairings[at]
+      now.result == if has_same_participants(was, now) { was.result } else { none }
+    }
+  }
+
+  // A withdrawal voids the team's live match, and nothing else.
+  claim if succeeds and action is :withdraw {
+    every at, was in before.pairings {
+      (result.effects[at] is :voided)
+        == (was.status() is :live and (was.a == :team(seed) or was.b == :team(seed)))
+    }
+  }
+
+  after = match action {
+    :withdraw => before.withdraw(seed)
+    :reinstate => before.reinstate(seed)
+  }
+
+  effects = List<Effect>.filled_by(before.pairings.size, at => {
+    effect_on(before.pairings[at], after.pairings[at])
+  })
+
+  Ripple { after, effects }
+}
+
 spec fn has_same_participants(was: Pairing, now: Pairing) -> Bool {
   (now.a, now.b) == (was.a, was.b) or (now.a, now.b) == (was.b, was.a)
 }
@@ -125,24 +169,25 @@ spec fn is_remedied(was: Pairing, now: Pairing, remedy: Remedy) -> Bool {
 }
 
 spec fn describes(effect: Effect, was: Pairing, now: Pairing) -> Bool {
-  had_two_teams = was.a is :team(_) and was.b is :team(_)
+  had_begun = was.has_two_teams() and was.forfeit is none
+  is_as_it_was = has_same_participants(was, now) and now.forfeit == was.forfeit
   match effect {
     :overturned => false
-    :voided => had_two_teams and not has_same_participants(was, now)
-    :stands => had_two_teams and has_same_participants(was, now)
-    :changed => not had_two_teams and not has_same_participants(was, now)
-    :untouched => not had_two_teams and has_same_participants(was, now)
+    :voided => had_begun and not is_as_it_was
+    :stands => had_begun and is_as_it_was
+    :changed => not had_begun and not is_as_it_was
+    :untouched => not had_begun and is_as_it_was
   }
 }
 
 fn effect_on(before: Pairing, after: Pairing) -> Effect {
   effect_of(
     has_begun: before.status() is :live | :played,
-    keeps_participants: after.is_between(before.a, before.b),
+    is_kept: after.is_between(before.a, before.b) and after.forfeit == before.forfeit,
   )
 }
 
-table effect_of(has_begun: Bool, keeps_participants: Bool) -> Effect {
+table effect_of(has_begun: Bool, is_kept: Bool) -> Effect {
   true  | true  => :stands
   true  | false => :voided
   false | true  => :untouched

@@ -2,11 +2,18 @@ import ./bracket { Outcome }
 import ./plan { Plan }
 import ./samples {
   Pick, after, after_picks, double_elimination, four_teams, match_called, new_board, picked_plan,
-  plan_of, team_called,
+  plan_of, team_called, after_toggles, without,
 }
 
 fn effects_of(before: Board, code: Str, remedy: Remedy = :award_to_loser) -> Text {
-  effects = overturn(before, match_called(before, code), remedy).effects
+  listed(before, overturn(before, match_called(before, code), remedy).effects)
+}
+
+fn effects_on_team(before: Board, name: Str, action: Action) -> Text {
+  listed(before, take_action(before, team_called(before, name), action).effects)
+}
+
+fn listed(before: Board, effects: [Effect]) -> Text {
   List
     .filled_by(effects.size, at => "{before.bracket.matches[at].code} {effects[at].name}")
     .join(", ")
@@ -46,6 +53,48 @@ test "a voided result doesn't return when the ruling is overturned too" {
 test "only a result can be overturned" {
   played = new_board(plan_of("T1 W1.a, bye W1.b, HLE W2.a, DK W2.b", double_elimination))
   expect effects_of(played, each("W1", "W2", "WF")) fails NotPlayed {}
+}
+
+test "a withdrawal voids the team's live match, and a reinstatement what came of its forfeit" {
+  played = four_after("W2 HLE DK")
+  expect effects_on_team(played, "GEN", :withdraw)
+    == "W1 voided, W2 stands, WF changed, L1 changed, LF changed, GF untouched"
+  expect effects_on_team(without(played, "GEN"), "GEN", :reinstate)
+    == "W1 changed, W2 stands, WF voided, L1 changed, LF changed, GF untouched"
+}
+
+test "a forfeit is changed if its winner is, and isn't if its teams only swap sides" {
+  drawn = plan_of("T1 A.a, GEN A.b", "A R.a R.b, R 1 2")
+  played = without(after(new_board(drawn), "A T1 GEN"), "GEN")
+  expect effects_of(played, "A") == "A overturned, R untouched"
+  expect effects_on_team(played, "T1", :withdraw) == "A stands, R untouched"
+  expect effects_on_team(without(played, "T1"), "GEN", :reinstate) == "A stands, R changed"
+  expect effects_of(played, "R") fails NotPlayed {}
+}
+
+test "if a replay is forfeited to the team that had won, what followed it stands" {
+  played = without(four_after("W1 T1 GEN, W2 HLE DK, WF HLE T1, L1 DK GEN"), "GEN")
+  expect effects_of(played, "W1", :replay)
+    == "W1 overturned, W2 stands, WF stands, L1 stands, LF stands, GF untouched"
+}
+
+test "a withdrawal keeps every result, and reinstating the team at once puts all back" (
+  picks: List<(Pick, Pick)>,
+  steps: List<(Pick, Bool)>,
+  toggles: List<Pick>,
+) {
+  played = after_picks(new_board(picked_plan(picks.first_items(12))), steps)
+  before = after_toggles(played, toggles)
+  for seed in 0..before.bracket.teams.size {
+    if before.withdrawn.has(seed) { continue }
+    ripple = take_action(before, seed, :withdraw)
+    expect ripple.after.results() == before.results()
+    expect take_action(ripple.after, seed, :reinstate).after == before
+    for at, was in before.pairings {
+      is_own_game = was.status() is :live and [was.a, was.b].has(:team(seed))
+      expect (ripple.effects[at] is :voided) == is_own_game
+    }
+  }
 }
 
 // The model holds the tournament again from the start, in which any match that the same two teams

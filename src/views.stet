@@ -128,7 +128,7 @@ pub data MatchChange { before: MatchView, after: MatchView }
 pub data TeamMove { name: Text, from: SpotView, to: SpotView }
 
 pub data RippleView is Json {
-  overturned: MatchChange,
+  overturned: MatchChange?,  // Only a ruling has one.
   voided: List<MatchChange>,
   changed: List<MatchChange>,
   stands: List<Text>,
@@ -136,7 +136,7 @@ pub data RippleView is Json {
 }
 
 pub fn ripple_view(before: Board, outcome: Ripple) -> RippleView {
-  claim every at: Size {
+  claim every at: Size? {
     if outcome.is_of(before, at) { result.shows(before, outcome.after, at) }
   } by {
     ripple.effects_pick_out_the_others(outcome, before, at, :voided)
@@ -152,9 +152,9 @@ pub fn ripple_view(before: Board, outcome: Ripple) -> RippleView {
     if from != to { moves.push(TeamMove { name: team.name, from, to }) }
   }
 
-  [disputed] = outcome.matches_that(:overturned) else panic("a ruling overturns one match")
+  disputed = outcome.effects.find(:overturned)
   RippleView {
-    overturned: match_change(before, outcome.after, disputed),
+    overturned: disputed.map(at => match_change(before, outcome.after, at)),
     voided: outcome.matches_that(:voided).map(at => match_change(before, outcome.after, at)),
     changed: outcome.matches_that(:changed).map(at => match_change(before, outcome.after, at)),
     stands: outcome.codes_of(:stands),
@@ -163,9 +163,14 @@ pub fn ripple_view(before: Board, outcome: Ripple) -> RippleView {
 }
 
 // Each list has just the matches or the teams that it should, once each and in the board's order.
-pub spec fn RippleView.shows(self, before: Board, after: Board, disputed: Size) -> Bool {
+pub spec fn RippleView.shows(self, before: Board, after: Board, disputed: Size?) -> Bool {
   standing = others_that(:stands, before, after, disputed)
-  @overturned.shows(before, after, disputed)
+  shows_disputed = match disputed {
+    some(at) => @overturned is some(change) and change.shows(before, after, at)
+    none => @overturned is none
+  }
+
+  shows_disputed
     and lists_changes(@voided, before, after, others_that(:voided, before, after, disputed))
     and lists_changes(@changed, before, after, others_that(:changed, before, after, disputed))
     and @stands.size == standing.size
