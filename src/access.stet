@@ -158,7 +158,7 @@ pub data Tournament is Row {
   name: Text,
   organizer_id: Int,
   started_at: Moment?,
-  revision: Int,  // Each result and each ruling adds one.
+  revision: Int,  // Each result, ruling, withdrawal and reinstatement adds one.
 }
 
 pub Tournament is Json { writes_null = true }
@@ -249,4 +249,20 @@ pub fn Viewer.rulings(self) -> sql.Rows<Rulings> { Rulings.under(@row().as_paren
 
 pub fn Organizer.rulings(self) -> sql.Writable<Rulings> {
   Rulings.under(@viewer.row().as_parents()).writable().under_parent(@viewer.tournament.id)
+}
+
+pub type Withdrawals {}
+
+Withdrawals is tables.OfParent {
+  Parent = Tournaments
+  name = "withdrawal"
+  parent_column = "tournament_id"
+}
+
+pub fn Viewer.withdrawals(self) -> sql.Rows<Withdrawals> {
+  Withdrawals.under(@row().as_parents()).readable()
+}
+
+pub fn Organizer.withdrawals(self) -> sql.Writable<Withdrawals> {
+  Withdrawals.under(@viewer.row().as_parents()).writable().under_parent(@viewer.tournament.id)
 }

@@ -136,5 +136,42 @@ pub Migrations is db.Schema {
     // A foreign key lets a row be renumbered if another takes its id, along with its record.
     db_rules.on_update("tournament_keeps_its_id", "tournament", "new.id = old.id"),
     db_rules.on_update("account_keeps_its_id", "account", "new.id = old.id"),
+    // This has reinstatements too. A team is withdrawn if its latest row says so.
+    db.step(
+      "create_withdrawal",
+      """
+        create table withdrawal (
+          tournament_id bigint not null references tournament,
+          revision bigint not null,
+          team text not null,
+          action text not null check (action in ('withdraw', 'reinstate')),
+          reason text not null,
+          voided text[] not null,
+          ruled_by bigint not null references account,
+          ruled_at timestamptz not null default now(),
+          primary key (tournament_id, revision))
+        """,
+    ),
+    db_rules.on_delete("withdrawal_is_kept", "withdrawal", "false"),
+    db_rules.on_update("withdrawal_is_final", "withdrawal", "false"),
+    // This takes the place of a foreign key, which could only name one of the two tables.
+    db_rules.always(
+      "result_is_undone_on_record",
+      "result",
+      """
+        undone_by is null
+          or exists (
+            select 1 from ruling
+            where tournament_id = result.tournament_id and revision = result.undone_by)
+          or exists (
+            select 1 from withdrawal
+            where tournament_id = result.tournament_id and revision = result.undone_by
+              and action = 'reinstate')
+        """,
+    ),
+    db.step(
+      "reinstatement_may_undo_a_result",
+      "alter table result drop constraint result_tournament_id_undone_by_fkey",
+    ),
   ]
 }

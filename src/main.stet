@@ -17,6 +17,7 @@ import ./play
 import ./referees
 import ./rulings
 import ./tournaments
+import ./withdrawals
 
 // No route starts a tournament unless its saved plan, read in the same transaction, can be played.
 claim before access.Organizer.start(organizer) inside db.change {
@@ -31,6 +32,7 @@ fn add_routes(edit router: http.Router<Bearer>) {
   referees.add_routes(edit router)
   play.add_routes(edit router)
   rulings.add_routes(edit router)
+  withdrawals.add_routes(edit router)
   history.add_routes(edit router)
   router.health("/healthz", () => true)
 }

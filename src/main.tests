@@ -16,7 +16,7 @@ import server/two_worlds
 import ./bracket { Side }
 import ./model { Entry, Model, Ruling, ShownBoard }
 import ./plan { Plan }
-import ./ripple { Remedy }
+import ./ripple { Action, Remedy }
 import ./samples { Pick, double_elimination, four_teams, picked_plan, plan_of }
 import ./views { MatchView, RippleView }
 
@@ -330,7 +330,9 @@ test "results advance teams past byes to their places, and outlast a restart" {
     ended = ann.client.get("{cup}/board")
     expect ended.json_at("is_finished") == "true" and ended.text_at("matches.5.winner") == "DK"
     expect ended.json_at("teams")
-      == `[{"name":"T1","spot":{"place":3}},{"name":"한화","spot":{"place":2}},{"name":"DK","spot":{"place":1}}]`
+      == `[{"name":"T1","spot":{"place":3},"is_withdrawn":false},`
+        + `{"name":"한화","spot":{"place":2},"is_withdrawn":false},`
+        + `{"name":"DK","spot":{"place":1},"is_withdrawn":false}]`
   })
 }
 
@@ -749,6 +751,184 @@ test "a result that's queued behind the order to replay its match is refused" {
   })
 }
 
+// ## Withdrawals
+
+fn withdraw(
+  client: TestClient,
+  cup: Str,
+  team: Str,
+  revision: Int,
+  action: Action = :withdraw,
+  reason: Str = "불참",
+) -> Reply {
+  body = json.object().text("team", team).text("action", action.name).text("reason", reason)
+  client.post("{cup}/withdrawal", body.int("revision", revision).finish())
+}
+
+fn six_matches(second_entry: Str = "HLE") -> Plan {
+  plan_of(
+    "T1 S1.a, {second_entry} S1.b, GEN S2.a, DK S2.b",
+    "S1 W.a L.a, S2 W.b L.b, W F.a LF.a, L LF.b 4, LF F.b 3, F 1 2",
+  )
+}
+
+fn ripple_in(reply: Reply) -> Text {
+  shown = json.decode<RippleView>(reply.json_at("ripple"))
+  voided = shown.voided.map(change => change.before.code).join(" ")
+  changed = shown.changed.map(change => change.before.code).join(" ")
+  "voided [{voided}] changed [{changed}] stands [{shown.stands.join(" ")}]"
+}
+
+fn board_of(client: TestClient, cup: Str) -> ShownBoard {
+  json.decode<ShownBoard>(client.get("{cup}/board").body)
+}
+
+// Returns the match's status, and its winner if it has one.
+fn match_in(client: TestClient, cup: Str, code: Str) -> Text {
+  matches = board_of(client, cup).matches
+  shown = matches.first_where(each => each.code == code) else panic("no such match")
+  if shown.winner is some(name) { "{shown.status.name} {name}" } else { shown.status.name }
+}
+
+// A withdrawn team has a star.
+fn spots_in(client: TestClient, cup: Str) -> Text {
+  board_of(client, cup).teams
+    .map(team => {
+      spot = match team.spot {
+        :waiting(slot) => "waits {slot}"
+        :live(slot) => "plays {slot}"
+        :place(place) => "place {place}"
+      }
+
+      "{team.name}{if team.is_withdrawn { "*" } else { "" }} {spot}"
+    })
+    .join(", ")
+}
+
+fn meetings_in(client: TestClient, cup: Str, team: Str, rival: Str) -> Text {
+  listed = client.get("{cup}/meetings?team={team}&rival={rival}").json_at("meetings")
+  json.decode<List<MatchView>>(listed).map(each => each.code).join(" ")
+}
+
+test "a no-show forfeits its way to a place, just as the preview showed" {
+  with_server(() => {
+    organizer = add_person("ann", :organizer)
+    (ann, cup) = (organizer.client, add_started(organizer, six_matches()))
+    expect meetings_in(ann, cup, "T1", "GEN") == "W L LF F"
+    shown = ann.get("{cup}/withdrawal?team=HLE")
+    expect ripple_in(shown) == "voided [S1] changed [W L] stands [S2]"
+    expect not shown.contains("overturned") and shown.int_at("revision") == 0
+    expect shown.json_at("ripple.moves")
+      == `[{"name":"T1","from":{"live":"S1.a"},"to":{"waiting":"W.a"}},`
+        + `{"name":"HLE","from":{"live":"S1.b"},"to":{"waiting":"L.a"}}]`
+
+    made = withdraw(ann, cup, "HLE", 0)
+    expect made.status() == 201 and made.int_at("revision") == 1
+    expect made.json_at("ripple") == shown.json_at("ripple")
+    expect ann.get("{cup}/board").json_at("matches.0")
+      == `{"code":"S1","status":"forfeit","a":{"team":"T1"},"b":{"team":"HLE"},"winner":"T1"}`
+    expect spots_in(ann, cup) == "T1 waits W.a, HLE* waits L.a, GEN plays S2.a, DK plays S2.b"
+    expect meetings_in(ann, cup, "T1", "GEN") == "W LF F"
+    for rival in ["T1", "GEN", "DK"] { expect meetings_in(ann, cup, "HLE", rival) == "" }
+    expect is_refused(enter(ann, cup, "S1 T1 HLE", revision: 1), "not_live")
+    expect is_refused(rule(ann, cup, "S1", 1), "not_played")
+
+    expect enter(ann, cup, "S2 GEN DK", revision: 0).int_at("revision") == 2
+    expect match_in(ann, cup, "L") == "forfeit DK"
+    expect spots_in(ann, cup) == "T1 plays W.a, HLE* place 4, GEN plays W.b, DK waits LF.b"
+    expect ann.get("{cup}/results").int_at("items.size") == 1
+  })
+}
+
+test "a disqualified team's played matches stand, and can still be overturned" {
+  with_server(() => {
+    organizer = add_person("ann", :organizer)
+    (ann, cup) = (organizer.client, add_started(organizer, six_matches()))
+    enter_all(ann, cup, "S1 T1 HLE, S2 GEN DK, W GEN T1")
+    made = withdraw(ann, cup, "GEN", 3)
+    expect ripple_in(made) == "voided [] changed [] stands [S1 S2 W L]"
+    expect made.json_at("ripple.moves") == "[]"
+    expect spots_in(ann, cup) == "T1 waits LF.a, HLE plays L.a, GEN* waits F.a, DK plays L.b"
+
+    expect ripple_in(rule(ann, cup, "S2", 4)) == "voided [W L] changed [LF F] stands [S1]"
+    expect match_in(ann, cup, "L") == "forfeit HLE"
+    expect spots_in(ann, cup) == "T1 plays W.a, HLE waits LF.b, GEN* place 4, DK plays W.b"
+
+    expect ripple_in(rule(ann, cup, "S2", 5)) == "voided [W] changed [L LF F] stands [S1]"
+    expect match_in(ann, cup, "W") == "forfeit T1"
+    expect spots_in(ann, cup) == "T1 waits F.a, HLE plays L.a, GEN* waits LF.a, DK plays L.b"
+
+    expect rule(ann, cup, "S2", 6, "replay").int_at("revision") == 7
+    expect match_in(ann, cup, "S2") == "forfeit DK"
+  })
+}
+
+test "when several teams leave, the last to go wins their forfeits" {
+  with_server(() => {
+    organizer = add_person("ann", :organizer)
+    (ann, cup) = (organizer.client, add_started(organizer, six_matches()))
+    expect withdraw(ann, cup, "DK", 0).status() == 201
+    expect withdraw(ann, cup, "GEN", 1).json_at("ripple.moves") == "[]"
+    expect match_in(ann, cup, "S2") == "forfeit GEN"
+    expect ripple_in(withdraw(ann, cup, "DK", 2, :reinstate))
+      == "voided [] changed [S2 W L] stands [S1]"
+    expect match_in(ann, cup, "S2") == "forfeit DK"
+    expect withdraw(ann, cup, "DK", 3).status() == 201
+    expect match_in(ann, cup, "S2") == "forfeit DK"
+
+    expect ripple_in(withdraw(ann, cup, "T1", 4)) == "voided [S1] changed [W L LF F] stands []"
+    expect statuses_in(ann, cup) == "forfeit forfeit forfeit forfeit forfeit forfeit"
+    expect spots_in(ann, cup) == "T1* place 2, HLE place 1, GEN* place 4, DK* place 3"
+    expect board_of(ann, cup).is_finished
+  })
+}
+
+test "a withdrawn team beats a bye" {
+  with_server(() => {
+    organizer = add_person("ann", :organizer)
+    (ann, cup) = (organizer.client, add_started(organizer, six_matches("bye")))
+    expect withdraw(ann, cup, "DK", 0).status() == 201
+    expect statuses_in(ann, cup) == "bye forfeit live bye waiting waiting"
+    expect spots_in(ann, cup) == "T1 plays W.a, GEN plays W.b, DK* waits LF.b"
+    enter_all(ann, cup, "W T1 GEN", revision: 1)
+    expect match_in(ann, cup, "LF") == "forfeit GEN"
+    expect spots_in(ann, cup) == "T1 plays F.a, GEN plays F.b, DK* place 3"
+  })
+}
+
+test "a team that has gone home keeps its place, until an award brings it back into a match" {
+  with_server(() => {
+    organizer = add_person("ann", :organizer)
+    (ann, cup) = (organizer.client, add_started(organizer, six_matches()))
+    enter_all(ann, cup, "S1 T1 HLE, S2 GEN DK, L DK HLE")
+    expect withdraw(ann, cup, "HLE", 3).status() == 201
+    expect spots_in(ann, cup) == "T1 plays W.a, HLE* place 4, GEN plays W.b, DK waits LF.b"
+    expect rule(ann, cup, "L", 4).status() == 201 and match_in(ann, cup, "L") == "played HLE"
+    expect spots_in(ann, cup) == "T1 plays W.a, HLE* waits LF.b, GEN plays W.b, DK place 4"
+    enter_all(ann, cup, "W T1 GEN", revision: 5)
+    expect match_in(ann, cup, "LF") == "forfeit GEN"
+    expect spots_in(ann, cup) == "T1 plays F.a, HLE* place 3, GEN plays F.b, DK place 4"
+  })
+}
+
+test "a reinstatement undoes the results that came of the team's forfeits" {
+  with_server(() => {
+    organizer = add_person("ann", :organizer)
+    (ann, cup) = (organizer.client, add_started(organizer, six_matches()))
+    expect withdraw(ann, cup, "HLE", 0).status() == 201
+    enter_all(ann, cup, "S2 GEN DK, W T1 GEN")
+    expect match_in(ann, cup, "LF") == "live"
+    expect ripple_in(withdraw(ann, cup, "HLE", 3, :reinstate))
+      == "voided [W LF] changed [S1 L F] stands [S2]"
+    expect match_in(ann, cup, "S1") == "live"
+    expect ann.get("{cup}/results").int_at("items.1.undone_by") == 4
+
+    enter_all(ann, cup, "S1 T1 HLE", revision: 4)
+    expect match_in(ann, cup, "W") == "live"
+    enter_all(ann, cup, "W T1 GEN", revision: 5)
+  })
+}
+
 // ## Runs of results and rulings
 
 // A step picks among the matches that allow it. An appeal is a ruling on the latest ruling's match.
@@ -1145,7 +1325,7 @@ test "nor can any row that others refer to be given another key" {
     parents = test_db.rows(
       "select distinct confrelid::regclass::text from pg_constraint where contype = 'f' order by 1"
     )
-    expect parents.filter_map(parent => parent[0]) == ["account", "ruling", "tournament"]
+    expect parents.filter_map(parent => parent[0]) == ["account", "tournament"]
     expect_breaks(
       "account_keeps_its_id",
       """
@@ -1228,7 +1408,9 @@ fn set_up_organizer(name: Str) -> Customer {
   expect organizer.client.put("{cup}/referees/{referee.id}", "").status() == 204
   enter_all(referee.client, cup, "W1 T1 GEN")
   expect rule(organizer.client, cup, "W1", 1).status() == 201
-  for read in ["matches/W1/ruling", "meetings?team=T1&rival=DK"] {
+  expect withdraw(organizer.client, cup, "T1", 2).status() == 201
+  expect withdraw(organizer.client, cup, "T1", 3, :reinstate).status() == 201
+  for read in ["matches/W1/ruling", "meetings?team=T1&rival=DK", "withdrawal?team=DK"] {
     expect captain.client.get("{cup}/{read}").status() == 200
   }
 
@@ -1256,7 +1438,7 @@ test "each route keeps to its roles" {
   ])
 }
 
-test "nobody but its organizer saves a tournament's bracket, starts it, picks its referees or rules" {
+test "nobody but its organizer saves a tournament's bracket, starts it, picks its referees, rules or withdraws" {
   with_server(() => {
     (ann, bo) = (add_person("ann", :organizer), add_person("bo", :organizer))
     (ryu, sol) = (add_person("ryu", :referee), add_person("sol", :referee))
@@ -1277,6 +1459,7 @@ test "nobody but its organizer saves a tournament's bracket, starts it, picks it
         expect other.put("{path}/referees/{sol.id}", "").status() == refusal
         expect other.delete("{path}/referees/{ryu.id}").status() == refusal
         expect rule(other, path, "W1", 1).status() == refusal
+        expect withdraw(other, path, "T1", 1).status() == refusal
       }
 
       expect reads.map(read => ann.client.get("{path}{read}").body) == before
@@ -1314,6 +1497,8 @@ fn working_change(staff: Person, method: Str, pattern: Str) -> Change {
       ("{cup}/matches/W2/result", `{"winner":"HLE","loser":"DK"}`)
     "POST /tournaments/:id/matches/:code/ruling" =>
       ("{cup}/matches/W1/ruling", `{"remedy":"replay","reason":"Lag","revision":1}`)
+    "POST /tournaments/:id/withdrawal" =>
+      ("{cup}/withdrawal", `{"team":"DK","action":"withdraw","reason":"Left","revision":1}`)
     else => panic("this route needs a working request")
   }
 
@@ -1391,7 +1576,7 @@ test "no read shows a draft to anyone but its organizer" {
     expect ann.client.put("{cup}/referees/{ryu.id}", "").status() == 204
     reads = [
       "", "/bracket", "/referees", "/board", "/results", "/rulings", "/matches/W1/ruling",
-      "/meetings?team=T1&rival=DK",
+      "/meetings?team=T1&rival=DK", "/withdrawal?team=T1",
     ]
     for other in [ryu.client, add_person("bo", :organizer).client, admin()] {
       expect other.get("/tournaments").int_at("items.size") == 0
@@ -1416,6 +1601,7 @@ test "no reply to anyone else depends on a draft's draw" {
     "DELETE /tournaments/:id/referees/:account_id",
     "POST /tournaments/:id/matches/:code/result",
     "POST /tournaments/:id/matches/:code/ruling",
+    "POST /tournaments/:id/withdrawal",
   ]
 
   two_worlds.run(with_server, worlds => {
@@ -1429,7 +1615,7 @@ test "no reply to anyone else depends on a draft's draw" {
       () => ann.client.put("{cup}/bracket", broken),
     )
 
-    for read in ["matches/F/ruling", "meetings?team=T1&rival=GEN"] {
+    for read in ["matches/F/ruling", "meetings?team=T1&rival=GEN", "withdrawal?team=T1"] {
       _ = outsider.get("{cup}/{read}")
     }
 
@@ -1439,5 +1625,6 @@ test "no reply to anyone else depends on a draft's draw" {
     _ = outsider.delete("{cup}/referees/1")
     _ = enter(outsider, cup, "F T1 GEN")
     _ = rule(outsider, cup, "F", 0)
+    _ = withdraw(outsider, cup, "T1", 0)
   }, except: sent_in_scene)
 }

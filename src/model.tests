@@ -4,7 +4,7 @@ import json { Json }
 import ./bracket { Side }
 import ./plan { Link, Plan, SlotName }
 import ./ripple { Remedy }
-import ./views { MatchChange, MatchView, OccupantView, RippleView, SpotView, TeamMove, TeamView }
+import ./views { EntrantView, MatchChange, MatchView, OccupantView, RippleView, SpotView, TeamMove }
 
 pub data Entry is Json {
   revision: Int,
@@ -26,7 +26,7 @@ pub data Model {
 pub data ShownBoard is Json {
   revision: Int,
   is_finished: Bool,
-  teams: List<TeamView>,
+  teams: List<EntrantView>,
   matches: List<MatchView>,
 }
 
@@ -57,9 +57,10 @@ pub fn Model.board(self) -> ShownBoard {
     matches.push(shown)
   }
 
-  teams = @drawn.teams.map(team => TeamView {
+  teams = @drawn.teams.map(team => EntrantView {
     name: team.name,
     spot: spots.get(team.name) else panic("every team is somewhere"),
+    is_withdrawn: false,
   })
 
   is_finished = teams.all(team => team.spot is :place(_))

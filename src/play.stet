@@ -12,7 +12,7 @@ import ./meetings
 import ./pairing { Result }
 import ./plan
 import ./tournaments
-import ./views { MatchView, TeamView }
+import ./views { EntrantView, MatchView, TeamView }
 
 pub fn add_routes(edit router: http.Router<Bearer>) {
   router.query("GET /tournaments/:id/board", show_board)
@@ -46,7 +46,10 @@ pub fn load_board(edit tx: Tx, viewer: Viewer) -> Board {
     loser: seeds.get(found.loser) else panic("a saved loser is in the bracket"),
   }))
 
-  played = Board.of(playable, [], results)
+  withdrawn = load_withdrawn(edit tx, viewer)
+    .map(name => seeds.get(name) else panic("a withdrawn team is in the bracket"))
+
+  played = Board.of(playable, withdrawn, results)
   if played.pairings.count(each => each.result is not none) != saved.size {
     panic("every saved result fits its match")
   }
@@ -54,18 +57,27 @@ pub fn load_board(edit tx: Tx, viewer: Viewer) -> Board {
   played
 }
 
+// Returns the teams that are withdrawn, in the order of their latest withdrawals.
+fn load_withdrawn(edit tx: Tx, viewer: Viewer) -> List<Text> {
+  tx.all<Text>("""
+    select team from {viewer.withdrawals()}
+    group by team having max(revision) = max(revision) filter (where action = 'withdraw')
+    order by max(revision)
+    """)
+}
+
 pub fn match_in_path(played: Board, code: Str) -> Size {
   error.found(played.bracket.matches.find_where(each => each.code == code))
 }
 
-fn team_in_field(played: Board, field: Str, name: Str) -> Size {
+pub fn team_in_field(played: Board, field: Str, name: Str) -> Size {
   error.check_field(field, played.bracket.team_called(name), "isn't a team of this tournament")
 }
 
 data BoardView is Json {
   revision: Int,
   is_finished: Bool,
-  teams: List<TeamView>,
+  teams: List<EntrantView>,
   matches: List<MatchView>,
 }
 
@@ -87,7 +99,7 @@ fn show_board(viewer: Viewer, edit tx: Tx) -> BoardView {
   BoardView {
     revision: viewer.tournament.revision,
     is_finished: played.is_finished(),
-    teams: List.filled_by(played.bracket.teams.size, seed => views.team_view(played, seed)),
+    teams: List.filled_by(played.bracket.teams.size, seed => views.entrant_view(played, seed)),
     matches: List.filled_by(played.pairings.size, at => views.match_view(played, at)),
   }
 }

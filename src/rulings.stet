@@ -25,10 +25,10 @@ fn ripple_of(before: Board, at: Size, remedy: Remedy) -> Ripple {
 
 data Proposal is http.Query { remedy: Remedy = :award_to_loser }
 
-data Report is Json { revision: Int, ripple: RippleView }
+pub data Report is Json { revision: Int, ripple: RippleView }
 
 // A started tournament is public and is never deleted, so a repeat may always show its names.
-Report is row_ids.Searchable { skip ripple }
+pub Report is row_ids.Searchable { skip ripple }
 
 fn preview(viewer: Viewer, edit tx: Tx, code: Str, proposal: Proposal) -> Report {
   claim if succeeds { result.revision == viewer.tournament.revision }
@@ -50,7 +50,7 @@ spec fn reports_the_ruling(shown: RippleView, code: Str, asked: Remedy) -> Bool 
   }
 }
 
-type Reason = Text
+pub type Reason = Text
   where it.char_count() <= 2_000 and not unicode.trim(it).is_empty(),
     "must be 1 to 2,000 characters, and not blank"
 

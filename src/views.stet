@@ -18,6 +18,9 @@ pub data MatchView is Json {
 pub type SpotView = waiting(SlotName) | live(SlotName) | place(Int)
 pub data TeamView is Json { name: Text, spot: SpotView }
 
+// A team as the board lists it.
+pub data EntrantView is Json { name: Text, spot: SpotView, is_withdrawn: Bool }
+
 pub fn match_view(played: Board, at: Size) -> MatchView {
   claim result.shows(played, at)
 
@@ -71,6 +74,19 @@ pub fn team_view(played: Board, seed: Size) -> TeamView {
 
 pub spec fn TeamView.shows(self, played: Board, seed: Size) -> Bool {
   is_name_of(played, seed, @name) and @spot.shows(played, seed)
+}
+
+pub fn entrant_view(played: Board, seed: Size) -> EntrantView {
+  claim result.shows(played, seed)
+
+  TeamView { name, spot } = team_view(played, seed)
+  EntrantView { name, spot, is_withdrawn: played.withdrawn.has(seed) }
+}
+
+pub spec fn EntrantView.shows(self, played: Board, seed: Size) -> Bool {
+  is_name_of(played, seed, @name)
+    and @spot.shows(played, seed)
+    and @is_withdrawn == played.withdrawn.has(seed)
 }
 
 // A team occupies exactly one spot, as `Board.spot_of` claims.
