@@ -923,9 +923,30 @@ test "a reinstatement undoes the results that came of the team's forfeits" {
     expect match_in(ann, cup, "S1") == "live"
     expect ann.get("{cup}/results").int_at("items.1.undone_by") == 4
 
+    expect is_refused(enter(ann, cup, "S1 T1 HLE", revision: 0), "stale_result")
     enter_all(ann, cup, "S1 T1 HLE", revision: 4)
     expect match_in(ann, cup, "W") == "live"
+    expect is_refused(enter(ann, cup, "W T1 GEN", revision: 2), "stale_result")
     enter_all(ann, cup, "W T1 GEN", revision: 5)
+  })
+}
+
+test "a stopped game's result is refused, even if it's queued behind its team's reinstatement" {
+  with_server(() => {
+    organizer = add_person("ann", :organizer)
+    (ann, cup) = (organizer.client, add_started(organizer, six_matches()))
+    expect withdraw(ann, cup, "HLE", 0).status() == 201
+    _ = tasks.all(
+      () => hold_tournaments(2s),
+      () => {
+        wait(200ms)
+        expect withdraw(ann, cup, "HLE", 1, :reinstate).status() == 201
+      },
+      () => {
+        wait(400ms)
+        expect is_refused(enter(ann, cup, "S1 T1 HLE", revision: 0), "stale_result")
+      },
+    )
   })
 }
 

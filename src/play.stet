@@ -167,8 +167,8 @@ fn enter_result(viewer: Viewer, edit tx: Tx, code: Str, new: NewResult) -> Creat
     }
   }
 
-  // It's only taken if the tournament has reached its referee's board, and no ruling has undone its
-  // match since. Both are read under the lock, so a ruling can't slip in between.
+  // It's only taken if the tournament has reached its referee's board, and nothing has undone its
+  // match since. Both are read under the lock, so no other change can slip in between.
   claim before is_undone_since(_, _, _, _) { Viewer.lock_as_official returned _ }
   claim if succeeds {
     any Viewer.lock_as_official(_, _) returned held {
@@ -207,12 +207,15 @@ fn enter_result(viewer: Viewer, edit tx: Tx, code: Str, new: NewResult) -> Creat
   Created(Entered { revision })
 }
 
-// This asks the rulings and not the undone results, since a match that's voided while it's live has
-// no result to undo.
+// This asks the rulings and the withdrawals, and not the undone results, since a match that's
+// voided while it's live has no result to undo.
 fn is_undone_since(edit tx: Tx, viewer: Viewer, code: Str, revision: Revision) -> Bool {
   undone_at = tx.one<Int>("""
     select revision from {viewer.rulings()}
     where revision > {revision} and (match_code = {code} or {code} = any(voided))
+    union all
+    select revision from {viewer.withdrawals()}
+    where revision > {revision} and {code} = any(voided)
     limit 1
     """)
   undone_at is not none
