@@ -928,6 +928,61 @@ test "a reinstatement undoes the results that came of the team's forfeits" {
     expect match_in(ann, cup, "W") == "live"
     expect is_refused(enter(ann, cup, "W T1 GEN", revision: 2), "stale_result")
     enter_all(ann, cup, "W T1 GEN", revision: 5)
+
+    listed = ann.get("{cup}/withdrawals")
+    expect listed.int_at("items.size") == 2 and listed.json_at("items.0.voided") == `["S1"]`
+    expect listed.json_at("items.1")
+      == `{"revision":4,"team":"HLE","action":"reinstate","reason":"불참","voided":["W","LF"],`
+        + "\"ruled_by\":{organizer.id},\"ruled_at\":{listed.json_at("items.1.ruled_at")}}"
+    expect ann.get("{cup}/rulings").int_at("items.size") == 0
+
+    next = ann.get("{cup}/withdrawals?limit=1").text_at("next")
+    expect ann.get("{cup}/withdrawals?after={next}").json_at("items.0") == listed.json_at("items.1")
+  })
+}
+
+test "a withdrawal needs the organizer, a started tournament, a team, a reason and a fresh preview" {
+  with_server(() => {
+    (organizer, ryu) = (add_person("ann", :organizer), add_person("ryu", :referee))
+    (ann, cho) = (organizer.client, add_person("cho", :captain).client)
+    cup = add_draft(organizer, six_matches())
+    preview = "{cup}/withdrawal?team=HLE"
+    expect ann.put("{cup}/referees/{ryu.id}", "").status() == 204
+    expect is_refused(ann.get(preview), "not_started")
+    expect is_refused(withdraw(ann, cup, "HLE", 0), "not_started")
+    for other in [cho, ryu.client] {
+      expect other.get(preview).status() == 404 and withdraw(other, cup, "HLE", 0).status() == 404
+    }
+
+    expect ann.post("{cup}/start", "").status() == 204
+    expect cho.get(preview).status() == 200 and withdraw(ryu.client, cup, "HLE", 0).status() == 403
+    expect is_bad_field(cho.get("{cup}/withdrawal?team=X"), "team")
+    expect is_bad_field(cho.get("{preview}&action=banish"), "action")
+    expect is_bad_field(withdraw(ann, cup, "X", 0), "team")
+    expect is_bad_field(withdraw(ann, cup, "HLE", 0, reason: " "), "reason")
+    expect withdraw(ann, cup, "HLE", 0, reason: "a\u{0}").status() == 400
+    expect is_bad_field(
+      ann.post("{cup}/withdrawal", `{"team":"HLE","reason":"Left","revision":0}`),
+      "action",
+    )
+    expect is_refused(cho.get("{preview}&action=reinstate"), "not_withdrawn")
+    expect is_refused(withdraw(ann, cup, "HLE", 0, :reinstate), "not_withdrawn")
+
+    enter_all(ann, cup, "S2 GEN DK")
+    expect is_refused(withdraw(ann, cup, "HLE", 0), "stale_preview")
+    retrying = ann.with_header("idempotency-key", "withdrawal-1")
+    made = withdraw(retrying, cup, " hle ", 1)
+    repeated = withdraw(retrying, cup, " hle ", 1)
+    expect made.status() == 201 and made.int_at("revision") == 2
+    expect repeated.status() == 201 and repeated.body == made.body
+    listed = ann.get("{cup}/withdrawals")
+    expect listed.int_at("items.size") == 1 and listed.text_at("items.0.team") == "HLE"
+
+    expect is_refused(cho.get(preview), "already_withdrawn")
+    expect is_refused(withdraw(ann, cup, "HLE", 2), "already_withdrawn")
+    expect is_refused(withdraw(ann, cup, "HLE", 1), "stale_preview")
+    expect is_refused(rule(ann, cup, "S2", 1), "stale_preview")
+    expect withdraw(ann, cup, "HLE", 2, :reinstate, reason: "\u{200b}").status() == 201
   })
 }
 
@@ -1467,7 +1522,7 @@ test "nobody but its organizer saves a tournament's bracket, starts it, picks it
     (draft, cup) = (add_draft(ann), add_started(ann))
     enter_all(ann.client, cup, "W1 T1 GEN")
     redrawn = json.encode(plan_of("T1 F.a, GEN F.b", "F 1 2"))
-    reads = ["", "/bracket", "/referees", "/results", "/rulings"]
+    reads = ["", "/bracket", "/referees", "/results", "/rulings", "/withdrawals"]
     for (path, refusal) in [(draft, 404), (cup, 403)] {
       for id in [ryu.id, bo.id] {
         expect ann.client.put("{path}/referees/{id}", "").status() == 204
@@ -1597,7 +1652,7 @@ test "no read shows a draft to anyone but its organizer" {
     expect ann.client.put("{cup}/referees/{ryu.id}", "").status() == 204
     reads = [
       "", "/bracket", "/referees", "/board", "/results", "/rulings", "/matches/W1/ruling",
-      "/meetings?team=T1&rival=DK", "/withdrawal?team=T1",
+      "/meetings?team=T1&rival=DK", "/withdrawal?team=T1", "/withdrawals",
     ]
     for other in [ryu.client, add_person("bo", :organizer).client, admin()] {
       expect other.get("/tournaments").int_at("items.size") == 0
