@@ -1005,6 +1005,41 @@ test "a stopped game's result is refused, even if it's queued behind its team's 
   })
 }
 
+test "if a withdrawal races a result for the team's match, only one of them is taken" {
+  with_server(() => {
+    organizer = add_person("ann", :organizer)
+    (ann, cup) = (organizer.client, add_started(organizer, six_matches()))
+    leaving = each(0, 1)
+    replies = tasks.map_index(2, i => {
+      if i == leaving { withdraw(ann, cup, "HLE", 0) } else { enter(ann, cup, "S1 HLE T1") }
+    })
+
+    if replies[leaving].status() == 201 {
+      expect is_refused(replies[1 - leaving], "not_live")
+      expect match_in(ann, cup, "S1") == "forfeit T1"
+    } else {
+      expect is_refused(replies[leaving], "stale_preview")
+      expect match_in(ann, cup, "S1") == "played HLE"
+    }
+  })
+}
+
+test "whatever fails, a retried reinstatement is made once and in full" {
+  set_time_limit(5m)
+  with_server(() => {
+    organizer = add_person("ann", :organizer)
+    (ann, cup) = (organizer.client, add_started(organizer, six_matches()))
+    expect withdraw(ann, cup, "HLE", 0).status() == 201
+    enter_all(ann, cup, "S2 GEN DK, W T1 GEN")
+    retrying = ann.with_header("idempotency-key", "reinstatement-1")
+    _ = simulate(() => withdraw(retrying, cup, "HLE", 3, :reinstate))
+    expect becomes_true(2m, () => withdraw(retrying, cup, "HLE", 3, :reinstate).end is :status(201))
+
+    expect board_of(ann, cup).revision == 4
+    expect statuses_in(ann, cup) == "live played waiting waiting waiting waiting"
+  })
+}
+
 // ## Runs of results and rulings
 
 // A step picks among the matches that allow it. An appeal is a ruling on the latest ruling's match.
@@ -1377,6 +1412,38 @@ test "the database keeps the record, and a started tournament stays started" {
   })
 }
 
+test "the database keeps each withdrawal, and only lets a ruling or a reinstatement undo a result" {
+  with_server(() => {
+    ann = add_person("ann", :organizer)
+    (cup, other_cup) = (add_started(ann), add_started(ann))
+    for path in [cup, other_cup] {
+      enter_all(ann.client, path, "W1 T1 GEN")
+      expect withdraw(ann.client, path, "T1", 1).status() == 201
+    }
+
+    expect withdraw(ann.client, other_cup, "T1", 2, :reinstate).status() == 201
+    expect rule(ann.client, other_cup, "W1", 3).status() == 201
+    expect_breaks("withdrawal_is_kept", "delete from withdrawal where tournament_id = 1")
+    expect_breaks("withdrawal_is_final", "update withdrawal set reason = 'Another'")
+    expect_breaks("withdrawal_is_final", "update withdrawal set revision = revision + 100")
+
+    // These are its own withdrawal, another tournament's reinstatement and ruling, and nothing.
+    for revision in [2, 3, 4, 5] {
+      expect_breaks(
+        "result_is_undone_on_record",
+        "update result set undone_by = {revision} where tournament_id = 1",
+      )
+      expect_breaks(
+        "result_is_undone_on_record",
+        """
+          insert into result (tournament_id, revision, match_code, winner, loser, entered_by, undone_by)
+          values (1, 9, 'W2', 'DK', 'HLE', 1, {revision})
+          """,
+      )
+    }
+  })
+}
+
 // A foreign key doesn't stop this, since some row has the old id when the statement ends.
 test "the database doesn't let a draft take a started tournament's id" {
   with_server(() => {
@@ -1468,6 +1535,42 @@ test "a draft with an invisible name is still read, started and played" {
     expect admin().post("{cup}/start", "").status() == 204
     enter_all(admin(), cup, "S1 {invisible} HLE, S2 GEN DK, F {invisible} GEN")
     expect admin().get("{cup}/board").json_at("teams.0.spot") == `{"place":1}`
+  })
+}
+
+// This has the bracket of `six_matches`. T1 beat HLE, GEN beat DK, and S2 was awarded to DK.
+const rows_before_withdrawals: Sql = """
+  insert into tournament (name, organizer_id, started_at, revision) values ('Cup', 1, now(), 3);
+  insert into bracket values (1, '\{
+    "teams": [
+      \{"name": "T1", "slot": "S1.a"}, \{"name": "HLE", "slot": "S1.b"},
+      \{"name": "GEN", "slot": "S2.a"}, \{"name": "DK", "slot": "S2.b"}],
+    "byes": [],
+    "matches": [
+      \{"code": "S1", "winner": \{"slot": "W.a"}, "loser": \{"slot": "L.a"}},
+      \{"code": "S2", "winner": \{"slot": "W.b"}, "loser": \{"slot": "L.b"}},
+      \{"code": "W", "winner": \{"slot": "F.a"}, "loser": \{"slot": "LF.a"}},
+      \{"code": "L", "winner": \{"slot": "LF.b"}, "loser": \{"place": 4}},
+      \{"code": "LF", "winner": \{"slot": "F.b"}, "loser": \{"place": 3}},
+      \{"code": "F", "winner": \{"place": 1}, "loser": \{"place": 2}}]}');
+  insert into ruling (tournament_id, revision, match_code, remedy, reason, voided, ruled_by)
+    values (1, 3, 'S2', 'award_to_loser', 'Ineligible player', array['W', 'L'], 1);
+  insert into result (tournament_id, revision, match_code, winner, loser, entered_by, undone_by)
+    values
+      (1, 1, 'S1', 'T1', 'HLE', 1, null),
+      (1, 2, 'S2', 'GEN', 'DK', 1, 3),
+      (1, 3, 'S2', 'DK', 'GEN', 1, null)
+  """
+
+test "a tournament from before there were withdrawals has nobody withdrawn, and can use them" {
+  test_db.run(main, database.Migrations.steps[..22], inserts: [rows_before_withdrawals], () => {
+    cup = "/tournaments/1"
+    expect statuses_in(admin(), cup) == "played played live live waiting waiting"
+    expect spots_in(admin(), cup) == "T1 plays W.a, HLE plays L.a, GEN plays L.b, DK plays W.b"
+    made = withdraw(admin(), cup, "GEN", 3)
+    expect made.int_at("revision") == 4
+    expect ripple_in(made) == "voided [L] changed [LF] stands [S1 S2 W]"
+    expect spots_in(admin(), cup) == "T1 plays W.a, HLE waits LF.b, GEN* place 4, DK plays W.b"
   })
 }
 
