@@ -14,7 +14,7 @@ import server/scenarios {
 import server/test_db
 import server/two_worlds
 import ./bracket { Side }
-import ./model { Entry, Model, Ruling, ShownBoard }
+import ./model { Entry, Model, Ruling, ShownBoard, Withdrawal }
 import ./plan { Plan }
 import ./ripple { Action, Remedy }
 import ./samples { Pick, double_elimination, four_teams, picked_plan, plan_of }
@@ -1040,23 +1040,25 @@ test "whatever fails, a retried reinstatement is made once and in full" {
   })
 }
 
-// ## Runs of results and rulings
+// ## Runs of results, rulings and withdrawals
 
 // A step picks among the matches that allow it. An appeal is a ruling on the latest ruling's match.
 // A late result first picks how many revisions old its board is. An earliest result is for a match
-// that's live, from the first board on which it was.
+// that's live, from the first board on which it was. A withdrawal or a reinstatement picks among
+// the teams that allow it.
 type Step =
   | result(Pick, Side)
   | late_result(Pick, Pick, Side, Cited)
   | earliest_result(Pick, Side)
   | ruling(Pick, Remedy)
   | appeal(Remedy)
+  | withdrawal(Pick, Action)
 
 type Cited = its_board | nothing | next_board
 type Steps = List<Step> where it.size <= 16
 type Shape = List<(Pick, Pick)> where it.size <= 7
 
-// What a ruling or a late result can come across that a run could easily miss.
+// What a ruling, a withdrawal or a late result can come across that a run could easily miss.
 type Twist =
   | played_match_voided
   | bye_changed
@@ -1066,6 +1068,12 @@ type Twist =
   | late_for_overturned_match
   | late_for_voided_match
   | late_for_standing_match
+  | late_for_stopped_game
+  | result_undone_by_reinstatement
+  | forfeit_reversed
+  | forfeit_of_two_withdrawn_teams
+  | replay_forfeited
+  | award_to_withdrawn_team
 
 data Run {
   client: TestClient,
@@ -1108,6 +1116,10 @@ fn expect_run_agrees(organizer: Person, drawn: Plan, steps: [Step]) -> Set<Twist
         code = copy run.expected.rulings.last()?.match_code else continue
         if played.has(code) { run.rule(before, code, remedy) }
       }
+      :withdrawal(pick, action) => {
+        teams = before.teams.filter(team => team.is_withdrawn == (action is :reinstate))
+        if not teams.is_empty() { run.withdraw(before, teams[pick % teams.size].name, action) }
+      }
     }
   }
 
@@ -1116,12 +1128,16 @@ fn expect_run_agrees(organizer: Person, drawn: Plan, steps: [Step]) -> Set<Twist
     == run.expected.entries
   expect json.decode<List<Ruling>>(run.client.get("{run.cup}/rulings?limit=100").json_at("items"))
     == run.expected.rulings
+  withdrawals = run.client.get("{run.cup}/withdrawals?limit=100").json_at("items")
+  expect json.decode<List<Withdrawal>>(withdrawals) == run.expected.withdrawals
   run.twists
 }
 
 fn Run.reload(edit self) -> ShownBoard {
   shown = json.decode<ShownBoard>(@client.get("{@cup}/board").body)
   expect shown == @expected.board()
+  expect shown.is_finished != shown.matches.any(each => each.status is :live)
+  expect not shown.teams.any(team => team.is_withdrawn and team.spot is :live(_))
   @boards[shown.revision] = shown
   shown
 }
@@ -1172,6 +1188,11 @@ fn Run.enter_late(edit self, game: MatchView, side: Side, taken_at: Int, cited: 
   )
   expect (reply.status() == 201) == is_still_on
 
+  is_stopped = @expected.withdrawals.any(
+    each => each.revision > taken_at and each.action is :withdraw and each.voided.has(game.code)
+  )
+  if is_stopped and is_refused(reply, "stale_result") { @twists.add(:late_for_stopped_game) }
+
   for ruling in @expected.rulings.filter(each => each.revision > taken_at) {
     if is_still_on {
       @twists.add(:late_for_standing_match)
@@ -1192,6 +1213,27 @@ fn Run.rule(edit self, before: ShownBoard, code: Str, remedy: Remedy) {
   after = @reload()
   expect_as_previewed(before, preview, after)
   @note_twists(before, preview, after)
+  @note_forfeit_twists(preview, after)
+}
+
+fn Run.withdraw(edit self, before: ShownBoard, team: Str, action: Action) {
+  shown = @client.get("{@cup}/withdrawal?team={team}&action={action.name}")
+  made = withdraw(@client, @cup, team, shown.int_at("revision"), action)
+  expect made.status() == 201 and made.json_at("ripple") == shown.json_at("ripple")
+
+  preview = json.decode<RippleView>(shown.json_at("ripple"))
+  expect preview == @expected.withdraw(team, action)
+  after = @reload()
+  expect_as_previewed(before, preview, after)
+  @note_forfeit_twists(preview, after)
+
+  voided = preview.voided.map(change => change.before)
+  if action is :withdraw {
+    expect voided
+      == before.matches.filter(each => each.status is :live and [each.a, each.b].has(:team(team)))
+  } else if voided.any(each => each.status is :played) {
+    @twists.add(:result_undone_by_reinstatement)
+  }
 }
 
 // The board changed as the preview said and in no other way, except that teams may swap sides.
@@ -1211,9 +1253,9 @@ fn expect_as_previewed(before: ShownBoard, preview: RippleView, after: ShownBoar
   for seed, was in before.teams {
     now = after.teams[seed]
     if preview.moves.first_where(moved => moved.name == was.name) is some(moved) {
-      expect moved.from == was.spot and moved.to == now.spot and now != was
+      expect moved.from == was.spot and moved.to == now.spot and now.spot != was.spot
     } else {
-      expect now == was
+      expect now.name == was.name and now.spot == was.spot
     }
   }
 }
@@ -1240,7 +1282,24 @@ fn Run.note_twists(edit self, before: ShownBoard, preview: RippleView, after: Sh
   }
 }
 
-test "any run of results and rulings leaves the board that each preview showed" (
+fn Run.note_forfeit_twists(edit self, preview: RippleView, after: ShownBoard) {
+  gone = after.teams.filter(team => team.is_withdrawn).map(team => team.name)
+  for change in preview.changed {
+    (was, now) = (change.before, change.after)
+    if now.status is not :forfeit { continue }
+    if (was.a, was.b) == (now.a, now.b) { @twists.add(:forfeit_reversed) }
+    if now.winner is some(name) and gone.has(name) { @twists.add(:forfeit_of_two_withdrawn_teams) }
+  }
+
+  ruled = preview.overturned?.after else return
+  if ruled.status is :forfeit {
+    @twists.add(:replay_forfeited)
+  } else if ruled.winner is some(name) and gone.has(name) {
+    @twists.add(:award_to_withdrawn_team)
+  }
+}
+
+test "any run of results, rulings and withdrawals leaves the board that each preview showed" (
   shape: Shape,
   is_drawn_backward: Bool,
   steps: Steps,
@@ -1265,18 +1324,28 @@ fn random_step(edit rng: random.Rng) -> Step {
   }
 }
 
+fn random_step_or_withdrawal(edit rng: random.Rng) -> Step {
+  if rng.below(4) > 0 { return random_step(edit rng) }
+  :withdrawal(rng.below(35), Action.all[rng.below(2)])
+}
+
 // Generated runs are mostly short. These share one database, and their codes and teams' names too.
+// Nobody is withdrawn in the first half of them.
 test "so do long runs, which between them have every twist" {
   set_time_limit(5m)
   with_server(() => {
     ann = add_person("ann", :organizer)
     var rng = random.new(1), twists = Set<Twist>()
-    for _ in 0..12 {
+    for round in 0..24 {
       var drawn = picked_plan(
         List<(Pick, Pick)>.filled_by(3 + rng.below(6), _ => (rng.below(35), rng.below(35)))
       )
       rng.shuffle(edit drawn.matches)
-      twists.add_all(expect_run_agrees(ann, drawn, List.filled_by(45, _ => random_step(edit rng))))
+      steps = List.filled_by(45, _ => {
+        if round < 12 { random_step(edit rng) } else { random_step_or_withdrawal(edit rng) }
+      })
+
+      twists.add_all(expect_run_agrees(ann, drawn, steps))
     }
 
     expect Twist.all.filter(twist => not twists.has(twist)) == []

@@ -3,7 +3,7 @@
 import json { Json }
 import ./bracket { Side }
 import ./plan { Link, Plan, SlotName }
-import ./ripple { Remedy }
+import ./ripple { Action, Remedy }
 import ./views { EntrantView, MatchChange, MatchView, OccupantView, RippleView, SpotView, TeamMove }
 
 pub data Entry is Json {
@@ -15,12 +15,14 @@ pub data Entry is Json {
 }
 
 pub data Ruling is Json { revision: Int, match_code: Text, remedy: Remedy, voided: List<Text> }
+pub data Withdrawal is Json { revision: Int, team: Text, action: Action, voided: List<Text> }
 
 pub data Model {
   drawn: Plan,
   revision: Int = 0,
   entries: List<Entry> = [],
   rulings: List<Ruling> = [],
+  withdrawals: List<Withdrawal> = [],
 }
 
 pub data ShownBoard is Json {
@@ -60,11 +62,16 @@ pub fn Model.board(self) -> ShownBoard {
   teams = @drawn.teams.map(team => EntrantView {
     name: team.name,
     spot: spots.get(team.name) else panic("every team is somewhere"),
-    is_withdrawn: false,
+    is_withdrawn: @withdrawn_at(team.name) is not none,
   })
 
   is_finished = teams.all(team => team.spot is :place(_))
   ShownBoard { revision: @revision, is_finished, teams, matches }
+}
+
+fn Model.withdrawn_at(self, team: Str) -> Int? {
+  latest = try @withdrawals.last_where(each => each.team == team)
+  if latest.action is :withdraw { latest.revision } else { none }
 }
 
 fn slots_of(code: Str) -> List<SlotName> { Side.all.map(side => SlotName { code, side }) }
@@ -82,7 +89,15 @@ fn Model.match_between(self, code: Str, a: OccupantView, b: OccupantView) -> Mat
     }
   }
 
-  MatchView { ..waiting, status: :live }
+  (:team(one), :team(other)) = (a, b) else panic("it has two teams")
+  winner = match (@withdrawn_at(one), @withdrawn_at(other)) {
+    (none, none) => return MatchView { ..waiting, status: :live }
+    (none, some(_)) => one
+    (some(_), none) => other
+    (some(one_left), some(other_left)) => if one_left > other_left { one } else { other }
+  }
+
+  MatchView { ..waiting, status: :forfeit, winner }
 }
 
 fn winner_and_loser(shown: MatchView) -> (OccupantView, OccupantView) {
@@ -100,6 +115,10 @@ pub fn Model.refusal(self, match_code: Str, winner: Str, loser: Str, revision: I
   for ruling in @rulings {
     undid = [ruling.match_code] + ruling.voided
     if ruling.revision > revision and undid.has(match_code) { return "stale_result" }
+  }
+
+  if @withdrawals.any(each => each.revision > revision and each.voided.has(match_code)) {
+    return "stale_result"
   }
 
   none
@@ -126,10 +145,25 @@ pub fn Model.rule(edit self, match_code: Str, remedy: Remedy) -> RippleView {
     })
   }
 
-  report = difference(before, @board(), match_code)
+  report = difference(before, @board(), copy match_code)
   voided = report.voided.map(change => change.before.code)
   for code in voided { @undo(code) }
   @rulings.push(Ruling { revision: @revision, match_code, remedy, voided })
+  report
+}
+
+// Withdraws or reinstates a team, and returns what its preview should have shown.
+pub fn Model.withdraw(edit self, team: Str, action: Action) -> RippleView {
+  before = @board()
+  @revision += 1
+  @withdrawals.push(Withdrawal { revision: @revision, team, action, voided: [] })
+  report = difference(before, @board(), none)
+  voided = report.voided.map(change => change.before.code)
+  if action is :reinstate {
+    for code in voided { @undo(code) }
+  }
+
+  @withdrawals[@withdrawals.size - 1].voided = voided
   report
 }
 
@@ -139,15 +173,14 @@ fn Model.undo(edit self, code: Str) {
   }
 }
 
-fn difference(before: ShownBoard, after: ShownBoard, disputed: Str) -> RippleView {
+fn difference(before: ShownBoard, after: ShownBoard, disputed: Text?) -> RippleView {
   var others = List.filled_by(before.matches.size, at => MatchChange {
     before: before.matches[at],
     after: after.matches[at],
   })
 
-  overturned = others.remove(
-    others.find_where(each => each.before.code == disputed) else panic("it's a match")
-  )
+  overturned = copy others.first_where(each => disputed == each.before.code)
+  others.retain(each => disputed != each.before.code)
   moves = List.filled_by(before.teams.size, seed => TeamMove {
     name: before.teams[seed].name,
     from: before.teams[seed].spot,
@@ -156,16 +189,24 @@ fn difference(before: ShownBoard, after: ShownBoard, disputed: Str) -> RippleVie
 
   RippleView {
     overturned,
-    voided: others.filter(each => had_begun(each) and not keeps_participants(each)),
-    changed: others.filter(each => not had_begun(each) and not keeps_participants(each)),
-    stands: others
-      .filter(each => had_begun(each) and keeps_participants(each))
-      .map(each => each.before.code),
+    voided: others.filter(each => had_begun(each) and not stands(each)),
+    changed: others.filter(each => not had_begun(each) and is_changed(each)),
+    stands: others.filter(each => had_begun(each) and stands(each)).map(each => each.before.code),
     moves: moves.filter(each => each.from != each.to),
   }
 }
 
 fn had_begun(change: MatchChange) -> Bool { change.before.status is :live | :played }
+
+fn stands(change: MatchChange) -> Bool {
+  keeps_participants(change) and change.after.status is not :forfeit
+}
+
+fn is_changed(change: MatchChange) -> Bool {
+  not keeps_participants(change)
+    or change.after.winner != change.before.winner
+    or change.after.status is :live
+}
 
 fn keeps_participants(change: MatchChange) -> Bool {
   (was, now) = (change.before, change.after)
