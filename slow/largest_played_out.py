@@ -23,3 +23,18 @@ with running() as desk:
     ruling = {"remedy": "replay", "reason": "Disputed.", "revision": 4096}
     ruled = desk.ok("POST", f"{cup}/matches/{code(0, 0)}/ruling", ruling)
     assert len(ruled["ripple"]["voided"]) == 4095
+
+    # The first game's loser leaves, which forfeits all 4,096 matches, and then comes back.
+    for revision, action in enumerate(["withdraw", "reinstate"], 4097):
+        change = {"team": team(1), "action": action, "reason": "Left.", "revision": revision}
+        ripple = desk.ok("POST", cup + "/withdrawal", change)["ripple"]
+        assert len(ripple["voided"] + ripple["changed"]) == 4096
+
+    # Every team of the largest bracket leaves, and the last to go wins it.
+    cup = desk.start_tournament(swiss_plan(teams=1024, rounds=8))
+    for seed in range(1024):
+        change = {"team": team(seed), "action": "withdraw", "reason": "Left.", "revision": seed}
+        desk.ok("POST", cup + "/withdrawal", change)
+    board = desk.ok("GET", cup + "/board")
+    assert all(match["status"] == "forfeit" for match in board["matches"])
+    assert board["is_finished"] and board["teams"][-1]["spot"] == {"place": 1}

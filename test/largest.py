@@ -9,7 +9,9 @@ TEAMS, ROUNDS = 1024, 8
 
 
 def check(desk, matches_per_round):
-    """Plays the first few live matches of each round, and then overturns the very first."""
+    """Plays the first few live matches of each round, and then overturns the very first.
+
+    After that it withdraws a team, and reinstates it."""
 
     def timed(method, path, body=None):
         began = time.monotonic()
@@ -54,6 +56,16 @@ def check(desk, matches_per_round):
     timed("GET", "/meetings?" + urllib.parse.urlencode({"team": team(0), "rival": team(TEAMS - 1)}))
     timed("GET", "/results")
     assert len(timed("GET", "/rulings")["items"][0]["voided"]) == len(ripple["voided"]) > 0
+
+    for action in ["withdraw", "reinstate"]:
+        asked = {"team": team(2 * matches_per_round - 1), "action": action}
+        shown = timed("GET", "/withdrawal?" + urllib.parse.urlencode(asked))
+        change = {**asked, "reason": "🎮" * 2000, "revision": shown["revision"]}
+        assert timed("POST", "/withdrawal", change)["ripple"] == shown["ripple"]
+        assert sum(each["is_withdrawn"] for each in timed("GET", "/board")["teams"]) == (
+            action == "withdraw"
+        )
+    assert len(timed("GET", "/withdrawals")["items"]) == 2
     return before, ripple
 
 

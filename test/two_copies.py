@@ -1,9 +1,27 @@
 #!/usr/bin/env python3
-"""Races results and rulings through two copies of the server that share one database."""
+"""Races results, rulings and withdrawals through two copies of the server that share one database."""
 import concurrent.futures
 import random
+import urllib.parse
 
 from desk import running, swiss_plan, win_for_a
+
+
+def withdraw_or_reinstate(desk, cup, teams, choices):
+    """Returns the revision that it made, if any. It favors withdrawn teams, so that play goes on."""
+    team = choices.choices(teams, [8 if each["is_withdrawn"] else 1 for each in teams])[0]
+    asked = {"team": team["name"], "action": "reinstate" if team["is_withdrawn"] else "withdraw"}
+    status, shown = desk.send("GET", cup + "/withdrawal?" + urllib.parse.urlencode(asked))
+    if status != 200:
+        assert shown["code"] == ("not_withdrawn" if team["is_withdrawn"] else "already_withdrawn")
+        return []
+    change = {**asked, "reason": "Went home.", "revision": shown["revision"]}
+    status, reply = desk.send("POST", cup + "/withdrawal", change)
+    if status != 201:
+        assert reply["code"] == "stale_preview", reply
+        return []
+    assert reply["ripple"] == shown["ripple"]
+    return [reply["revision"]]
 
 
 def act(desk, cup, seed):
@@ -13,9 +31,15 @@ def act(desk, cup, seed):
     the revision that it made, if any."""
     choices = random.Random(seed)
     made, sent, games = [], [], []
-    for _ in range(40):
+    for _ in range(50):
         board = desk.ok("GET", cup + "/board")
-        match = choices.choice([m for m in board["matches"] if m["status"] in ("live", "played")])
+        assert board["is_finished"] != any(m["status"] == "live" for m in board["matches"])
+        assert not any(team["is_withdrawn"] and "live" in team["spot"] for team in board["teams"])
+        begun = [m for m in board["matches"] if m["status"] in ("live", "played")]
+        if not begun or choices.random() < 0.2:
+            made += withdraw_or_reinstate(desk, cup, board["teams"], choices)
+            continue
+        match = choices.choice(begun)
         if match["status"] == "live":
             games.append((match, board["revision"]))
             match, seen = choices.choice(games) if choices.random() < 0.3 else games[-1]
@@ -63,9 +87,16 @@ with running(0) as first, running(1) as second:
     standing = [each for each in all_items(first, cup + "/results") if each["undone_by"] is None]
     assert shown == {result["match_code"]: result["winner"] for result in standing}
 
+    withdrawals = list(all_items(first, cup + "/withdrawals"))
+    for team in board["teams"]:
+        actions = [each["action"] for each in withdrawals if each["team"] == team["name"]]
+        assert actions == [["withdraw", "reinstate"][at % 2] for at in range(len(actions))]
+        assert team["is_withdrawn"] == (len(actions) % 2 == 1)
+
     rulings = list(all_items(first, cup + "/rulings"))
     for code, seen, made in (each for run in runs for each in run.result()[1]):
         undone_at = [r["revision"] for r in rulings if code in [r["match_code"], *r["voided"]]]
+        undone_at += [each["revision"] for each in withdrawals if code in each["voided"]]
         if made is None:
             assert any(seen < at for at in undone_at), f"{code} wasn't stale at {seen}"
         else:
