@@ -5,6 +5,16 @@ import server/idempotency_sql
 
 pub type Migrations {}
 
+// Only a ruling or a reinstatement undoes a result. Migrations have this text, so never edit it.
+const is_undone_on_record: Literal = """
+  new.undone_by is null
+    or exists (
+      select 1 from ruling where tournament_id = new.tournament_id and revision = new.undone_by)
+    or exists (
+      select 1 from withdrawal
+      where tournament_id = new.tournament_id and revision = new.undone_by and action = 'reinstate')
+  """
+
 // At startup the server runs any of these that it hasn't run before. To change a table, add a step
 // at the end, and never edit one that has run.
 pub Migrations is db.Schema {
@@ -154,21 +164,10 @@ pub Migrations is db.Schema {
     ),
     db_rules.on_delete("withdrawal_is_kept", "withdrawal", "false"),
     db_rules.on_update("withdrawal_is_final", "withdrawal", "false"),
-    // This takes the place of a foreign key, which could only name one of the two tables.
-    db_rules.always(
-      "result_is_undone_on_record",
-      "result",
-      """
-        undone_by is null
-          or exists (
-            select 1 from ruling
-            where tournament_id = result.tournament_id and revision = result.undone_by)
-          or exists (
-            select 1 from withdrawal
-            where tournament_id = result.tournament_id and revision = result.undone_by
-              and action = 'reinstate')
-        """,
-    ),
+    // These take the place of a foreign key, which could only name one of the two tables. Neither
+    // table's rows change, so `always` isn't needed, and it would slow every result down.
+    db_rules.on_insert("new_result_is_undone_on_record", "result", is_undone_on_record),
+    db_rules.on_update("result_is_undone_on_record", "result", is_undone_on_record),
     db.step(
       "reinstatement_may_undo_a_result",
       "alter table result drop constraint result_tournament_id_undone_by_fkey",

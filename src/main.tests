@@ -1503,7 +1503,7 @@ test "the database keeps each withdrawal, and only lets a ruling or a reinstatem
         "update result set undone_by = {revision} where tournament_id = 1",
       )
       expect_breaks(
-        "result_is_undone_on_record",
+        "new_result_is_undone_on_record",
         """
           insert into result (tournament_id, revision, match_code, winner, loser, entered_by, undone_by)
           values (1, 9, 'W2', 'DK', 'HLE', 1, {revision})
