@@ -168,7 +168,9 @@ pub fn Board.withdraw(self, seed: Size) -> Board {
   }
 
   if @withdrawn.has(seed) { fail WithdrawalRefusal.already_withdrawn }
-  Board.of(@bracket, @withdrawn + [seed], @results())
+  after = Board.of(@bracket, @withdrawn + [seed], @results())
+  proof withdrawal_only_fills_in(self, after, seed, @pairings.size)
+  after
 }
 
 spec fn is_kept_in(was: Pairing, now: Pairing) -> Bool {

@@ -11,6 +11,7 @@ part proofs/meetings
 
 import ./board { Board }
 import ./bracket { Outcome, Side, Slot }
+import ./pairing { Occupant }
 
 // What every route to a slot has to pass: one team's own spot, or a match where they could meet.
 type Bottleneck = spot_of(Size) | meeting(Size)
@@ -40,8 +41,8 @@ pub fn next_meetings(played: Board, team: Size, rival: Size) -> List<Size> {
 
   if played.withdrawn.has(team) or played.withdrawn.has(rival) { return [] }
 
-  absences = absences_in(played)
   spec rivalry = Rivalry { played, team, rival }
+  absences = absences_in(played)
   var routes = Map<Slot, Bottleneck>(), found = List<Size>()
   if played.spot_of(team) is :in_slot(slot) { routes[slot] = :spot_of(team) }
   if played.spot_of(rival) is :in_slot(slot) { routes[slot] = :spot_of(rival) }
@@ -77,8 +78,14 @@ pub fn next_meetings(played: Board, team: Size, rival: Size) -> List<Size> {
 
 // Returns how many of each match's two sides have, or are bound to get, a bye or a withdrawn team.
 fn absences_in(played: Board) -> List<Int> {
+  claim result.size == played.pairings.size
+  claim every at, count in result { counts_absences(played, at, count) }
+
   var absences = List<Int>()
   for at in 0..played.pairings.size {
+    invariant absences.size == at
+    invariant every earlier, count in absences { counts_absences(played, earlier, count) }
+
     a = is_absent(played, absences, Slot { at, side: :a })
     b = is_absent(played, absences, Slot { at, side: :b })
     absences.push(if a and b { 2 } else if a or b { 1 } else { 0 })

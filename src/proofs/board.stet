@@ -93,7 +93,8 @@ proof fn never_twice(board: Board, seed: Size, at: Size) {
 
 // A change to one match's result can't reach the matches before it, or its own participants.
 proof fn same_until(before: Board, after: Board, at: Size) {
-  require before.bracket == after.bracket, at < before.pairings.size
+  require before.bracket == after.bracket, before.withdrawn == after.withdrawn
+  require at < before.pairings.size
   require every other in 0..at {
     after.pairings[other].result == kept(after.pairings[other], before.pairings[other].result)
   }
@@ -111,7 +112,8 @@ spec fn fills_in(before: Occupant, after: Occupant) -> Bool {
 
 // A first result for a live match only makes unknown participants known.
 proof fn only_fills_in(before: Board, after: Board, at: Size, count: Size) {
-  require before.bracket == after.bracket, at < before.pairings.size, count <= before.pairings.size
+  require before.bracket == after.bracket, before.withdrawn == after.withdrawn
+  require at < before.pairings.size, count <= before.pairings.size
   require before.pairings[at].status() is :live
   require every other, each in after.pairings {
     other == at or each.result == kept(each, before.pairings[other].result)
@@ -134,6 +136,20 @@ pub proof fn future_only_fills_in(before: Board, after: Board, count: Int) {
   }
 
   if count > 0 { future_only_fills_in(before, after, count - 1) }
+}
+
+// So does a withdrawal, since the team that it withdraws goes on winning the forfeits that it won.
+proof fn withdrawal_only_fills_in(before: Board, after: Board, seed: Size, count: Size) {
+  require before.bracket == after.bracket, count <= before.pairings.size
+  require after.withdrawn == before.withdrawn + [seed]
+  require every at, each in after.pairings { each.result == kept(each, before.pairings[at].result) }
+  claim every at in 0..count {
+    fills_in(before.pairings[at].a, after.pairings[at].a)
+      and fills_in(before.pairings[at].b, after.pairings[at].b)
+      and is_kept_in(before.pairings[at], after.pairings[at])
+  }
+
+  if count > 0 { withdrawal_only_fills_in(before, after, seed, count - 1) }
 }
 
 // A participant is only unknown while an earlier match is live.
@@ -160,6 +176,7 @@ pub proof fn goes_no_further(board: Board, seed: Size, at: Size, other: Slot) {
 // This side has won the match, if it was live, and no other result differs.
 pub spec fn decides(before: Board, after: Board, at: Size, winning: Side) -> Bool {
   after.bracket == before.bracket
+    and after.withdrawn == before.withdrawn
     and at < before.pairings.size
     and (every other in 0..at { after.pairings[other] == before.pairings[other] })
     and (every other in at + 1..before.pairings.size {
@@ -180,7 +197,7 @@ pub proof fn either_side_can_win(board: Board, at: Size, winning: Side) {
   claim any after: Board { decides(board, after, at, winning) }
 
   current = board.pairings[at]
-  if current.result is none and current.a is :team(a) and current.b is :team(b) {
+  if current.status() is :live and current.a is :team(a) and current.b is :team(b) {
     entered = if winning is :a {
       Result { winner: a, loser: b }
     } else {

@@ -1,9 +1,56 @@
 // Lemmas for the claims in meetings.stet.
 part of meetings
 
+// ## Byes and withdrawn teams
+
+spec fn is_out(played: Board, occupant: Occupant) -> Bool {
+  occupant is :bye or (occupant is :team(seed) and played.withdrawn.has(seed))
+}
+
+// This slot has a bye or a withdrawn team, or is bound to get one.
+spec fn is_given_up(played: Board, slot: Slot) -> Bool {
+  decreases slot.at
+
+  planned = played.bracket.matches.get(slot.at) else return false
+  if played.occupant_of(slot) is not :unknown { return is_out(played, played.occupant_of(slot)) }
+  :earlier(at, outcome) = planned.source(slot.side) else return false
+  a = is_given_up(played, Slot { at, side: :a })
+  b = is_given_up(played, Slot { at, side: :b })
+  if outcome is :winner { a and b } else { a or b }
+}
+
+spec fn is_walkover(played: Board, at: Size) -> Bool {
+  is_given_up(played, Slot { at, side: :a }) or is_given_up(played, Slot { at, side: :b })
+}
+
+spec fn counts_absences(played: Board, at: Size, count: Int) -> Bool {
+  a = is_given_up(played, Slot { at, side: :a })
+  b = is_given_up(played, Slot { at, side: :b })
+  count == if a and b { 2 } else if a or b { 1 } else { 0 }
+}
+
+// No result changes which slots those are.
+proof fn absence_is_foreseen(played: Board, future: Board, slot: Slot) {
+  require played.can_become(future), future.occupant_of(slot) is not :unknown
+  claim is_given_up(played, slot) == is_out(played, future.occupant_of(slot))
+  decreases slot.at
+
+  board.future_only_fills_in(played, future, slot.at + 1)
+  if played.occupant_of(slot) is :unknown
+      and played.bracket.matches[slot.at].source(slot.side) is :earlier(at, _) {
+    (a, b) = (Slot { at, side: :a }, Slot { at, side: :b })
+    if future.occupant_of(a) is not :unknown { absence_is_foreseen(played, future, a) }
+    if future.occupant_of(b) is not :unknown { absence_is_foreseen(played, future, b) }
+  }
+}
+
 // ## What the pass works out
 
 spec data Rivalry { played: Board, team: Size, rival: Size }
+
+spec fn Rivalry.is_on(self) -> Bool {
+  not @played.withdrawn.has(@team) and not @played.withdrawn.has(@rival)
+}
 
 // It's none if neither team can come to this slot.
 spec fn Rivalry.bottleneck(self, slot: Slot) -> Bottleneck? {
@@ -13,7 +60,7 @@ spec fn Rivalry.bottleneck(self, slot: Slot) -> Bottleneck? {
   if @played.occupies(@rival, :in_slot(slot)) { return :spot_of(@rival) }
   planned = try @played.bracket.matches.get(slot.at)
   :earlier(at, outcome) = planned.source(slot.side) else return none
-  if outcome is :loser and @played.pairings[at].status() is :bye { return none }
+  if outcome is :loser and is_walkover(@played, at) { return none }
   joined(@bottleneck(Slot { at, side: :a }), @bottleneck(Slot { at, side: :b }), at)
 }
 
@@ -60,7 +107,7 @@ proof fn route_is_open(rivalry: Rivalry, slot: Slot) {
 // In any future, a team that comes to a slot has passed that slot's bottleneck.
 proof fn passes_the_bottleneck(rivalry: Rivalry, future: Board, seed: Size, slot: Slot) {
   require rivalry.played.can_become(future), seed == rivalry.team or seed == rivalry.rival
-  require future.holds(slot, seed)
+  require rivalry.is_on(), future.holds(slot, seed)
   require rivalry.played.pairings[slot.at].status() is :waiting | :live
     or rivalry.played.pairings[slot.at].occupant(slot.side) is :unknown
   claim match rivalry.bottleneck(slot) {
@@ -78,6 +125,10 @@ proof fn passes_the_bottleneck(rivalry: Rivalry, future: Board, seed: Size, slot
       and future.bracket.matches[slot.at].source(slot.side) is :earlier(at, _) {
     side: Side = if future.pairings[at].a == :team(seed) { :a } else { :b }
     passes_the_bottleneck(rivalry, future, seed, Slot { at, side })
+    if future.pairings[at].result is not none {
+      absence_is_foreseen(rivalry.played, future, Slot { at, side: :a })
+      absence_is_foreseen(rivalry.played, future, Slot { at, side: :b })
+    }
   }
 }
 
@@ -85,7 +136,7 @@ proof fn passes_the_bottleneck(rivalry: Rivalry, future: Board, seed: Size, slot
 proof fn next_meeting_is_listed(rivalry: Rivalry, future: Board, at: Size) {
   require rivalry.team != rivalry.rival,
     next_meet_in(rivalry.played, future, rivalry.team, rivalry.rival, at)
-  claim rivalry.is_listed(at)
+  claim rivalry.is_on() and rivalry.is_listed(at)
 
   board.future_only_fills_in(rivalry.played, future, at + 1)
   if future.pairings[at].a is :team(a) and future.pairings[at].b is :team(b) {
@@ -98,7 +149,7 @@ proof fn no_meeting_is_missed(rivalry: Rivalry, future: Board) {
   require rivalry.team != rivalry.rival
   claim every at: Size {
     if next_meet_in(rivalry.played, future, rivalry.team, rivalry.rival, at) {
-      rivalry.is_listed(at)
+      rivalry.is_on() and rivalry.is_listed(at)
     }
   } by {
     next_meeting_is_listed(rivalry, future, at)
@@ -131,7 +182,7 @@ spec fn Rivalry.is_steered(self, future: Board, count: Int, first: Slot, second:
 }
 
 proof fn can_be_steered(rivalry: Rivalry, count: Size, first: Slot, second: Slot) {
-  require rivalry.are_apart(count, first, second)
+  require rivalry.is_on(), rivalry.are_apart(count, first, second)
   claim any future: Board { rivalry.is_steered(future, count, first, second) }
   decreases count
 
@@ -195,7 +246,7 @@ proof fn steer_past(rivalry: Rivalry, before: Board, at: Size, first: Slot, seco
 
 // The team in `from` wins or loses its match, whichever sends it to `fed`.
 proof fn steer_through(rivalry: Rivalry, before: Board, from: Slot, fed: Slot, other: Slot) {
-  require rivalry.is_steered(before, from.at, from, other), from.at < other.at
+  require rivalry.is_on(), rivalry.is_steered(before, from.at, from, other), from.at < other.at
   require rivalry.bottleneck(from) is not none, rivalry.bottleneck(fed) is not none
   require rivalry.is_reached(fed, from.at + 1), not rivalry.is_reached(fed, from.at)
   claim any after: Board { rivalry.is_steered(after, from.at + 1, fed, other) }
@@ -214,6 +265,8 @@ proof fn steer_through(rivalry: Rivalry, before: Board, from: Slot, fed: Slot, o
   board.future_only_fills_in(rivalry.played, before, before.pairings.size)
   prove before.pairings[from.at].a != :unknown and before.pairings[from.at].b != :unknown
   prove before.pairings[from.at].result is none
+  absence_is_foreseen(rivalry.played, before, Slot { at: from.at, side: :a })
+  absence_is_foreseen(rivalry.played, before, Slot { at: from.at, side: :b })
   prove every after: Board {
     if board.decides(before, after, from.at, winning) {
       rivalry.is_steered(after, from.at + 1, fed, other)
@@ -225,7 +278,7 @@ proof fn steer_through(rivalry: Rivalry, before: Board, from: Slot, fed: Slot, o
 }
 
 proof fn listed_meeting_can_happen(rivalry: Rivalry, at: Size) {
-  require rivalry.is_listed(at)
+  require rivalry.is_on(), rivalry.is_listed(at)
   claim any future: Board {
     next_meet_in(rivalry.played, future, rivalry.team, rivalry.rival, at)
   }
