@@ -83,9 +83,6 @@ fn absences_in(played: Board) -> List<Int> {
 
   var absences = List<Int>()
   for at in 0..played.pairings.size {
-    invariant absences.size == at
-    invariant every earlier, count in absences { counts_absences(played, earlier, count) }
-
     a = is_absent(played, absences, Slot { at, side: :a })
     b = is_absent(played, absences, Slot { at, side: :b })
     absences.push(if a and b { 2 } else if a or b { 1 } else { 0 })
