@@ -30,11 +30,13 @@ with running() as desk:
         ripple = desk.ok("POST", cup + "/withdrawal", change)["ripple"]
         assert len(ripple["voided"] + ripple["changed"]) == 4096
 
-    # Every team of the largest bracket leaves, and the last to go wins it.
+    # Every team of the largest bracket leaves. The last to go wins all eight of its forfeits, and
+    # each halves its seat, from 1,023 down to 3.
     cup = desk.start_tournament(swiss_plan(teams=1024, rounds=8))
     for seed in range(1024):
         change = {"team": team(seed), "action": "withdraw", "reason": "Left.", "revision": seed}
         desk.ok("POST", cup + "/withdrawal", change)
     board = desk.ok("GET", cup + "/board")
     assert all(match["status"] == "forfeit" for match in board["matches"])
-    assert board["is_finished"] and board["teams"][-1]["spot"] == {"place": 1}
+    assert sum(match["winner"] == team(1023) for match in board["matches"]) == 8
+    assert board["is_finished"] and board["teams"][-1]["spot"] == {"place": 4}
