@@ -35,8 +35,9 @@ desk /tournaments/1/board                          # F is live again, between T1
 ```
 
 A result may carry the `revision` of the board from which its referee took the game. Left out, that
-counts as 0. If a later ruling has overturned or voided the match, the result gets 409
-`stale_result`, as it does if the board hasn't reached that revision. So a replay's result needs one:
+counts as 0. If a later ruling, withdrawal or reinstatement has overturned or voided the match, the
+result gets 409 `stale_result`, as it does if the board hasn't reached that revision. So a replay's
+result needs one:
 
 ```sh
 desk /tournaments/1/matches/S2/ruling --json '{"remedy": "replay", "reason": "Server crash", "revision": 3}'
@@ -44,6 +45,20 @@ desk /tournaments/1/matches/S2/result --json '{"winner": "GEN", "loser": "DK"}' 
 desk /tournaments/1/board                          # The referee sees S2 live, at revision 4.
 desk /tournaments/1/matches/S2/result --json '{"winner": "DK", "loser": "GEN", "revision": 4}'
 ```
+
+To disqualify a team, withdraw it. It keeps the results that it has played, so overturn any that
+shouldn't stand with a ruling. From then on, it forfeits each match once its opponent is known:
+
+```sh
+desk '/tournaments/1/withdrawal?team=DK'           # Withdrawing DK would stop F, which is live.
+desk /tournaments/1/withdrawal --json '{"team": "DK", "action": "withdraw", "reason": "Disqualified", "revision": 5}'
+desk /tournaments/1/board                          # F is a forfeit that T1 won, and DK has place 2.
+desk '/tournaments/1/withdrawal?team=DK&action=reinstate'
+desk /tournaments/1/withdrawal --json '{"team": "DK", "action": "reinstate", "reason": "Appeal upheld", "revision": 6}'
+desk /tournaments/1/withdrawals                    # Both are on record, and F is live again.
+```
+
+A build from before withdrawals doesn't see them, so stop every such copy before a team is withdrawn.
 
 ## Routes
 Each takes a bearer token. ADMIN_TOKEN belongs to the first staff account. An account's role is
@@ -60,9 +75,11 @@ Each takes a bearer token. ADMIN_TOKEN belongs to the first staff account. An ac
 | `POST …/matches/:code/result` | Its referees and organizer | Enters a live match's `winner` and `loser`, with the board's `revision` |
 | `GET …/matches/:code/ruling` | Any account | Previews a ruling. `?remedy=` is `award_to_loser`, the default, or `replay` |
 | `POST …/matches/:code/ruling` | Its organizer | Makes one, from a `remedy`, a `reason` and the preview's `revision` |
+| `GET …/withdrawal?team=` | Any account | Previews a withdrawal. `&action=` is `withdraw`, the default, or `reinstate` |
+| `POST …/withdrawal` | Its organizer | Withdraws or reinstates a team, from a `team`, an `action`, a `reason` and the preview's `revision` |
 | `GET …/meetings?team=&rival=` | Any account | Lists the matches in which the two could next meet |
-| `GET …/board` | Any account | Shows each match, and each team's spot |
-| `GET /tournaments`, `…`, `…/bracket`, `…/referees`, `…/results`, `…/rulings` | Any account | Shows those. For a list's next page, pass its `next` as `?after=` |
+| `GET …/board` | Any account | Shows each match, and each team's `spot` and `is_withdrawn` |
+| `GET /tournaments`, `…`, `…/bracket`, `…/referees`, `…/results`, `…/rulings`, `…/withdrawals` | Any account | Shows those. For a list's next page, pass its `next` as `?after=` |
 
 Staff can issue a token for any account but the first, which lets them act as that account. With an
 organizer's token, they can read that organizer's drafts and rule in their name.
@@ -74,43 +91,54 @@ U+1160, U+200B, U+2060, U+3164, U+FEFF or U+FFA0. Nothing else is done about nam
 so "Ｔ１" and "T1" are different teams. A bracket that was already saved with such a character still
 loads, starts and plays, and its team has to be named with that character.
 
-A preview, and a ruling's reply, has the match that's `overturned`, and then:
-- `voided`: live or played matches whose participants change or become unknown.
-- `changed`: matches that hadn't begun, and get other participants.
+A match's `status` is `waiting`, `live`, `played`, `bye` or `forfeit`. A forfeit has a `winner`, but
+it isn't a result or a meeting. If both of its teams are withdrawn, the later to go wins.
+
+A preview, and the reply to the change itself, has a `ripple`. A ruling's has the match that's
+`overturned`, and each has:
+- `voided`: live or played matches whose participants change or become unknown. A withdrawal voids
+  just its team's live match, if it has one.
+- `changed`: matches that hadn't begun, and get other participants. A forfeit counts as not begun,
+  and is also here if its winner changes or it becomes live.
 - `stands`: every other live or played match.
 - `moves`: the teams whose spot changes, even if it's only between live and waiting in one slot.
 
 A refusal has an `error`, and often a `code`: `unplayable`, `already_started`, `not_started`,
-`not_live`, `wrong_teams`, `stale_result`, `not_played`, `stale_preview`, `same_team` or
-`admin_token`. A result only gets `stale_result` if nothing else is wrong with it. To retry a result
-or a ruling safely, send an `idempotency-key` header. A repeat gets the first reply, or 409
-`already_done` if that was over 1 MiB.
+`not_live`, `wrong_teams`, `stale_result`, `not_played`, `stale_preview`, `already_withdrawn`,
+`not_withdrawn`, `same_team` or `admin_token`. A result only gets `stale_result` if nothing else is
+wrong with it. To retry a result, a ruling, a withdrawal or a reinstatement safely, send an
+`idempotency-key` header. A repeat gets the first reply, or 409 `already_done` if that was over 1 MiB.
 
 ## What's proved, and what isn't
-These are proved, for every bracket and every set of results:
+These are proved, for every bracket, every set of results and any teams being withdrawn:
 - The bracket that's played has the teams, byes, matches and links of the saved plan, and no others.
 - A match's winner takes its winner link, and its loser its loser link. A bye always loses.
+- A match with two teams and no result is a forfeit just if either is withdrawn, so a withdrawn team
+  is never in a live match. The loser is withdrawn, and the winner isn't, or was withdrawn later.
 - Every team is in exactly one spot: a slot of a waiting or live match, or a final placing.
 - No result counts for a team that isn't in its match.
 - A result is only taken for a live match between its two teams, and it disturbs no other. It's
   passed on to be saved with the match, the winner and the loser that its referee named.
 - A result is only taken if the board has reached its `revision`, and a search under the
-  tournament's lock found no later ruling that undid its match. The search itself is only tested.
+  tournament's lock found nothing later that undid its match. The search itself is only tested.
 - Until the tournament is finished there's a live match, and once it is, every team has a place.
 - The board shows each match as it is, and each team in its spot: live if its opponent is known,
-  waiting if not, or in the place that its last link led to.
+  waiting if not, or in the place that its last link led to. It shows who is withdrawn.
 - After a ruling, each other match keeps its result if it keeps its participants, and loses it if it
-  doesn't.
+  doesn't. So does every match after a reinstatement.
+- A withdrawal undoes no result and no forfeit, and stops no game but its team's own.
 - In a preview and in a ruling's reply, `overturned`, `voided`, `changed`, `stands` and `moves` have
   just what that ruling does to the board. A ruling only succeeds at the revision that it names.
   An award is passed on to be saved as its reply shows it, and a replay saves no result.
-- A match is listed as a meeting if some way of playing the rest, with no more rulings, has the two
-  teams next meet there, and only then.
+- The preview of a withdrawal or a reinstatement, and its reply, have just what that action for that
+  team does to the board. It only succeeds at the revision that it names. Saving it is only tested.
+- A match is listed as a meeting if some way of playing the rest, with no more rulings, withdrawals
+  or reinstatements, has the two teams next play each other there, and only then.
 
 Where those proofs stop:
-- They begin at the plan and the revision that were read, and at results that are already matched to
-  their matches and teams. They end at the reply, before it's written as JSON. No proof sees what a
-  SQL statement reads, locks or saves.
+- They begin at the plan and the revision that were read, at results that are already matched to
+  their matches and teams, and at a list of who is withdrawn, in order. They end at the reply, before
+  it's written as JSON. No proof sees what a SQL statement reads, locks or saves.
 - They don't rule out a panic, which would be a 500 that saves nothing, or a route's refusing a
   request that it should take.
 
@@ -119,23 +147,25 @@ Checked at run time:
   proved that a plan which passes has no loop or unfilled slot, and that a start follows that check.
 - At each load, that every saved result fits its match.
 - At each commit, by the database, whichever program is writing. It refuses:
-  - to delete an account, a tournament, a bracket, a result or a ruling
-  - to change a ruling or a started bracket, or a result except by undoing it once
+  - to delete an account, a tournament, a bracket, a result, a ruling, a withdrawal or a reinstatement
+  - to change any of the last three or a started bracket, or a result except by undoing it once
+  - to mark a result as undone by anything but one of its tournament's rulings or reinstatements
   - to undo a start or change its time, or to lower a revision
   - to renumber an account or a tournament, or to store a token for the first account
   - a second standing result for a match
 
 Only tested:
 - That a plan with no problems does start, and which problems are reported.
-- That the routes do take a good result or ruling, and which saved results a ruling marks as undone.
-- That results and rulings are saved and loaded rightly, so that a ruling undoes what its preview
-  showed. Generated runs go through the routes, with byes, rematches whose teams swap sides and
+- That the routes do take a good result, ruling, withdrawal or reinstatement, and which saved results
+  are marked as undone.
+- That all four are saved and loaded rightly, so that each change does what its preview showed.
+  Generated runs go through the routes, with byes, forfeits, rematches whose teams swap sides and
   rulings on rulings. Each reloaded board is compared with its preview, and with the plain model in
   src/model.tests. Fixed scenes add races, retries and crashes.
-- That the search for later rulings finds just those that overturned or voided the match. So a
+- That the search for later changes finds just those that overturned or voided the match. So a
   cancelled game's result never counts, and a live game's isn't stale if it names a board that showed
   that game. The generated runs send results from earlier boards, and a script races them against
-  rulings through two copies of the server.
+  rulings and withdrawals through two copies of the server.
 - That invisible characters in teams' names are refused, and blank reasons too, and that older
   tournaments which have them can still be read and played.
 - Who may do what, and that no reply to anyone but its organizer depends on a draft's draw.
