@@ -20,7 +20,8 @@ None.
    and a tournament is never a draft again.
 10. Nothing is ever deleted, apart from a referee's appointment. The record of a ruling, a
     withdrawal or a reinstatement never changes, and a result's only by being undone.
-11. Once a token has been replaced, it changes nothing, even by a request that was already under way.
+11. Once a token has been replaced, it changes nothing, even by a request that was already under
+    way.
 12. A result never counts if a ruling has overturned or voided its match since the board that it
     names, however late or often it arrives, and even if it races that ruling. Here and in 13, a
     match that a withdrawal or a reinstatement voids counts as voided by a ruling.
@@ -32,8 +33,8 @@ None.
 16. A withdrawal never undoes a played result, and stops no game but that team's own.
 
 ## Other rules
-- A bye loses every match, and follows its loser link at once. Two byes send a bye both ways. A place
-  that a bye reaches stays empty, and a bye's match can't be overturned.
+- A bye loses every match, and follows its loser link at once. Two byes send a bye both ways. A
+  place that a bye reaches stays empty, and a bye's match can't be overturned.
 - Places are whatever the organizer draws. They may be shared or skipped.
 - A bracket reset can't be drawn, since a link can't depend on which team won.
 - A bracket needs two teams to start. Codes have to differ, and so do teams' names.
@@ -42,17 +43,18 @@ None.
 - A name has 1 to 100 characters, isn't all spaces, and has no control characters, line breaks or
   direction marks. A code has 1 to 32 ASCII letters, digits, `-` or `_`.
 - A reason has 1 to 2,000 of any character but NUL, and is saved as it was sent. It can't be all
-  spaces, tabs or line breaks, though an older ruling's may be. A zero-width character isn't a space.
-- Only teams' names are checked for invisible characters, and not accounts' or tournaments'. An older
-  draft that has one can't be saved again until it's taken out.
+  spaces, tabs or line breaks, though an older ruling's may be. A zero-width character isn't a
+  space.
+- Only teams' names are checked for invisible characters, and not accounts' or tournaments'. An
+  older draft that has one can't be saved again until it's taken out.
 - Only one loop is reported at a time, and if two matches share a code, no links are checked yet.
 - Matches are shown in the order drawn, except that each comes after those that feed it.
 - A match is live once both of its teams are known, unless either is withdrawn. Then it's a forfeit,
   which the withdrawn team loses. If both are, the one whose latest withdrawal came later wins.
 - A withdrawn team keeps its played results, waits while its opponent is unknown, beats a bye, and
   gets whatever place its links lead to. A team that has a place may be withdrawn too.
-- A withdrawn team's played match can be overturned. An award to it counts, and a replay is a forfeit
-  at once.
+- A withdrawn team's played match can be overturned. An award to it counts, and a replay is a
+  forfeit at once.
 - A reinstatement works the team's forfeits out afresh, and voids matches as a ruling does. It can
   reopen a finished tournament.
 - A preview gets `already_withdrawn` or `not_withdrawn`, just as the change itself would.
@@ -61,8 +63,8 @@ None.
 - A replay voids a later rematch of the same two teams, unless the replay is a forfeit.
 - A match whose two teams only swap sides keeps its participants, so it stands.
 - A voided result never returns, even if the same two teams come to that match again.
-- A result is taken whenever its match is live between its two teams, unless it's stale. A `revision`
-  that's negative, null, not a whole number or too large for 64 bits gets 400.
+- A result is taken whenever its match is live between its two teams, unless it's stale. A
+  `revision` that's negative, null, not a whole number or too large for 64 bits gets 400.
 - A referee's slip is corrected by a ruling. A ruling's own award can be overturned in turn, and a
   ruling can reopen a finished tournament.
 - Any result, ruling, withdrawal or reinstatement in a tournament makes its earlier previews stale.

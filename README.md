@@ -58,7 +58,8 @@ desk /tournaments/1/withdrawal --json '{"team": "DK", "action": "reinstate", "re
 desk /tournaments/1/withdrawals                    # Both are on record, and F is live again.
 ```
 
-A build from before withdrawals doesn't see them, so stop every such copy before a team is withdrawn.
+A build from before withdrawals doesn't see them, so stop every such copy before a team is
+withdrawn.
 
 ## Routes
 Each takes a bearer token. ADMIN_TOKEN belongs to the first staff account. An account's role is
@@ -107,7 +108,8 @@ A refusal has an `error`, and often a `code`: `unplayable`, `already_started`, `
 `not_live`, `wrong_teams`, `stale_result`, `not_played`, `stale_preview`, `already_withdrawn`,
 `not_withdrawn`, `same_team` or `admin_token`. A result only gets `stale_result` if nothing else is
 wrong with it. To retry a result, a ruling, a withdrawal or a reinstatement safely, send an
-`idempotency-key` header. A repeat gets the first reply, or 409 `already_done` if that was over 1 MiB.
+`idempotency-key` header. A repeat gets the first reply, or 409 `already_done` if that was over 1
+MiB.
 
 ## What's proved, and what isn't
 These are proved, for every bracket, every set of results and any teams being withdrawn:
@@ -137,8 +139,8 @@ These are proved, for every bracket, every set of results and any teams being wi
 
 Where those proofs stop:
 - They begin at the plan and the revision that were read, at results that are already matched to
-  their matches and teams, and at a list of who is withdrawn, in order. They end at the reply, before
-  it's written as JSON. No proof sees what a SQL statement reads, locks or saves.
+  their matches and teams, and at a list of who is withdrawn, in order. They end at the reply,
+  before it's written as JSON. No proof sees what a SQL statement reads, locks or saves.
 - They don't rule out a panic, which would be a 500 that saves nothing, or a route's refusing a
   request that it should take.
 
@@ -147,7 +149,8 @@ Checked at run time:
   proved that a plan which passes has no loop or unfilled slot, and that a start follows that check.
 - At each load, that every saved result fits its match.
 - At each commit, by the database, whichever program is writing. It refuses:
-  - to delete an account, a tournament, a bracket, a result, a ruling, a withdrawal or a reinstatement
+  - to delete an account, a tournament, a bracket, a result, a ruling, a withdrawal or a
+    reinstatement
   - to change any of the last three or a started bracket, or a result except by undoing it once
   - to mark a result as undone by anything but one of its tournament's rulings or reinstatements
   - to undo a start or change its time, or to lower a revision
@@ -156,16 +159,16 @@ Checked at run time:
 
 Only tested:
 - That a plan with no problems does start, and which problems are reported.
-- That the routes do take a good result, ruling, withdrawal or reinstatement, and which saved results
-  are marked as undone.
+- That the routes do take a good result, ruling, withdrawal or reinstatement, and which saved
+  results are marked as undone.
 - That all four are saved and loaded rightly, so that each change does what its preview showed.
   Generated runs go through the routes, with byes, forfeits, rematches whose teams swap sides and
   rulings on rulings. Each reloaded board is compared with its preview, and with the plain model in
   src/model.tests. Fixed scenes add races, retries and crashes.
 - That the search for later changes finds just those that overturned or voided the match. So a
-  cancelled game's result never counts, and a live game's isn't stale if it names a board that showed
-  that game. The generated runs send results from earlier boards, and a script races them against
-  rulings and withdrawals through two copies of the server.
+  cancelled game's result never counts, and a live game's isn't stale if it names a board that
+  showed that game. The generated runs send results from earlier boards, and a script races them
+  against rulings and withdrawals through two copies of the server.
 - That invisible characters in teams' names are refused, and blank reasons too, and that older
   tournaments which have them can still be read and played.
 - Who may do what, and that no reply to anyone but its organizer depends on a draft's draw.
