@@ -1,7 +1,12 @@
 # Notes
 
 ## Open questions
-None.
+- Should a ruling go through if results elsewhere have started a game that it would void, and that
+  its preview didn't have in `voided`? Say that T1 wins Q1, the organizer previews overturning it,
+  and then GEN wins Q2, which makes S1 live. Q2 is elsewhere, so the ticket "Don't refuse a ruling
+  over a result elsewhere" lets the ruling through, but it would stop S1, which the preview only had
+  as `changed`. Through a forfeit, it could even undo a played match that the preview didn't list at
+  all. That breaks rule 4, which the ticket doesn't lift, so for now it gets `stale_preview`.
 
 ## What must always hold
 1. My team is always in exactly one spot: a waiting slot, a live match or a final placing.
@@ -31,6 +36,10 @@ None.
 15. A withdrawn team is never in a live match, and never holds a tournament up: until it's finished,
     some match is live.
 16. A withdrawal never undoes a played result, and stops no game but that team's own.
+17. A ruling never goes through if another ruling, a withdrawal or a reinstatement has been made
+    since the revision that it names, even if they race. So sending it twice never overturns a match
+    twice.
+18. A refused ruling changes nothing.
 
 ## Other rules
 - A bye loses every match, and follows its loser link at once. Two byes send a bye both ways. A
@@ -67,7 +76,10 @@ None.
   `revision` that's negative, null, not a whole number or too large for 64 bits gets 400.
 - A referee's slip is corrected by a ruling. A ruling's own award can be overturned in turn, and a
   ruling can reopen a finished tournament.
-- Any result, ruling, withdrawal or reinstatement in a tournament makes its earlier previews stale.
+- A ruling may name an earlier revision if only results elsewhere have been entered since, and it
+  still voids the same matches. Its `changed`, `stands` and `moves` may differ from the preview's.
+- Any result, ruling, withdrawal or reinstatement makes an earlier preview of a withdrawal or a
+  reinstatement stale.
 - Two teams that are in the same live match can next meet only there.
 - Staff are trusted to issue any account's token but the admin's.
 - Accounts aren't listed or closed.
