@@ -114,6 +114,15 @@ pub fn Board.with_result(self, at: Size, entered: Result?) -> Board {
   after
 }
 
+// Returns the board as it was before these matches got their results.
+pub fn Board.without_results(self, codes: Set<Text>) -> Board {
+  results = List<Result?>.filled_by(@pairings.size, at => {
+    if codes.has(@bracket.matches[at].code) { none } else { @pairings[at].result }
+  })
+
+  Board.of(@bracket, @withdrawn, results)
+}
+
 pub type EntryRefusal = not_live | wrong_teams
 
 // Returns the board after a referee's result.

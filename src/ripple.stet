@@ -116,6 +116,23 @@ pub fn overturn(before: Board, at: Size, remedy: Remedy) -> Ripple {
   Ripple { after, effects }
 }
 
+// Returns true if a ruling that was previewed on the `earlier` board may be made on this one. Only
+// results have been entered in between.
+pub fn preview_holds(earlier: Board, now: Board, at: Size, remedy: Remedy) -> Bool {
+  require at < now.pairings.size, earlier.pairings.size == now.pairings.size
+
+  shown = overturn(earlier, at, remedy) catch _ { return false }
+  for other, effect in shown.effects {
+    is_elsewhere = effect is :stands | :untouched
+    is_new = now.pairings[other].result != earlier.pairings[other].result
+    if is_new and not is_elsewhere { return false }
+  }
+
+  // Even a result elsewhere can start a game that the ruling would void without having shown it.
+  made = overturn(now, at, remedy) catch _ { panic("no result is undone by another") }
+  made.matches_that(:voided) == shown.matches_that(:voided)
+}
+
 pub fn take_action(before: Board, seed: Size, action: Action) -> Ripple {
   claim succeeds == (before.withdrawn.has(seed) == (action is :reinstate))
   claim if succeeds { result.is_of(before, none) }

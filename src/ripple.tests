@@ -2,7 +2,7 @@ import ./bracket { Outcome }
 import ./plan { Plan }
 import ./samples {
   Pick, after, after_picks, double_elimination, four_teams, match_called, new_board, picked_plan,
-  plan_of, team_called, after_toggles, without,
+  plan_of, quarterfinals, team_called, after_toggles, without,
 }
 
 fn effects_of(before: Board, code: Str, remedy: Remedy = :award_to_loser) -> Text {
@@ -139,4 +139,56 @@ test "a ruling is like holding the tournament again, and reaches only along link
       }
     }
   }
+}
+
+fn holds_after(earlier: Board, since: Str, code: Str, remedy: Remedy = :award_to_loser) -> Bool {
+  preview_holds(earlier, after(earlier, since), match_called(earlier, code), remedy)
+}
+
+test "a preview holds through results elsewhere, but not one for a match that it voids" {
+  earlier = after(new_board(quarterfinals()), "Q1 T1 HLE, Q2 GEN DK")
+  remedy = each(Remedy.all)
+  expect holds_after(earlier, "Q3 KT NS, Q4 DRX BRO, S2 KT DRX", "Q1", remedy)
+  expect not holds_after(earlier, "Q3 KT NS, S1 T1 GEN", "Q1", remedy)
+  expect not holds_after(earlier, "Q3 KT NS", "Q3", remedy)
+}
+
+test "whether a match is elsewhere depends on the remedy" {
+  earlier = after(new_board(plan_of("T1 A.a, GEN A.b", "A R.a R.b, R 1 2")), "A T1 GEN")
+  expect holds_after(earlier, "R T1 GEN", "A", :award_to_loser)
+  expect not holds_after(earlier, "R T1 GEN", "A", :replay)
+}
+
+test "a preview doesn't hold once a result elsewhere starts a game that the ruling would void" {
+  earlier = after(new_board(quarterfinals()), "Q1 T1 HLE")
+  expect effects_of(earlier, "Q1").contains("Q2 stands, Q3 stands, Q4 stands, S1 changed")
+  expect not holds_after(earlier, "Q2 GEN DK", "Q1", each(Remedy.all))
+}
+
+test "nor once forfeits have led to a result that the ruling would undo" {
+  drawn = plan_of(
+    "T1 A.a, HLE A.b, DK B.a, NS B.b, GEN C.a, KT F.b",
+    "A S.a 6, B C.b 5, C 4 S.b, S F.a 3, F 1 2",
+  )
+  earlier = without(after(new_board(drawn), "A T1 HLE"), "GEN")
+  expect effects_of(earlier, "A") == "A overturned, B stands, C untouched, S changed, F untouched"
+  expect effects_of(after(earlier, "B DK NS, F T1 KT"), "A").ends_with("F voided")
+  expect not holds_after(earlier, "B DK NS, F T1 KT", "A")
+}
+
+test "taking out the latest results gives the earlier board" (
+  picks: List<(Pick, Pick)>,
+  steps: List<(Pick, Bool)>,
+  toggles: List<Pick>,
+  since: List<(Pick, Bool)>,
+) {
+  played = after_picks(new_board(picked_plan(picks.first_items(12))), steps.first_items(6))
+  earlier = after_toggles(played, toggles.first_items(2))
+  now = after_picks(earlier, since)
+  var codes = Set<Text>()
+  for at, planned in now.bracket.matches {
+    if now.pairings[at].result != earlier.pairings[at].result { codes.add(planned.code) }
+  }
+
+  expect now.without_results(codes) == earlier
 }
