@@ -17,7 +17,7 @@ import ./bracket { Side }
 import ./model { Entry, Model, Ruling, ShownBoard, Withdrawal }
 import ./plan { Plan }
 import ./ripple { Action, Remedy }
-import ./samples { Pick, double_elimination, four_teams, picked_plan, plan_of }
+import ./samples { Pick, double_elimination, four_teams, picked_plan, plan_of, quarterfinals }
 import ./views { MatchView, RippleView }
 
 with scenarios
@@ -1037,6 +1037,129 @@ test "whatever fails, a retried reinstatement is made once and in full" {
 
     expect board_of(ann, cup).revision == 4
     expect statuses_in(ann, cup) == "live played waiting waiting waiting waiting"
+  })
+}
+
+// ## Rulings from an earlier preview
+
+// Returns the organizer, and a tournament of `quarterfinals` that has these results.
+fn arena_after(lines: Str) -> (TestClient, Text) {
+  organizer = add_person("ann", :organizer)
+  cup = add_started(organizer, quarterfinals())
+  enter_all(organizer.client, cup, lines)
+  (organizer.client, cup)
+}
+
+fn record_of(client: TestClient, cup: Str) -> List<Text> {
+  ["board", "results", "rulings", "withdrawals"].map(read => client.get("{cup}/{read}").body)
+}
+
+// The ruling is refused, and changes nothing.
+fn expect_stale(
+  client: TestClient,
+  cup: Str,
+  code: Str,
+  revision: Int,
+  remedy: Remedy = :award_to_loser,
+) {
+  before = record_of(client, cup)
+  expect is_refused(rule(client, cup, code, revision, remedy.name), "stale_preview")
+  expect record_of(client, cup) == before
+}
+
+test "results elsewhere don't hold a ruling up, and it's made on the board as it is now" {
+  with_server(() => {
+    (ann, cup) = arena_after("Q1 T1 HLE, Q2 GEN DK")
+    expect ripple_in(ann.get("{cup}/matches/Q1/ruling"))
+      == "voided [S1] changed [] stands [Q2 Q3 Q4]"
+    enter_all(ann, cup, "Q3 KT NS", revision: 2)
+    enter_all(ann, cup, "Q4 DRX BRO", revision: 3)
+
+    ruled = rule(ann, cup, "Q1", 2)
+    expect ruled.status() == 201 and ruled.int_at("revision") == 5
+    expect ripple_in(ruled) == "voided [S1] changed [] stands [Q2 Q3 Q4 S2]"
+    expect spots_in(ann, cup)
+      == "T1 place 5, HLE plays S1.a, GEN plays S1.b, DK place 5, "
+        + "KT plays S2.a, NS place 5, DRX plays S2.b, BRO place 5"
+    expect json.decode<List<Ruling>>(ann.get("{cup}/rulings").json_at("items"))
+      == [Ruling { revision: 5, match_code: "Q1", remedy: :award_to_loser, voided: ["S1"] }]
+
+    expect is_refused(enter(ann, cup, "S1 HLE GEN", revision: 4), "stale_result")
+    enter_all(ann, cup, "S1 HLE GEN", revision: 5)
+  })
+}
+
+test "nor does a whole round elsewhere" {
+  with_server(() => {
+    (ann, cup) = arena_after("Q1 T1 HLE, Q2 GEN DK, Q3 KT NS, Q4 DRX BRO, S2 KT DRX")
+    ruled = rule(ann, cup, "Q1", 2, "replay")
+    expect ruled.status() == 201 and ruled.int_at("revision") == 6
+    expect ripple_in(ruled) == "voided [S1] changed [] stands [Q2 Q3 Q4 S2]"
+    expect spots_in(ann, cup)
+      == "T1 plays Q1.a, HLE plays Q1.b, GEN waits S1.b, DK place 5, "
+        + "KT waits F.b, NS place 5, DRX place 3, BRO place 5"
+  })
+}
+
+test "a result that isn't elsewhere makes a ruling's preview stale" {
+  with_server(() => {
+    (ann, cup) = arena_after("Q1 T1 HLE, Q2 GEN DK, S1 T1 GEN")
+    expect_stale(ann, cup, "Q1", 2)
+    ruled = rule(ann, cup, "Q1", 3)
+    expect ruled.status() == 201 and ruled.int_at("revision") == 4
+  })
+}
+
+test "so does one elsewhere, if it starts a game that the preview didn't void" {
+  with_server(() => {
+    (ann, cup) = arena_after("Q1 T1 HLE")
+    expect ripple_in(ann.get("{cup}/matches/Q1/ruling"))
+      == "voided [] changed [S1] stands [Q2 Q3 Q4]"
+    enter_all(ann, cup, "Q2 GEN DK")
+    for remedy in Remedy.all { expect_stale(ann, cup, "Q1", 1, remedy) }
+    expect ripple_in(rule(ann, cup, "Q1", 2)) == "voided [S1] changed [] stands [Q2 Q3 Q4]"
+  })
+}
+
+test "so does any ruling, withdrawal or reinstatement" {
+  with_server(() => {
+    (ann, cup) = arena_after("Q1 T1 HLE, Q3 KT NS")
+    expect rule(ann, cup, "Q3", 2).int_at("revision") == 3
+    expect_stale(ann, cup, "Q1", 2)
+    expect withdraw(ann, cup, "BRO", 3).int_at("revision") == 4
+    expect_stale(ann, cup, "Q1", 3)
+    expect withdraw(ann, cup, "BRO", 4, :reinstate).int_at("revision") == 5
+    expect_stale(ann, cup, "Q1", 4)
+    expect rule(ann, cup, "Q1", 5).status() == 201
+  })
+}
+
+test "a ruling names a revision at which its match had a result, and isn't made twice" {
+  with_server(() => {
+    (ann, cup) = arena_after("Q1 T1 HLE, Q3 KT NS")
+    for revision in [-1, 0, 3, Int.min_value(), Int.max_value()] {
+      expect_stale(ann, cup, "Q1", revision)
+    }
+
+    ruled = rule(ann, cup, "Q1", 1)
+    expect ruled.status() == 201 and ruled.int_at("revision") == 3
+    expect ripple_in(ruled) == "voided [] changed [S1] stands [Q2 Q3 Q4]"
+    expect_stale(ann, cup, "Q1", 1)
+    expect spots_in(ann, cup).contains("HLE waits S1.a")
+    expect is_refused(rule(ann, cup, "Q2", 3), "not_played")
+
+    enter_all(ann, cup, "Q4 DRX BRO")
+    expect_stale(ann, cup, "Q2", 3)
+  })
+}
+
+test "a withdrawal or a reinstatement still needs the current revision" {
+  with_server(() => {
+    (ann, cup) = arena_after("Q1 T1 HLE, Q3 KT NS")
+    expect is_refused(withdraw(ann, cup, "HLE", 1), "stale_preview")
+    expect withdraw(ann, cup, "HLE", 2).status() == 201
+    enter_all(ann, cup, "Q4 DRX BRO")
+    expect is_refused(withdraw(ann, cup, "HLE", 3, :reinstate), "stale_preview")
   })
 }
 

@@ -54,21 +54,25 @@ pub type Reason = Text
   where it.char_count() <= 2_000 and not unicode.trim(it).is_empty(),
     "must be 1 to 2,000 characters, and not blank"
 
-// `revision` is the preview's. If the board has moved on since, this could undo more than it
-// showed.
+// `revision` is the preview's, so that this can't undo more than it showed.
 data NewRuling is Json { remedy: Remedy, reason: Reason, revision: Int }
 
 fn rule(viewer: Viewer, edit tx: Tx, code: Str, new: NewRuling) -> Created<Report> {
   claim if succeeds { reports_the_ruling(result.value.ripple, code, new.remedy) }
 
-  // It's only made at the revision that was previewed, which is read under the lock.
-  claim if succeeds {
-    any Viewer.lock_as_organizer(_, _) returned held {
-      held.viewer.tournament.revision == new.revision
-    }
+  // It's only made if its preview is fresh. That's checked under the lock, so no other change can
+  // slip in between, and before anything is saved.
+  claim before play.load_board(_, _) { Viewer.lock_as_organizer returned _ }
+  claim before is_fresh(_, whose, now, disputed, asked) {
+    (any Viewer.lock_as_organizer(_, _) returned held { held.viewer == whose })
+      and (any play.load_board(_, _) returned loaded { loaded == now })
+      and now.bracket.matches.get(disputed) is some(planned)
+      and planned.code == code
+      and asked == new
   }
 
-  claim before play.load_board(_, _) { Viewer.lock_as_organizer returned _ }
+  claim before play.next_revision(_, _) { is_fresh returned true }
+  claim if succeeds { is_fresh returned true }
 
   // An award saves the result that the reply shows, and a replay saves none.
   claim if succeeds { (play.save_result called) == (new.remedy is :award_to_loser) }
@@ -81,7 +85,7 @@ fn rule(viewer: Viewer, edit tx: Tx, code: Str, new: NewRuling) -> Created<Repor
   organizer = viewer.lock_as_organizer(edit tx)
   before = play.load_board(edit tx, organizer.viewer)
   at = play.match_in_path(before, code)
-  if new.revision != organizer.viewer.tournament.revision {
+  if not is_fresh(edit tx, organizer.viewer, before, at, new) {
     fail error.conflict("The board has changed. Preview the ruling again.", code: "stale_preview")
   }
 
@@ -102,4 +106,29 @@ fn rule(viewer: Viewer, edit tx: Tx, code: Str, new: NewRuling) -> Created<Repor
   }
 
   Created(Report { revision, ripple: views.ripple_view(before, outcome) })
+}
+
+fn is_fresh(edit tx: Tx, viewer: Viewer, now: Board, at: Size, new: NewRuling) -> Bool {
+  require at < now.pairings.size
+
+  if new.revision == viewer.tournament.revision { return true }
+  if new.revision < 0 or new.revision > viewer.tournament.revision { return false }
+  if has_decided_since(edit tx, viewer, new.revision) { return false }
+  earlier = now.without_results(played_since(edit tx, viewer, new.revision))
+  ripple.preview_holds(earlier, now, at, new.remedy)
+}
+
+// Returns true if there's been a ruling, a withdrawal or a reinstatement.
+fn has_decided_since(edit tx: Tx, viewer: Viewer, revision: Int) -> Bool {
+  decided_at = tx.one<Int>("""
+    select revision from {viewer.rulings()} where revision > {revision}
+    union all
+    select revision from {viewer.withdrawals()} where revision > {revision}
+    limit 1
+    """)
+  decided_at is not none
+}
+
+fn played_since(edit tx: Tx, viewer: Viewer, revision: Int) -> Set<Text> {
+  Set.of(tx.all<Text>("select match_code from {viewer.results()} where revision > {revision}"))
 }

@@ -49,7 +49,7 @@ spec fn reports_the_action(shown: RippleView, team: Str, asked: Action) -> Bool 
   }
 }
 
-// `revision` is the preview's, as for a ruling.
+// `revision` is the preview's. Unlike a ruling's, it has to be the current one.
 data NewWithdrawal is Json { team: Text, action: Action, reason: Reason, revision: Int }
 
 fn withdraw_or_reinstate(viewer: Viewer, edit tx: Tx, new: NewWithdrawal) -> Created<Report> {

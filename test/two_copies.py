@@ -59,7 +59,9 @@ def act(desk, cup, seed):
             ruling = {"remedy": remedy, "reason": "Disputed.", "revision": shown["revision"]}
             status, reply = desk.send("POST", path + "/ruling", ruling)
             if status == 201:
-                assert reply["ripple"] == shown["ripple"]
+                is_current = reply["revision"] == shown["revision"] + 1
+                for part in shown["ripple"] if is_current else ["overturned", "voided"]:
+                    assert reply["ripple"][part] == shown["ripple"][part]
             else:
                 assert reply["code"] == "stale_preview", reply
         if status == 201:
