@@ -1101,6 +1101,19 @@ test "nor does a whole round elsewhere" {
   })
 }
 
+test "nor does a forfeit that comes of one, though the ruling then changes more than it showed" {
+  with_server(() => {
+    (ann, cup) = arena_after("Q1 T1 HLE")
+    expect withdraw(ann, cup, "T1", 1).status() == 201
+    expect ripple_in(ann.get("{cup}/matches/Q1/ruling"))
+      == "voided [] changed [S1] stands [Q2 Q3 Q4]"
+    enter_all(ann, cup, "Q2 GEN DK")
+    expect match_in(ann, cup, "S1") == "forfeit GEN"
+    expect ripple_in(rule(ann, cup, "Q1", 2)) == "voided [] changed [S1 F] stands [Q2 Q3 Q4]"
+    expect match_in(ann, cup, "S1") == "live"
+  })
+}
+
 test "a result that isn't elsewhere makes a ruling's preview stale" {
   with_server(() => {
     (ann, cup) = arena_after("Q1 T1 HLE, Q2 GEN DK, S1 T1 GEN")
@@ -1166,14 +1179,15 @@ test "a withdrawal or a reinstatement still needs the current revision" {
 // ## Runs of results, rulings and withdrawals
 
 // A step picks among the matches that allow it. An appeal is a ruling on the latest ruling's match.
-// A late result first picks how many revisions old its board is. An earliest result is for a match
-// that's live, from the first board on which it was. A withdrawal or a reinstatement picks among
-// the teams that allow it.
+// A late result or ruling first picks how many revisions old its board is. An earliest result is
+// for a match that's live, from the first board on which it was. A withdrawal or a reinstatement
+// picks among the teams that allow it.
 type Step =
   | result(Pick, Side)
   | late_result(Pick, Pick, Side, Cited)
   | earliest_result(Pick, Side)
   | ruling(Pick, Remedy)
+  | late_ruling(Pick, Pick, Remedy)
   | appeal(Remedy)
   | withdrawal(Pick, Action)
 
@@ -1197,12 +1211,19 @@ type Twist =
   | forfeit_of_two_withdrawn_teams
   | replay_forfeited
   | award_to_withdrawn_team
+  | late_ruling_made
+  | late_ruling_with_another_ripple
+  | late_ruling_after_a_decision
+  | late_ruling_before_its_result
+  | late_ruling_after_a_result_nearby
+  | late_ruling_that_would_void_more
 
 data Run {
   client: TestClient,
   cup: Text,
   expected: Model,
   boards: Map<Int, ShownBoard> = Map(),  // by revision
+  models: Map<Int, Model> = Map(),       // likewise
   twists: Set<Twist> = Set(),
 }
 
@@ -1235,6 +1256,10 @@ fn expect_run_agrees(organizer: Person, drawn: Plan, steps: [Step]) -> Set<Twist
       :ruling(pick, remedy) => if not played.is_empty() {
         run.rule(before, played[pick % played.size], remedy)
       }
+      :late_ruling(age, pick, remedy) => if not played.is_empty() {
+        previewed_at = before.revision - age % (before.revision + 1)
+        run.rule_late(before, played[pick % played.size], remedy, previewed_at)
+      }
       :appeal(remedy) => {
         code = copy run.expected.rulings.last()?.match_code else continue
         if played.has(code) { run.rule(before, code, remedy) }
@@ -1262,6 +1287,7 @@ fn Run.reload(edit self) -> ShownBoard {
   expect shown.is_finished != shown.matches.any(each => each.status is :live)
   expect not shown.teams.any(team => team.is_withdrawn and team.spot is :live(_))
   @boards[shown.revision] = shown
+  @models[shown.revision] = @expected
   shown
 }
 
@@ -1337,6 +1363,35 @@ fn Run.rule(edit self, before: ShownBoard, code: Str, remedy: Remedy) {
   expect_as_previewed(before, preview, after)
   @note_twists(before, preview, after)
   @note_forfeit_twists(preview, after)
+}
+
+fn Run.rule_late(edit self, before: ShownBoard, code: Str, remedy: Remedy, previewed_at: Int) {
+  earlier = copy @models.get(previewed_at) else panic("every board was read")
+  if @expected.staleness(earlier, code, remedy) is some(why) {
+    expect_stale(@client, @cup, code, previewed_at, remedy)
+    @twists.add(match why {
+      :decided_since => :late_ruling_after_a_decision
+      :unplayed_then => :late_ruling_before_its_result
+      :result_nearby => :late_ruling_after_a_result_nearby
+      :voids_more => :late_ruling_that_would_void_more
+    })
+
+    return
+  }
+
+  ruled = rule(@client, @cup, code, previewed_at, remedy.name)
+  expect ruled.status() == 201 and ruled.int_at("revision") == before.revision + 1
+  made = json.decode<RippleView>(ruled.json_at("ripple"))
+  expect made == @expected.rule(code, remedy)
+  after = @reload()
+  expect_as_previewed(before, made, after)
+
+  // It undoes just what its preview showed, and so no result that has been entered since.
+  shown = earlier.preview(code, remedy) else panic("it had a result")
+  expect made.overturned == shown.overturned and made.voided == shown.voided
+  expect @expected.entries.all(entry => entry.revision <= previewed_at or entry.undone_by is none)
+  if previewed_at < before.revision { @twists.add(:late_ruling_made) }
+  if made != shown { @twists.add(:late_ruling_with_another_ripple) }
 }
 
 fn Run.withdraw(edit self, before: ShownBoard, team: Str, action: Action) {
@@ -1452,20 +1507,31 @@ fn random_step_or_withdrawal(edit rng: random.Rng) -> Step {
   :withdrawal(rng.below(35), Action.all[rng.below(2)])
 }
 
+fn random_step_or_late_ruling(edit rng: random.Rng) -> Step {
+  match rng.below(12) {
+    0 => :withdrawal(rng.below(35), Action.all[rng.below(2)])
+    1..=5 => :late_ruling(1 + rng.below(3), rng.below(35), Remedy.all[rng.below(2)])
+    else => :result(rng.below(35), Side.all[rng.below(2)])
+  }
+}
+
 // Generated runs are mostly short. These share one database, and their codes and teams' names too.
-// Nobody is withdrawn in the first half of them.
+// Nobody is withdrawn in the first third of them. The last third has late rulings, and four more
+// opening matches, so that there are results elsewhere.
 test "so do long runs, which between them have every twist" {
   set_time_limit(5m)
   with_server(() => {
     ann = add_person("ann", :organizer)
     var rng = random.new(1), twists = Set<Twist>()
-    for round in 0..24 {
-      var drawn = picked_plan(
-        List<(Pick, Pick)>.filled_by(3 + rng.below(6), _ => (rng.below(35), rng.below(35)))
-      )
+    for round in 0..36 {
+      openers = List<(Pick, Pick)>.filled(if round < 24 { 0 } else { 4 }, (0, 0))
+      picks = List<(Pick, Pick)>.filled_by(3 + rng.below(6), _ => (rng.below(35), rng.below(35)))
+      var drawn = picked_plan(openers + picks)
       rng.shuffle(edit drawn.matches)
-      steps = List.filled_by(45, _ => {
-        if round < 12 { random_step(edit rng) } else { random_step_or_withdrawal(edit rng) }
+      steps = List.filled_by(45, _ => match round / 12 {
+        0 => random_step(edit rng)
+        1 => random_step_or_withdrawal(edit rng)
+        else => random_step_or_late_ruling(edit rng)
       })
 
       twists.add_all(expect_run_agrees(ann, drawn, steps))

@@ -129,6 +129,30 @@ pub fn Model.enter(edit self, match_code: Str, winner: Str, loser: Str) {
   @entries.push(Entry { revision: @revision, match_code, winner, loser })
 }
 
+pub fn Model.preview(self, match_code: Str, remedy: Remedy) -> RippleView? {
+  if not @board().matches.any(each => each.code == match_code and each.status is :played) {
+    return none
+  }
+
+  var trial = copy self
+  trial.rule(match_code, remedy)
+}
+
+pub type Staleness = decided_since | unplayed_then | result_nearby | voids_more
+
+// Returns why a ruling is refused, if it names the revision of the `earlier` tournament.
+pub fn Model.staleness(self, earlier: Model, match_code: Str, remedy: Remedy) -> Staleness? {
+  if @rulings != earlier.rulings or @withdrawals != earlier.withdrawals { return :decided_since }
+  shown = earlier.preview(match_code, remedy) else return :unplayed_then
+  nearby = [copy match_code] + (shown.voided + shown.changed).map(change => change.before.code)
+  if @entries[earlier.entries.size..].any(entry => nearby.has(entry.match_code)) {
+    return :result_nearby
+  }
+
+  if @preview(match_code, remedy)?.voided != shown.voided { return :voids_more }
+  none
+}
+
 // Makes a ruling, and returns what its preview should have shown.
 pub fn Model.rule(edit self, match_code: Str, remedy: Remedy) -> RippleView {
   before = @board()
