@@ -7,7 +7,7 @@ import sys
 
 sys.path.insert(0, str(pathlib.Path(__file__).resolve().parent.parent / "test"))
 from desk import code, running, swiss_plan, team
-from largest import check
+from largest import check, check_late_ruling
 
 with running() as desk:
     before, ripple = check(desk, matches_per_round=512)
@@ -15,6 +15,8 @@ with running() as desk:
 
     # Each voided match voids two in the next round.
     assert len(ripple["voided"]) == 2 + 4 + 8 + 16 + 32 + 64 + 128
+
+    check_late_ruling(desk, matches_per_round=512)
 
     # The longest ripple: two teams play every match, and the first is to be played again.
     cup = desk.start_tournament(swiss_plan(teams=2, rounds=4096))

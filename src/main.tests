@@ -1176,6 +1176,60 @@ test "a withdrawal or a reinstatement still needs the current revision" {
   })
 }
 
+type Ahead =
+  | same_ruling
+  | other_ruling
+  | withdrawal
+  | reinstatement
+  | result_nearby
+  | result_elsewhere
+
+test "a ruling that's queued behind another change only goes through if that's a result elsewhere" {
+  ahead = each(Ahead.all)
+  with_server(() => {
+    (ann, cup) = arena_after("Q1 T1 HLE, Q2 GEN DK")
+    expect withdraw(ann, cup, "DK", 2).status() == 201
+    enter_all(ann, cup, "Q3 KT NS")
+    (_, first, queued) = tasks.all(
+      () => hold_tournaments(2s),
+      () => {
+        wait(200ms)
+        match ahead {
+          :same_ruling => rule(ann, cup, "Q1", 3)
+          :other_ruling => rule(ann, cup, "Q3", 4, "replay")
+          :withdrawal => withdraw(ann, cup, "NS", 4)
+          :reinstatement => withdraw(ann, cup, "DK", 4, :reinstate)
+          :result_nearby => enter(ann, cup, "S1 T1 GEN")
+          :result_elsewhere => enter(ann, cup, "Q4 DRX BRO")
+        }
+      },
+      () => {
+        wait(400ms)
+        rule(ann, cup, "Q1", 3)
+      },
+    )
+
+    expect first.int_at("revision") == 5
+    if ahead is :result_elsewhere {
+      expect queued.int_at("revision") == 6
+    } else {
+      expect is_refused(queued, "stale_preview") and board_of(ann, cup).revision == 5
+    }
+  })
+}
+
+test "whatever fails, a ruling that's sent again without a key overturns its match once" {
+  set_time_limit(5m)
+  with_server(() => {
+    (ann, cup) = arena_after("Q1 T1 HLE, Q2 GEN DK, Q3 KT NS")
+    _ = simulate(() => tasks.map_index(2, _ => rule(ann, cup, "Q1", 2)))
+    expect becomes_true(2m, () => rule(ann, cup, "Q1", 2).end is :status(409))
+
+    expect board_of(ann, cup).revision == 4 and match_in(ann, cup, "Q1") == "played HLE"
+    expect ann.get("{cup}/rulings").int_at("items.size") == 1
+  })
+}
+
 // ## Runs of results, rulings and withdrawals
 
 // A step picks among the matches that allow it. An appeal is a ruling on the latest ruling's match.

@@ -69,6 +69,35 @@ def check(desk, matches_per_round):
     return before, ripple
 
 
+def check_late_ruling(desk, matches_per_round):
+    """Previews a ruling on the very first match, and makes it after rounds of results elsewhere."""
+    cup = desk.start_tournament(swiss_plan(TEAMS, ROUNDS))
+    for at in range(2):
+        result = {"winner": team(2 * at), "loser": team(2 * at + 1)}
+        desk.ok("POST", f"{cup}/matches/{code(0, at)}/result", result)
+    path = f"{cup}/matches/{code(0, 0)}/ruling"
+    shown = desk.ok("GET", path)
+    voided = [change["before"]["code"] for change in shown["ripple"]["voided"]]
+
+    for _ in range(ROUNDS):
+        board = desk.ok("GET", cup + "/board")
+        games = [m for m in board["matches"] if m["status"] == "live" and m["code"] not in voided]
+        for match in games[:matches_per_round]:
+            desk.ok("POST", f"{cup}/matches/{match['code']}/result", win_for_a(match))
+
+    fresh = desk.ok("GET", path)
+    ruling = {"remedy": "award_to_loser", "reason": "🎮" * 2000, "revision": shown["revision"]}
+    began = time.monotonic()
+    ruled = desk.ok("POST", path, ruling)
+    since = fresh["revision"] - shown["revision"]
+    print(f"{time.monotonic() - began:6.3f} s  a ruling after {since} results elsewhere")
+    assert since >= matches_per_round and ruled["revision"] == fresh["revision"] + 1
+    assert ruled["ripple"] == fresh["ripple"]
+    assert ruled["ripple"]["voided"] == shown["ripple"]["voided"] != []
+    assert desk.send("POST", path, ruling)[1]["code"] == "stale_preview"
+
+
 if __name__ == "__main__":
     with running() as desk:
         check(desk, matches_per_round=16)
+        check_late_ruling(desk, matches_per_round=16)

@@ -28,9 +28,9 @@ def act(desk, cup, seed):
     """Acts on a board that may be stale by then, and returns the revisions that it made.
 
     It also returns each result that was taken or was stale: its match, its board's revision, and
-    the revision that it made, if any."""
+    the revision that it made, if any. Last come its rulings: each one's preview and revision."""
     choices = random.Random(seed)
-    made, sent, games = [], [], []
+    made, sent, ruled, games = [], [], [], []
     for _ in range(50):
         board = desk.ok("GET", cup + "/board")
         assert board["is_finished"] != any(m["status"] == "live" for m in board["matches"])
@@ -62,11 +62,12 @@ def act(desk, cup, seed):
                 is_current = reply["revision"] == shown["revision"] + 1
                 for part in shown["ripple"] if is_current else ["overturned", "voided"]:
                     assert reply["ripple"][part] == shown["ripple"][part]
+                ruled.append((shown, reply["revision"]))
             else:
                 assert reply["code"] == "stale_preview", reply
         if status == 201:
             made.append(reply["revision"])
-    return made, sent
+    return made, sent, ruled
 
 
 def all_items(desk, path):
@@ -86,7 +87,8 @@ with running(0) as first, running(1) as second:
     board = second.ok("GET", cup + "/board")
     assert revisions and revisions == list(range(1, board["revision"] + 1))
     shown = {m["code"]: m["winner"] for m in board["matches"] if m["status"] == "played"}
-    standing = [each for each in all_items(first, cup + "/results") if each["undone_by"] is None]
+    results = list(all_items(first, cup + "/results"))
+    standing = [each for each in results if each["undone_by"] is None]
     assert shown == {result["match_code"]: result["winner"] for result in standing}
 
     withdrawals = list(all_items(first, cup + "/withdrawals"))
@@ -103,3 +105,10 @@ with running(0) as first, running(1) as second:
             assert any(seen < at for at in undone_at), f"{code} wasn't stale at {seen}"
         else:
             assert not any(seen < at < made for at in undone_at), f"{code} was stale at {seen}"
+
+    for preview, made in (each for run in runs for each in run.result()[2]):
+        between = range(preview["revision"] + 1, made)
+        assert not any(each["revision"] in between for each in rulings + withdrawals), made
+        ripple = preview["ripple"]
+        nearby = [m["before"]["code"] for m in [ripple["overturned"], *ripple["voided"], *ripple["changed"]]]
+        assert not any(r["revision"] in between and r["match_code"] in nearby for r in results), made
