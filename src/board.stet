@@ -116,6 +116,12 @@ pub fn Board.with_result(self, at: Size, entered: Result?) -> Board {
 
 // Returns the board as it was before these matches got their results.
 pub fn Board.without_results(self, codes: Set<Text>) -> Board {
+  claim result.bracket == @bracket and result.withdrawn == @withdrawn
+  claim every at, each in result.pairings {
+    each.result
+      == if codes.has(@bracket.matches[at].code) { none } else { kept(each, @pairings[at].result) }
+  }
+
   results = List<Result?>.filled_by(@pairings.size, at => {
     if codes.has(@bracket.matches[at].code) { none } else { @pairings[at].result }
   })

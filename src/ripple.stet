@@ -120,17 +120,52 @@ pub fn overturn(before: Board, at: Size, remedy: Remedy) -> Ripple {
 // results have been entered in between.
 pub fn preview_holds(earlier: Board, now: Board, at: Size, remedy: Remedy) -> Bool {
   require at < now.pairings.size, earlier.pairings.size == now.pairings.size
+  claim result
+    == (earlier.pairings[at].result is not none
+      and is_undisturbed(
+        earlier,
+        overturn(earlier, at, remedy),
+        now,
+        overturn(now, at, remedy),
+        at,
+      ))
+
+  // The ruling undoes no result that has been entered since its preview.
+  claim if result {
+    every other, each in now.pairings {
+      each.result == earlier.pairings[other].result
+        or overturn(now, at, remedy).after.pairings[other].result == each.result
+    }
+  }
 
   shown = overturn(earlier, at, remedy) catch _ { return false }
+  made = overturn(now, at, remedy) catch _ { panic("no result is undone by another") }
   for other, effect in shown.effects {
     is_elsewhere = effect is :stands | :untouched
     is_new = now.pairings[other].result != earlier.pairings[other].result
     if is_new and not is_elsewhere { return false }
+
+    // Even a result elsewhere can start a game that the ruling would void without having shown it.
+    if (made.effects[other] is :voided) != (effect is :voided) { return false }
   }
 
-  // Even a result elsewhere can start a game that the ruling would void without having shown it.
-  made = overturn(now, at, remedy) catch _ { panic("no result is undone by another") }
-  made.matches_that(:voided) == shown.matches_that(:voided)
+  true
+}
+
+// Each new result is for a match that the preview didn't overturn, void or change, and the ruling
+// voids the same matches as the preview. This goes by the boards, and not by the effects.
+spec fn is_undisturbed(earlier: Board, shown: Ripple, now: Board, made: Ripple, at: Size) -> Bool {
+  size = earlier.pairings.size
+  shown.after.pairings.size == size
+    and now.pairings.size == size
+    and made.after.pairings.size == size
+    and every other, was in earlier.pairings {
+      is_voided = describes(:voided, was, shown.after.pairings[other])
+      is_nearby = other == at or is_voided or describes(:changed, was, shown.after.pairings[other])
+      (now.pairings[other].result == was.result or not is_nearby)
+        and (other == at
+          or is_voided == describes(:voided, now.pairings[other], made.after.pairings[other]))
+    }
 }
 
 pub fn take_action(before: Board, seed: Size, action: Action) -> Ripple {

@@ -77,8 +77,10 @@ fn rule(viewer: Viewer, edit tx: Tx, code: Str, new: NewRuling) -> Created<Repor
   // An award saves the result that the reply shows, and a replay saves none.
   claim if succeeds { (play.save_result called) == (new.remedy is :award_to_loser) }
   claim before play.save_result(_, _, _, saved, saved_at) {
-    any ripple.overturn(_, disputed, _) returned ruled {
-      saved == ruled.after and saved_at == disputed
+    any ripple.overturn(from, disputed, _) returned ruled {
+      saved == ruled.after
+        and saved_at == disputed
+        and any play.load_board(_, _) returned loaded { loaded == from }
     }
   }
 
@@ -110,6 +112,21 @@ fn rule(viewer: Viewer, edit tx: Tx, code: Str, new: NewRuling) -> Created<Repor
 
 fn is_fresh(edit tx: Tx, viewer: Viewer, now: Board, at: Size, new: NewRuling) -> Bool {
   require at < now.pairings.size
+  claim if succeeds and new.revision == viewer.tournament.revision { result }
+
+  // An earlier revision needs a search that found no decision since, and a preview that holds from
+  // the board without the results since.
+  claim if succeeds and result and new.revision != viewer.tournament.revision {
+    0 <= new.revision < viewer.tournament.revision
+      and (any has_decided_since(_, whose, since) returned false {
+        whose == viewer and since == new.revision
+      })
+      and any played_since(_, whose, since) returned codes {
+        whose == viewer
+          and since == new.revision
+          and ripple.preview_holds(now.without_results(codes), now, at, new.remedy)
+      }
+  }
 
   if new.revision == viewer.tournament.revision { return true }
   if new.revision < 0 or new.revision > viewer.tournament.revision { return false }
