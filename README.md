@@ -34,6 +34,18 @@ desk /tournaments/1/matches/S2/ruling --json '{"remedy": "award_to_loser", "reas
 desk /tournaments/1/board                          # F is live again, between T1 and DK.
 ```
 
+A ruling names its preview's `revision`, and results elsewhere don't hold it up. A match is
+elsewhere if that preview, for the same remedy, didn't have it as `overturned`, or in `voided` or
+`changed`. The ruling is made on the board as it is now, which its reply and its record describe.
+It gets 409 `stale_preview`, and has to be previewed again, if since that revision:
+- there has been a ruling, a withdrawal or a reinstatement
+- a result has been entered for a match that isn't elsewhere
+- results elsewhere have started a game that the ruling would void, so that it would undo more than
+  its preview showed. That happens when a `changed` match goes live, or its forfeit starts another.
+
+So does a `revision` that's negative or hasn't been reached, or an earlier one at which the match
+had no result. A withdrawal or a reinstatement always needs the current revision.
+
 A result may carry the `revision` of the board from which its referee took the game. Left out, that
 counts as 0. If a later ruling, withdrawal or reinstatement has overturned or voided the match, the
 result gets 409 `stale_result`, as it does if the board hasn't reached that revision. So a replay's
@@ -130,8 +142,12 @@ These are proved, for every bracket, every set of results and any teams being wi
   doesn't. So does every match after a reinstatement.
 - A withdrawal undoes no result and no forfeit, and stops no game but its team's own.
 - In a preview and in a ruling's reply, `overturned`, `voided`, `changed`, `stands` and `moves` have
-  just what that ruling does to the board. A ruling only succeeds at the revision that it names.
-  An award is passed on to be saved as its reply shows it, and a replay saves no result.
+  just what that ruling does to the board. An award is passed on to be saved as its reply shows it,
+  and a replay saves no result.
+- A ruling only succeeds at the revision that it names, or at a later one if a search under the
+  tournament's lock found no ruling, withdrawal or reinstatement since. Then its match had a result
+  before the results that were found since, each of those is elsewhere and is kept, and the ruling
+  voids the same matches as it would have before them. The two searches are only tested.
 - The preview of a withdrawal or a reinstatement, and its reply, have just what that action for that
   team does to the board. It only succeeds at the revision that it names. Saving it is only tested.
 - A match is listed as a meeting if some way of playing the rest, with no more rulings, withdrawals
@@ -169,6 +185,9 @@ Only tested:
   cancelled game's result never counts, and a live game's isn't stale if it names a board that
   showed that game. The generated runs send results from earlier boards, and a script races them
   against rulings and withdrawals through two copies of the server.
+- That a ruling from an earlier preview finds every decision and result since, so that it's taken or
+  stale just when it should be, and never made twice. The generated runs send rulings from earlier
+  boards, and check that a stale one changes nothing. Scenes and that script race them.
 - That invisible characters in teams' names are refused, and blank reasons too, and that older
   tournaments which have them can still be read and played.
 - Who may do what, and that no reply to anyone but its organizer depends on a draft's draw.
