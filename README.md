@@ -125,38 +125,39 @@ MiB.
 
 ## What's proved, and what isn't
 These are proved, for every bracket, every set of results and any teams being withdrawn:
-- The bracket that's played has the teams, byes, matches and links of the saved plan, and no others.
+- The bracket that's played has just the teams, byes, matches and links of the plan that its
+  organizer saved.
 - A match's winner takes its winner link, and its loser its loser link. A bye always loses.
-- A match with two teams and no result is a forfeit just if either is withdrawn, so a withdrawn team
-  is never in a live match. The loser is withdrawn, and the winner isn't, or was withdrawn later.
+- A withdrawn team is never in a live match. It forfeits each unplayed match against another team,
+  and no other match is a forfeit. If both teams are withdrawn, the later to go wins.
 - Every team is in exactly one spot: a slot of a waiting or live match, or a final placing.
 - No result counts for a team that isn't in its match.
 - A result is only taken for a live match between its two teams, and it disturbs no other. It's
   passed on to be saved with the match, the winner and the loser that its referee named.
-- A result is only taken if the board has reached its `revision`, and a search under the
-  tournament's lock found nothing later that undid its match. The search itself is only tested.
+- A result is refused if the board hasn't reached its `revision`, or if a later change is found that
+  overturned or voided its match.
 - Until the tournament is finished there's a live match, and once it is, every team has a place.
 - The board shows each match as it is, and each team in its spot: live if its opponent is known,
   waiting if not, or in the place that its last link led to. It shows who is withdrawn.
 - After a ruling, each other match keeps its result if it keeps its participants, and loses it if it
   doesn't. So does every match after a reinstatement.
 - A withdrawal undoes no result and no forfeit, and stops no game but its team's own.
-- In a preview and in a ruling's reply, `overturned`, `voided`, `changed`, `stands` and `moves` have
-  just what that ruling does to the board. An award is passed on to be saved as its reply shows it,
-  and a replay saves no result.
-- A ruling only succeeds at the revision that it names, or at a later one if a search under the
-  tournament's lock found no ruling, withdrawal or reinstatement since. Then its match had a result
-  before the results that were found since, each of those is elsewhere and is kept, and the ruling
-  voids the same matches as it would have before them. The two searches are only tested.
-- The preview of a withdrawal or a reinstatement, and its reply, have just what that action for that
-  team does to the board. It only succeeds at the revision that it names. Saving it is only tested.
+- The `ripple` of a ruling, a withdrawal or a reinstatement has just what that change does to the
+  board. A preview's has just what the change would do if it were made at once.
+- An award is passed on to be saved as its reply shows it, and a replay saves no result.
+- A withdrawal or a reinstatement only goes through at the revision that it names.
+- A ruling from an earlier revision only goes through if its match had a result then, and all that's
+  found since is results elsewhere. It keeps those results, and voids the same matches as a preview
+  of its remedy did then. Its `changed`, `stands` and `moves` may differ from that preview's.
 - A match is listed as a meeting if some way of playing the rest, with no more rulings, withdrawals
   or reinstatements, has the two teams next play each other there, and only then.
 
 Where those proofs stop:
-- They begin at the plan and the revision that were read, at results that are already matched to
-  their matches and teams, and at a list of who is withdrawn, in order. They end at the reply,
-  before it's written as JSON. No proof sees what a SQL statement reads, locks or saves.
+- They begin once the plan, the revision, the results and the withdrawals have been loaded, and end
+  before the reply is written as JSON. Loading and saving are only tested, and that includes which
+  matches go on record as voided.
+- Finding what has happened since a revision is only tested. So is the lock that makes a
+  tournament's changes take turns, which those rules need when requests race.
 - They don't rule out a panic, which would be a 500 that saves nothing, or a route's refusing a
   request that it should take.
 
@@ -177,7 +178,7 @@ Only tested:
 - That a plan with no problems does start, and which problems are reported.
 - That the routes do take a good result, ruling, withdrawal or reinstatement, and which saved
   results are marked as undone.
-- That all four are saved and loaded rightly, so that each change does what its preview showed.
+- That all four are saved and loaded rightly, so that the next board is as the `ripple` showed it.
   Generated runs go through the routes, with byes, forfeits, rematches whose teams swap sides and
   rulings on rulings. Each reloaded board is compared with its preview, and with the plain model in
   src/model.tests. Fixed scenes add races, retries and crashes.
