@@ -52,3 +52,49 @@ one in the ticket "Don't refuse a ruling over a result elsewhere", unless anothe
    and the bracket can't be changed. Only the eight characters that the ticket listed are refused.
 7. **May one busy tournament slow the others?** While 128 callers entered results on the largest
    bracket, a small tournament's board took 2.7 s. No request failed.
+
+## 2027-01-08, a second review, at 0ddcae9
+No bug found. I looked where the review above didn't, and its seven questions are still open.
+
+### What I tried
+It all went through running servers, on Postgres 15.
+- Upgrades, through four older builds in turn and then this one, with play on each. All 100
+  tournaments read as before and were played to their end, and old keys got their first replies.
+  They also came through a dump and a restore.
+- Eight callers reading and changing four tournaments through two copies, and again with one copy's
+  database connections cut some 6,600 times. Retried under their keys, about 9,500 changes were each
+  on record once. All 17,000 boards agreed with my own replay of the record at their revision, and
+  so did each record's `voided` and `undone_by`.
+- Freezing one copy amid changes, which held that tournament up for at most 6 s. Starting three
+  copies at once with no tables, changing ADMIN_TOKEN, half-sent results and unread replies.
+- One key from another account, tournament, body or token, and repeats of replies over 1 MiB.
+- 4,000 random plans, over half of them broken, against a checker of my own. Their `problems`
+  agreed, and just the sound ones started. A loop of 4,096 matches was reported in full.
+- Malformed links, odd paths and queries, EUC-KR, and names such as `a&b=c`, `50%` and `Straße`.
+- On the largest bracket: withdrawing all 1,024 teams, reinstatements with 8 MB replies, names that
+  are slow to compare, and 100 reads at once. Twelve rulings at once, each voiding 4,095 results,
+  took 0.9 s in all. For that I added the results in SQL, beside 500,000 others.
+
+### For the owner to decide
+I saw each of these, and no written rule forbids any. The bracket has T1 against HLE in S1, GEN
+against DK in S2, and their winners in F.
+
+8. **Should a repeated save undo a newer draw?** Save a bracket with an `idempotency-key`, and then
+   a corrected one with T1 against GEN. Repeat the first request with its key, as a late retry
+   would. It gets 200, and the correction is lost. A start then fixes the old draw for good, since
+   it doesn't say which draw it means. README.md doesn't promise that saves honor a key, but nor
+   does it say that they ignore it.
+9. **Should a build from before withdrawals refuse to start on this database?** README.md says to
+   stop such copies, but nothing enforces it. With HLE withdrawn, one took "HLE beats T1" in S1, a
+   forfeit. This build then showed S1 as played, and T1 in place 3. Once a match that came of a
+   forfeit had been played, the old build's board got 500.
+10. **Should a slip in the places be caught before the start?** With F's winner sent to place 2 and
+    its loser to place 1, `problems` is empty, and the final's loser is champion. With 11 typed for
+    1, nobody is. NOTES.md allows any places, but a started tournament can't be mended or cancelled.
+11. **Should a disqualified team be champion?** With F live, withdraw T1 and then GEN. GEN has place
+    1, and F can't be overturned. The ticket on withdrawals asked for this.
+12. **Should a withdrawal be tied to the team that was previewed?** Preview withdrawing HLE, which
+    voids S1. Withdrawing DK with that `revision` goes through, and stops S2. It's like question 3.
+13. **Should any organizer be able to list accounts?** NOTES.md says that they aren't listed. But by
+    appointing ids 1, 2, 3 and so on to a draft, and reading its /referees, I got the id and name of
+    every account but the captains'. That would find question 5's extra account, but not its role.
