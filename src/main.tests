@@ -264,6 +264,62 @@ test "a broken bracket that's saved during the start never ends up started" {
   })
 }
 
+// ## Repeated saves
+
+fn save(client: TestClient, cup: Str, drawn: Plan) -> Reply {
+  client.put("{cup}/bracket", json.encode(drawn))
+}
+
+fn with_key(client: TestClient, key: Str) -> TestClient {
+  client.with_header("idempotency-key", key)
+}
+
+fn draw_of(client: TestClient, cup: Str) -> Plan {
+  json.decode<Plan>(client.get("{cup}/bracket").json_at("bracket"))
+}
+
+fn redrawn_semifinals() -> Plan {
+  plan_of("T1 S1.a, HLE S2.a, GEN S1.b, DK S2.b", "S1 F.a 3, S2 F.b 3, F 1 2")
+}
+
+fn unfinished_semifinals() -> Plan {
+  plan_of("T1 S1.a, HLE S1.b, GEN S2.a", "S1 F.a 3, S2 F.b 3, F 1 2")
+}
+
+test "a late retry of a save doesn't undo the corrected draw, before the start or after it" {
+  with_server(() => {
+    organizer = add_person("ann", :organizer)
+    (ann, cup) = (organizer.client, add_draft(organizer))
+    expect save(with_key(ann, "A"), cup, semifinals()).status() == 200
+    expect save(with_key(ann, "B"), cup, redrawn_semifinals()).status() == 200
+    expect save(with_key(ann, "A"), cup, semifinals()).status() == 200
+    expect draw_of(ann, cup) == redrawn_semifinals()
+
+    expect ann.post("{cup}/start", "").status() == 204
+    expect save(with_key(ann, "A"), cup, semifinals()).status() == 200
+    expect is_refused(save(ann, cup, semifinals()), "already_started")
+    expect spots_in(ann, cup) == "T1 plays S1.a, HLE plays S2.a, GEN plays S1.b, DK plays S2.b"
+  })
+}
+
+test "a save's key is for one bracket, and its repeat gets the problems that it had" {
+  with_server(() => {
+    organizer = add_person("ann", :organizer)
+    (ann, cup) = (organizer.client, add_draft(organizer))
+    first = save(with_key(ann, "A"), cup, unfinished_semifinals())
+    expect first.status() == 200
+    expect first.json_at("problems") == `[{"kind":"unfilled_slot","slot":"S2.b"}]`
+    expect is_refused(save(with_key(ann, "A"), cup, semifinals()), "key_reused")
+    expect draw_of(ann, cup) == unfinished_semifinals()
+
+    expect save(ann, cup, semifinals()).status() == 200
+    repeated = save(with_key(ann, "A"), cup, unfinished_semifinals())
+    expect repeated.status() == 200 and repeated.body == first.body
+    expect draw_of(ann, cup) == semifinals()
+    expect ann.get("{cup}/bracket").json_at("problems") == "[]"
+  })
+}
+
 // ## Referees
 
 fn add_started(organizer: Person, drawn: Plan = plan_of(four_teams, double_elimination)) -> Text {
