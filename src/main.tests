@@ -320,6 +320,63 @@ test "a save's key is for one bracket, and its repeat gets the problems that it 
   })
 }
 
+test "a repeat that races a correction never undoes it, whatever fails" {
+  set_time_limit(5m)
+  with_server(() => {
+    organizer = add_person("ann", :organizer)
+    (ann, cup) = (organizer.client, add_draft(organizer))
+    (first, correcting) = (with_key(ann, "A"), with_key(ann, "B"))
+    expect save(first, cup, semifinals()).status() == 200
+    _ = simulate(
+      () => tasks.all(
+        () => save(correcting, cup, redrawn_semifinals()),
+        () => save(first, cup, semifinals()),
+      )
+    )
+
+    expect becomes_true(2m, () => save(correcting, cup, redrawn_semifinals()).end is :status(200))
+    expect becomes_true(2m, () => save(first, cup, semifinals()).end is :status(200))
+    expect draw_of(ann, cup) == redrawn_semifinals()
+  })
+}
+
+test "nor does one that's sent while its first try and the correction are still queued" {
+  with_server(() => {
+    organizer = add_person("ann", :organizer)
+    (ann, cup) = (organizer.client, add_draft(organizer))
+    saves = [("A", semifinals()), ("B", redrawn_semifinals()), ("A", semifinals())]
+    (_, statuses) = tasks.all(
+      () => hold_tournaments(2s),
+      () => tasks.map_index(saves.size, turn => {
+        wait(200ms * (turn + 1))
+        (key, drawn) = saves[turn]
+        save(with_key(ann, key), cup, drawn).status()
+      }),
+    )
+
+    expect statuses == [200, 200, 200] and draw_of(ann, cup) == redrawn_semifinals()
+  })
+}
+
+test "a key is kept for 24 hours, through a restart and a new token" {
+  with_server(() => {
+    ann = add_person("ann", :organizer)
+    cup = add_draft(ann)
+    first = save(with_key(ann.client, "A"), cup, unfinished_semifinals())
+    expect save(ann.client, cup, semifinals()).status() == 200
+    renewed = with_token("ann", admin().post("/accounts/{ann.id}/token", "").text_at("token"))
+    kill()
+    wait(day - 1m)
+    start([])
+    expect save(with_key(renewed, "A"), cup, unfinished_semifinals()).body == first.body
+    expect draw_of(renewed, cup) == semifinals()
+
+    wait(2m)
+    expect save(with_key(renewed, "A"), cup, redrawn_semifinals()).status() == 200
+    expect draw_of(renewed, cup) == redrawn_semifinals()
+  })
+}
+
 // ## Referees
 
 fn add_started(organizer: Person, drawn: Plan = plan_of(four_teams, double_elimination)) -> Text {
@@ -2096,6 +2153,37 @@ test "no route makes a change for a token that was replaced while its request wa
 
       expect held.status() == 401
       expect change.send(with_token("sam", replaced.text_at("token"))).status() is 200..=204
+    }
+  })
+}
+
+// A row's xmin changes whenever it's written, even with the values that it had.
+fn row_versions() -> List<List<Text?>> {
+  test_db.rows("""
+    select xmin::text from account union all select xmin::text from tournament
+    union all select xmin::text from bracket union all select xmin::text from appointment
+    union all select xmin::text from result union all select xmin::text from ruling
+    union all select xmin::text from withdrawal
+    order by 1
+    """)
+}
+
+test "each route that takes a key gives a repeat the first reply, and writes nothing for it" {
+  set_time_limit(5m)
+  with_server(() => {
+    sam = add_person("sam", :staff)
+    for at, (method, pattern) in changing_routes() {
+      // A token is never stored, so a retry has to be given a new one.
+      if pattern == "/accounts/:id/token" { continue }
+      (change, retrying) = (working_change(sam, method, pattern), with_key(sam.client, "key-{at}"))
+      first = change.send(retrying)
+      expect first.status() is 200..=204
+
+      before = row_versions()
+      repeated = change.send(retrying)
+      expect repeated.status() == first.status() and repeated.body == first.body
+      expect row_versions() == before
+      expect is_refused(retrying.post("/tournaments", `{"name":"Another"}`), "key_reused")
     }
   })
 }
