@@ -40,6 +40,8 @@
     since the revision that it names, even if they race. So sending it twice never overturns a match
     twice.
 18. A refused ruling changes nothing.
+19. Repeating a saved bracket under its key never changes the draw, for as long as keys are kept,
+    even if it races another save.
 
 ## Other rules
 - A bye loses every match, and follows its loser link at once. Two byes send a bye both ways. A

@@ -119,9 +119,13 @@ A preview, and the reply to the change itself, has a `ripple`. A ruling's has th
 A refusal has an `error`, and often a `code`: `unplayable`, `already_started`, `not_started`,
 `not_live`, `wrong_teams`, `stale_result`, `not_played`, `stale_preview`, `already_withdrawn`,
 `not_withdrawn`, `same_team` or `admin_token`. A result only gets `stale_result` if nothing else is
-wrong with it. To retry a result, a ruling, a withdrawal or a reinstatement safely, send an
-`idempotency-key` header. A repeat gets the first reply, or 409 `already_done` if that was over 1
-MiB.
+wrong with it.
+
+To retry a bracket's save, a result or any other change safely, send an `idempotency-key` header. A
+repeat changes nothing, and gets the first reply, or 409 `already_done` if that was over 1 MiB.
+Another request under that key gets 409 `key_reused`. A key belongs to its account, and is kept for
+24 hours, after which a repeat counts as a new request. A refused request doesn't use its key up.
+Only `POST /accounts/:id/token` ignores keys, so each try of it ends the last token.
 
 ## What's proved, and what isn't
 These are proved, for every bracket, every set of results and any teams being withdrawn:
@@ -189,6 +193,8 @@ Only tested:
 - That a ruling from an earlier preview finds every decision and result since, so that it's taken or
   stale just when it should be, and never made twice. The generated runs send rulings from earlier
   boards, and check that a stale one changes nothing. Scenes and that script race them.
+- That a repeat under a key changes nothing, even a save that races another or comes after the
+  start, and that keys are kept for 24 hours.
 - That invisible characters in teams' names are refused, and blank reasons too, and that older
   tournaments which have them can still be read and played.
 - Who may do what, and that no reply to anyone but its organizer depends on a draft's draw.

@@ -4,6 +4,7 @@ import json { Json }
 import server/db { Page, Tx }
 import server/http { Created, SignedIn }
 import server/owned
+import server/row_ids
 import server/verbs { Verbs }
 import ./access { AnyOrganizer, Bearer, Tournament, Viewer }
 import ./names { Name }
@@ -16,10 +17,9 @@ pub fn add_routes(edit router: http.Router<Bearer>) {
   router.query("GET /tournaments/:id/bracket", show_plan)
   router.change("POST /tournaments/:id/start", start)
 
-  // This holds the largest plan, even if all of its names are escaped. Saving one twice is
-  // harmless.
+  // This holds the largest plan, even if all of its names are escaped.
   router.with(http.Options { max_body: 4 << 20 }, group => {
-    group.change("PUT /tournaments/:id/bracket", save_plan, key: :ignored)
+    group.change("PUT /tournaments/:id/bracket", save_plan)
   })
 }
 
@@ -52,8 +52,11 @@ fn show_plan(viewer: Viewer, edit tx: Tx) -> PlanView {
 
 data Checked is Json { problems: List<Problem> }
 
+// Its text all comes from the request, so a repeat may always show it.
+Checked is row_ids.Searchable { skip problems }
+
 // A plan with problems is saved too, so that it can be finished later.
-fn save_plan(viewer: Viewer, edit tx: Tx, drawn: Plan) -> http.Response {
+fn save_plan(viewer: Viewer, edit tx: Tx, drawn: Plan) -> Checked {
   check_names_are_visible(drawn)
   organizer = viewer.lock_as_organizer(edit tx)
   check_is_draft(organizer.viewer.tournament)
@@ -61,7 +64,7 @@ fn save_plan(viewer: Viewer, edit tx: Tx, drawn: Plan) -> http.Response {
     insert into {organizer.bracket()} (plan) values ({json.AsText(copy drawn)})
     on conflict (tournament_id) do update set plan = excluded.plan
     """)
-  http.json(200, json.encode(Checked { problems: drawn.problems() }))
+  Checked { problems: drawn.problems() }
 }
 
 fn check_names_are_visible(drawn: Plan) {

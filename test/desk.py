@@ -14,10 +14,12 @@ class Desk:
     def __init__(self, port):
         self.url = f"http://127.0.0.1:{port}"
 
-    def send(self, method, path, body=None):
+    def send(self, method, path, body=None, key=None):
         """Returns the status, and the reply's JSON if it has any."""
         data = None if body is None else json.dumps(body).encode()
         headers = {"authorization": f"Bearer {TOKEN}", "content-type": "application/json"}
+        if key:
+            headers["idempotency-key"] = key
         request = urllib.request.Request(self.url + path, data, headers, method=method)
         try:
             reply = urllib.request.urlopen(request, timeout=60)

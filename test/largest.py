@@ -97,7 +97,24 @@ def check_late_ruling(desk, matches_per_round):
     assert desk.send("POST", path, ruling)[1]["code"] == "stale_preview"
 
 
+def check_repeated_saves(desk):
+    """Repeats two large saves after a correction. The second's reply is too long to be kept."""
+    plan = swiss_plan(TEAMS, ROUNDS)
+    crowded = {**plan, "byes": [f"{m['code']}.{side}" for m in plan["matches"] for side in "ab"]}
+    recoded = {**crowded, "matches": [{**m, "code": m["code"].upper()} for m in plan["matches"]]}
+    path = "/tournaments/%d/bracket" % desk.ok("POST", "/tournaments", {"name": "Cup"})["id"]
+    first = desk.send("PUT", path, crowded, key="crowded")
+    assert first[0] == desk.send("PUT", path, recoded, key="recoded")[0] == 200
+    desk.ok("PUT", path, plan)
+
+    assert desk.send("PUT", path, crowded, key="crowded") == first
+    status, reply = desk.send("PUT", path, recoded, key="recoded")
+    assert (status, reply["code"]) == (409, "already_done")
+    assert desk.ok("GET", path) == {"bracket": {**plan, "byes": []}, "problems": []}
+
+
 if __name__ == "__main__":
     with running() as desk:
         check(desk, matches_per_round=16)
         check_late_ruling(desk, matches_per_round=16)
+        check_repeated_saves(desk)
