@@ -1247,7 +1247,41 @@ test "so does one elsewhere, if it starts a game that the preview didn't void" {
   })
 }
 
-test "so does any ruling, withdrawal or reinstatement" {
+test "so does one that wins a team a title, if the preview didn't show the ruling taking it" {
+  with_server(() => {
+    organizer = add_person("ann", :organizer)
+    (ann, cup) = (organizer.client, add_started(organizer, semifinals()))
+    enter_all(ann, cup, "S1 T1 HLE")
+    expect withdraw(ann, cup, "T1", 1).status() == 201
+    enter_all(ann, cup, "S2 GEN DK")
+    for remedy in Remedy.all { expect_stale(ann, cup, "S1", 2, remedy) }
+    expect spots_in(ann, cup) == "T1* place 2, HLE place 3, GEN place 1, DK place 3"
+
+    ruled = rule(ann, cup, "S1", 3)
+    expect ruled.status() == 201 and ruled.int_at("revision") == 4
+    expect spots_in(ann, cup) == "T1* place 3, HLE plays F.a, GEN plays F.b, DK place 3"
+  })
+}
+
+test "but not if the preview had each team leaving the place that it loses" {
+  with_server(() => {
+    organizer = add_person("ann", :organizer)
+    drawn = plan_of(
+      "T1 S1.a, HLE S1.b, GEN S2.a, DK S2.b, KT G.a, NS G.b",
+      "S1 F.a 3, S2 F.b 3, F 1 2, G 5 6",
+    )
+    (ann, cup) = (organizer.client, add_started(organizer, drawn))
+    enter_all(ann, cup, "S1 T1 HLE")
+    expect withdraw(ann, cup, "T1", 1).status() == 201
+    enter_all(ann, cup, "S2 GEN DK, G KT NS")
+    expect_stale(ann, cup, "S1", 2)
+
+    ruled = rule(ann, cup, "S1", 3)
+    expect ruled.status() == 201 and ruled.int_at("revision") == 5
+  })
+}
+
+test "any ruling, withdrawal or reinstatement makes a ruling's preview stale" {
   with_server(() => {
     (ann, cup) = arena_after("Q1 T1 HLE, Q3 KT NS")
     expect rule(ann, cup, "Q3", 2).int_at("revision") == 3
