@@ -2,7 +2,7 @@
 // worked out from them by following the links, so there's nothing else for a ruling to put right.
 part proofs/board
 
-import ./bracket { Bracket, Outcome, Side, Slot, Source }
+import ./bracket { Bracket, Outcome, Place, Side, Slot, Source }
 import ./pairing { Occupant, Pairing, Result }
 
 pub type Board {
@@ -251,6 +251,15 @@ pub fn Board.spot_of(self, seed: Size) -> Spot {
     :slot(next) =
       @bracket.matches[here.at].destination(outcome) else return :placed(here.at, outcome)
     here = next
+  }
+}
+
+// A place is known by its number, whichever link led to it.
+pub spec fn Board.has_place(self, seed: Size, place: Place) -> Bool {
+  any spot: Spot {
+    @occupies(seed, spot)
+      and spot is :placed(at, outcome)
+      and @bracket.matches[at].destination(outcome) == :place(place)
   }
 }
 

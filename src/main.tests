@@ -1418,6 +1418,7 @@ type Twist =
   | late_ruling_before_its_result
   | late_ruling_after_a_result_nearby
   | late_ruling_that_would_void_more
+  | late_ruling_that_would_take_a_place
 
 data Run {
   client: TestClient,
@@ -1575,6 +1576,7 @@ fn Run.rule_late(edit self, before: ShownBoard, code: Str, remedy: Remedy, previ
       :unplayed_then => :late_ruling_before_its_result
       :result_nearby => :late_ruling_after_a_result_nearby
       :voids_more => :late_ruling_that_would_void_more
+      :takes_a_place => :late_ruling_that_would_take_a_place
     })
 
     return
@@ -1716,9 +1718,21 @@ fn random_step_or_late_ruling(edit rng: random.Rng) -> Step {
   }
 }
 
+// Two teams leave, so that a result can hand out places by forfeits just before a late ruling.
+fn steps_of_a_walkout(edit rng: random.Rng) -> List<Step> {
+  var steps: List<Step> = [:result(rng.below(35), :a)]
+  for _ in 0..2 { steps.push(:withdrawal(rng.below(35), :withdraw)) }
+  for _ in 0..3 {
+    steps.push(:result(rng.below(35), Side.all[rng.below(2)]))
+    for remedy in Remedy.all { steps.push(:late_ruling(1, rng.below(35), remedy)) }
+  }
+
+  steps
+}
+
 // Generated runs are mostly short. These share one database, and their codes and teams' names too.
 // Nobody is withdrawn in the first third of them. The last third has late rulings, and four more
-// opening matches, so that there are results elsewhere.
+// opening matches, so that there are results elsewhere. Some short walkouts follow them.
 test "so do long runs, which between them have every twist" {
   set_time_limit(5m)
   with_server(() => {
@@ -1736,6 +1750,12 @@ test "so do long runs, which between them have every twist" {
       })
 
       twists.add_all(expect_run_agrees(ann, drawn, steps))
+    }
+
+    for _ in 0..12 {
+      for drawn in [semifinals(), six_matches()] {
+        twists.add_all(expect_run_agrees(ann, drawn, steps_of_a_walkout(edit rng)))
+      }
     }
 
     expect Twist.all.filter(twist => not twists.has(twist)) == []

@@ -138,7 +138,7 @@ pub fn Model.preview(self, match_code: Str, remedy: Remedy) -> RippleView? {
   trial.rule(match_code, remedy)
 }
 
-pub type Staleness = decided_since | unplayed_then | result_nearby | voids_more
+pub type Staleness = decided_since | unplayed_then | result_nearby | voids_more | takes_a_place
 
 // Returns why a ruling is refused, if it names the revision of the `earlier` tournament.
 pub fn Model.staleness(self, earlier: Model, match_code: Str, remedy: Remedy) -> Staleness? {
@@ -149,7 +149,13 @@ pub fn Model.staleness(self, earlier: Model, match_code: Str, remedy: Remedy) ->
     return :result_nearby
   }
 
-  if @preview(match_code, remedy)?.voided != shown.voided { return :voids_more }
+  made = @preview(match_code, remedy) else panic("it still has its result")
+  if made.voided != shown.voided { return :voids_more }
+  for moved in made.moves {
+    was_shown = shown.moves.any(each => each.name == moved.name and each.from == moved.from)
+    if moved.from is :place(_) and not was_shown { return :takes_a_place }
+  }
+
   none
 }
 

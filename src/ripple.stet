@@ -2,6 +2,7 @@
 import json { Json }
 import sql { Row }
 import ./board { Board }
+import ./bracket { Place }
 import ./pairing { Pairing, Result }
 
 pub type Remedy = award_to_loser | replay
@@ -138,6 +139,11 @@ pub fn preview_holds(earlier: Board, now: Board, at: Size, remedy: Remedy) -> Bo
     }
   }
 
+  // Nor does it take a final place from a team, unless its preview showed that.
+  claim if result {
+    takes_only_places_shown(earlier, overturn(earlier, at, remedy), now, overturn(now, at, remedy))
+  }
+
   shown = overturn(earlier, at, remedy) catch _ { return false }
   made = overturn(now, at, remedy) catch _ { panic("no result is undone by another") }
   for other, effect in shown.effects {
@@ -166,6 +172,16 @@ spec fn is_undisturbed(earlier: Board, shown: Ripple, now: Board, made: Ripple, 
         and (other == at
           or is_voided == describes(:voided, now.pairings[other], made.after.pairings[other]))
     }
+}
+
+spec fn takes_only_places_shown(earlier: Board, shown: Ripple, now: Board, made: Ripple) -> Bool {
+  every seed in 0..now.bracket.teams.size {
+    every place: Place {
+      if now.has_place(seed, place) and not made.after.has_place(seed, place) {
+        earlier.has_place(seed, place) and not shown.after.has_place(seed, place)
+      }
+    }
+  }
 }
 
 pub fn take_action(before: Board, seed: Size, action: Action) -> Ripple {

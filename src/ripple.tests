@@ -1,9 +1,11 @@
+import random
 import ./bracket { Outcome }
 import ./plan { Plan }
 import ./samples {
   Pick, after, after_picks, double_elimination, four_teams, match_called, new_board, picked_plan,
   plan_of, quarterfinals, team_called, after_toggles, without,
 }
+import ./views
 
 fn effects_of(before: Board, code: Str, remedy: Remedy = :award_to_loser) -> Text {
   listed(before, overturn(before, match_called(before, code), remedy).effects)
@@ -174,6 +176,34 @@ test "nor once forfeits have led to a result that the ruling would undo" {
   expect effects_of(earlier, "A") == "A overturned, B stands, C untouched, S changed, F untouched"
   expect effects_of(after(earlier, "B DK NS, F T1 KT"), "A").ends_with("F voided")
   expect not holds_after(earlier, "B DK NS, F T1 KT", "A")
+}
+
+// Returns each team that the ruling's `moves` has leaving a place, with that place.
+fn places_lost(before: Board, at: Size, remedy: Remedy) -> List<(Text, Int)> {
+  views.ripple_view(before, overturn(before, at, remedy)).moves.filter_map(moved => {
+    :place(place) = moved.from else return none
+    some((copy moved.name, place))
+  })
+}
+
+// Several teams are withdrawn, so that forfeits hand out places.
+test "while a preview holds, its moves have every place that the ruling takes" {
+  var rng = random.new(1)
+  for _ in 0..300 {
+    picks = List<(Pick, Pick)>.filled_by(1 + rng.below(5), _ => (rng.below(35), rng.below(35)))
+    start = new_board(picked_plan(List<(Pick, Pick)>.filled(2, (0, 0)) + picks))
+    steps = List<(Pick, Bool)>.filled_by(4, _ => (rng.below(35), rng.below(2) == 0))
+    toggles = List<Pick>.filled_by(3, _ => rng.below(35))
+    earlier = after_toggles(after_picks(start, steps[..2]), toggles)
+    now = after_picks(earlier, steps[2..])
+    for at in 0..now.pairings.size {
+      for remedy in Remedy.all {
+        if not preview_holds(earlier, now, at, remedy) { continue }
+        shown = places_lost(earlier, at, remedy)
+        expect places_lost(now, at, remedy).filter(lost => not shown.has(lost)) == []
+      }
+    }
+  }
 }
 
 test "taking out the latest results gives the earlier board" (
