@@ -42,6 +42,7 @@
 18. A refused ruling changes nothing.
 19. Repeating a saved bracket under its key never changes the draw, for as long as keys are kept,
     even if it races another save.
+20. A ruling never takes a final place from a team unless its preview showed that.
 
 ## Other rules
 - A bye loses every match, and follows its loser link at once. Two byes send a bye both ways. A
@@ -78,8 +79,9 @@
   `revision` that's negative, null, not a whole number or too large for 64 bits gets 400.
 - A referee's slip is corrected by a ruling. A ruling's own award can be overturned in turn, and a
   ruling can reopen a finished tournament.
-- A ruling may name an earlier revision if only results elsewhere have been entered since, and it
-  still voids the same matches. Its `changed`, `stands` and `moves` may differ from the preview's.
+- A ruling may name an earlier revision if only results elsewhere have been entered since, it still
+  voids the same matches, and it keeps rule 20. Its `changed`, `stands` and `moves` may differ from
+  the preview's. A team that ends in the same place by another link hasn't left that place.
 - Any result, ruling, withdrawal or reinstatement makes an earlier preview of a withdrawal or a
   reinstatement stale.
 - Two teams that are in the same live match can next meet only there.

@@ -42,6 +42,8 @@ It gets 409 `stale_preview`, and has to be previewed again, if since that revisi
 - a result has been entered for a match that isn't elsewhere
 - results elsewhere have started a game that the ruling would void, so that it would undo more than
   its preview showed. That happens when a `changed` match goes live, or its forfeit starts another.
+- a team, withdrawn or not, has reached a final place that the ruling would move it out of, and the
+  preview's `moves` didn't have it leaving that place
 
 So does a `revision` that's negative or hasn't been reached, or an earlier one at which the match
 had no result. A withdrawal or a reinstatement always needs the current revision.
@@ -152,7 +154,8 @@ These are proved, for every bracket, every set of results and any teams being wi
 - A withdrawal or a reinstatement only goes through at the revision that it names.
 - A ruling from an earlier revision only goes through if its match had a result then, and all that's
   found since is results elsewhere. It keeps those results, and voids the same matches as a preview
-  of its remedy did then. Its `changed`, `stands` and `moves` may differ from that preview's.
+  of its remedy did then. It takes no final place from a team, unless that preview had the team
+  leaving that place. Otherwise its `changed`, `stands` and `moves` may differ from that preview's.
 - A match is listed as a meeting if some way of playing the rest, with no more rulings, withdrawals
   or reinstatements, has the two teams next play each other there, and only then.
 

@@ -263,6 +263,16 @@ pub spec fn Board.has_place(self, seed: Size, place: Place) -> Bool {
   }
 }
 
+pub fn Board.place_of(self, seed: Size) -> Place? {
+  require seed < @bracket.teams.size
+  claim every place: Place { @has_place(seed, place) == (result == place) }
+
+  :placed(at, outcome) = @spot_of(seed) else return none
+  :place(place) =
+    @bracket.matches[at].destination(outcome) else panic("a placed team's link is to a place")
+  place
+}
+
 pub fn Board.is_finished(self) -> Bool {
   // Once it's finished, every team has its place. Until then, there's always a match to play.
   claim if result {

@@ -1214,15 +1214,28 @@ test "nor does a whole round elsewhere" {
   })
 }
 
-test "nor does a forfeit that comes of one, though the ruling then changes more than it showed" {
+test "nor does a forfeit that comes of one, unless the ruling would take the place that it gave" {
+  forfeited_to = each(3, 5)
   with_server(() => {
-    (ann, cup) = arena_after("Q1 T1 HLE")
+    organizer = add_person("ann", :organizer)
+    var drawn = quarterfinals()
+    drawn.matches[4].loser = :place(forfeited_to)
+    (ann, cup) = (organizer.client, add_started(organizer, drawn))
+    enter_all(ann, cup, "Q1 T1 HLE")
     expect withdraw(ann, cup, "T1", 1).status() == 201
     expect ripple_in(ann.get("{cup}/matches/Q1/ruling"))
       == "voided [] changed [S1] stands [Q2 Q3 Q4]"
     enter_all(ann, cup, "Q2 GEN DK")
     expect match_in(ann, cup, "S1") == "forfeit GEN"
-    expect ripple_in(rule(ann, cup, "Q1", 2)) == "voided [] changed [S1 F] stands [Q2 Q3 Q4]"
+
+    // The ruling sends T1 to place 5, as the loser of Q1.
+    var revision = 2
+    if forfeited_to != 5 {
+      expect_stale(ann, cup, "Q1", revision)
+      revision = 3
+    }
+
+    expect ripple_in(rule(ann, cup, "Q1", revision)) == "voided [] changed [S1 F] stands [Q2 Q3 Q4]"
     expect match_in(ann, cup, "S1") == "live"
   })
 }

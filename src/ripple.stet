@@ -121,14 +121,15 @@ pub fn overturn(before: Board, at: Size, remedy: Remedy) -> Ripple {
 // results have been entered in between.
 pub fn preview_holds(earlier: Board, now: Board, at: Size, remedy: Remedy) -> Bool {
   require at < now.pairings.size, earlier.pairings.size == now.pairings.size
+  require earlier.bracket.teams.size == now.bracket.teams.size
   claim result
     == (earlier.pairings[at].result is not none
-      and is_undisturbed(
+      and is_undisturbed(earlier, overturn(earlier, at, remedy), now, overturn(now, at, remedy), at)
+      and takes_only_places_shown(
         earlier,
         overturn(earlier, at, remedy),
         now,
         overturn(now, at, remedy),
-        at,
       ))
 
   // The ruling undoes no result that has been entered since its preview.
@@ -137,11 +138,6 @@ pub fn preview_holds(earlier: Board, now: Board, at: Size, remedy: Remedy) -> Bo
       each.result == earlier.pairings[other].result
         or overturn(now, at, remedy).after.pairings[other].result == each.result
     }
-  }
-
-  // Nor does it take a final place from a team, unless its preview showed that.
-  claim if result {
-    takes_only_places_shown(earlier, overturn(earlier, at, remedy), now, overturn(now, at, remedy))
   }
 
   shown = overturn(earlier, at, remedy) catch _ { return false }
@@ -155,7 +151,18 @@ pub fn preview_holds(earlier: Board, now: Board, at: Size, remedy: Remedy) -> Bo
     if (made.effects[other] is :voided) != (effect is :voided) { return false }
   }
 
+  // Through forfeits, it can also hand out places that the ruling would take back.
+  for seed in 0..now.bracket.teams.size {
+    lost = place_lost(now, made.after, seed)
+    if lost is not none and lost != place_lost(earlier, shown.after, seed) { return false }
+  }
+
   true
+}
+
+fn place_lost(before: Board, after: Board, seed: Size) -> Place? {
+  held = before.place_of(seed)
+  if after.place_of(seed) == held { none } else { held }
 }
 
 // Each new result is for a match that the preview didn't overturn, void or change, and the ruling
@@ -174,6 +181,7 @@ spec fn is_undisturbed(earlier: Board, shown: Ripple, now: Board, made: Ripple, 
     }
 }
 
+// The ruling takes no final place from a team, unless its preview had that team leaving that place.
 spec fn takes_only_places_shown(earlier: Board, shown: Ripple, now: Board, made: Ripple) -> Bool {
   every seed in 0..now.bracket.teams.size {
     every place: Place {

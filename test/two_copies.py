@@ -24,6 +24,11 @@ def withdraw_or_reinstate(desk, cup, teams, choices):
     return [reply["revision"]]
 
 
+def places_lost(report):
+    moves = report["ripple"]["moves"]
+    return {(move["name"], move["from"]["place"]) for move in moves if "place" in move["from"]}
+
+
 def act(desk, cup, seed):
     """Acts on a board that may be stale by then, and returns the revisions that it made.
 
@@ -62,6 +67,7 @@ def act(desk, cup, seed):
                 is_current = reply["revision"] == shown["revision"] + 1
                 for part in shown["ripple"] if is_current else ["overturned", "voided"]:
                     assert reply["ripple"][part] == shown["ripple"][part]
+                assert places_lost(reply) <= places_lost(shown)
                 ruled.append((shown, reply["revision"]))
             else:
                 assert reply["code"] == "stale_preview", reply
