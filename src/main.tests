@@ -167,8 +167,30 @@ test "a bracket with a loop or an unfilled slot is saved, but can't start until 
   })
 }
 
-fn semifinals() -> Plan {
-  plan_of("T1 S1.a, HLE S1.b, GEN S2.a, DK S2.b", "S1 F.a 3, S2 F.b 3, F 1 2")
+// `places` are those of the final's winner and loser.
+fn semifinals(places: Str = "1 2") -> Plan {
+  plan_of("T1 S1.a, HLE S1.b, GEN S2.a, DK S2.b", "S1 F.a 3, S2 F.b 3, F {places}")
+}
+
+const reversed_final: Str = `[{"kind":"reversed_places","code":"F"}]`
+
+test "a final that ranks its loser first can't start, though places may be shared or skipped" {
+  with_server(() => {
+    organizer = add_person("ann", :organizer)
+    (ann, cup) = (organizer.client, add_draft(organizer))
+    for places in ["2 1", "11 2"] {
+      saved = save(ann, cup, semifinals(places))
+      expect saved.status() == 200 and saved.json_at("problems") == reversed_final
+      refused = ann.post("{cup}/start", "")
+      expect is_refused(refused, "unplayable") and refused.json_at("problems") == reversed_final
+    }
+
+    for places in ["1 1", "5 8"] {
+      expect save(ann, cup, semifinals(places)).json_at("problems") == "[]"
+    }
+
+    expect ann.post("{cup}/start", "").status() == 204
+  })
 }
 
 fn save_renamed(organizer: Person, cup: Str, seed: Size, name: Str) -> Reply {
@@ -2063,6 +2085,43 @@ test "a tournament from before there were withdrawals has nobody withdrawn, and 
     expect made.int_at("revision") == 4
     expect ripple_in(made) == "voided [L] changed [LF] stands [S1 S2 W]"
     expect spots_in(admin(), cup) == "T1 plays W.a, HLE waits LF.b, GEN* place 4, DK plays W.b"
+  })
+}
+
+// Both have the bracket of `semifinals("2 1")`. Tournament 1 has started, and 2 is a draft.
+const rows_with_reversed_places: Sql = """
+  insert into tournament (name, organizer_id, started_at) values ('Cup', 1, now()), ('Draft', 1, null);
+  insert into bracket
+    select id, '\{
+      "teams": [
+        \{"name": "T1", "slot": "S1.a"}, \{"name": "HLE", "slot": "S1.b"},
+        \{"name": "GEN", "slot": "S2.a"}, \{"name": "DK", "slot": "S2.b"}],
+      "byes": [],
+      "matches": [
+        \{"code": "S1", "winner": \{"slot": "F.a"}, "loser": \{"place": 3}},
+        \{"code": "S2", "winner": \{"slot": "F.b"}, "loser": \{"place": 3}},
+        \{"code": "F", "winner": \{"place": 2}, "loser": \{"place": 1}}]}'
+    from tournament
+  """
+
+test "a tournament that started with reversed places has no problems, and plays as drawn" {
+  test_db.run(main, database.Migrations.steps, inserts: [rows_with_reversed_places], () => {
+    cup = "/tournaments/1"
+    expect admin().get("{cup}/bracket").json_at("problems") == "[]"
+    expect is_refused(admin().post("{cup}/start", ""), "already_started")
+    enter_all(admin(), cup, "S1 T1 HLE, S2 GEN DK, F T1 GEN")
+    expect spots_in(admin(), cup) == "T1 place 2, HLE place 3, GEN place 1, DK place 3"
+    expect board_of(admin(), cup).is_finished
+  })
+}
+
+test "an older draft with reversed places starts once it's corrected" {
+  test_db.run(main, database.Migrations.steps, inserts: [rows_with_reversed_places], () => {
+    cup = "/tournaments/2"
+    expect admin().get("{cup}/bracket").json_at("problems") == reversed_final
+    expect is_refused(admin().post("{cup}/start", ""), "unplayable")
+    expect save(admin(), cup, semifinals()).json_at("problems") == "[]"
+    expect admin().post("{cup}/start", "").status() == 204
   })
 }
 
