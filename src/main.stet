@@ -26,6 +26,13 @@ claim before access.Organizer.start(organizer) inside db.change {
   }
 }
 
+// Nor if one of its matches would place its loser above its winner.
+claim before access.Organizer.start(organizer) inside db.change {
+  any tournaments.load_plan(_, whose) returned saved {
+    whose == organizer.viewer and saved.never_rewards_a_loss()
+  }
+}
+
 fn add_routes(edit router: http.Router<Bearer>) {
   accounts.add_routes(edit router)
   tournaments.add_routes(edit router)

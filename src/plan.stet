@@ -61,6 +61,12 @@ pub fn Plan.problems(self) -> List<Problem> {
   []
 }
 
+pub spec fn Plan.never_rewards_a_loss(self) -> Bool {
+  every planned in @matches {
+    if planned.winner is :place(won) and planned.loser is :place(lost) { won <= lost }
+  }
+}
+
 // The bracket keeps the plan's order of matches, except that each comes after those that feed it.
 pub fn Plan.to_bracket(self) -> Bracket {
   claim if succeeds { @is_played_as(result) }

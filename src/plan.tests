@@ -46,6 +46,10 @@ fn can_start(drawn: Plan) -> Bool {
     + drawn.byes.map(slot => Link.slot(slot))
     + drawn.matches.flat_map(each => [each.winner, each.loser])
   for planned in drawn.matches {
+    if planned.winner is :place(won) and planned.loser is :place(lost) and won > lost {
+      return false
+    }
+
     for side in Side.all {
       if sent.count(link => link == :slot(SlotName { code: planned.code, side })) != 1 {
         return false
@@ -66,7 +70,7 @@ fn can_start(drawn: Plan) -> Bool {
 }
 
 // Swapping two links leaves every slot filled, but may make a loop. Copying one crowds a slot.
-test "a rewired plan starts unless it has a loop or a badly fed slot" (
+test "a rewired plan starts unless it has a loop, a badly fed slot or reversed places" (
   picks: List<(Pick, Pick)>,
   first: Pick,
   second: Pick,
@@ -80,4 +84,27 @@ test "a rewired plan starts unless it has a loop or a badly fed slot" (
   if is_swap { drawn.matches[from].winner = replaced }
   drawn.matches.reverse()
   expect drawn.problems().is_empty() == can_start(drawn)
+}
+
+// Each of these finals is given any two places. They're added to a plan that may have other faults.
+test "each match that places its loser above its winner is a problem, beside any others" (
+  places: List<(Place, Place)>,
+) {
+  var drawn = plan_of("T1 F.a, GEN F.b", each("F 1 2", "F X.a 2", "F 1 2, X X.a X.b"))
+  if each(false, true) { drawn.teams[1].name = "t1" }
+  var expected = drawn.problems().map(problem => json.encode(problem))
+  for at, (won, lost) in places.first_items(8) {
+    drawn.byes.extend([slot_named("M{at}.a"), slot_named("M{at}.b")])
+    drawn.matches.push(PlannedMatch { code: "M{at}", winner: :place(won), loser: :place(lost) })
+    if not [won, lost].is_sorted() {
+      expected.push(json.object().text("kind", "reversed_places").text("code", "M{at}").finish())
+    }
+  }
+
+  expect drawn.problems().map(problem => json.encode(problem)) == expected
+}
+
+test "places aren't checked while two matches share a code" {
+  expect problems_in("T1 F.a, GEN F.b", "F 2 1, G 4 3, G 5 6")
+    == `[{"kind":"duplicate_match","code":"G"}]`
 }
