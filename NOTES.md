@@ -14,7 +14,8 @@
 3. No result ever counts for a team that is no longer in that match.
 4. A ruling undoes exactly what a preview of the same match and remedy showed. A withdrawal or a
    reinstatement does exactly what its preview showed.
-5. A bracket with a loop, or with a slot that nothing fills, never starts.
+5. A bracket never starts with a loop, a slot that nothing fills, or a match whose links place its
+   loser above its winner.
 6. If I'm told that we could next meet a rival in some match, we really could, and there's no other.
    That allows for the forfeits to come. A forfeit isn't a meeting.
 7. Only a tournament's own referees and organizer enter its results, and only its organizer rules,
@@ -47,7 +48,7 @@
 ## Other rules
 - A bye loses every match, and follows its loser link at once. Two byes send a bye both ways. A
   place that a bye reaches stays empty, and a bye's match can't be overturned.
-- Places are whatever the organizer draws. They may be shared or skipped.
+- Places may be shared or skipped. They're only compared within a match, even one that has a bye.
 - A bracket reset can't be drawn, since a link can't depend on which team won.
 - A bracket needs two teams to start. Codes have to differ, and so do teams' names.
 - Teams' names are compared without regard to case, outer spaces or how Hangul is composed. Codes
@@ -59,7 +60,8 @@
   space.
 - Only teams' names are checked for invisible characters, and not accounts' or tournaments'. An
   older draft that has one can't be saved again until it's taken out.
-- Only one loop is reported at a time, and if two matches share a code, no links are checked yet.
+- Only one loop is reported at a time, and if two matches share a code, no links are checked yet,
+  even for reversed places.
 - Matches are shown in the order drawn, except that each comes after those that feed it.
 - A match is live once both of its teams are known, unless either is withdrawn. Then it's a forfeit,
   which the withdrawn team loses. If both are, the one whose latest withdrawal came later wins.

@@ -101,6 +101,10 @@ organizer's token, they can read that organizer's drafts and rule in their name.
 
 Only its organizer can see a draft. A bracket has up to 1,024 teams and 4,096 matches.
 
+A match whose links both go to places, the winner's with the higher number, is a problem of `kind`
+`reversed_places`. An older draft that has one has to be corrected before it starts. A tournament
+that had already started plays as drawn, and its `problems` are empty.
+
 Saving a bracket gets 400 if a team's name has one of these invisible characters: U+00AD, U+115F,
 U+1160, U+200B, U+2060, U+3164, U+FEFF or U+FFA0. Nothing else is done about names that look alike,
 so "Ｔ１" and "T1" are different teams. A bracket that was already saved with such a character still
@@ -133,6 +137,7 @@ Only `POST /accounts/:id/token` ignores keys, so each try of it ends the last to
 These are proved, for every bracket, every set of results and any teams being withdrawn:
 - The bracket that's played has just the teams, byes, matches and links of the plan that its
   organizer saved.
+- No tournament is started with a match whose links place its loser above its winner.
 - A match's winner takes its winner link, and its loser its loser link. A bye always loses.
 - A withdrawn team is never in a live match. It forfeits each unplayed match against another team,
   and no other match is a forfeit. If both teams are withdrawn, the later to go wins.

@@ -50,6 +50,7 @@ pub type Problem =
   | unfilled_slot(AboutSlot)
   | crowded_slot(AboutSlot)
   | looping_links(AboutLoop)
+  | reversed_places(AboutMatch)
 
 pub Problem is Json { tag = :member("kind") }
 
@@ -57,8 +58,28 @@ pub data Unplayable { problems: List<Problem> }
 
 // Returns all that stops the plan from starting.
 pub fn Plan.problems(self) -> List<Problem> {
-  _ = @to_bracket() catch e { return e.problems }
+  @check_can_start() catch e { return e.problems }
   []
+}
+
+// Reversed places only stop a start. `to_bracket` takes them, since older tournaments started with
+// them, and still have to be played.
+pub fn Plan.check_can_start(self) {
+  claim if succeeds { @never_rewards_a_loss() }
+
+  var reversed = List<Problem>()
+  for planned in @matches {
+    if planned.winner is :place(won) and planned.loser is :place(lost) and won > lost {
+      reversed.push(:reversed_places(AboutMatch { code: planned.code }))
+    }
+  }
+
+  _ = @to_bracket() catch e {
+    if e.problems.any(problem => problem is :duplicate_match(_)) { fail e }
+    fail Unplayable { problems: e.problems + reversed }
+  }
+
+  if not reversed.is_empty() { fail Unplayable { problems: reversed } }
 }
 
 pub spec fn Plan.never_rewards_a_loss(self) -> Bool {

@@ -47,7 +47,8 @@ data PlanView is Json { bracket: Plan, problems: List<Problem> }
 
 fn show_plan(viewer: Viewer, edit tx: Tx) -> PlanView {
   drawn = load_plan(edit tx, viewer)
-  PlanView { problems: drawn.problems(), bracket: drawn }
+  is_draft = viewer.tournament.started_at is none
+  PlanView { problems: if is_draft { drawn.problems() } else { [] }, bracket: drawn }
 }
 
 data Checked is Json { problems: List<Problem> }
@@ -79,7 +80,7 @@ data CannotStart is Json { error: Text, code: Text, problems: List<Problem> }
 fn start(viewer: Viewer, edit tx: Tx) -> http.Response {
   organizer = viewer.lock_as_organizer(edit tx)
   check_is_draft(organizer.viewer.tournament)
-  _ = load_plan(edit tx, organizer.viewer).to_bracket() catch plan.Unplayable(e) {
+  load_plan(edit tx, organizer.viewer).check_can_start() catch plan.Unplayable(e) {
     refusal = CannotStart {
       error: "The bracket has problems.",
       code: "unplayable",

@@ -28,6 +28,10 @@ def check(desk, matches_per_round):
 
     crowded = {**plan, "byes": [f"{m['code']}.{side}" for m in plan["matches"] for side in "ab"]}
     assert len(timed("PUT", "/bracket", crowded)["problems"]) == 8192
+    finals = [{**m, "winner": {"place": 2}, "loser": {"place": 1}} for m in plan["matches"]]
+    problems = timed("PUT", "/bracket", {**plan, "matches": finals})["problems"]
+    assert sum(problem["kind"] == "reversed_places" for problem in problems) == 4096
+    assert desk.send("POST", cup + "/start")[1]["problems"] == problems
     assert timed("PUT", "/bracket", plan)["problems"] == []
     assert timed("GET", "/bracket")["bracket"]["matches"] == plan["matches"]
     timed("POST", "/start")
