@@ -1412,6 +1412,28 @@ test "whatever fails, a ruling that's sent again without a key overturns its mat
   })
 }
 
+// ## Query parameters
+
+fn semifinals_after_one_game() -> (TestClient, Text) {
+  organizer = add_person("ann", :organizer)
+  cup = add_started(organizer, semifinals())
+  enter_all(organizer.client, cup, "S1 T1 HLE")
+  (organizer.client, cup)
+}
+
+test "a preview refuses a misspelled parameter, and the board ignores one" {
+  with_server(() => {
+    (ann, cup) = semifinals_after_one_game()
+    preview = "{cup}/matches/S1/ruling"
+    expect is_bad_field(ann.get("{preview}?remedi=replay"), "remedi")
+    expect is_bad_field(ann.get("{preview}?Remedy=replay"), "Remedy")
+    expect ann.get("{preview}?remedy=replay").status() == 200 and ann.get(preview).status() == 200
+    expect is_bad_field(ann.get("{cup}/withdrawal?team=DK&actoin=reinstate"), "actoin")
+    expect is_bad_field(ann.get("{cup}/withdrawal?taem=DK"), "taem")
+    expect ann.get("{cup}/board?x=1").status() == 200
+  })
+}
+
 // ## Runs of results, rulings and withdrawals
 
 // A step picks among the matches that allow it. An appeal is a ruling on the latest ruling's match.
