@@ -71,6 +71,8 @@
   forfeit at once.
 - A reinstatement works the team's forfeits out afresh, and voids matches as a ruling does. It can
   reopen a finished tournament.
+- A preview's unknown query parameter is reported before a missing or bad one. One with no name, as
+  in `?=replay`, gets 400 with no `field`.
 - A preview gets `already_withdrawn` or `not_withdrawn`, just as the change itself would.
 - Only the board has `is_withdrawn`. The `team` and `rival` of a reply about meetings don't.
 - A ruling says whether it awards or replays. Only its `revision` ties it to a preview.

@@ -113,6 +113,9 @@ loads, starts and plays, and its team has to be named with that character.
 A match's `status` is `waiting`, `live`, `played`, `bye` or `forfeit`. A forfeit has a `winner`, but
 it isn't a result or a meeting. If both of its teams are withdrawn, the later to go wins.
 
+The previews of a ruling and of a withdrawal get 400 for a query parameter that they don't take,
+with its name in `field`. Other routes ignore such parameters.
+
 A preview, and the reply to the change itself, has a `ripple`. A ruling's has the match that's
 `overturned`, and each has:
 - `voided`: live or played matches whose participants change or become unknown. A withdrawal voids
@@ -203,6 +206,7 @@ Only tested:
   boards, and check that a stale one changes nothing. Scenes and that script race them.
 - That a repeat under a key changes nothing, even a save that races another or comes after the
   start, and that keys are kept for 24 hours.
+- That the two previews refuse unknown query parameters, and that no other route does.
 - That invisible characters in teams' names are refused, and blank reasons too, and that older
   tournaments which have them can still be read and played.
 - Who may do what, and that no reply to anyone but its organizer depends on a draft's draw.

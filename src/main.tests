@@ -1437,7 +1437,6 @@ test "a preview refuses a misspelled parameter, and the board ignores one" {
 // These are the previews' own names, each with a letter dropped, doubled or raised, and odd ones.
 fn parameter_names() -> List<Text> {
   var names: List<Text> = [
-    "",
     " ",
     "revision",
     "limit",
@@ -1476,6 +1475,9 @@ test "a preview names any parameter that it doesn't take, wherever that is in th
       }
 
       expect is_bad_field(ann.get("{cup}/{path}?{good}&replay"), "replay")
+      nameless = ann.get("{cup}/{path}?{good}&=replay")
+      expect nameless.status() == 400 and not nameless.contains("field")
+
       shown = ann.get("{cup}/{path}?{good}")
       for query in ["&{good}&&", good.replace("e", "%65")] {
         expect shown.status() == 200 and ann.get("{cup}/{path}?{query}").body == shown.body

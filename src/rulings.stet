@@ -9,6 +9,7 @@ import server/verbs { Verbs }
 import ./access { Bearer, Viewer }
 import ./board { Board }
 import ./play
+import ./queries { OnlyFieldsOf }
 import ./ripple { Remedy, Ripple }
 import ./views { RippleView }
 
@@ -30,7 +31,13 @@ pub data Report is Json { revision: Int, ripple: RippleView }
 // A started tournament is public and is never deleted, so a repeat may always show its names.
 pub Report is row_ids.Searchable { skip ripple }
 
-fn preview(viewer: Viewer, edit tx: Tx, code: Str, proposal: Proposal) -> Report {
+fn preview(
+  viewer: Viewer,
+  edit tx: Tx,
+  code: Str,
+  _: OnlyFieldsOf<Proposal>,
+  proposal: Proposal,
+) -> Report {
   claim if succeeds { result.revision == viewer.tournament.revision }
   claim if succeeds { reports_the_ruling(result.ripple, code, proposal.remedy) }
 

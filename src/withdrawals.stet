@@ -7,6 +7,7 @@ import server/verbs { Verbs }
 import ./access { Bearer, Viewer }
 import ./board { Board }
 import ./play
+import ./queries { OnlyFieldsOf }
 import ./ripple { Action, Ripple }
 import ./rulings { Reason, Report }
 import ./views { RippleView }
@@ -28,7 +29,7 @@ fn ripple_of(before: Board, seed: Size, action: Action) -> Ripple {
 
 data Proposal is http.Query { team: Text, action: Action = :withdraw }
 
-fn preview(viewer: Viewer, edit tx: Tx, proposal: Proposal) -> Report {
+fn preview(viewer: Viewer, edit tx: Tx, _: OnlyFieldsOf<Proposal>, proposal: Proposal) -> Report {
   claim if succeeds { result.revision == viewer.tournament.revision }
   claim if succeeds {
     reports_the_action(result.ripple, proposal.team, proposal.action)
