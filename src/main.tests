@@ -1121,6 +1121,26 @@ test "a withdrawal needs the organizer, a started tournament, a team, a reason a
   })
 }
 
+const undone_since: Str =
+  "A ruling, a withdrawal or a reinstatement has undone that match since that revision."
+
+const not_reached: Str = "The board hasn't reached that revision."
+
+test "a stopped game's late result isn't blamed on a ruling that was never made" {
+  with_server(() => {
+    organizer = add_person("ann", :organizer)
+    (ann, cup) = (organizer.client, add_started(organizer, semifinals()))
+    expect withdraw(ann, cup, "HLE", 0).status() == 201
+    expect withdraw(ann, cup, "HLE", 1, :reinstate).status() == 201
+    for (revision, why) in [(0, undone_since), (9, not_reached)] {
+      refused = enter(ann, cup, "S1 T1 HLE", revision)
+      expect is_refused(refused, "stale_result") and refused.text_at("error") == why
+    }
+
+    enter_all(ann, cup, "S1 T1 HLE", revision: 2)
+  })
+}
+
 test "a stopped game's result is refused, even if it's queued behind its team's reinstatement" {
   with_server(() => {
     organizer = add_person("ann", :organizer)
