@@ -1645,6 +1645,10 @@ fn Run.enter(edit self, game: MatchView, winning_side: Side, revision: Int?) -> 
   reply = enter(@client, @cup, "{game.code} {winner} {loser}", revision)
   if @expected.refusal(game.code, winner, loser, revision else 0) is some(code) {
     expect is_refused(reply, code)
+    if code == "stale_result" {
+      was_reached = @boards.has(revision else 0)
+      expect reply.text_at("error") == if was_reached { undone_since } else { not_reached }
+    }
   } else {
     @expected.enter(game.code, winner, loser)
     expect reply.int_at("revision") == @expected.revision
