@@ -81,6 +81,8 @@
 - A voided result never returns, even if the same two teams come to that match again.
 - A result is taken whenever its match is live between its two teams, unless it's stale. A
   `revision` that's negative, null, not a whole number or too large for 64 bits gets 400.
+- A stale result's `error` is the same whether a ruling, a withdrawal or a reinstatement undid its
+  match.
 - A referee's slip is corrected by a ruling. A ruling's own award can be overturned in turn, and a
   ruling can reopen a finished tournament.
 - A ruling may name an earlier revision if only results elsewhere have been entered since, it still

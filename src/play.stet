@@ -199,7 +199,10 @@ fn enter_result(viewer: Viewer, edit tx: Tx, code: Str, new: NewResult) -> Creat
   }
 
   if is_undone_since(edit tx, official.viewer, code, new.revision) {
-    fail error.conflict("A ruling has undone that match since that revision.", code: "stale_result")
+    fail error.conflict(
+      "A ruling, a withdrawal or a reinstatement has undone that match since that revision.",
+      code: "stale_result",
+    )
   }
 
   revision = next_revision(edit tx, official)
