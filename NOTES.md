@@ -1,12 +1,7 @@
 # Notes
 
 ## Open questions
-- Should a ruling go through if results elsewhere have started a game that it would void, and that
-  its preview didn't have in `voided`? Say that T1 wins Q1, the organizer previews overturning it,
-  and then GEN wins Q2, which makes S1 live. Q2 is elsewhere, so the ticket "Don't refuse a ruling
-  over a result elsewhere" lets the ruling through, but it would stop S1, which the preview only had
-  as `changed`. Through a forfeit, it could even undo a played match that the preview didn't list at
-  all. That breaks rule 4, which the ticket doesn't lift, so for now it gets `stale_preview`.
+None.
 
 ## What must always hold
 1. My team is always in exactly one spot: a waiting slot, a live match or a final placing.
@@ -59,14 +54,16 @@
   spaces, tabs or line breaks, though an older ruling's may be. A zero-width character isn't a
   space.
 - Only teams' names are checked for invisible characters, and not accounts' or tournaments'. An
-  older draft that has one can't be saved again until it's taken out.
+  older draft that has one can't be saved again until it's taken out. Just the eight that README.md
+  lists are refused, so a name may have U+200C or a no-break space.
 - Only one loop is reported at a time, and if two matches share a code, no links are checked yet,
   even for reversed places.
 - Matches are shown in the order drawn, except that each comes after those that feed it.
 - A match is live once both of its teams are known, unless either is withdrawn. Then it's a forfeit,
   which the withdrawn team loses. If both are, the one whose latest withdrawal came later wins.
 - A withdrawn team keeps its played results, waits while its opponent is unknown, beats a bye, and
-  gets whatever place its links lead to. A team that has a place may be withdrawn too.
+  gets whatever place its links lead to, so it can be champion. A team that has a place may be
+  withdrawn too.
 - A withdrawn team's played match can be overturned. An award to it counts, and a replay is a
   forfeit at once.
 - A reinstatement works the team's forfeits out afresh, and voids matches as a ruling does. It can
@@ -75,7 +72,8 @@
   in `?=replay`, gets 400 with no `field`.
 - A preview gets `already_withdrawn` or `not_withdrawn`, just as the change itself would.
 - Only the board has `is_withdrawn`. The `team` and `rival` of a reply about meetings don't.
-- A ruling says whether it awards or replays. Only its `revision` ties it to a preview.
+- Only its `revision` ties a ruling, a withdrawal or a reinstatement to a preview. So "its preview" is
+  what that revision shows for the same match and remedy, or the same team and action.
 - A replay voids a later rematch of the same two teams, unless the replay is a forfeit.
 - A match whose two teams only swap sides keeps its participants, so it stands.
 - A voided result never returns, even if the same two teams come to that match again.
@@ -85,14 +83,16 @@
   match.
 - A referee's slip is corrected by a ruling. A ruling's own award can be overturned in turn, and a
   ruling can reopen a finished tournament.
-- A ruling may name an earlier revision if only results elsewhere have been entered since, it still
-  voids the same matches, and it keeps rule 20. Its `changed`, `stands` and `moves` may differ from
-  the preview's. A team that ends in the same place by another link hasn't left that place.
+- A ruling may name an earlier revision if only results elsewhere have been entered since. It gets
+  `stale_preview` if it would void a live or played match that its preview didn't, or break rule 20.
+  Otherwise its `changed`, `stands` and `moves` may differ from the preview's.
+- A team that a ruling sends to the same place by another link hasn't left that place.
 - Any result, ruling, withdrawal or reinstatement makes an earlier preview of a withdrawal or a
   reinstatement stale.
 - Two teams that are in the same live match can next meet only there.
 - Staff are trusted to issue any account's token but the admin's.
-- Accounts aren't listed or closed.
+- No route lists all accounts, or closes one.
 - A captain can't be appointed as a referee. A captain's account isn't tied to a team, and may ask
   about any two.
 - Tournaments' ids count up, so a gap in them can show that someone has a draft.
+- A busy tournament may slow the others.

@@ -73,7 +73,7 @@ desk /tournaments/1/withdrawals                    # Both are on record, and F i
 ```
 
 A build from before withdrawals doesn't see them, so stop every such copy before a team is
-withdrawn.
+withdrawn. Nothing keeps an older build from running, so that has to be done by hand.
 
 ## Routes
 Each takes a bearer token. ADMIN_TOKEN belongs to the first staff account. An account's role is
@@ -97,7 +97,11 @@ Each takes a bearer token. ADMIN_TOKEN belongs to the first staff account. An ac
 | `GET /tournaments`, `…`, `…/bracket`, `…/referees`, `…/results`, `…/rulings`, `…/withdrawals` | Any account | Shows those. For a list's next page, pass its `next` as `?after=` |
 
 Staff can issue a token for any account but the first, which lets them act as that account. With an
-organizer's token, they can read that organizer's drafts and rule in their name.
+organizer's token, they can read that organizer's drafts and rule in their name. Replacing a staff
+token doesn't end the accounts or the tokens that were made with it.
+
+An organizer can learn the name of any account that can be appointed, which is any but a captain's,
+by appointing it and reading `…/referees`.
 
 Only its organizer can see a draft. A bracket has up to 1,024 teams and 4,096 matches.
 
@@ -127,8 +131,8 @@ A preview, and the reply to the change itself, has a `ripple`. A ruling's has th
 
 A refusal has an `error`, and often a `code`: `unplayable`, `already_started`, `not_started`,
 `not_live`, `wrong_teams`, `stale_result`, `not_played`, `stale_preview`, `already_withdrawn`,
-`not_withdrawn`, `same_team` or `admin_token`. A result only gets `stale_result` if nothing else is
-wrong with it.
+`not_withdrawn`, `same_team`, `admin_token`, `key_reused` or `already_done`. A result only gets
+`stale_result` if nothing else is wrong with it.
 
 To retry a bracket's save, a result or any other change safely, send an `idempotency-key` header. A
 repeat changes nothing, and gets the first reply, or 409 `already_done` if that was over 1 MiB.
