@@ -1,48 +1,38 @@
 // These tests run the real server beside an empty database, on a simulated network and clock.
 import error
 import json
-import keys { FakeKeys }
 import random
 import sql
 import tasks
 import unicode
 import server/access_test { Customer }
-import server/db { Schema }
+import server/db { Db, Schema }
 import server/scenarios {
-  Reply, TestClient, anonymous, as_user, becomes_true, day, kill, served_routes, start, wait,
+  Reply, TestClient, anonymous, becomes_true, day, kill, served_routes, start, wait,
 }
 import server/test_db
 import server/two_worlds
+import ./access { Role }
 import ./bracket { Side }
+import ./database
+import ./main
 import ./model { Entry, Model, Ruling, ShownBoard, Withdrawal }
 import ./plan { Plan }
 import ./ripple { Action, Remedy }
-import ./samples { Pick, double_elimination, four_teams, picked_plan, plan_of, quarterfinals }
+import ./samples {
+  Pick, double_elimination, invisible, picked_plan, plan_of, quarterfinals, semifinals,
+}
+import ./scenes/helpers/changes { add_draft, add_started, enter, enter_all, rule, save, withdraw }
+import ./scenes/helpers/people { Person, add_person, admin, with_key, with_token }
+import ./scenes/helpers/reads {
+  board_of, draw_of, match_in, meetings_in, ripple_in, spots_in, statuses_in,
+}
+import ./scenes/helpers/refusals {
+  expect_stale, is_bad_field, is_refused, not_reached, reversed_final, undone_since,
+}
 import ./views { MatchView, RippleView }
 
-with scenarios
-
-const admin_token: Str = "the admin's token for tests"
-
-// The test database accepts any client, so its password is empty.
-with Keys, KeyChecks =
-  FakeKeys.with_keys([("DATABASE_URL", "".bytes), ("ADMIN_TOKEN", admin_token.bytes)])
-
-fn with_server(scene: fn()) { test_db.run(main, database.Migrations.steps, scene) }
-
-fn with_token(name: Str, token: Str) -> TestClient {
-  as_user(name).with_header("authorization", "Bearer {token}")
-}
-
-fn admin() -> TestClient { with_token("admin", admin_token) }
-
-data Person { id: Int, client: TestClient }
-
-fn add_person(name: Str, role: Role) -> Person {
-  body = json.object().text("name", name).text("role", role.name).finish()
-  id = admin().post("/accounts", body).int_at("id")
-  Person { id, client: with_token(name, admin().post("/accounts/{id}/token", "").text_at("token")) }
-}
+with main
 
 // ## Accounts and tournaments
 
@@ -132,18 +122,6 @@ test "only an organizer creates a tournament" {
 
 // ## Brackets
 
-// Returns the new tournament's path.
-fn add_draft(organizer: Person, drawn: Plan = plan_of(four_teams, double_elimination)) -> Text {
-  body = json.object().text("name", "Cup of {organizer.client.name}").finish()
-  path = "/tournaments/{organizer.client.post("/tournaments", body).int_at("id")}"
-  expect organizer.client.put("{path}/bracket", json.encode(drawn)).status() == 200
-  path
-}
-
-fn is_refused(reply: Reply, code: Str) -> Bool {
-  reply.status() == 409 and reply.text_at("code") == code
-}
-
 test "a bracket with a loop or an unfilled slot is saved, but can't start until it's mended" {
   with_server(() => {
     ann = add_person("ann", :organizer)
@@ -166,13 +144,6 @@ test "a bracket with a loop or an unfilled slot is saved, but can't start until 
     expect ann.client.get("{cup}/bracket").json_at("bracket") == mended
   })
 }
-
-// `places` are those of the final's winner and loser.
-fn semifinals(places: Str = "1 2") -> Plan {
-  plan_of("T1 S1.a, HLE S1.b, GEN S2.a, DK S2.b", "S1 F.a 3, S2 F.b 3, F {places}")
-}
-
-const reversed_final: Str = `[{"kind":"reversed_places","code":"F"}]`
 
 test "a final that ranks its loser first can't start, though places may be shared or skipped" {
   with_server(() => {
@@ -199,10 +170,6 @@ fn save_renamed(organizer: Person, cup: Str, seed: Size, name: Str) -> Reply {
   organizer.client.put("{cup}/bracket", json.encode(drawn))
 }
 
-fn is_bad_field(reply: Reply, field: Str) -> Bool {
-  reply.status() == 400 and reply.text_at("field") == field
-}
-
 test "a team's name can't hide a zero-width space or be a filler, but may look like another" {
   with_server(() => {
     ann = add_person("ann", :organizer)
@@ -215,8 +182,6 @@ test "a team's name can't hide a zero-width space or be a filler, but may look l
     expect save_renamed(ann, cup, 1, "Ｔ１").json_at("problems") == "[]"
   })
 }
-
-const invisible: Str = "\u{ad}\u{115f}\u{1160}\u{200b}\u{2060}\u{3164}\u{feff}\u{ffa0}"
 
 // These are next to those in Unicode, and the joiners are a part of some emoji and scripts.
 const allowed: Str = "\u{ac}\u{ae}\u{115e}\u{1161}\u{200c}\u{200d}\u{3163}\u{3165}\u{ffa1}"
@@ -287,18 +252,6 @@ test "a broken bracket that's saved during the start never ends up started" {
 }
 
 // ## Repeated saves
-
-fn save(client: TestClient, cup: Str, drawn: Plan) -> Reply {
-  client.put("{cup}/bracket", json.encode(drawn))
-}
-
-fn with_key(client: TestClient, key: Str) -> TestClient {
-  client.with_header("idempotency-key", key)
-}
-
-fn draw_of(client: TestClient, cup: Str) -> Plan {
-  json.decode<Plan>(client.get("{cup}/bracket").json_at("bracket"))
-}
 
 fn redrawn_semifinals() -> Plan {
   plan_of("T1 S1.a, HLE S2.a, GEN S1.b, DK S2.b", "S1 F.a 3, S2 F.b 3, F 1 2")
@@ -401,12 +354,6 @@ test "a key is kept for 24 hours, through a restart and a new token" {
 
 // ## Referees
 
-fn add_started(organizer: Person, drawn: Plan = plan_of(four_teams, double_elimination)) -> Text {
-  path = add_draft(organizer, drawn)
-  expect organizer.client.post("{path}/start", "").status() == 204
-  path
-}
-
 test "an organizer appoints and dismisses referees, and a captain can't be one" {
   with_server(() => {
     (ann, ryu, cho) =
@@ -432,18 +379,6 @@ test "an organizer appoints and dismisses referees, and a captain can't be one" 
 }
 
 // ## Results
-
-// `line` is a match's code, its winner and its loser.
-fn enter(client: TestClient, cup: Str, line: Str, revision: Int? = none) -> Reply {
-  [code, winner, loser] = line.words().list() else panic("not a result")
-  var body = json.object().text("winner", winner).text("loser", loser)
-  if revision is some(cited) { body = body.int("revision", cited) }
-  client.post("{cup}/matches/{code}/result", body.finish())
-}
-
-fn enter_all(client: TestClient, cup: Str, lines: Str, revision: Int? = none) {
-  for line in lines.split(',') { expect enter(client, cup, line, revision).status() == 201 }
-}
 
 test "results advance teams past byes to their places, and outlast a restart" {
   with_server(() => {
@@ -588,23 +523,6 @@ test "of results that arrive at once, each match takes one" {
 }
 
 // ## Rulings
-
-fn rule(
-  client: TestClient,
-  cup: Str,
-  code: Str,
-  revision: Int,
-  remedy: Str = "award_to_loser",
-  reason: Str = "부정 선수",
-) -> Reply {
-  body = json.object().text("remedy", remedy).text("reason", reason).int("revision", revision)
-  client.post("{cup}/matches/{code}/ruling", body.finish())
-}
-
-fn statuses_in(client: TestClient, cup: Str) -> Text {
-  shown = client.get("{cup}/board")
-  List.filled_by(shown.int_at("matches.size"), at => shown.text_at("matches.{at}.status")).join(" ")
-}
 
 test "a preview changes nothing, and the ruling does just what it showed" {
   with_server(() => {
@@ -888,61 +806,11 @@ test "a result that's queued behind the order to replay its match is refused" {
 
 // ## Withdrawals
 
-fn withdraw(
-  client: TestClient,
-  cup: Str,
-  team: Str,
-  revision: Int,
-  action: Action = :withdraw,
-  reason: Str = "불참",
-) -> Reply {
-  body = json.object().text("team", team).text("action", action.name).text("reason", reason)
-  client.post("{cup}/withdrawal", body.int("revision", revision).finish())
-}
-
 fn six_matches(second_entry: Str = "HLE") -> Plan {
   plan_of(
     "T1 S1.a, {second_entry} S1.b, GEN S2.a, DK S2.b",
     "S1 W.a L.a, S2 W.b L.b, W F.a LF.a, L LF.b 4, LF F.b 3, F 1 2",
   )
-}
-
-fn ripple_in(reply: Reply) -> Text {
-  shown = json.decode<RippleView>(reply.json_at("ripple"))
-  voided = shown.voided.map(change => change.before.code).join(" ")
-  changed = shown.changed.map(change => change.before.code).join(" ")
-  "voided [{voided}] changed [{changed}] stands [{shown.stands.join(" ")}]"
-}
-
-fn board_of(client: TestClient, cup: Str) -> ShownBoard {
-  json.decode<ShownBoard>(client.get("{cup}/board").body)
-}
-
-// Returns the match's status, and its winner if it has one.
-fn match_in(client: TestClient, cup: Str, code: Str) -> Text {
-  matches = board_of(client, cup).matches
-  shown = matches.first_where(each => each.code == code) else panic("no such match")
-  if shown.winner is some(name) { "{shown.status.name} {name}" } else { shown.status.name }
-}
-
-// A withdrawn team has a star.
-fn spots_in(client: TestClient, cup: Str) -> Text {
-  board_of(client, cup).teams
-    .map(team => {
-      spot = match team.spot {
-        :waiting(slot) => "waits {slot}"
-        :live(slot) => "plays {slot}"
-        :place(place) => "place {place}"
-      }
-
-      "{team.name}{if team.is_withdrawn { "*" } else { "" }} {spot}"
-    })
-    .join(", ")
-}
-
-fn meetings_in(client: TestClient, cup: Str, team: Str, rival: Str) -> Text {
-  listed = client.get("{cup}/meetings?team={team}&rival={rival}").json_at("meetings")
-  json.decode<List<MatchView>>(listed).map(each => each.code).join(" ")
 }
 
 test "a no-show forfeits its way to a place, just as the preview showed" {
@@ -1121,11 +989,6 @@ test "a withdrawal needs the organizer, a started tournament, a team, a reason a
   })
 }
 
-const undone_since: Str =
-  "A ruling, a withdrawal or a reinstatement has undone that match since that revision."
-
-const not_reached: Str = "The board hasn't reached that revision."
-
 test "a stopped game's late result isn't blamed on a ruling that was never made" {
   with_server(() => {
     organizer = add_person("ann", :organizer)
@@ -1203,23 +1066,6 @@ fn arena_after(lines: Str) -> (TestClient, Text) {
   cup = add_started(organizer, quarterfinals())
   enter_all(organizer.client, cup, lines)
   (organizer.client, cup)
-}
-
-fn record_of(client: TestClient, cup: Str) -> List<Text> {
-  ["board", "results", "rulings", "withdrawals"].map(read => client.get("{cup}/{read}").body)
-}
-
-// The ruling is refused, and changes nothing.
-fn expect_stale(
-  client: TestClient,
-  cup: Str,
-  code: Str,
-  revision: Int,
-  remedy: Remedy = :award_to_loser,
-) {
-  before = record_of(client, cup)
-  expect is_refused(rule(client, cup, code, revision, remedy.name), "stale_preview")
-  expect record_of(client, cup) == before
 }
 
 test "results elsewhere don't hold a ruling up, and it's made on the board as it is now" {

@@ -35,12 +35,20 @@ pub const four_teams: Str = "T1 W1.a, GEN W1.b, HLE W2.a, DK W2.b"
 pub const double_elimination: Str =
   "W1 WF.a L1.a, W2 WF.b L1.b, WF GF.a LF.a, L1 LF.b 4, LF GF.b 3, GF 1 2"
 
+// `places` are those of the final's winner and loser.
+pub fn semifinals(places: Str = "1 2") -> Plan {
+  plan_of("T1 S1.a, HLE S1.b, GEN S2.a, DK S2.b", "S1 F.a 3, S2 F.b 3, F {places}")
+}
+
 pub fn quarterfinals() -> Plan {
   plan_of(
     "T1 Q1.a, HLE Q1.b, GEN Q2.a, DK Q2.b, KT Q3.a, NS Q3.b, DRX Q4.a, BRO Q4.b",
     "Q1 S1.a 5, Q2 S1.b 5, Q3 S2.a 5, Q4 S2.b 5, S1 F.a 3, S2 F.b 3, F 1 2",
   )
 }
+
+// These are all of the characters that a team's name is refused for hiding.
+pub const invisible: Str = "\u{ad}\u{115f}\u{1160}\u{200b}\u{2060}\u{3164}\u{feff}\u{ffa0}"
 
 pub type Pick = Int where 0 <= it < 35
 

@@ -1,0 +1,64 @@
+// The requests that change a tournament. `cup` is always a tournament's path.
+import json
+import server/scenarios { Reply, TestClient }
+import /src/plan { Plan }
+import /src/ripple { Action }
+import /src/samples { double_elimination, four_teams, plan_of }
+import ./people { Person }
+
+// Returns the new tournament's path.
+pub fn add_draft(organizer: Person, drawn: Plan = plan_of(four_teams, double_elimination)) -> Text {
+  body = json.object().text("name", "Cup of {organizer.client.name}").finish()
+  path = "/tournaments/{organizer.client.post("/tournaments", body).int_at("id")}"
+  expect organizer.client.put("{path}/bracket", json.encode(drawn)).status() == 200
+  path
+}
+
+pub fn add_started(
+  organizer: Person,
+  drawn: Plan = plan_of(four_teams, double_elimination),
+) -> Text {
+  path = add_draft(organizer, drawn)
+  expect organizer.client.post("{path}/start", "").status() == 204
+  path
+}
+
+pub fn save(client: TestClient, cup: Str, drawn: Plan) -> Reply {
+  client.put("{cup}/bracket", json.encode(drawn))
+}
+
+// `line` is a match's code, its winner and its loser.
+pub fn enter(client: TestClient, cup: Str, line: Str, revision: Int? = none) -> Reply {
+  [code, winner, loser] = line.words().list() else panic("not a result")
+  var body = json.object().text("winner", winner).text("loser", loser)
+  if revision is some(cited) { body = body.int("revision", cited) }
+  client.post("{cup}/matches/{code}/result", body.finish())
+}
+
+pub fn enter_all(client: TestClient, cup: Str, lines: Str, revision: Int? = none) {
+  for line in lines.split(',') { expect enter(client, cup, line, revision).status() == 201 }
+}
+
+pub fn rule(
+  client: TestClient,
+  cup: Str,
+  code: Str,
+  revision: Int,
+  remedy: Str = "award_to_loser",
+  reason: Str = "부정 선수",
+) -> Reply {
+  body = json.object().text("remedy", remedy).text("reason", reason).int("revision", revision)
+  client.post("{cup}/matches/{code}/ruling", body.finish())
+}
+
+pub fn withdraw(
+  client: TestClient,
+  cup: Str,
+  team: Str,
+  revision: Int,
+  action: Action = :withdraw,
+  reason: Str = "불참",
+) -> Reply {
+  body = json.object().text("team", team).text("action", action.name).text("reason", reason)
+  client.post("{cup}/withdrawal", body.int("revision", revision).finish())
+}
