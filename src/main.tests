@@ -7,9 +7,7 @@ import tasks
 import unicode
 import server/access_test { Customer }
 import server/db { Db, Schema }
-import server/scenarios {
-  Reply, TestClient, anonymous, becomes_true, day, kill, served_routes, start, wait,
-}
+import server/scenarios { Reply, anonymous, becomes_true, day, kill, served_routes, start, wait }
 import server/test_db
 import server/two_worlds
 import ./access { Role }
@@ -23,7 +21,7 @@ import ./samples {
   Pick, double_elimination, invisible, picked_plan, plan_of, quarterfinals, semifinals,
 }
 import ./scenes/helpers/changes { add_draft, add_started, enter, enter_all, rule, save, withdraw }
-import ./scenes/helpers/people { Person, add_person, admin, with_key, with_token }
+import ./scenes/helpers/people { Person, add_person, admin, person_with_token }
 import ./scenes/helpers/reads {
   board_of, draw_of, match_in, meetings_in, ripple_in, spots_in, statuses_in,
 }
@@ -39,17 +37,17 @@ with main
 test "only staff hand out tokens, and a new token ends the last one" {
   with_server(() => {
     ann = add_person("ann", :organizer)
-    expect ann.client.post("/tournaments", `{"name":"Cup"}`).status() == 201
-    expect ann.client.post("/accounts/{ann.id}/token", "").status() == 403
-    expect ann.client.post("/accounts", `{"name":"me","role":"staff"}`).status() == 403
+    expect ann.post("/tournaments", `{"name":"Cup"}`).status() == 201
+    expect ann.post("/accounts/{ann.id}/token", "").status() == 403
+    expect ann.post("/accounts", `{"name":"me","role":"staff"}`).status() == 403
     expect admin().post("/accounts/{ann.id}/token", "").status() == 201
-    expect ann.client.post("/tournaments", `{"name":"Cup"}`).status() == 401
+    expect ann.post("/tournaments", `{"name":"Cup"}`).status() == 401
   })
 }
 
 test "the admin can't be given a token that would outlast a change of ADMIN_TOKEN" {
   with_server(() => {
-    for staff in [admin(), add_person("sam", :staff).client] {
+    for staff in [admin(), add_person("sam", :staff)] {
       expect is_refused(staff.post("/accounts/1/token", ""), "admin_token")
     }
   })
@@ -62,8 +60,9 @@ test "a token that an older build stored for the admin is ended, and nobody else
     insert into account (name, role, token_hash) values ('sam', 'staff', sha256('the token of sam'))
     """
   test_db.run(main, older, inserts: [stored], () => {
-    expect with_token("admin", "the token of the admin").get("/tournaments").status() == 401
-    expect with_token("sam", "the token of sam").get("/tournaments").status() == 200
+    expect person_with_token(1, "admin", "the token of the admin").get("/tournaments").status()
+      == 401
+    expect person_with_token(2, "sam", "the token of sam").get("/tournaments").status() == 200
     with db.Pool = db.new_pool(), Db = test_db.of_scene() {
       expect db.transaction(
         tx => tx.execute("update account set token_hash = 'a' where id = 1")
@@ -77,16 +76,16 @@ test "a stolen token that has been replaced can't take its account back" {
   with_server(() => {
     sam = add_person("sam", :staff)
     path = "/accounts/{sam.id}/token"
-    (held, replaced) = tasks.all(
-      () => sam.client.with_slow_body(2s).post(path, `{      }`),
+    (held, renewed) = tasks.all(
+      () => sam.with_slow_body(2s).post(path, `{      }`),
       () => {
         wait(1s)
-        admin().post(path, "")
+        sam.with_new_token()
       },
     )
 
     expect held.status() == 401
-    expect with_token("sam", replaced.text_at("token")).get("/tournaments").status() == 200
+    expect renewed.get("/tournaments").status() == 200
   })
 }
 
@@ -95,11 +94,9 @@ test "if a thief races the replacement of their token, the owner's is the one th
   with_server(() => {
     sam = add_person("sam", :staff)
     path = "/accounts/{sam.id}/token"
-    (_, replaced) = simulate(
-      only: [],
-      () => tasks.all(() => sam.client.post(path, ""), () => admin().post(path, "")),
-    )
-    expect with_token("sam", replaced.text_at("token")).get("/tournaments").status() == 200
+    (_, renewed) =
+      simulate(only: [], () => tasks.all(() => sam.post(path, ""), () => sam.with_new_token()))
+    expect renewed.get("/tournaments").status() == 200
   })
 }
 
@@ -107,15 +104,15 @@ test "only an organizer creates a tournament" {
   with_server(() => {
     body = `{"name":"서울 오픈"}`
     expect anonymous().post("/tournaments", body).status() == 401
-    expect add_person("cho", :captain).client.post("/tournaments", body).status() == 403
-    expect add_person("ryu", :referee).client.post("/tournaments", body).status() == 403
+    expect add_person("cho", :captain).post("/tournaments", body).status() == 403
+    expect add_person("ryu", :referee).post("/tournaments", body).status() == 403
 
     ann = add_person("ann", :organizer)
-    created = ann.client.post("/tournaments", body)
+    created = ann.post("/tournaments", body)
     expect created.status() == 201 and created.text_at("name") == "서울 오픈"
     expect created.int_at("organizer_id") == ann.id
     for bad in [`{"name":" "}`, `{"name":"a\u0000"}`, `{}`] {
-      expect ann.client.post("/tournaments", bad).status() == 400
+      expect ann.post("/tournaments", bad).status() == 400
     }
   })
 }
@@ -126,29 +123,28 @@ test "a bracket with a loop or an unfilled slot is saved, but can't start until 
   with_server(() => {
     ann = add_person("ann", :organizer)
     cup = add_draft(ann, plan_of("T1 A.a, GEN B.a", "A B.b 2, B 1 A.b"))
-    refused = ann.client.post("{cup}/start", "")
+    refused = ann.post("{cup}/start", "")
     expect is_refused(refused, "unplayable")
       and refused.text_at("problems.0.kind") == "looping_links"
 
     unfilled = `[{"kind":"unfilled_slot","slot":"A.b"}]`
-    saved =
-      ann.client.put("{cup}/bracket", json.encode(plan_of("T1 A.a, GEN B.a", "A B.b 3, B 1 2")))
+    saved = ann.put("{cup}/bracket", json.encode(plan_of("T1 A.a, GEN B.a", "A B.b 3, B 1 2")))
     expect saved.json_at("problems") == unfilled
-    expect ann.client.get("{cup}/bracket").json_at("problems") == unfilled
-    expect ann.client.post("{cup}/start", "").json_at("problems") == unfilled
-    expect ann.client.get(cup).json_at("started_at") == "null"
+    expect ann.get("{cup}/bracket").json_at("problems") == unfilled
+    expect ann.post("{cup}/start", "").json_at("problems") == unfilled
+    expect ann.get(cup).json_at("started_at") == "null"
 
     mended = json.encode(plan_of("T1 A.a, GEN B.a, bye A.b", "A B.b 3, B 1 2"))
-    expect ann.client.put("{cup}/bracket", mended).json_at("problems") == "[]"
-    expect ann.client.post("{cup}/start", "").status() == 204
-    expect ann.client.get("{cup}/bracket").json_at("bracket") == mended
+    expect ann.put("{cup}/bracket", mended).json_at("problems") == "[]"
+    expect ann.post("{cup}/start", "").status() == 204
+    expect ann.get("{cup}/bracket").json_at("bracket") == mended
   })
 }
 
 test "a final that ranks its loser first can't start, though places may be shared or skipped" {
   with_server(() => {
-    organizer = add_person("ann", :organizer)
-    (ann, cup) = (organizer.client, add_draft(organizer))
+    ann = add_person("ann", :organizer)
+    cup = add_draft(ann)
     for places in ["2 1", "11 2"] {
       saved = save(ann, cup, semifinals(places))
       expect saved.status() == 200 and saved.json_at("problems") == reversed_final
@@ -167,7 +163,7 @@ test "a final that ranks its loser first can't start, though places may be share
 fn save_renamed(organizer: Person, cup: Str, seed: Size, name: Str) -> Reply {
   var drawn = semifinals()
   drawn.teams[seed].name = name
-  organizer.client.put("{cup}/bracket", json.encode(drawn))
+  organizer.put("{cup}/bracket", json.encode(drawn))
 }
 
 test "a team's name can't hide a zero-width space or be a filler, but may look like another" {
@@ -176,7 +172,7 @@ test "a team's name can't hide a zero-width space or be a filler, but may look l
     cup = add_draft(ann, semifinals())
     for name in ["T1\u{200b}", "\u{3164}"] {
       expect is_bad_field(save_renamed(ann, cup, 0, name), "teams[0].name")
-      expect ann.client.get("{cup}/bracket").json_at("bracket") == json.encode(semifinals())
+      expect ann.get("{cup}/bracket").json_at("bracket") == json.encode(semifinals())
     }
 
     expect save_renamed(ann, cup, 1, "Ｔ１").json_at("problems") == "[]"
@@ -192,9 +188,9 @@ test "no team is saved with an invisible character anywhere in its name, and oth
     cup = add_draft(ann, semifinals())
     for char in invisible.char_list() + allowed.char_list() {
       for seed, name in ["{char}", "{char}한화", "한{char}화", "한화{char}"] {
-        before = ann.client.get("{cup}/bracket").body
+        before = ann.get("{cup}/bracket").body
         saved = save_renamed(ann, cup, seed, name)
-        after = ann.client.get("{cup}/bracket")
+        after = ann.get("{cup}/bracket")
         if invisible.contains("{char}") {
           expect is_bad_field(saved, "teams[{seed}].name") and after.body == before
         } else {
@@ -207,7 +203,7 @@ test "no team is saved with an invisible character anywhere in its name, and oth
 
 test "a tournament with no bracket can't start" {
   with_server(() => {
-    ann = add_person("ann", :organizer).client
+    ann = add_person("ann", :organizer)
     id = ann.post("/tournaments", `{"name":"Cup"}`).int_at("id")
     expect ann.post("/tournaments/{id}/start", "").text_at("problems.0.kind") == "too_few_teams"
   })
@@ -215,17 +211,17 @@ test "a tournament with no bracket can't start" {
 
 test "a draft is its organizer's alone, and a started bracket is public and fixed" {
   with_server(() => {
-    (ann, bo) = (add_person("ann", :organizer), add_person("bo", :organizer).client)
+    (ann, bo) = (add_person("ann", :organizer), add_person("bo", :organizer))
     (cup, other) = (add_draft(ann), json.encode(plan_of("T1 F.a, GEN F.b", "F 1 2")))
     expect bo.get("{cup}/bracket").status() == 404 and bo.post("{cup}/start", "").status() == 404
     expect bo.get("/tournaments").int_at("items.size") == 0
 
-    expect ann.client.post("{cup}/start", "").status() == 204
+    expect ann.post("{cup}/start", "").status() == 204
     expect bo.get("{cup}/bracket").int_at("bracket.teams.size") == 4
     expect bo.get("/tournaments").text_at("items.0.name") == "Cup of ann"
     expect bo.put("{cup}/bracket", other).status() == 403
-    expect is_refused(ann.client.put("{cup}/bracket", other), "already_started")
-    expect is_refused(ann.client.post("{cup}/start", ""), "already_started")
+    expect is_refused(ann.put("{cup}/bracket", other), "already_started")
+    expect is_refused(ann.post("{cup}/start", ""), "already_started")
     with db.Pool = db.new_pool(), Db = test_db.of_scene() {
       expect db.transaction(tx => tx.execute("update bracket set plan = '[]'")) fails _
     }
@@ -239,15 +235,15 @@ test "a broken bracket that's saved during the start never ends up started" {
     first = each(0, 1)
     statuses = tasks.map_index(2, i => {
       if i == first {
-        ann.client.post("{cup}/start", "").status()
+        ann.post("{cup}/start", "").status()
       } else {
-        ann.client.put("{cup}/bracket", broken).status()
+        ann.put("{cup}/bracket", broken).status()
       }
     })
 
     expect statuses.count(status => status == 409) == 1
-    is_started = ann.client.get(cup).json_at("started_at") != "null"
-    expect is_started == (ann.client.get("{cup}/bracket").json_at("problems") == "[]")
+    is_started = ann.get(cup).json_at("started_at") != "null"
+    expect is_started == (ann.get("{cup}/bracket").json_at("problems") == "[]")
   })
 }
 
@@ -263,15 +259,15 @@ fn unfinished_semifinals() -> Plan {
 
 test "a late retry of a save doesn't undo the corrected draw, before the start or after it" {
   with_server(() => {
-    organizer = add_person("ann", :organizer)
-    (ann, cup) = (organizer.client, add_draft(organizer))
-    expect save(with_key(ann, "A"), cup, semifinals()).status() == 200
-    expect save(with_key(ann, "B"), cup, redrawn_semifinals()).status() == 200
-    expect save(with_key(ann, "A"), cup, semifinals()).status() == 200
+    ann = add_person("ann", :organizer)
+    cup = add_draft(ann)
+    expect save(ann.with_key("A"), cup, semifinals()).status() == 200
+    expect save(ann.with_key("B"), cup, redrawn_semifinals()).status() == 200
+    expect save(ann.with_key("A"), cup, semifinals()).status() == 200
     expect draw_of(ann, cup) == redrawn_semifinals()
 
     expect ann.post("{cup}/start", "").status() == 204
-    expect save(with_key(ann, "A"), cup, semifinals()).status() == 200
+    expect save(ann.with_key("A"), cup, semifinals()).status() == 200
     expect is_refused(save(ann, cup, semifinals()), "already_started")
     expect spots_in(ann, cup) == "T1 plays S1.a, HLE plays S2.a, GEN plays S1.b, DK plays S2.b"
   })
@@ -279,16 +275,16 @@ test "a late retry of a save doesn't undo the corrected draw, before the start o
 
 test "a save's key is for one bracket, and its repeat gets the problems that it had" {
   with_server(() => {
-    organizer = add_person("ann", :organizer)
-    (ann, cup) = (organizer.client, add_draft(organizer))
-    first = save(with_key(ann, "A"), cup, unfinished_semifinals())
+    ann = add_person("ann", :organizer)
+    cup = add_draft(ann)
+    first = save(ann.with_key("A"), cup, unfinished_semifinals())
     expect first.status() == 200
     expect first.json_at("problems") == `[{"kind":"unfilled_slot","slot":"S2.b"}]`
-    expect is_refused(save(with_key(ann, "A"), cup, semifinals()), "key_reused")
+    expect is_refused(save(ann.with_key("A"), cup, semifinals()), "key_reused")
     expect draw_of(ann, cup) == unfinished_semifinals()
 
     expect save(ann, cup, semifinals()).status() == 200
-    repeated = save(with_key(ann, "A"), cup, unfinished_semifinals())
+    repeated = save(ann.with_key("A"), cup, unfinished_semifinals())
     expect repeated.status() == 200 and repeated.body == first.body
     expect draw_of(ann, cup) == semifinals()
     expect ann.get("{cup}/bracket").json_at("problems") == "[]"
@@ -298,9 +294,9 @@ test "a save's key is for one bracket, and its repeat gets the problems that it 
 test "a repeat that races a correction never undoes it, whatever fails" {
   set_time_limit(5m)
   with_server(() => {
-    organizer = add_person("ann", :organizer)
-    (ann, cup) = (organizer.client, add_draft(organizer))
-    (first, correcting) = (with_key(ann, "A"), with_key(ann, "B"))
+    ann = add_person("ann", :organizer)
+    cup = add_draft(ann)
+    (first, correcting) = (ann.with_key("A"), ann.with_key("B"))
     expect save(first, cup, semifinals()).status() == 200
     _ = simulate(
       () => tasks.all(
@@ -317,15 +313,15 @@ test "a repeat that races a correction never undoes it, whatever fails" {
 
 test "nor does one that's sent while its first try and the correction are still queued" {
   with_server(() => {
-    organizer = add_person("ann", :organizer)
-    (ann, cup) = (organizer.client, add_draft(organizer))
+    ann = add_person("ann", :organizer)
+    cup = add_draft(ann)
     saves = [("A", semifinals()), ("B", redrawn_semifinals()), ("A", semifinals())]
     (_, statuses) = tasks.all(
       () => hold_tournaments(2s),
       () => tasks.map_index(saves.size, turn => {
         wait(200ms * (turn + 1))
         (key, drawn) = saves[turn]
-        save(with_key(ann, key), cup, drawn).status()
+        save(ann.with_key(key), cup, drawn).status()
       }),
     )
 
@@ -337,17 +333,17 @@ test "a key is kept for 24 hours, through a restart and a new token" {
   with_server(() => {
     ann = add_person("ann", :organizer)
     cup = add_draft(ann)
-    first = save(with_key(ann.client, "A"), cup, unfinished_semifinals())
-    expect save(ann.client, cup, semifinals()).status() == 200
-    renewed = with_token("ann", admin().post("/accounts/{ann.id}/token", "").text_at("token"))
+    first = save(ann.with_key("A"), cup, unfinished_semifinals())
+    expect save(ann, cup, semifinals()).status() == 200
+    renewed = ann.with_new_token()
     kill()
     wait(day - 1m)
     start([])
-    expect save(with_key(renewed, "A"), cup, unfinished_semifinals()).body == first.body
+    expect save(renewed.with_key("A"), cup, unfinished_semifinals()).body == first.body
     expect draw_of(renewed, cup) == semifinals()
 
     wait(2m)
-    expect save(with_key(renewed, "A"), cup, redrawn_semifinals()).status() == 200
+    expect save(renewed.with_key("A"), cup, redrawn_semifinals()).status() == 200
     expect draw_of(renewed, cup) == redrawn_semifinals()
   })
 }
@@ -359,22 +355,21 @@ test "an organizer appoints and dismisses referees, and a captain can't be one" 
     (ann, ryu, cho) =
       (add_person("ann", :organizer), add_person("ryu", :referee), add_person("cho", :captain))
     (cup, other_cup) = (add_started(ann), add_started(ann))
-    expect ryu.client.put("{cup}/referees/{ryu.id}", "").status() == 403
-    expect ann.client.put("{cup}/referees/{cho.id}", "").status() == 404
-    expect ann.client.put("{cup}/referees/999", "").status() == 404
+    expect ryu.put("{cup}/referees/{ryu.id}", "").status() == 403
+    expect ann.put("{cup}/referees/{cho.id}", "").status() == 404
+    expect ann.put("{cup}/referees/999", "").status() == 404
 
     for _ in 0..2 {
-      expect ann.client.put("{cup}/referees/{ryu.id}", "").status() == 204
+      expect ann.put("{cup}/referees/{ryu.id}", "").status() == 204
     }
 
-    expect cho.client.get("{cup}/referees").json_at("items")
-      == "[\{\"id\":{ryu.id},\"name\":\"ryu\"}]"
-    expect cho.client.get("{other_cup}/referees").int_at("items.size") == 0
+    expect cho.get("{cup}/referees").json_at("items") == "[\{\"id\":{ryu.id},\"name\":\"ryu\"}]"
+    expect cho.get("{other_cup}/referees").int_at("items.size") == 0
 
-    expect ryu.client.delete("{cup}/referees/{ryu.id}").status() == 403
-    expect ann.client.delete("{other_cup}/referees/{ryu.id}").status() == 404
-    expect ann.client.delete("{cup}/referees/{ryu.id}").status() == 204
-    expect cho.client.get("{cup}/referees").int_at("items.size") == 0
+    expect ryu.delete("{cup}/referees/{ryu.id}").status() == 403
+    expect ann.delete("{other_cup}/referees/{ryu.id}").status() == 404
+    expect ann.delete("{cup}/referees/{ryu.id}").status() == 204
+    expect cho.get("{cup}/referees").int_at("items.size") == 0
   })
 }
 
@@ -384,20 +379,20 @@ test "results advance teams past byes to their places, and outlast a restart" {
   with_server(() => {
     ann = add_person("ann", :organizer)
     cup = add_started(ann, plan_of("T1 W1.a, bye W1.b, 한화 W2.a, DK W2.b", double_elimination))
-    shown = ann.client.get("{cup}/board")
+    shown = ann.get("{cup}/board")
     expect shown.json_at("matches.0") == `{"code":"W1","status":"bye","a":{"team":"T1"},"b":"bye"}`
     expect shown.json_at("matches.2")
       == `{"code":"WF","status":"waiting","a":{"team":"T1"},"b":"unknown"}`
     expect shown.json_at("teams.0.spot") == `{"waiting":"WF.a"}`
     expect shown.json_at("teams.1.spot") == `{"live":"W2.a"}`
 
-    enter_all(ann.client, cup, "W2 한화 dk, WF 한화 T1, LF DK T1")
-    expect ann.client.get("{cup}/board").json_at("is_finished") == "false"
+    enter_all(ann, cup, "W2 한화 dk, WF 한화 T1, LF DK T1")
+    expect ann.get("{cup}/board").json_at("is_finished") == "false"
     kill()
     start([])
-    expect enter(ann.client, cup, "GF DK 한화").int_at("revision") == 4
+    expect enter(ann, cup, "GF DK 한화").int_at("revision") == 4
 
-    ended = ann.client.get("{cup}/board")
+    ended = ann.get("{cup}/board")
     expect ended.json_at("is_finished") == "true" and ended.text_at("matches.5.winner") == "DK"
     expect ended.json_at("teams")
       == `[{"name":"T1","spot":{"place":3},"is_withdrawn":false},`
@@ -409,14 +404,14 @@ test "results advance teams past byes to their places, and outlast a restart" {
 test "a result is refused unless its match is live between those teams" {
   with_server(() => {
     ann = add_person("ann", :organizer)
-    expect is_refused(enter(ann.client, add_draft(ann), "W1 T1 GEN"), "not_started")
+    expect is_refused(enter(ann, add_draft(ann), "W1 T1 GEN"), "not_started")
 
     cup = add_started(ann)
-    expect enter(ann.client, cup, "W9 T1 GEN").status() == 404
-    expect enter(ann.client, cup, "W1 T1 KT").text_at("field") == "loser"
-    expect is_refused(enter(ann.client, cup, "W1 T1 DK"), "wrong_teams")
-    expect is_refused(enter(ann.client, cup, "WF T1 DK"), "not_live")
-    expect ann.client.get("{cup}/board").int_at("revision") == 0
+    expect enter(ann, cup, "W9 T1 GEN").status() == 404
+    expect enter(ann, cup, "W1 T1 KT").text_at("field") == "loser"
+    expect is_refused(enter(ann, cup, "W1 T1 DK"), "wrong_teams")
+    expect is_refused(enter(ann, cup, "WF T1 DK"), "not_live")
+    expect ann.get("{cup}/board").int_at("revision") == 0
   })
 }
 
@@ -424,7 +419,7 @@ test "a long Hangul name is known when it's typed as separate letters" {
   with_server(() => {
     (ann, name) = (add_person("ann", :organizer), "한".repeat(34))
     cup = add_started(ann, plan_of("{name} F.a, GEN F.b", "F 1 2"))
-    expect enter(ann.client, cup, "F {unicode.nfd(name)} GEN").status() == 201
+    expect enter(ann, cup, "F {unicode.nfd(name)} GEN").status() == 201
   })
 }
 
@@ -439,13 +434,13 @@ test "a name of the greatest length is known in every spelling, wherever a team 
       name => [unicode.nfd(name), unicode.upper(name), " {name}\u{3000}"][spelling]
     )
     asked = "team={typed[0].percent_encode()}&rival={typed[1].percent_encode()}"
-    shown = ann.client.get("{cup}/meetings?{asked}")
+    shown = ann.get("{cup}/meetings?{asked}")
     expect shown.status() == 200
     expect shown.text_at("team.name") == one and shown.text_at("rival.name") == other
 
     body = json.object().text("winner", typed[0]).text("loser", typed[1]).finish()
-    expect ann.client.post("{cup}/matches/F/result", body).status() == 201
-    expect ann.client.get("{cup}/results").text_at("items.0.winner") == one
+    expect ann.post("{cup}/matches/F/result", body).status() == 201
+    expect ann.get("{cup}/results").text_at("items.0.winner") == one
   })
 }
 
@@ -453,20 +448,16 @@ test "a referee enters results only where and while they're appointed" {
   with_server(() => {
     (ann, ryu) = (add_person("ann", :organizer), add_person("ryu", :referee))
     (cup, other_cup) = (add_started(ann), add_started(ann))
-    expect ann.client.put("{cup}/referees/{ryu.id}", "").status() == 204
-    for outsider in [
-      add_person("cho", :captain).client,
-      add_person("bo", :organizer).client,
-      admin(),
-    ] {
+    expect ann.put("{cup}/referees/{ryu.id}", "").status() == 204
+    for outsider in [add_person("cho", :captain), add_person("bo", :organizer), admin()] {
       expect enter(outsider, cup, "W1 T1 GEN").status() == 403
     }
 
-    expect enter(ryu.client, other_cup, "W1 T1 GEN").status() == 403
-    expect enter(ryu.client, cup, "W1 T1 GEN").status() == 201
-    expect ann.client.get("{other_cup}/board").text_at("matches.0.status") == "live"
-    expect ann.client.delete("{cup}/referees/{ryu.id}").status() == 204
-    expect enter(ryu.client, cup, "W2 HLE DK").status() == 403
+    expect enter(ryu, other_cup, "W1 T1 GEN").status() == 403
+    expect enter(ryu, cup, "W1 T1 GEN").status() == 201
+    expect ann.get("{other_cup}/board").text_at("matches.0.status") == "live"
+    expect ann.delete("{cup}/referees/{ryu.id}").status() == 204
+    expect enter(ryu, cup, "W2 HLE DK").status() == 403
   })
 }
 
@@ -474,16 +465,16 @@ test "a result that's queued behind its referee's dismissal is refused" {
   with_server(() => {
     (ann, ryu) = (add_person("ann", :organizer), add_person("ryu", :referee))
     cup = add_started(ann)
-    expect ann.client.put("{cup}/referees/{ryu.id}", "").status() == 204
+    expect ann.put("{cup}/referees/{ryu.id}", "").status() == 204
     _ = tasks.all(
       () => hold_tournaments(2s),
       () => {
         wait(200ms)
-        expect ann.client.delete("{cup}/referees/{ryu.id}").status() == 204
+        expect ann.delete("{cup}/referees/{ryu.id}").status() == 204
       },
       () => {
         wait(400ms)
-        expect enter(ryu.client, cup, "W1 T1 GEN").status() == 403
+        expect enter(ryu, cup, "W1 T1 GEN").status() == 403
       },
     )
   })
@@ -491,7 +482,7 @@ test "a result that's queued behind its referee's dismissal is refused" {
 
 test "a captain's results for a busy tournament don't hold up another tournament" {
   with_server(() => {
-    (ann, cho) = (add_person("ann", :organizer), add_person("cho", :captain).client)
+    (ann, cho) = (add_person("ann", :organizer), add_person("cho", :captain))
     (cup, other_cup) = (add_started(ann), add_started(ann))
     _ = tasks.all(
       () => hold_tournaments(2s),
@@ -501,7 +492,7 @@ test "a captain's results for a busy tournament don't hold up another tournament
       },
       () => {
         wait(400ms)
-        expect ann.client.with_timeout(1s).get("{other_cup}/board").end is :status(200)
+        expect ann.with_timeout(1s).get("{other_cup}/board").end is :status(200)
       },
     )
   })
@@ -511,11 +502,11 @@ test "of results that arrive at once, each match takes one" {
   with_server(() => {
     ann = add_person("ann", :organizer)
     (cup, lines) = (add_started(ann), ["W1 T1 GEN", "W1 GEN T1", "W2 HLE DK"])
-    replies = tasks.map_index(3, i => enter(ann.client, cup, lines[i]))
+    replies = tasks.map_index(3, i => enter(ann, cup, lines[i]))
     expect replies[2].status() == 201
       and is_refused(replies[0], "not_live") != is_refused(replies[1], "not_live")
 
-    shown = ann.client.get("{cup}/board")
+    shown = ann.get("{cup}/board")
     expect shown.int_at("revision") == 2
     expect shown.text_at("matches.0.winner")
       == if replies[0].status() == 201 { "T1" } else { "GEN" }
@@ -526,10 +517,10 @@ test "of results that arrive at once, each match takes one" {
 
 test "a preview changes nothing, and the ruling does just what it showed" {
   with_server(() => {
-    (ann, cho) = (add_person("ann", :organizer), add_person("cho", :captain).client)
+    (ann, cho) = (add_person("ann", :organizer), add_person("cho", :captain))
     (cup, other_cup) = (add_started(ann), add_started(ann))
     for path in [cup, other_cup] {
-      enter_all(ann.client, path, "W1 T1 GEN, W2 HLE DK, WF HLE T1, L1 DK GEN")
+      enter_all(ann, path, "W1 T1 GEN, W2 HLE DK, WF HLE T1, L1 DK GEN")
     }
 
     before = cho.get("{cup}/board")
@@ -546,13 +537,13 @@ test "a preview changes nothing, and the ruling does just what it showed" {
       == `{"name":"DK","from":{"live":"LF.b"},"to":{"place":4}}`
     expect shown.int_at("ripple.moves.size") == 2
 
-    ruled = rule(ann.client, cup, "L1", shown.int_at("revision"))
+    ruled = rule(ann, cup, "L1", shown.int_at("revision"))
     expect ruled.status() == 201 and ruled.json_at("ripple") == shown.json_at("ripple")
     expect cho.get("{cup}/board").json_at("matches.4") == shown.json_at("ripple.voided.0.after")
     expect cho.get("{other_cup}/board").body == before.body
 
     // The referee of the voided match hasn't heard yet.
-    expect is_refused(enter(ann.client, cup, "LF T1 DK"), "wrong_teams")
+    expect is_refused(enter(ann, cup, "LF T1 DK"), "wrong_teams")
   })
 }
 
@@ -560,18 +551,18 @@ test "a finished tournament reopens, and its voided matches are played again" {
   with_server(() => {
     ann = add_person("ann", :organizer)
     cup = add_started(ann)
-    enter_all(ann.client, cup, "W1 T1 GEN, W2 HLE DK, WF HLE T1, L1 DK GEN, LF T1 DK, GF T1 HLE")
-    expect ann.client.get("{cup}/matches/W1/ruling?remedy=replay")
+    enter_all(ann, cup, "W1 T1 GEN, W2 HLE DK, WF HLE T1, L1 DK GEN, LF T1 DK, GF T1 HLE")
+    expect ann.get("{cup}/matches/W1/ruling?remedy=replay")
         .text_at("ripple.overturned.after.status")
       == "live"
-    expect rule(ann.client, cup, "W1", 6, "replay").int_at("ripple.voided.size") == 4
-    expect statuses_in(ann.client, cup) == "live played waiting waiting waiting waiting"
+    expect rule(ann, cup, "W1", 6, "replay").int_at("ripple.voided.size") == 4
+    expect statuses_in(ann, cup) == "live played waiting waiting waiting waiting"
 
     // The same teams meet again, but the old results are gone for good.
-    enter_all(ann.client, cup, "W1 T1 GEN", revision: 7)
-    expect statuses_in(ann.client, cup) == "played played live live waiting waiting"
-    enter_all(ann.client, cup, "WF T1 HLE, L1 GEN DK, LF GEN HLE, GF GEN T1", revision: 8)
-    expect ann.client.get("{cup}/board").json_at("teams.1.spot") == `{"place":1}`
+    enter_all(ann, cup, "W1 T1 GEN", revision: 7)
+    expect statuses_in(ann, cup) == "played played live live waiting waiting"
+    enter_all(ann, cup, "WF T1 HLE, L1 GEN DK, LF GEN HLE, GF GEN T1", revision: 8)
+    expect ann.get("{cup}/board").json_at("teams.1.spot") == `{"place":1}`
   })
 }
 
@@ -579,18 +570,18 @@ test "a ruling needs the organizer, a result and a fresh preview" {
   with_server(() => {
     (ann, ryu) = (add_person("ann", :organizer), add_person("ryu", :referee))
     cup = add_started(ann)
-    expect ann.client.put("{cup}/referees/{ryu.id}", "").status() == 204
-    enter_all(ryu.client, cup, "W1 T1 GEN")
-    expect rule(ryu.client, cup, "W1", 1).status() == 403
-    expect is_refused(rule(ann.client, cup, "W2", 1), "not_played")
-    expect is_refused(ann.client.get("{cup}/matches/W2/ruling"), "not_played")
+    expect ann.put("{cup}/referees/{ryu.id}", "").status() == 204
+    enter_all(ryu, cup, "W1 T1 GEN")
+    expect rule(ryu, cup, "W1", 1).status() == 403
+    expect is_refused(rule(ann, cup, "W2", 1), "not_played")
+    expect is_refused(ann.get("{cup}/matches/W2/ruling"), "not_played")
     unsaveable = `{"remedy":"replay","reason":"a\u0000","revision":1}`
-    expect ann.client.post("{cup}/matches/W1/ruling", unsaveable).status() == 400
+    expect ann.post("{cup}/matches/W1/ruling", unsaveable).status() == 400
 
-    enter_all(ryu.client, cup, "W2 HLE DK")
-    expect is_refused(rule(ann.client, cup, "W1", 1), "stale_preview")
-    expect rule(ann.client, cup, "W1", 2).status() == 201
-    expect is_refused(rule(ann.client, cup, "W1", 2), "stale_preview")
+    enter_all(ryu, cup, "W2 HLE DK")
+    expect is_refused(rule(ann, cup, "W1", 1), "stale_preview")
+    expect rule(ann, cup, "W1", 2).status() == 201
+    expect is_refused(rule(ann, cup, "W1", 2), "stale_preview")
   })
 }
 
@@ -598,14 +589,14 @@ test "a ruling needs a reason, which is saved with its outer spaces" {
   with_server(() => {
     ann = add_person("ann", :organizer)
     cup = add_started(ann, semifinals())
-    enter_all(ann.client, cup, "S2 GEN DK")
+    enter_all(ann, cup, "S2 GEN DK")
     for blank in [" ", " \n\u{3000}"] {
-      expect is_bad_field(rule(ann.client, cup, "S2", 1, reason: blank), "reason")
+      expect is_bad_field(rule(ann, cup, "S2", 1, reason: blank), "reason")
     }
 
-    expect ann.client.get("{cup}/board").int_at("revision") == 1
-    expect rule(ann.client, cup, "S2", 1, reason: " 부정 선수 ").status() == 201
-    expect ann.client.get("{cup}/rulings").text_at("items.0.reason") == " 부정 선수 "
+    expect ann.get("{cup}/board").int_at("revision") == 1
+    expect rule(ann, cup, "S2", 1, reason: " 부정 선수 ").status() == 201
+    expect ann.get("{cup}/rulings").text_at("items.0.reason") == " 부정 선수 "
   })
 }
 
@@ -615,20 +606,20 @@ test "no kind of space or line break is a reason, and any other text is saved as
   with_server(() => {
     ann = add_person("ann", :organizer)
     cup = add_started(ann, semifinals())
-    enter_all(ann.client, cup, "S2 GEN DK")
+    enter_all(ann, cup, "S2 GEN DK")
     blanks = spaces_and_breaks.char_list().map(char => "{char}")
     for blank in blanks + ["", blanks.join(""), " ".repeat(2_000)] {
-      expect is_bad_field(rule(ann.client, cup, "S2", 1, reason: blank), "reason")
+      expect is_bad_field(rule(ann, cup, "S2", 1, reason: blank), "reason")
     }
 
     reasons = blanks.map(blank => "{blank}a{blank}b{blank}") + ["\u{200b}", ".".pad_start(2_000)]
     for at, reason in reasons {
-      expect rule(ann.client, cup, "S2", 1 + at, reason: reason).status() == 201
-      expect ann.client.get("{cup}/rulings?limit=100").text_at("items.{at}.reason") == reason
+      expect rule(ann, cup, "S2", 1 + at, reason: reason).status() == 201
+      expect ann.get("{cup}/rulings?limit=100").text_at("items.{at}.reason") == reason
     }
 
     too_long = ".".pad_start(2_001)
-    expect is_bad_field(rule(ann.client, cup, "S2", 1 + reasons.size, reason: too_long), "reason")
+    expect is_bad_field(rule(ann, cup, "S2", 1 + reasons.size, reason: too_long), "reason")
   })
 }
 
@@ -636,18 +627,18 @@ test "if a ruling races a result that it would void, only one of them is taken" 
   with_server(() => {
     ann = add_person("ann", :organizer)
     cup = add_started(ann)
-    enter_all(ann.client, cup, "W1 T1 GEN, W2 HLE DK")
+    enter_all(ann, cup, "W1 T1 GEN, W2 HLE DK")
     ruling = each(0, 1)
     replies = tasks.map_index(2, i => {
-      if i == ruling { rule(ann.client, cup, "W1", 2) } else { enter(ann.client, cup, "WF T1 HLE") }
+      if i == ruling { rule(ann, cup, "W1", 2) } else { enter(ann, cup, "WF T1 HLE") }
     })
 
     if replies[ruling].status() == 201 {
       expect is_refused(replies[1 - ruling], "wrong_teams")
-      expect statuses_in(ann.client, cup) == "played played live live waiting waiting"
+      expect statuses_in(ann, cup) == "played played live live waiting waiting"
     } else {
       expect is_refused(replies[ruling], "stale_preview")
-      expect statuses_in(ann.client, cup) == "played played played live waiting waiting"
+      expect statuses_in(ann, cup) == "played played played live waiting waiting"
     }
   })
 }
@@ -657,14 +648,14 @@ test "whatever fails, a retried ruling is made once and in full" {
   with_server(() => {
     ann = add_person("ann", :organizer)
     cup = add_started(ann)
-    enter_all(ann.client, cup, "W1 T1 GEN, W2 HLE DK, WF HLE T1")
-    retrying = ann.client.with_header("idempotency-key", "ruling-1")
+    enter_all(ann, cup, "W1 T1 GEN, W2 HLE DK, WF HLE T1")
+    retrying = ann.with_key("ruling-1")
     _ = simulate(() => rule(retrying, cup, "W1", 3))
     expect becomes_true(2m, () => rule(retrying, cup, "W1", 3).end is :status(201))
 
-    shown = ann.client.get("{cup}/board")
+    shown = ann.get("{cup}/board")
     expect shown.int_at("revision") == 4 and shown.text_at("matches.0.winner") == "GEN"
-    expect statuses_in(ann.client, cup) == "played played live live waiting waiting"
+    expect statuses_in(ann, cup) == "played played live live waiting waiting"
   })
 }
 
@@ -672,8 +663,8 @@ test "a database failure while the plan is read isn't taken for a broken plan" {
   with_server(() => {
     ann = add_person("ann", :organizer)
     cup = add_started(ann)
-    enter_all(ann.client, cup, "W1 T1 GEN, W2 HLE DK, WF HLE T1")
-    retrying = ann.client.with_header("idempotency-key", "ruling-1")
+    enter_all(ann, cup, "W1 T1 GEN, W2 HLE DK, WF HLE T1")
+    retrying = ann.with_key("ruling-1")
     _ = simulate(replay: "lost_reply(sql_reply, 6)", () => rule(retrying, cup, "W1", 3))
     expect rule(retrying, cup, "W1", 3).int_at("revision") == 4
   })
@@ -685,14 +676,14 @@ test "a result that's sent again after a replay is ordered is refused, unless it
   with_server(() => {
     ann = add_person("ann", :organizer)
     cup = add_started(ann, semifinals())
-    retrying = ann.client.with_header("idempotency-key", "result-1")
+    retrying = ann.with_key("result-1")
     enter_all(retrying, cup, "S2 GEN DK")
-    expect rule(ann.client, cup, "S2", 1, "replay").status() == 201
+    expect rule(ann, cup, "S2", 1, "replay").status() == 201
 
     repeated = enter(retrying, cup, "S2 GEN DK")
     expect repeated.status() == 201 and repeated.int_at("revision") == 1
-    expect is_refused(enter(ann.client, cup, "S2 GEN DK"), "stale_result")
-    expect statuses_in(ann.client, cup) == "live live waiting"
+    expect is_refused(enter(ann, cup, "S2 GEN DK"), "stale_result")
+    expect statuses_in(ann, cup) == "live live waiting"
   })
 }
 
@@ -700,11 +691,11 @@ test "a voided final's late result crowns nobody, once the same two teams are ba
   with_server(() => {
     ann = add_person("ann", :organizer)
     cup = add_started(ann, semifinals())
-    enter_all(ann.client, cup, "S1 T1 HLE, S2 GEN DK")
-    for revision in [2, 3] { expect rule(ann.client, cup, "S2", revision).status() == 201 }
+    enter_all(ann, cup, "S1 T1 HLE, S2 GEN DK")
+    for revision in [2, 3] { expect rule(ann, cup, "S2", revision).status() == 201 }
 
-    expect is_refused(enter(ann.client, cup, "F T1 GEN"), "stale_result")
-    expect statuses_in(ann.client, cup) == "played played live"
+    expect is_refused(enter(ann, cup, "F T1 GEN"), "stale_result")
+    expect statuses_in(ann, cup) == "played played live"
   })
 }
 
@@ -712,16 +703,16 @@ test "a replay's result needs the revision of a board that shows the replay" {
   with_server(() => {
     ann = add_person("ann", :organizer)
     cup = add_started(ann, semifinals())
-    enter_all(ann.client, cup, "S2 GEN DK")
-    expect rule(ann.client, cup, "S2", 1, "replay").status() == 201
+    enter_all(ann, cup, "S2 GEN DK")
+    expect rule(ann, cup, "S2", 1, "replay").status() == 201
     for revision in [none, some(0), some(1), some(3)] {
-      expect is_refused(enter(ann.client, cup, "S2 GEN DK", revision), "stale_result")
+      expect is_refused(enter(ann, cup, "S2 GEN DK", revision), "stale_result")
     }
 
-    expect ann.client.get("{cup}/board").int_at("revision") == 2
-    expect statuses_in(ann.client, cup) == "live live waiting"
-    expect ann.client.get("{cup}/results").int_at("items.size") == 1
-    replayed = enter(ann.client, cup, "S2 DK GEN", revision: 2)
+    expect ann.get("{cup}/board").int_at("revision") == 2
+    expect statuses_in(ann, cup) == "live live waiting"
+    expect ann.get("{cup}/results").int_at("items.size") == 1
+    replayed = enter(ann, cup, "S2 DK GEN", revision: 2)
     expect replayed.status() == 201 and replayed.int_at("revision") == 3
   })
 }
@@ -730,13 +721,13 @@ test "a replay makes results stale for the live match that it voids" {
   with_server(() => {
     ann = add_person("ann", :organizer)
     cup = add_started(ann, semifinals())
-    enter_all(ann.client, cup, "S1 T1 HLE, S2 GEN DK")
-    expect rule(ann.client, cup, "S2", 2, "replay").text_at("ripple.voided.0.before.code") == "F"
-    expect is_refused(enter(ann.client, cup, "F T1 GEN", revision: 2), "not_live")
+    enter_all(ann, cup, "S1 T1 HLE, S2 GEN DK")
+    expect rule(ann, cup, "S2", 2, "replay").text_at("ripple.voided.0.before.code") == "F"
+    expect is_refused(enter(ann, cup, "F T1 GEN", revision: 2), "not_live")
 
-    enter_all(ann.client, cup, "S2 GEN DK", revision: 3)
-    expect is_refused(enter(ann.client, cup, "F T1 GEN", revision: 2), "stale_result")
-    enter_all(ann.client, cup, "F T1 GEN", revision: 4)
+    enter_all(ann, cup, "S2 GEN DK", revision: 3)
+    expect is_refused(enter(ann, cup, "F T1 GEN", revision: 2), "stale_result")
+    enter_all(ann, cup, "F T1 GEN", revision: 4)
   })
 }
 
@@ -744,17 +735,17 @@ test "so does each award that voids it, and the wrong teams are reported first" 
   with_server(() => {
     ann = add_person("ann", :organizer)
     cup = add_started(ann, semifinals())
-    enter_all(ann.client, cup, "S1 T1 HLE, S2 GEN DK")
-    expect rule(ann.client, cup, "S2", 2).status() == 201
-    expect is_refused(enter(ann.client, cup, "F T1 GEN", revision: 2), "wrong_teams")
-    expect is_refused(enter(ann.client, cup, "F T1 DK", revision: 2), "stale_result")
+    enter_all(ann, cup, "S1 T1 HLE, S2 GEN DK")
+    expect rule(ann, cup, "S2", 2).status() == 201
+    expect is_refused(enter(ann, cup, "F T1 GEN", revision: 2), "wrong_teams")
+    expect is_refused(enter(ann, cup, "F T1 DK", revision: 2), "stale_result")
 
-    expect rule(ann.client, cup, "S2", 3).status() == 201
+    expect rule(ann, cup, "S2", 3).status() == 201
     for revision in [2, 3] {
-      expect is_refused(enter(ann.client, cup, "F T1 GEN", revision), "stale_result")
+      expect is_refused(enter(ann, cup, "F T1 GEN", revision), "stale_result")
     }
 
-    enter_all(ann.client, cup, "F T1 GEN", revision: 4)
+    enter_all(ann, cup, "F T1 GEN", revision: 4)
   })
 }
 
@@ -762,22 +753,22 @@ test "a ruling makes no result stale for a match that stands, or that it only ch
   with_server(() => {
     ann = add_person("ann", :organizer)
     cup = add_started(ann, semifinals())
-    enter_all(ann.client, cup, "S2 GEN DK")
-    expect rule(ann.client, cup, "S2", 1).text_at("ripple.changed.0.before.code") == "F"
-    expect enter(ann.client, cup, "S1 T1 HLE", revision: 0).int_at("revision") == 3
-    expect enter(ann.client, cup, "F T1 DK").int_at("revision") == 4
+    enter_all(ann, cup, "S2 GEN DK")
+    expect rule(ann, cup, "S2", 1).text_at("ripple.changed.0.before.code") == "F"
+    expect enter(ann, cup, "S1 T1 HLE", revision: 0).int_at("revision") == 3
+    expect enter(ann, cup, "F T1 DK").int_at("revision") == 4
   })
 }
 
 test "a revision is a whole number from 0, and a captain is refused before it's compared" {
   with_server(() => {
-    (ann, cho) = (add_person("ann", :organizer), add_person("cho", :captain).client)
+    (ann, cho) = (add_person("ann", :organizer), add_person("cho", :captain))
     cup = add_started(ann, semifinals())
-    enter_all(ann.client, cup, "S2 GEN DK")
-    expect rule(ann.client, cup, "S2", 1, "replay").status() == 201
+    enter_all(ann, cup, "S2 GEN DK")
+    expect rule(ann, cup, "S2", 1, "replay").status() == 201
     for bad in ["-1", "1.5", `"2"`, "null"] {
       body = `{"winner":"GEN","loser":"DK","revision":` + bad + `}`
-      expect is_bad_field(ann.client.post("{cup}/matches/S2/result", body), "revision")
+      expect is_bad_field(ann.post("{cup}/matches/S2/result", body), "revision")
     }
 
     expect enter(cho, cup, "S2 GEN DK", revision: 0).status() == 403
@@ -788,17 +779,17 @@ test "a result that's queued behind the order to replay its match is refused" {
   with_server(() => {
     (ann, ryu) = (add_person("ann", :organizer), add_person("ryu", :referee))
     cup = add_started(ann, semifinals())
-    expect ann.client.put("{cup}/referees/{ryu.id}", "").status() == 204
-    enter_all(ryu.client, cup, "S2 GEN DK", revision: 0)
+    expect ann.put("{cup}/referees/{ryu.id}", "").status() == 204
+    enter_all(ryu, cup, "S2 GEN DK", revision: 0)
     _ = tasks.all(
       () => hold_tournaments(2s),
       () => {
         wait(200ms)
-        expect rule(ann.client, cup, "S2", 1, "replay").status() == 201
+        expect rule(ann, cup, "S2", 1, "replay").status() == 201
       },
       () => {
         wait(400ms)
-        expect is_refused(enter(ryu.client, cup, "S2 GEN DK", revision: 0), "stale_result")
+        expect is_refused(enter(ryu, cup, "S2 GEN DK", revision: 0), "stale_result")
       },
     )
   })
@@ -815,8 +806,8 @@ fn six_matches(second_entry: Str = "HLE") -> Plan {
 
 test "a no-show forfeits its way to a place, just as the preview showed" {
   with_server(() => {
-    organizer = add_person("ann", :organizer)
-    (ann, cup) = (organizer.client, add_started(organizer, six_matches()))
+    ann = add_person("ann", :organizer)
+    cup = add_started(ann, six_matches())
     expect meetings_in(ann, cup, "T1", "GEN") == "W L LF F"
     shown = ann.get("{cup}/withdrawal?team=HLE")
     expect ripple_in(shown) == "voided [S1] changed [W L] stands [S2]"
@@ -845,8 +836,8 @@ test "a no-show forfeits its way to a place, just as the preview showed" {
 
 test "a disqualified team's played matches stand, and can still be overturned" {
   with_server(() => {
-    organizer = add_person("ann", :organizer)
-    (ann, cup) = (organizer.client, add_started(organizer, six_matches()))
+    ann = add_person("ann", :organizer)
+    cup = add_started(ann, six_matches())
     enter_all(ann, cup, "S1 T1 HLE, S2 GEN DK, W GEN T1")
     made = withdraw(ann, cup, "GEN", 3)
     expect ripple_in(made) == "voided [] changed [] stands [S1 S2 W L]"
@@ -868,8 +859,8 @@ test "a disqualified team's played matches stand, and can still be overturned" {
 
 test "when several teams leave, the last to go wins their forfeits" {
   with_server(() => {
-    organizer = add_person("ann", :organizer)
-    (ann, cup) = (organizer.client, add_started(organizer, six_matches()))
+    ann = add_person("ann", :organizer)
+    cup = add_started(ann, six_matches())
     expect withdraw(ann, cup, "DK", 0).status() == 201
     expect withdraw(ann, cup, "GEN", 1).json_at("ripple.moves") == "[]"
     expect match_in(ann, cup, "S2") == "forfeit GEN"
@@ -888,8 +879,8 @@ test "when several teams leave, the last to go wins their forfeits" {
 
 test "a withdrawn team beats a bye" {
   with_server(() => {
-    organizer = add_person("ann", :organizer)
-    (ann, cup) = (organizer.client, add_started(organizer, six_matches("bye")))
+    ann = add_person("ann", :organizer)
+    cup = add_started(ann, six_matches("bye"))
     expect withdraw(ann, cup, "DK", 0).status() == 201
     expect statuses_in(ann, cup) == "bye forfeit live bye waiting waiting"
     expect spots_in(ann, cup) == "T1 plays W.a, GEN plays W.b, DK* waits LF.b"
@@ -901,8 +892,8 @@ test "a withdrawn team beats a bye" {
 
 test "a team that has gone home keeps its place, until an award brings it back into a match" {
   with_server(() => {
-    organizer = add_person("ann", :organizer)
-    (ann, cup) = (organizer.client, add_started(organizer, six_matches()))
+    ann = add_person("ann", :organizer)
+    cup = add_started(ann, six_matches())
     enter_all(ann, cup, "S1 T1 HLE, S2 GEN DK, L DK HLE")
     expect withdraw(ann, cup, "HLE", 3).status() == 201
     expect spots_in(ann, cup) == "T1 plays W.a, HLE* place 4, GEN plays W.b, DK waits LF.b"
@@ -916,8 +907,8 @@ test "a team that has gone home keeps its place, until an award brings it back i
 
 test "a reinstatement undoes the results that came of the team's forfeits" {
   with_server(() => {
-    organizer = add_person("ann", :organizer)
-    (ann, cup) = (organizer.client, add_started(organizer, six_matches()))
+    ann = add_person("ann", :organizer)
+    cup = add_started(ann, six_matches())
     expect withdraw(ann, cup, "HLE", 0).status() == 201
     enter_all(ann, cup, "S2 GEN DK, W T1 GEN")
     expect match_in(ann, cup, "LF") == "live"
@@ -936,7 +927,7 @@ test "a reinstatement undoes the results that came of the team's forfeits" {
     expect listed.int_at("items.size") == 2 and listed.json_at("items.0.voided") == `["S1"]`
     expect listed.json_at("items.1")
       == `{"revision":4,"team":"HLE","action":"reinstate","reason":"불참","voided":["W","LF"],`
-        + "\"ruled_by\":{organizer.id},\"ruled_at\":{listed.json_at("items.1.ruled_at")}}"
+        + "\"ruled_by\":{ann.id},\"ruled_at\":{listed.json_at("items.1.ruled_at")}}"
     expect ann.get("{cup}/rulings").int_at("items.size") == 0
 
     next = ann.get("{cup}/withdrawals?limit=1").text_at("next")
@@ -946,19 +937,19 @@ test "a reinstatement undoes the results that came of the team's forfeits" {
 
 test "a withdrawal needs the organizer, a started tournament, a team, a reason and a fresh preview" {
   with_server(() => {
-    (organizer, ryu) = (add_person("ann", :organizer), add_person("ryu", :referee))
-    (ann, cho) = (organizer.client, add_person("cho", :captain).client)
-    cup = add_draft(organizer, six_matches())
+    (ann, ryu) = (add_person("ann", :organizer), add_person("ryu", :referee))
+    cho = add_person("cho", :captain)
+    cup = add_draft(ann, six_matches())
     preview = "{cup}/withdrawal?team=HLE"
     expect ann.put("{cup}/referees/{ryu.id}", "").status() == 204
     expect is_refused(ann.get(preview), "not_started")
     expect is_refused(withdraw(ann, cup, "HLE", 0), "not_started")
-    for other in [cho, ryu.client] {
+    for other in [cho, ryu] {
       expect other.get(preview).status() == 404 and withdraw(other, cup, "HLE", 0).status() == 404
     }
 
     expect ann.post("{cup}/start", "").status() == 204
-    expect cho.get(preview).status() == 200 and withdraw(ryu.client, cup, "HLE", 0).status() == 403
+    expect cho.get(preview).status() == 200 and withdraw(ryu, cup, "HLE", 0).status() == 403
     expect is_bad_field(cho.get("{cup}/withdrawal?team=X"), "team")
     expect is_bad_field(cho.get("{preview}&action=banish"), "action")
     expect is_bad_field(withdraw(ann, cup, "X", 0), "team")
@@ -973,7 +964,7 @@ test "a withdrawal needs the organizer, a started tournament, a team, a reason a
 
     enter_all(ann, cup, "S2 GEN DK")
     expect is_refused(withdraw(ann, cup, "HLE", 0), "stale_preview")
-    retrying = ann.with_header("idempotency-key", "withdrawal-1")
+    retrying = ann.with_key("withdrawal-1")
     made = withdraw(retrying, cup, " hle ", 1)
     repeated = withdraw(retrying, cup, " hle ", 1)
     expect made.status() == 201 and made.int_at("revision") == 2
@@ -991,8 +982,8 @@ test "a withdrawal needs the organizer, a started tournament, a team, a reason a
 
 test "a stopped game's late result isn't blamed on a ruling that was never made" {
   with_server(() => {
-    organizer = add_person("ann", :organizer)
-    (ann, cup) = (organizer.client, add_started(organizer, semifinals()))
+    ann = add_person("ann", :organizer)
+    cup = add_started(ann, semifinals())
     expect withdraw(ann, cup, "HLE", 0).status() == 201
     expect withdraw(ann, cup, "HLE", 1, :reinstate).status() == 201
     for (revision, why) in [(0, undone_since), (9, not_reached)] {
@@ -1006,8 +997,8 @@ test "a stopped game's late result isn't blamed on a ruling that was never made"
 
 test "a stopped game's result is refused, even if it's queued behind its team's reinstatement" {
   with_server(() => {
-    organizer = add_person("ann", :organizer)
-    (ann, cup) = (organizer.client, add_started(organizer, six_matches()))
+    ann = add_person("ann", :organizer)
+    cup = add_started(ann, six_matches())
     expect withdraw(ann, cup, "HLE", 0).status() == 201
     _ = tasks.all(
       () => hold_tournaments(2s),
@@ -1025,8 +1016,8 @@ test "a stopped game's result is refused, even if it's queued behind its team's 
 
 test "if a withdrawal races a result for the team's match, only one of them is taken" {
   with_server(() => {
-    organizer = add_person("ann", :organizer)
-    (ann, cup) = (organizer.client, add_started(organizer, six_matches()))
+    ann = add_person("ann", :organizer)
+    cup = add_started(ann, six_matches())
     leaving = each(0, 1)
     replies = tasks.map_index(2, i => {
       if i == leaving { withdraw(ann, cup, "HLE", 0) } else { enter(ann, cup, "S1 HLE T1") }
@@ -1045,11 +1036,11 @@ test "if a withdrawal races a result for the team's match, only one of them is t
 test "whatever fails, a retried reinstatement is made once and in full" {
   set_time_limit(5m)
   with_server(() => {
-    organizer = add_person("ann", :organizer)
-    (ann, cup) = (organizer.client, add_started(organizer, six_matches()))
+    ann = add_person("ann", :organizer)
+    cup = add_started(ann, six_matches())
     expect withdraw(ann, cup, "HLE", 0).status() == 201
     enter_all(ann, cup, "S2 GEN DK, W T1 GEN")
-    retrying = ann.with_header("idempotency-key", "reinstatement-1")
+    retrying = ann.with_key("reinstatement-1")
     _ = simulate(() => withdraw(retrying, cup, "HLE", 3, :reinstate))
     expect becomes_true(2m, () => withdraw(retrying, cup, "HLE", 3, :reinstate).end is :status(201))
 
@@ -1061,11 +1052,11 @@ test "whatever fails, a retried reinstatement is made once and in full" {
 // ## Rulings from an earlier preview
 
 // Returns the organizer, and a tournament of `quarterfinals` that has these results.
-fn arena_after(lines: Str) -> (TestClient, Text) {
+fn arena_after(lines: Str) -> (Person, Text) {
   organizer = add_person("ann", :organizer)
   cup = add_started(organizer, quarterfinals())
-  enter_all(organizer.client, cup, lines)
-  (organizer.client, cup)
+  enter_all(organizer, cup, lines)
+  (organizer, cup)
 }
 
 test "results elsewhere don't hold a ruling up, and it's made on the board as it is now" {
@@ -1105,10 +1096,10 @@ test "nor does a whole round elsewhere" {
 test "nor does a forfeit that comes of one, unless the ruling would take the place that it gave" {
   forfeited_to = each(3, 5)
   with_server(() => {
-    organizer = add_person("ann", :organizer)
+    ann = add_person("ann", :organizer)
     var drawn = quarterfinals()
     drawn.matches[4].loser = :place(forfeited_to)
-    (ann, cup) = (organizer.client, add_started(organizer, drawn))
+    cup = add_started(ann, drawn)
     enter_all(ann, cup, "Q1 T1 HLE")
     expect withdraw(ann, cup, "T1", 1).status() == 201
     expect ripple_in(ann.get("{cup}/matches/Q1/ruling"))
@@ -1150,8 +1141,8 @@ test "so does one elsewhere, if it starts a game that the preview didn't void" {
 
 test "so does one that wins a team a title, if the preview didn't show the ruling taking it" {
   with_server(() => {
-    organizer = add_person("ann", :organizer)
-    (ann, cup) = (organizer.client, add_started(organizer, semifinals()))
+    ann = add_person("ann", :organizer)
+    cup = add_started(ann, semifinals())
     enter_all(ann, cup, "S1 T1 HLE")
     expect withdraw(ann, cup, "T1", 1).status() == 201
     enter_all(ann, cup, "S2 GEN DK")
@@ -1166,12 +1157,12 @@ test "so does one that wins a team a title, if the preview didn't show the rulin
 
 test "but not if the preview had each team leaving the place that it loses" {
   with_server(() => {
-    organizer = add_person("ann", :organizer)
+    ann = add_person("ann", :organizer)
     drawn = plan_of(
       "T1 S1.a, HLE S1.b, GEN S2.a, DK S2.b, KT G.a, NS G.b",
       "S1 F.a 3, S2 F.b 3, F 1 2, G 5 6",
     )
-    (ann, cup) = (organizer.client, add_started(organizer, drawn))
+    cup = add_started(ann, drawn)
     enter_all(ann, cup, "S1 T1 HLE")
     expect withdraw(ann, cup, "T1", 1).status() == 201
     enter_all(ann, cup, "S2 GEN DK, G KT NS")
@@ -1280,11 +1271,11 @@ test "whatever fails, a ruling that's sent again without a key overturns its mat
 
 // ## Query parameters
 
-fn semifinals_after_one_game() -> (TestClient, Text) {
+fn semifinals_after_one_game() -> (Person, Text) {
   organizer = add_person("ann", :organizer)
   cup = add_started(organizer, semifinals())
-  enter_all(organizer.client, cup, "S1 T1 HLE")
-  (organizer.client, cup)
+  enter_all(organizer, cup, "S1 T1 HLE")
+  (organizer, cup)
 }
 
 test "a preview refuses a misspelled parameter, and the board ignores one" {
@@ -1360,7 +1351,7 @@ test "every other route ignores a parameter that it doesn't take" {
     for (method, pattern) in served_routes() {
       if method != "GET" {
         change = working_change(sam, method, pattern)
-        expect Change { ..change, path: "{change.path}?x=1" }.send(sam.client).status() is 200..=204
+        expect Change { ..change, path: "{change.path}?x=1" }.send(sam).status() is 200..=204
       } else if not pattern.ends_with("/ruling") and not pattern.ends_with("/withdrawal") {
         path = pattern.replace("/tournaments/:id", cup)
         expect ann.get("{path}?team=T1&rival=DK&x=1").status() == 200
@@ -1413,7 +1404,7 @@ type Twist =
   | late_ruling_that_would_take_a_place
 
 data Run {
-  client: TestClient,
+  organizer: Person,
   cup: Text,
   expected: Model,
   boards: Map<Int, ShownBoard> = Map(),  // by revision
@@ -1423,11 +1414,7 @@ data Run {
 
 // Takes each step in the server and in the model, and returns the twists that came up.
 fn expect_run_agrees(organizer: Person, drawn: Plan, steps: [Step]) -> Set<Twist> {
-  var run = Run {
-    client: organizer.client,
-    cup: add_started(organizer, drawn),
-    expected: Model { drawn },
-  }
+  var run = Run { organizer, cup: add_started(organizer, drawn), expected: Model { drawn } }
 
   for step in steps {
     before = run.reload()
@@ -1466,17 +1453,18 @@ fn expect_run_agrees(organizer: Person, drawn: Plan, steps: [Step]) -> Set<Twist
   }
 
   _ = run.reload()
-  expect json.decode<List<Entry>>(run.client.get("{run.cup}/results?limit=100").json_at("items"))
+  expect json.decode<List<Entry>>(run.organizer.get("{run.cup}/results?limit=100").json_at("items"))
     == run.expected.entries
-  expect json.decode<List<Ruling>>(run.client.get("{run.cup}/rulings?limit=100").json_at("items"))
-    == run.expected.rulings
-  withdrawals = run.client.get("{run.cup}/withdrawals?limit=100").json_at("items")
+  expect json.decode<List<Ruling>>(
+    run.organizer.get("{run.cup}/rulings?limit=100").json_at("items")
+  ) == run.expected.rulings
+  withdrawals = run.organizer.get("{run.cup}/withdrawals?limit=100").json_at("items")
   expect json.decode<List<Withdrawal>>(withdrawals) == run.expected.withdrawals
   run.twists
 }
 
 fn Run.reload(edit self) -> ShownBoard {
-  shown = json.decode<ShownBoard>(@client.get("{@cup}/board").body)
+  shown = json.decode<ShownBoard>(@organizer.get("{@cup}/board").body)
   expect shown == @expected.board()
   expect shown.is_finished != shown.matches.any(each => each.status is :live)
   expect not shown.teams.any(team => team.is_withdrawn and team.spot is :live(_))
@@ -1488,7 +1476,7 @@ fn Run.reload(edit self) -> ShownBoard {
 fn Run.enter(edit self, game: MatchView, winning_side: Side, revision: Int?) -> Reply {
   (:team(a), :team(b)) = (game.a, game.b) else panic("a live match has two teams")
   (winner, loser) = if winning_side is :a { (a, b) } else { (b, a) }
-  reply = enter(@client, @cup, "{game.code} {winner} {loser}", revision)
+  reply = enter(@organizer, @cup, "{game.code} {winner} {loser}", revision)
   if @expected.refusal(game.code, winner, loser, revision else 0) is some(code) {
     expect is_refused(reply, code)
     if code == "stale_result" {
@@ -1551,8 +1539,8 @@ fn Run.enter_late(edit self, game: MatchView, side: Side, taken_at: Int, cited: 
 }
 
 fn Run.rule(edit self, before: ShownBoard, code: Str, remedy: Remedy) {
-  shown = @client.get("{@cup}/matches/{code}/ruling?remedy={remedy.name}")
-  ruled = rule(@client, @cup, code, shown.int_at("revision"), remedy.name)
+  shown = @organizer.get("{@cup}/matches/{code}/ruling?remedy={remedy.name}")
+  ruled = rule(@organizer, @cup, code, shown.int_at("revision"), remedy.name)
   expect ruled.status() == 201 and ruled.json_at("ripple") == shown.json_at("ripple")
 
   preview = json.decode<RippleView>(shown.json_at("ripple"))
@@ -1566,7 +1554,7 @@ fn Run.rule(edit self, before: ShownBoard, code: Str, remedy: Remedy) {
 fn Run.rule_late(edit self, before: ShownBoard, code: Str, remedy: Remedy, previewed_at: Int) {
   earlier = copy @models.get(previewed_at) else panic("every board was read")
   if @expected.staleness(earlier, code, remedy) is some(why) {
-    expect_stale(@client, @cup, code, previewed_at, remedy)
+    expect_stale(@organizer, @cup, code, previewed_at, remedy)
     @twists.add(match why {
       :decided_since => :late_ruling_after_a_decision
       :unplayed_then => :late_ruling_before_its_result
@@ -1578,7 +1566,7 @@ fn Run.rule_late(edit self, before: ShownBoard, code: Str, remedy: Remedy, previ
     return
   }
 
-  ruled = rule(@client, @cup, code, previewed_at, remedy.name)
+  ruled = rule(@organizer, @cup, code, previewed_at, remedy.name)
   expect ruled.status() == 201 and ruled.int_at("revision") == before.revision + 1
   made = json.decode<RippleView>(ruled.json_at("ripple"))
   expect made == @expected.rule(code, remedy)
@@ -1594,8 +1582,8 @@ fn Run.rule_late(edit self, before: ShownBoard, code: Str, remedy: Remedy, previ
 }
 
 fn Run.withdraw(edit self, before: ShownBoard, team: Str, action: Action) {
-  shown = @client.get("{@cup}/withdrawal?team={team}&action={action.name}")
-  made = withdraw(@client, @cup, team, shown.int_at("revision"), action)
+  shown = @organizer.get("{@cup}/withdrawal?team={team}&action={action.name}")
+  made = withdraw(@organizer, @cup, team, shown.int_at("revision"), action)
   expect made.status() == 201 and made.json_at("ripple") == shown.json_at("ripple")
 
   preview = json.decode<RippleView>(shown.json_at("ripple"))
@@ -1762,14 +1750,14 @@ test "so do long runs, which between them have every twist" {
 
 test "a captain sees where a rival could next be met, and a ruling changes that" {
   with_server(() => {
-    (ann, cho) = (add_person("ann", :organizer), add_person("cho", :captain).client)
+    (ann, cho) = (add_person("ann", :organizer), add_person("cho", :captain))
     cup = add_started(ann, plan_of("T1 W1.a, GEN W1.b, 한화 W2.a, DK W2.b", double_elimination))
-    enter_all(ann.client, cup, "W1 T1 GEN, W2 한화 DK")
+    enter_all(ann, cup, "W1 T1 GEN, W2 한화 DK")
     path = "{cup}/meetings?team=t1&rival={"한화".percent_encode()}"
     expect cho.get(path).json_at("meetings")
       == `[{"code":"WF","status":"live","a":{"team":"T1"},"b":{"team":"한화"}}]`
 
-    expect rule(ann.client, cup, "W1", 2).status() == 201
+    expect rule(ann, cup, "W1", 2).status() == 201
     shown = cho.get(path)
     expect shown.json_at("team") == `{"name":"T1","spot":{"live":"L1.a"}}`
     expect shown.int_at("meetings.size") == 2
@@ -1786,23 +1774,23 @@ test "the record keeps undone results, with the ruling that undid them" {
   with_server(() => {
     ann = add_person("ann", :organizer)
     (cup, other_cup) = (add_started(ann), add_started(ann))
-    enter_all(ann.client, cup, "W1 T1 GEN, W2 HLE DK, WF HLE T1")
-    expect rule(ann.client, cup, "W1", 3).status() == 201
+    enter_all(ann, cup, "W1 T1 GEN, W2 HLE DK, WF HLE T1")
+    expect rule(ann, cup, "W1", 3).status() == 201
 
-    results = ann.client.get("{cup}/results")
+    results = ann.get("{cup}/results")
     lines = List.filled_by(results.int_at("items.size"), i => {
       ["match_code", "winner"].map(field => results.text_at("items.{i}.{field}")).join(" ")
         + " {results.json_at("items.{i}.undone_by")}"
     })
 
     expect lines.join(", ") == "W1 T1 4, W2 HLE null, WF HLE 4, W1 GEN null"
-    rulings = ann.client.get("{cup}/rulings")
+    rulings = ann.get("{cup}/rulings")
     expect rulings.json_at("items.0.voided") == `["WF","L1"]`
       and rulings.int_at("items.0.ruled_by") == ann.id
     expect rulings.text_at("items.0.reason") == "부정 선수"
       and rulings.int_at("items.0.revision") == 4
     for list in ["results", "rulings"] {
-      expect ann.client.get("{other_cup}/{list}").int_at("items.size") == 0
+      expect ann.get("{other_cup}/{list}").int_at("items.size") == 0
     }
 
     with db.Pool = db.new_pool(), Db = test_db.of_scene() {
@@ -1838,10 +1826,10 @@ test "the database keeps the record, and a started tournament stays started" {
   with_server(() => {
     ann = add_person("ann", :organizer)
     (cup, _, _) = (add_started(ann), add_started(ann), add_draft(ann))
-    expect ann.client.post("/tournaments", `{"name":"Empty"}`).status() == 201
+    expect ann.post("/tournaments", `{"name":"Empty"}`).status() == 201
     _ = add_person("cho", :captain)
-    enter_all(ann.client, cup, "W1 T1 GEN, W2 HLE DK")
-    expect rule(ann.client, cup, "W1", 2).status() == 201
+    enter_all(ann, cup, "W1 T1 GEN, W2 HLE DK")
+    expect rule(ann, cup, "W1", 2).status() == 201
 
     // No result refers to this copy of the ruling, so no foreign key keeps it.
     with db.Pool = db.new_pool(), Db = test_db.of_scene() {
@@ -1883,7 +1871,7 @@ test "the database keeps the record, and a started tournament stays started" {
       expect db.transaction(tx => tx.execute("truncate bracket, result, ruling")) fails _
     }
 
-    enter_all(ann.client, cup, "WF GEN HLE", revision: 3)
+    enter_all(ann, cup, "WF GEN HLE", revision: 3)
   })
 }
 
@@ -1892,12 +1880,12 @@ test "the database keeps each withdrawal, and only lets a ruling or a reinstatem
     ann = add_person("ann", :organizer)
     (cup, other_cup) = (add_started(ann), add_started(ann))
     for path in [cup, other_cup] {
-      enter_all(ann.client, path, "W1 T1 GEN")
-      expect withdraw(ann.client, path, "T1", 1).status() == 201
+      enter_all(ann, path, "W1 T1 GEN")
+      expect withdraw(ann, path, "T1", 1).status() == 201
     }
 
-    expect withdraw(ann.client, other_cup, "T1", 2, :reinstate).status() == 201
-    expect rule(ann.client, other_cup, "W1", 3).status() == 201
+    expect withdraw(ann, other_cup, "T1", 2, :reinstate).status() == 201
+    expect rule(ann, other_cup, "W1", 3).status() == 201
     expect_breaks("withdrawal_is_kept", "delete from withdrawal where tournament_id = 1")
     expect_breaks("withdrawal_is_final", "update withdrawal set reason = 'Another'")
     expect_breaks("withdrawal_is_final", "update withdrawal set revision = revision + 100")
@@ -1937,8 +1925,8 @@ test "nor can any row that others refer to be given another key" {
   with_server(() => {
     ann = add_person("ann", :organizer)
     cup = add_started(ann)
-    enter_all(ann.client, cup, "W1 T1 GEN")
-    expect rule(ann.client, cup, "W1", 1).status() == 201
+    enter_all(ann, cup, "W1 T1 GEN")
+    expect rule(ann, cup, "W1", 1).status() == 201
 
     parents = test_db.rows(
       "select distinct confrelid::regclass::text from pg_constraint where contype = 'f' order by 1"
@@ -2096,13 +2084,13 @@ fn set_up_organizer(name: Str) -> Customer {
   _ = add_draft(organizer, plan_of(entries, double_elimination))
 
   cup = add_started(organizer)
-  expect organizer.client.put("{cup}/referees/{referee.id}", "").status() == 204
-  enter_all(referee.client, cup, "W1 T1 GEN")
-  expect rule(organizer.client, cup, "W1", 1).status() == 201
-  expect withdraw(organizer.client, cup, "T1", 2).status() == 201
-  expect withdraw(organizer.client, cup, "T1", 3, :reinstate).status() == 201
+  expect organizer.put("{cup}/referees/{referee.id}", "").status() == 204
+  enter_all(referee, cup, "W1 T1 GEN")
+  expect rule(organizer, cup, "W1", 1).status() == 201
+  expect withdraw(organizer, cup, "T1", 2).status() == 201
+  expect withdraw(organizer, cup, "T1", 3, :reinstate).status() == 201
   for read in ["matches/W1/ruling", "meetings?team=T1&rival=DK", "withdrawal?team=DK"] {
-    expect captain.client.get("{cup}/{read}").status() == 200
+    expect captain.get("{cup}/{read}").status() == 200
   }
 
   Customer {
@@ -2133,17 +2121,15 @@ test "nobody but its organizer saves a tournament's bracket, starts it, picks it
   with_server(() => {
     (ann, bo) = (add_person("ann", :organizer), add_person("bo", :organizer))
     (ryu, sol) = (add_person("ryu", :referee), add_person("sol", :referee))
-    others = [add_person("cho", :captain).client, ryu.client, sol.client, bo.client, admin()]
+    others = [add_person("cho", :captain), ryu, sol, bo, admin()]
     (draft, cup) = (add_draft(ann), add_started(ann))
-    enter_all(ann.client, cup, "W1 T1 GEN")
+    enter_all(ann, cup, "W1 T1 GEN")
     redrawn = json.encode(plan_of("T1 F.a, GEN F.b", "F 1 2"))
     reads = ["", "/bracket", "/referees", "/results", "/rulings", "/withdrawals"]
     for (path, refusal) in [(draft, 404), (cup, 403)] {
-      for id in [ryu.id, bo.id] {
-        expect ann.client.put("{path}/referees/{id}", "").status() == 204
-      }
+      for id in [ryu.id, bo.id] { expect ann.put("{path}/referees/{id}", "").status() == 204 }
 
-      before = reads.map(read => ann.client.get("{path}{read}").body)
+      before = reads.map(read => ann.get("{path}{read}").body)
       for other in others {
         expect other.put("{path}/bracket", redrawn).status() == refusal
         expect other.post("{path}/start", "").status() == refusal
@@ -2153,11 +2139,11 @@ test "nobody but its organizer saves a tournament's bracket, starts it, picks it
         expect withdraw(other, path, "T1", 1).status() == refusal
       }
 
-      expect reads.map(read => ann.client.get("{path}{read}").body) == before
+      expect reads.map(read => ann.get("{path}{read}").body) == before
     }
 
-    expect ann.client.put("{draft}/bracket", redrawn).status() == 200
-    expect rule(ann.client, cup, "W1", 1).status() == 201
+    expect ann.put("{draft}/bracket", redrawn).status() == 200
+    expect rule(ann, cup, "W1", 1).status() == 201
   })
 }
 
@@ -2169,13 +2155,13 @@ fn changing_routes() -> List<(Text, Text)> {
 
 data Change { method: Text, path: Text, body: Text }
 
-fn Change.send(self, client: TestClient) -> Reply { client.call(@method, @path, @body) }
+fn Change.send(self, caller: Person) -> Reply { caller.client.call(@method, @path, @body) }
 
 // Sets up a request that this route takes from `staff`. A new route has to be added here.
 fn working_change(staff: Person, method: Str, pattern: Str) -> Change {
   (draft, cup) = (add_draft(staff), add_started(staff))
-  enter_all(staff.client, cup, "W1 T1 GEN")
-  expect staff.client.put("{cup}/referees/1", "").status() == 204
+  enter_all(staff, cup, "W1 T1 GEN")
+  expect staff.put("{cup}/referees/1", "").status() == 204
   (path, body): (Text, Text) = match "{method} {pattern}" {
     "POST /accounts" => ("/accounts", `{"name":"me","role":"staff"}`)
     "POST /accounts/:id/token" => ("/accounts/{add_person("cho", :captain).id}/token", `{}`)
@@ -2209,14 +2195,14 @@ fn hold_tournaments(time: Duration) {
 type Delay = slow_body | busy_tournament
 
 // The request is signed in at once, and can go on after two seconds.
-fn Change.send_delayed(self, client: TestClient, delay: Delay) -> Reply {
+fn Change.send_delayed(self, caller: Person, delay: Delay) -> Reply {
   match delay {
-    :slow_body => @send(client.with_slow_body(2s))
+    :slow_body => @send(caller.with_slow_body(2s))
     :busy_tournament => tasks.all(
       () => hold_tournaments(2s),
       () => {
         wait(200ms)
-        @send(client)
+        @send(caller)
       },
     ).1
   }
@@ -2230,16 +2216,16 @@ test "no route makes a change for a token that was replaced while its request wa
       if delay is :busy_tournament and not pattern.starts_with("/tournaments/:id") { continue }
       sam = add_person("sam", :staff)
       change = working_change(sam, method, pattern)
-      (held, replaced) = tasks.all(
-        () => change.send_delayed(sam.client, delay),
+      (held, renewed) = tasks.all(
+        () => change.send_delayed(sam, delay),
         () => {
           wait(500ms)
-          admin().post("/accounts/{sam.id}/token", "")
+          sam.with_new_token()
         },
       )
 
       expect held.status() == 401
-      expect change.send(with_token("sam", replaced.text_at("token"))).status() is 200..=204
+      expect change.send(renewed).status() is 200..=204
     }
   })
 }
@@ -2262,7 +2248,7 @@ test "each route that takes a key gives a repeat the first reply, and writes not
     for at, (method, pattern) in changing_routes() {
       // A token is never stored, so a retry has to be given a new one.
       if pattern == "/accounts/:id/token" { continue }
-      (change, retrying) = (working_change(sam, method, pattern), with_key(sam.client, "key-{at}"))
+      (change, retrying) = (working_change(sam, method, pattern), sam.with_key("key-{at}"))
       first = change.send(retrying)
       expect first.status() is 200..=204
 
@@ -2279,7 +2265,7 @@ test "no route lets an outsider queue for a tournament's lock" {
   set_time_limit(5m)
   with_server(() => {
     sam = add_person("sam", :staff)
-    outsiders = Role.all.map(role => add_person(role.name, role).client.with_timeout(1s))
+    outsiders = Role.all.map(role => add_person(role.name, role).with_timeout(1s))
     for (method, pattern) in changing_routes() {
       if not pattern.starts_with("/tournaments/:id") { continue }
       change = working_change(sam, method, pattern)
@@ -2295,12 +2281,12 @@ test "no read shows a draft to anyone but its organizer" {
   with_server(() => {
     (ann, ryu) = (add_person("ann", :organizer), add_person("ryu", :referee))
     cup = add_draft(ann)
-    expect ann.client.put("{cup}/referees/{ryu.id}", "").status() == 204
+    expect ann.put("{cup}/referees/{ryu.id}", "").status() == 204
     reads = [
       "", "/bracket", "/referees", "/board", "/results", "/rulings", "/matches/W1/ruling",
       "/meetings?team=T1&rival=DK", "/withdrawal?team=T1", "/withdrawals",
     ]
-    for other in [ryu.client, add_person("bo", :organizer).client, admin()] {
+    for other in [ryu, add_person("bo", :organizer), admin()] {
       expect other.get("/tournaments").int_at("items.size") == 0
       for read in reads { expect other.get("{cup}{read}").status() == 404 }
     }
@@ -2328,13 +2314,13 @@ test "no reply to anyone else depends on a draft's draw" {
 
   two_worlds.run(with_server, worlds => {
     (ann, outsider) = (add_person("ann", :organizer), admin())
-    cup = "/tournaments/{ann.client.post("/tournaments", `{"name":"Cup"}`).int_at("id")}"
-    expect ann.client.put("{cup}/referees/1", "").status() == 204
+    cup = "/tournaments/{ann.post("/tournaments", `{"name":"Cup"}`).int_at("id")}"
+    expect ann.put("{cup}/referees/1", "").status() == 204
     _ = worlds.secretly_either(
       owner: ann.client,
-      outsiders: [outsider],
-      () => ann.client.put("{cup}/bracket", playable),
-      () => ann.client.put("{cup}/bracket", broken),
+      outsiders: [outsider.client],
+      () => ann.put("{cup}/bracket", playable),
+      () => ann.put("{cup}/bracket", broken),
     )
 
     for read in ["matches/F/ruling", "meetings?team=T1&rival=GEN", "withdrawal?team=T1"] {

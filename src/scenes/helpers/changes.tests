@@ -1,6 +1,6 @@
 // The requests that change a tournament. `cup` is always a tournament's path.
 import json
-import server/scenarios { Reply, TestClient }
+import server/scenarios { Reply }
 import /src/plan { Plan }
 import /src/ripple { Action }
 import /src/samples { double_elimination, four_teams, plan_of }
@@ -9,8 +9,8 @@ import ./people { Person }
 // Returns the new tournament's path.
 pub fn add_draft(organizer: Person, drawn: Plan = plan_of(four_teams, double_elimination)) -> Text {
   body = json.object().text("name", "Cup of {organizer.client.name}").finish()
-  path = "/tournaments/{organizer.client.post("/tournaments", body).int_at("id")}"
-  expect organizer.client.put("{path}/bracket", json.encode(drawn)).status() == 200
+  path = "/tournaments/{organizer.post("/tournaments", body).int_at("id")}"
+  expect organizer.put("{path}/bracket", json.encode(drawn)).status() == 200
   path
 }
 
@@ -19,28 +19,28 @@ pub fn add_started(
   drawn: Plan = plan_of(four_teams, double_elimination),
 ) -> Text {
   path = add_draft(organizer, drawn)
-  expect organizer.client.post("{path}/start", "").status() == 204
+  expect organizer.post("{path}/start", "").status() == 204
   path
 }
 
-pub fn save(client: TestClient, cup: Str, drawn: Plan) -> Reply {
-  client.put("{cup}/bracket", json.encode(drawn))
+pub fn save(caller: Person, cup: Str, drawn: Plan) -> Reply {
+  caller.put("{cup}/bracket", json.encode(drawn))
 }
 
 // `line` is a match's code, its winner and its loser.
-pub fn enter(client: TestClient, cup: Str, line: Str, revision: Int? = none) -> Reply {
+pub fn enter(caller: Person, cup: Str, line: Str, revision: Int? = none) -> Reply {
   [code, winner, loser] = line.words().list() else panic("not a result")
   var body = json.object().text("winner", winner).text("loser", loser)
   if revision is some(cited) { body = body.int("revision", cited) }
-  client.post("{cup}/matches/{code}/result", body.finish())
+  caller.post("{cup}/matches/{code}/result", body.finish())
 }
 
-pub fn enter_all(client: TestClient, cup: Str, lines: Str, revision: Int? = none) {
-  for line in lines.split(',') { expect enter(client, cup, line, revision).status() == 201 }
+pub fn enter_all(caller: Person, cup: Str, lines: Str, revision: Int? = none) {
+  for line in lines.split(',') { expect enter(caller, cup, line, revision).status() == 201 }
 }
 
 pub fn rule(
-  client: TestClient,
+  caller: Person,
   cup: Str,
   code: Str,
   revision: Int,
@@ -48,11 +48,11 @@ pub fn rule(
   reason: Str = "부정 선수",
 ) -> Reply {
   body = json.object().text("remedy", remedy).text("reason", reason).int("revision", revision)
-  client.post("{cup}/matches/{code}/ruling", body.finish())
+  caller.post("{cup}/matches/{code}/ruling", body.finish())
 }
 
 pub fn withdraw(
-  client: TestClient,
+  caller: Person,
   cup: Str,
   team: Str,
   revision: Int,
@@ -60,5 +60,5 @@ pub fn withdraw(
   reason: Str = "불참",
 ) -> Reply {
   body = json.object().text("team", team).text("action", action.name).text("reason", reason)
-  client.post("{cup}/withdrawal", body.int("revision", revision).finish())
+  caller.post("{cup}/withdrawal", body.int("revision", revision).finish())
 }

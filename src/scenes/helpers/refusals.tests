@@ -1,7 +1,8 @@
 // How the server refuses a request.
-import server/scenarios { Reply, TestClient }
+import server/scenarios { Reply }
 import /src/ripple { Remedy }
 import ./changes { rule }
+import ./people { Person }
 import ./reads { record_of }
 
 pub fn is_refused(reply: Reply, code: Str) -> Bool {
@@ -14,15 +15,15 @@ pub fn is_bad_field(reply: Reply, field: Str) -> Bool {
 
 // The ruling is refused, and changes nothing.
 pub fn expect_stale(
-  client: TestClient,
+  caller: Person,
   cup: Str,
   code: Str,
   revision: Int,
   remedy: Remedy = :award_to_loser,
 ) {
-  before = record_of(client, cup)
-  expect is_refused(rule(client, cup, code, revision, remedy.name), "stale_preview")
-  expect record_of(client, cup) == before
+  before = record_of(caller, cup)
+  expect is_refused(rule(caller, cup, code, revision, remedy.name), "stale_preview")
+  expect record_of(caller, cup) == before
 }
 
 // These two are the `error` of a stale result.
