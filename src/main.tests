@@ -20,13 +20,16 @@ import ./ripple { Action, Remedy }
 import ./samples {
   Pick, double_elimination, invisible, picked_plan, plan_of, quarterfinals, semifinals,
 }
-import ./scenes/helpers/changes { add_draft, add_started, enter, enter_all, rule, save, withdraw }
+import ./scenes/helpers/changes { enter, enter_all, rule, save, withdraw }
 import ./scenes/helpers/people { Person, add_person, admin, person_with_token }
 import ./scenes/helpers/reads {
   board_of, draw_of, match_in, meetings_in, ripple_in, spots_in, statuses_in,
 }
 import ./scenes/helpers/refusals {
   expect_stale, is_bad_field, is_refused, not_reached, reversed_final, undone_since,
+}
+import ./scenes/helpers/setup {
+  add_draft, add_referee, add_started, add_tournament, ann_drafts, ann_starts,
 }
 import ./views { MatchView, RippleView }
 
@@ -121,8 +124,7 @@ test "only an organizer creates a tournament" {
 
 test "a bracket with a loop or an unfilled slot is saved, but can't start until it's mended" {
   with_server(() => {
-    ann = add_person("ann", :organizer)
-    cup = add_draft(ann, plan_of("T1 A.a, GEN B.a", "A B.b 2, B 1 A.b"))
+    (ann, cup) = ann_drafts(plan_of("T1 A.a, GEN B.a", "A B.b 2, B 1 A.b"))
     refused = ann.post("{cup}/start", "")
     expect is_refused(refused, "unplayable")
       and refused.text_at("problems.0.kind") == "looping_links"
@@ -143,8 +145,7 @@ test "a bracket with a loop or an unfilled slot is saved, but can't start until 
 
 test "a final that ranks its loser first can't start, though places may be shared or skipped" {
   with_server(() => {
-    ann = add_person("ann", :organizer)
-    cup = add_draft(ann)
+    (ann, cup) = ann_drafts()
     for places in ["2 1", "11 2"] {
       saved = save(ann, cup, semifinals(places))
       expect saved.status() == 200 and saved.json_at("problems") == reversed_final
@@ -168,8 +169,7 @@ fn save_renamed(organizer: Person, cup: Str, seed: Size, name: Str) -> Reply {
 
 test "a team's name can't hide a zero-width space or be a filler, but may look like another" {
   with_server(() => {
-    ann = add_person("ann", :organizer)
-    cup = add_draft(ann, semifinals())
+    (ann, cup) = ann_drafts(semifinals())
     for name in ["T1\u{200b}", "\u{3164}"] {
       expect is_bad_field(save_renamed(ann, cup, 0, name), "teams[0].name")
       expect ann.get("{cup}/bracket").json_at("bracket") == json.encode(semifinals())
@@ -184,8 +184,7 @@ const allowed: Str = "\u{ac}\u{ae}\u{115e}\u{1161}\u{200c}\u{200d}\u{3163}\u{316
 
 test "no team is saved with an invisible character anywhere in its name, and others are let in" {
   with_server(() => {
-    ann = add_person("ann", :organizer)
-    cup = add_draft(ann, semifinals())
+    (ann, cup) = ann_drafts(semifinals())
     for char in invisible.char_list() + allowed.char_list() {
       for seed, name in ["{char}", "{char}한화", "한{char}화", "한화{char}"] {
         before = ann.get("{cup}/bracket").body
@@ -204,15 +203,16 @@ test "no team is saved with an invisible character anywhere in its name, and oth
 test "a tournament with no bracket can't start" {
   with_server(() => {
     ann = add_person("ann", :organizer)
-    id = ann.post("/tournaments", `{"name":"Cup"}`).int_at("id")
-    expect ann.post("/tournaments/{id}/start", "").text_at("problems.0.kind") == "too_few_teams"
+    cup = add_tournament(ann)
+    expect ann.post("{cup}/start", "").text_at("problems.0.kind") == "too_few_teams"
   })
 }
 
 test "a draft is its organizer's alone, and a started bracket is public and fixed" {
   with_server(() => {
-    (ann, bo) = (add_person("ann", :organizer), add_person("bo", :organizer))
-    (cup, other) = (add_draft(ann), json.encode(plan_of("T1 F.a, GEN F.b", "F 1 2")))
+    (ann, cup) = ann_drafts()
+    bo = add_person("bo", :organizer)
+    other = json.encode(plan_of("T1 F.a, GEN F.b", "F 1 2"))
     expect bo.get("{cup}/bracket").status() == 404 and bo.post("{cup}/start", "").status() == 404
     expect bo.get("/tournaments").int_at("items.size") == 0
 
@@ -230,8 +230,8 @@ test "a draft is its organizer's alone, and a started bracket is public and fixe
 
 test "a broken bracket that's saved during the start never ends up started" {
   with_server(() => {
-    ann = add_person("ann", :organizer)
-    (cup, broken) = (add_draft(ann), json.encode(plan_of("T1 F.a, GEN F.a", "F 1 2")))
+    (ann, cup) = ann_drafts()
+    broken = json.encode(plan_of("T1 F.a, GEN F.a", "F 1 2"))
     first = each(0, 1)
     statuses = tasks.map_index(2, i => {
       if i == first {
@@ -259,8 +259,7 @@ fn unfinished_semifinals() -> Plan {
 
 test "a late retry of a save doesn't undo the corrected draw, before the start or after it" {
   with_server(() => {
-    ann = add_person("ann", :organizer)
-    cup = add_draft(ann)
+    (ann, cup) = ann_drafts()
     expect save(ann.with_key("A"), cup, semifinals()).status() == 200
     expect save(ann.with_key("B"), cup, redrawn_semifinals()).status() == 200
     expect save(ann.with_key("A"), cup, semifinals()).status() == 200
@@ -275,8 +274,7 @@ test "a late retry of a save doesn't undo the corrected draw, before the start o
 
 test "a save's key is for one bracket, and its repeat gets the problems that it had" {
   with_server(() => {
-    ann = add_person("ann", :organizer)
-    cup = add_draft(ann)
+    (ann, cup) = ann_drafts()
     first = save(ann.with_key("A"), cup, unfinished_semifinals())
     expect first.status() == 200
     expect first.json_at("problems") == `[{"kind":"unfilled_slot","slot":"S2.b"}]`
@@ -294,8 +292,7 @@ test "a save's key is for one bracket, and its repeat gets the problems that it 
 test "a repeat that races a correction never undoes it, whatever fails" {
   set_time_limit(5m)
   with_server(() => {
-    ann = add_person("ann", :organizer)
-    cup = add_draft(ann)
+    (ann, cup) = ann_drafts()
     (first, correcting) = (ann.with_key("A"), ann.with_key("B"))
     expect save(first, cup, semifinals()).status() == 200
     _ = simulate(
@@ -313,8 +310,7 @@ test "a repeat that races a correction never undoes it, whatever fails" {
 
 test "nor does one that's sent while its first try and the correction are still queued" {
   with_server(() => {
-    ann = add_person("ann", :organizer)
-    cup = add_draft(ann)
+    (ann, cup) = ann_drafts()
     saves = [("A", semifinals()), ("B", redrawn_semifinals()), ("A", semifinals())]
     (_, statuses) = tasks.all(
       () => hold_tournaments(2s),
@@ -331,8 +327,7 @@ test "nor does one that's sent while its first try and the correction are still 
 
 test "a key is kept for 24 hours, through a restart and a new token" {
   with_server(() => {
-    ann = add_person("ann", :organizer)
-    cup = add_draft(ann)
+    (ann, cup) = ann_drafts()
     first = save(ann.with_key("A"), cup, unfinished_semifinals())
     expect save(ann, cup, semifinals()).status() == 200
     renewed = ann.with_new_token()
@@ -352,9 +347,9 @@ test "a key is kept for 24 hours, through a restart and a new token" {
 
 test "an organizer appoints and dismisses referees, and a captain can't be one" {
   with_server(() => {
-    (ann, ryu, cho) =
-      (add_person("ann", :organizer), add_person("ryu", :referee), add_person("cho", :captain))
-    (cup, other_cup) = (add_started(ann), add_started(ann))
+    (ann, cup) = ann_starts()
+    other_cup = add_started(ann)
+    (ryu, cho) = (add_person("ryu", :referee), add_person("cho", :captain))
     expect ryu.put("{cup}/referees/{ryu.id}", "").status() == 403
     expect ann.put("{cup}/referees/{cho.id}", "").status() == 404
     expect ann.put("{cup}/referees/999", "").status() == 404
@@ -377,8 +372,7 @@ test "an organizer appoints and dismisses referees, and a captain can't be one" 
 
 test "results advance teams past byes to their places, and outlast a restart" {
   with_server(() => {
-    ann = add_person("ann", :organizer)
-    cup = add_started(ann, plan_of("T1 W1.a, bye W1.b, 한화 W2.a, DK W2.b", double_elimination))
+    (ann, cup) = ann_starts(plan_of("T1 W1.a, bye W1.b, 한화 W2.a, DK W2.b", double_elimination))
     shown = ann.get("{cup}/board")
     expect shown.json_at("matches.0") == `{"code":"W1","status":"bye","a":{"team":"T1"},"b":"bye"}`
     expect shown.json_at("matches.2")
@@ -417,8 +411,8 @@ test "a result is refused unless its match is live between those teams" {
 
 test "a long Hangul name is known when it's typed as separate letters" {
   with_server(() => {
-    (ann, name) = (add_person("ann", :organizer), "한".repeat(34))
-    cup = add_started(ann, plan_of("{name} F.a, GEN F.b", "F 1 2"))
+    name = "한".repeat(34)
+    (ann, cup) = ann_starts(plan_of("{name} F.a, GEN F.b", "F 1 2"))
     expect enter(ann, cup, "F {unicode.nfd(name)} GEN").status() == 201
   })
 }
@@ -427,9 +421,8 @@ test "a long Hangul name is known when it's typed as separate letters" {
 test "a name of the greatest length is known in every spelling, wherever a team is named" {
   spelling = each(0..3)
   with_server(() => {
-    ann = add_person("ann", :organizer)
     (one, other) = ("한ß".repeat(50), "éﬁ".repeat(50))
-    cup = add_started(ann, plan_of("{one} F.a, {other} F.b", "F 1 2"))
+    (ann, cup) = ann_starts(plan_of("{one} F.a, {other} F.b", "F 1 2"))
     typed = [one, other].map(
       name => [unicode.nfd(name), unicode.upper(name), " {name}\u{3000}"][spelling]
     )
@@ -446,9 +439,9 @@ test "a name of the greatest length is known in every spelling, wherever a team 
 
 test "a referee enters results only where and while they're appointed" {
   with_server(() => {
-    (ann, ryu) = (add_person("ann", :organizer), add_person("ryu", :referee))
-    (cup, other_cup) = (add_started(ann), add_started(ann))
-    expect ann.put("{cup}/referees/{ryu.id}", "").status() == 204
+    (ann, cup) = ann_starts()
+    other_cup = add_started(ann)
+    ryu = add_referee(ann, cup, "ryu")
     for outsider in [add_person("cho", :captain), add_person("bo", :organizer), admin()] {
       expect enter(outsider, cup, "W1 T1 GEN").status() == 403
     }
@@ -463,9 +456,8 @@ test "a referee enters results only where and while they're appointed" {
 
 test "a result that's queued behind its referee's dismissal is refused" {
   with_server(() => {
-    (ann, ryu) = (add_person("ann", :organizer), add_person("ryu", :referee))
-    cup = add_started(ann)
-    expect ann.put("{cup}/referees/{ryu.id}", "").status() == 204
+    (ann, cup) = ann_starts()
+    ryu = add_referee(ann, cup, "ryu")
     _ = tasks.all(
       () => hold_tournaments(2s),
       () => {
@@ -482,8 +474,9 @@ test "a result that's queued behind its referee's dismissal is refused" {
 
 test "a captain's results for a busy tournament don't hold up another tournament" {
   with_server(() => {
-    (ann, cho) = (add_person("ann", :organizer), add_person("cho", :captain))
-    (cup, other_cup) = (add_started(ann), add_started(ann))
+    (ann, cup) = ann_starts()
+    other_cup = add_started(ann)
+    cho = add_person("cho", :captain)
     _ = tasks.all(
       () => hold_tournaments(2s),
       () => {
@@ -500,8 +493,8 @@ test "a captain's results for a busy tournament don't hold up another tournament
 
 test "of results that arrive at once, each match takes one" {
   with_server(() => {
-    ann = add_person("ann", :organizer)
-    (cup, lines) = (add_started(ann), ["W1 T1 GEN", "W1 GEN T1", "W2 HLE DK"])
+    (ann, cup) = ann_starts()
+    lines = ["W1 T1 GEN", "W1 GEN T1", "W2 HLE DK"]
     replies = tasks.map_index(3, i => enter(ann, cup, lines[i]))
     expect replies[2].status() == 201
       and is_refused(replies[0], "not_live") != is_refused(replies[1], "not_live")
@@ -517,8 +510,9 @@ test "of results that arrive at once, each match takes one" {
 
 test "a preview changes nothing, and the ruling does just what it showed" {
   with_server(() => {
-    (ann, cho) = (add_person("ann", :organizer), add_person("cho", :captain))
-    (cup, other_cup) = (add_started(ann), add_started(ann))
+    (ann, cup) = ann_starts()
+    other_cup = add_started(ann)
+    cho = add_person("cho", :captain)
     for path in [cup, other_cup] {
       enter_all(ann, path, "W1 T1 GEN, W2 HLE DK, WF HLE T1, L1 DK GEN")
     }
@@ -549,9 +543,8 @@ test "a preview changes nothing, and the ruling does just what it showed" {
 
 test "a finished tournament reopens, and its voided matches are played again" {
   with_server(() => {
-    ann = add_person("ann", :organizer)
-    cup = add_started(ann)
-    enter_all(ann, cup, "W1 T1 GEN, W2 HLE DK, WF HLE T1, L1 DK GEN, LF T1 DK, GF T1 HLE")
+    (ann, cup) =
+      ann_starts(results: "W1 T1 GEN, W2 HLE DK, WF HLE T1, L1 DK GEN, LF T1 DK, GF T1 HLE")
     expect ann.get("{cup}/matches/W1/ruling?remedy=replay")
         .text_at("ripple.overturned.after.status")
       == "live"
@@ -568,9 +561,8 @@ test "a finished tournament reopens, and its voided matches are played again" {
 
 test "a ruling needs the organizer, a result and a fresh preview" {
   with_server(() => {
-    (ann, ryu) = (add_person("ann", :organizer), add_person("ryu", :referee))
-    cup = add_started(ann)
-    expect ann.put("{cup}/referees/{ryu.id}", "").status() == 204
+    (ann, cup) = ann_starts()
+    ryu = add_referee(ann, cup, "ryu")
     enter_all(ryu, cup, "W1 T1 GEN")
     expect rule(ryu, cup, "W1", 1).status() == 403
     expect is_refused(rule(ann, cup, "W2", 1), "not_played")
@@ -587,9 +579,7 @@ test "a ruling needs the organizer, a result and a fresh preview" {
 
 test "a ruling needs a reason, which is saved with its outer spaces" {
   with_server(() => {
-    ann = add_person("ann", :organizer)
-    cup = add_started(ann, semifinals())
-    enter_all(ann, cup, "S2 GEN DK")
+    (ann, cup) = ann_starts(semifinals(), "S2 GEN DK")
     for blank in [" ", " \n\u{3000}"] {
       expect is_bad_field(rule(ann, cup, "S2", 1, reason: blank), "reason")
     }
@@ -604,9 +594,7 @@ const spaces_and_breaks: Str = " \t\n\u{b}\u{c}\r\u{85}\u{a0}\u{1680}\u{2000}\u{
 
 test "no kind of space or line break is a reason, and any other text is saved as it was sent" {
   with_server(() => {
-    ann = add_person("ann", :organizer)
-    cup = add_started(ann, semifinals())
-    enter_all(ann, cup, "S2 GEN DK")
+    (ann, cup) = ann_starts(semifinals(), "S2 GEN DK")
     blanks = spaces_and_breaks.char_list().map(char => "{char}")
     for blank in blanks + ["", blanks.join(""), " ".repeat(2_000)] {
       expect is_bad_field(rule(ann, cup, "S2", 1, reason: blank), "reason")
@@ -625,9 +613,7 @@ test "no kind of space or line break is a reason, and any other text is saved as
 
 test "if a ruling races a result that it would void, only one of them is taken" {
   with_server(() => {
-    ann = add_person("ann", :organizer)
-    cup = add_started(ann)
-    enter_all(ann, cup, "W1 T1 GEN, W2 HLE DK")
+    (ann, cup) = ann_starts(results: "W1 T1 GEN, W2 HLE DK")
     ruling = each(0, 1)
     replies = tasks.map_index(2, i => {
       if i == ruling { rule(ann, cup, "W1", 2) } else { enter(ann, cup, "WF T1 HLE") }
@@ -646,9 +632,7 @@ test "if a ruling races a result that it would void, only one of them is taken" 
 test "whatever fails, a retried ruling is made once and in full" {
   set_time_limit(5m)
   with_server(() => {
-    ann = add_person("ann", :organizer)
-    cup = add_started(ann)
-    enter_all(ann, cup, "W1 T1 GEN, W2 HLE DK, WF HLE T1")
+    (ann, cup) = ann_starts(results: "W1 T1 GEN, W2 HLE DK, WF HLE T1")
     retrying = ann.with_key("ruling-1")
     _ = simulate(() => rule(retrying, cup, "W1", 3))
     expect becomes_true(2m, () => rule(retrying, cup, "W1", 3).end is :status(201))
@@ -661,9 +645,7 @@ test "whatever fails, a retried ruling is made once and in full" {
 
 test "a database failure while the plan is read isn't taken for a broken plan" {
   with_server(() => {
-    ann = add_person("ann", :organizer)
-    cup = add_started(ann)
-    enter_all(ann, cup, "W1 T1 GEN, W2 HLE DK, WF HLE T1")
+    (ann, cup) = ann_starts(results: "W1 T1 GEN, W2 HLE DK, WF HLE T1")
     retrying = ann.with_key("ruling-1")
     _ = simulate(replay: "lost_reply(sql_reply, 6)", () => rule(retrying, cup, "W1", 3))
     expect rule(retrying, cup, "W1", 3).int_at("revision") == 4
@@ -674,8 +656,7 @@ test "a database failure while the plan is read isn't taken for a broken plan" {
 
 test "a result that's sent again after a replay is ordered is refused, unless its key was saved" {
   with_server(() => {
-    ann = add_person("ann", :organizer)
-    cup = add_started(ann, semifinals())
+    (ann, cup) = ann_starts(semifinals())
     retrying = ann.with_key("result-1")
     enter_all(retrying, cup, "S2 GEN DK")
     expect rule(ann, cup, "S2", 1, "replay").status() == 201
@@ -689,9 +670,7 @@ test "a result that's sent again after a replay is ordered is refused, unless it
 
 test "a voided final's late result crowns nobody, once the same two teams are back in it" {
   with_server(() => {
-    ann = add_person("ann", :organizer)
-    cup = add_started(ann, semifinals())
-    enter_all(ann, cup, "S1 T1 HLE, S2 GEN DK")
+    (ann, cup) = ann_starts(semifinals(), "S1 T1 HLE, S2 GEN DK")
     for revision in [2, 3] { expect rule(ann, cup, "S2", revision).status() == 201 }
 
     expect is_refused(enter(ann, cup, "F T1 GEN"), "stale_result")
@@ -701,9 +680,7 @@ test "a voided final's late result crowns nobody, once the same two teams are ba
 
 test "a replay's result needs the revision of a board that shows the replay" {
   with_server(() => {
-    ann = add_person("ann", :organizer)
-    cup = add_started(ann, semifinals())
-    enter_all(ann, cup, "S2 GEN DK")
+    (ann, cup) = ann_starts(semifinals(), "S2 GEN DK")
     expect rule(ann, cup, "S2", 1, "replay").status() == 201
     for revision in [none, some(0), some(1), some(3)] {
       expect is_refused(enter(ann, cup, "S2 GEN DK", revision), "stale_result")
@@ -719,9 +696,7 @@ test "a replay's result needs the revision of a board that shows the replay" {
 
 test "a replay makes results stale for the live match that it voids" {
   with_server(() => {
-    ann = add_person("ann", :organizer)
-    cup = add_started(ann, semifinals())
-    enter_all(ann, cup, "S1 T1 HLE, S2 GEN DK")
+    (ann, cup) = ann_starts(semifinals(), "S1 T1 HLE, S2 GEN DK")
     expect rule(ann, cup, "S2", 2, "replay").text_at("ripple.voided.0.before.code") == "F"
     expect is_refused(enter(ann, cup, "F T1 GEN", revision: 2), "not_live")
 
@@ -733,9 +708,7 @@ test "a replay makes results stale for the live match that it voids" {
 
 test "so does each award that voids it, and the wrong teams are reported first" {
   with_server(() => {
-    ann = add_person("ann", :organizer)
-    cup = add_started(ann, semifinals())
-    enter_all(ann, cup, "S1 T1 HLE, S2 GEN DK")
+    (ann, cup) = ann_starts(semifinals(), "S1 T1 HLE, S2 GEN DK")
     expect rule(ann, cup, "S2", 2).status() == 201
     expect is_refused(enter(ann, cup, "F T1 GEN", revision: 2), "wrong_teams")
     expect is_refused(enter(ann, cup, "F T1 DK", revision: 2), "stale_result")
@@ -751,9 +724,7 @@ test "so does each award that voids it, and the wrong teams are reported first" 
 
 test "a ruling makes no result stale for a match that stands, or that it only changes" {
   with_server(() => {
-    ann = add_person("ann", :organizer)
-    cup = add_started(ann, semifinals())
-    enter_all(ann, cup, "S2 GEN DK")
+    (ann, cup) = ann_starts(semifinals(), "S2 GEN DK")
     expect rule(ann, cup, "S2", 1).text_at("ripple.changed.0.before.code") == "F"
     expect enter(ann, cup, "S1 T1 HLE", revision: 0).int_at("revision") == 3
     expect enter(ann, cup, "F T1 DK").int_at("revision") == 4
@@ -762,9 +733,8 @@ test "a ruling makes no result stale for a match that stands, or that it only ch
 
 test "a revision is a whole number from 0, and a captain is refused before it's compared" {
   with_server(() => {
-    (ann, cho) = (add_person("ann", :organizer), add_person("cho", :captain))
-    cup = add_started(ann, semifinals())
-    enter_all(ann, cup, "S2 GEN DK")
+    (ann, cup) = ann_starts(semifinals(), "S2 GEN DK")
+    cho = add_person("cho", :captain)
     expect rule(ann, cup, "S2", 1, "replay").status() == 201
     for bad in ["-1", "1.5", `"2"`, "null"] {
       body = `{"winner":"GEN","loser":"DK","revision":` + bad + `}`
@@ -777,9 +747,8 @@ test "a revision is a whole number from 0, and a captain is refused before it's 
 
 test "a result that's queued behind the order to replay its match is refused" {
   with_server(() => {
-    (ann, ryu) = (add_person("ann", :organizer), add_person("ryu", :referee))
-    cup = add_started(ann, semifinals())
-    expect ann.put("{cup}/referees/{ryu.id}", "").status() == 204
+    (ann, cup) = ann_starts(semifinals())
+    ryu = add_referee(ann, cup, "ryu")
     enter_all(ryu, cup, "S2 GEN DK", revision: 0)
     _ = tasks.all(
       () => hold_tournaments(2s),
@@ -806,8 +775,7 @@ fn six_matches(second_entry: Str = "HLE") -> Plan {
 
 test "a no-show forfeits its way to a place, just as the preview showed" {
   with_server(() => {
-    ann = add_person("ann", :organizer)
-    cup = add_started(ann, six_matches())
+    (ann, cup) = ann_starts(six_matches())
     expect meetings_in(ann, cup, "T1", "GEN") == "W L LF F"
     shown = ann.get("{cup}/withdrawal?team=HLE")
     expect ripple_in(shown) == "voided [S1] changed [W L] stands [S2]"
@@ -836,9 +804,7 @@ test "a no-show forfeits its way to a place, just as the preview showed" {
 
 test "a disqualified team's played matches stand, and can still be overturned" {
   with_server(() => {
-    ann = add_person("ann", :organizer)
-    cup = add_started(ann, six_matches())
-    enter_all(ann, cup, "S1 T1 HLE, S2 GEN DK, W GEN T1")
+    (ann, cup) = ann_starts(six_matches(), "S1 T1 HLE, S2 GEN DK, W GEN T1")
     made = withdraw(ann, cup, "GEN", 3)
     expect ripple_in(made) == "voided [] changed [] stands [S1 S2 W L]"
     expect made.json_at("ripple.moves") == "[]"
@@ -859,8 +825,7 @@ test "a disqualified team's played matches stand, and can still be overturned" {
 
 test "when several teams leave, the last to go wins their forfeits" {
   with_server(() => {
-    ann = add_person("ann", :organizer)
-    cup = add_started(ann, six_matches())
+    (ann, cup) = ann_starts(six_matches())
     expect withdraw(ann, cup, "DK", 0).status() == 201
     expect withdraw(ann, cup, "GEN", 1).json_at("ripple.moves") == "[]"
     expect match_in(ann, cup, "S2") == "forfeit GEN"
@@ -879,8 +844,7 @@ test "when several teams leave, the last to go wins their forfeits" {
 
 test "a withdrawn team beats a bye" {
   with_server(() => {
-    ann = add_person("ann", :organizer)
-    cup = add_started(ann, six_matches("bye"))
+    (ann, cup) = ann_starts(six_matches("bye"))
     expect withdraw(ann, cup, "DK", 0).status() == 201
     expect statuses_in(ann, cup) == "bye forfeit live bye waiting waiting"
     expect spots_in(ann, cup) == "T1 plays W.a, GEN plays W.b, DK* waits LF.b"
@@ -892,9 +856,7 @@ test "a withdrawn team beats a bye" {
 
 test "a team that has gone home keeps its place, until an award brings it back into a match" {
   with_server(() => {
-    ann = add_person("ann", :organizer)
-    cup = add_started(ann, six_matches())
-    enter_all(ann, cup, "S1 T1 HLE, S2 GEN DK, L DK HLE")
+    (ann, cup) = ann_starts(six_matches(), "S1 T1 HLE, S2 GEN DK, L DK HLE")
     expect withdraw(ann, cup, "HLE", 3).status() == 201
     expect spots_in(ann, cup) == "T1 plays W.a, HLE* place 4, GEN plays W.b, DK waits LF.b"
     expect rule(ann, cup, "L", 4).status() == 201 and match_in(ann, cup, "L") == "played HLE"
@@ -907,8 +869,7 @@ test "a team that has gone home keeps its place, until an award brings it back i
 
 test "a reinstatement undoes the results that came of the team's forfeits" {
   with_server(() => {
-    ann = add_person("ann", :organizer)
-    cup = add_started(ann, six_matches())
+    (ann, cup) = ann_starts(six_matches())
     expect withdraw(ann, cup, "HLE", 0).status() == 201
     enter_all(ann, cup, "S2 GEN DK, W T1 GEN")
     expect match_in(ann, cup, "LF") == "live"
@@ -937,11 +898,10 @@ test "a reinstatement undoes the results that came of the team's forfeits" {
 
 test "a withdrawal needs the organizer, a started tournament, a team, a reason and a fresh preview" {
   with_server(() => {
-    (ann, ryu) = (add_person("ann", :organizer), add_person("ryu", :referee))
+    (ann, cup) = ann_drafts(six_matches())
+    ryu = add_referee(ann, cup, "ryu")
     cho = add_person("cho", :captain)
-    cup = add_draft(ann, six_matches())
     preview = "{cup}/withdrawal?team=HLE"
-    expect ann.put("{cup}/referees/{ryu.id}", "").status() == 204
     expect is_refused(ann.get(preview), "not_started")
     expect is_refused(withdraw(ann, cup, "HLE", 0), "not_started")
     for other in [cho, ryu] {
@@ -982,8 +942,7 @@ test "a withdrawal needs the organizer, a started tournament, a team, a reason a
 
 test "a stopped game's late result isn't blamed on a ruling that was never made" {
   with_server(() => {
-    ann = add_person("ann", :organizer)
-    cup = add_started(ann, semifinals())
+    (ann, cup) = ann_starts(semifinals())
     expect withdraw(ann, cup, "HLE", 0).status() == 201
     expect withdraw(ann, cup, "HLE", 1, :reinstate).status() == 201
     for (revision, why) in [(0, undone_since), (9, not_reached)] {
@@ -997,8 +956,7 @@ test "a stopped game's late result isn't blamed on a ruling that was never made"
 
 test "a stopped game's result is refused, even if it's queued behind its team's reinstatement" {
   with_server(() => {
-    ann = add_person("ann", :organizer)
-    cup = add_started(ann, six_matches())
+    (ann, cup) = ann_starts(six_matches())
     expect withdraw(ann, cup, "HLE", 0).status() == 201
     _ = tasks.all(
       () => hold_tournaments(2s),
@@ -1016,8 +974,7 @@ test "a stopped game's result is refused, even if it's queued behind its team's 
 
 test "if a withdrawal races a result for the team's match, only one of them is taken" {
   with_server(() => {
-    ann = add_person("ann", :organizer)
-    cup = add_started(ann, six_matches())
+    (ann, cup) = ann_starts(six_matches())
     leaving = each(0, 1)
     replies = tasks.map_index(2, i => {
       if i == leaving { withdraw(ann, cup, "HLE", 0) } else { enter(ann, cup, "S1 HLE T1") }
@@ -1036,8 +993,7 @@ test "if a withdrawal races a result for the team's match, only one of them is t
 test "whatever fails, a retried reinstatement is made once and in full" {
   set_time_limit(5m)
   with_server(() => {
-    ann = add_person("ann", :organizer)
-    cup = add_started(ann, six_matches())
+    (ann, cup) = ann_starts(six_matches())
     expect withdraw(ann, cup, "HLE", 0).status() == 201
     enter_all(ann, cup, "S2 GEN DK, W T1 GEN")
     retrying = ann.with_key("reinstatement-1")
@@ -1051,17 +1007,9 @@ test "whatever fails, a retried reinstatement is made once and in full" {
 
 // ## Rulings from an earlier preview
 
-// Returns the organizer, and a tournament of `quarterfinals` that has these results.
-fn arena_after(lines: Str) -> (Person, Text) {
-  organizer = add_person("ann", :organizer)
-  cup = add_started(organizer, quarterfinals())
-  enter_all(organizer, cup, lines)
-  (organizer, cup)
-}
-
 test "results elsewhere don't hold a ruling up, and it's made on the board as it is now" {
   with_server(() => {
-    (ann, cup) = arena_after("Q1 T1 HLE, Q2 GEN DK")
+    (ann, cup) = ann_starts(quarterfinals(), "Q1 T1 HLE, Q2 GEN DK")
     expect ripple_in(ann.get("{cup}/matches/Q1/ruling"))
       == "voided [S1] changed [] stands [Q2 Q3 Q4]"
     enter_all(ann, cup, "Q3 KT NS", revision: 2)
@@ -1083,7 +1031,8 @@ test "results elsewhere don't hold a ruling up, and it's made on the board as it
 
 test "nor does a whole round elsewhere" {
   with_server(() => {
-    (ann, cup) = arena_after("Q1 T1 HLE, Q2 GEN DK, Q3 KT NS, Q4 DRX BRO, S2 KT DRX")
+    (ann, cup) =
+      ann_starts(quarterfinals(), "Q1 T1 HLE, Q2 GEN DK, Q3 KT NS, Q4 DRX BRO, S2 KT DRX")
     ruled = rule(ann, cup, "Q1", 2, "replay")
     expect ruled.status() == 201 and ruled.int_at("revision") == 6
     expect ripple_in(ruled) == "voided [S1] changed [] stands [Q2 Q3 Q4 S2]"
@@ -1096,11 +1045,9 @@ test "nor does a whole round elsewhere" {
 test "nor does a forfeit that comes of one, unless the ruling would take the place that it gave" {
   forfeited_to = each(3, 5)
   with_server(() => {
-    ann = add_person("ann", :organizer)
     var drawn = quarterfinals()
     drawn.matches[4].loser = :place(forfeited_to)
-    cup = add_started(ann, drawn)
-    enter_all(ann, cup, "Q1 T1 HLE")
+    (ann, cup) = ann_starts(drawn, "Q1 T1 HLE")
     expect withdraw(ann, cup, "T1", 1).status() == 201
     expect ripple_in(ann.get("{cup}/matches/Q1/ruling"))
       == "voided [] changed [S1] stands [Q2 Q3 Q4]"
@@ -1121,7 +1068,7 @@ test "nor does a forfeit that comes of one, unless the ruling would take the pla
 
 test "a result that isn't elsewhere makes a ruling's preview stale" {
   with_server(() => {
-    (ann, cup) = arena_after("Q1 T1 HLE, Q2 GEN DK, S1 T1 GEN")
+    (ann, cup) = ann_starts(quarterfinals(), "Q1 T1 HLE, Q2 GEN DK, S1 T1 GEN")
     expect_stale(ann, cup, "Q1", 2)
     ruled = rule(ann, cup, "Q1", 3)
     expect ruled.status() == 201 and ruled.int_at("revision") == 4
@@ -1130,7 +1077,7 @@ test "a result that isn't elsewhere makes a ruling's preview stale" {
 
 test "so does one elsewhere, if it starts a game that the preview didn't void" {
   with_server(() => {
-    (ann, cup) = arena_after("Q1 T1 HLE")
+    (ann, cup) = ann_starts(quarterfinals(), "Q1 T1 HLE")
     expect ripple_in(ann.get("{cup}/matches/Q1/ruling"))
       == "voided [] changed [S1] stands [Q2 Q3 Q4]"
     enter_all(ann, cup, "Q2 GEN DK")
@@ -1141,9 +1088,7 @@ test "so does one elsewhere, if it starts a game that the preview didn't void" {
 
 test "so does one that wins a team a title, if the preview didn't show the ruling taking it" {
   with_server(() => {
-    ann = add_person("ann", :organizer)
-    cup = add_started(ann, semifinals())
-    enter_all(ann, cup, "S1 T1 HLE")
+    (ann, cup) = ann_starts(semifinals(), "S1 T1 HLE")
     expect withdraw(ann, cup, "T1", 1).status() == 201
     enter_all(ann, cup, "S2 GEN DK")
     for remedy in Remedy.all { expect_stale(ann, cup, "S1", 2, remedy) }
@@ -1157,13 +1102,11 @@ test "so does one that wins a team a title, if the preview didn't show the rulin
 
 test "but not if the preview had each team leaving the place that it loses" {
   with_server(() => {
-    ann = add_person("ann", :organizer)
     drawn = plan_of(
       "T1 S1.a, HLE S1.b, GEN S2.a, DK S2.b, KT G.a, NS G.b",
       "S1 F.a 3, S2 F.b 3, F 1 2, G 5 6",
     )
-    cup = add_started(ann, drawn)
-    enter_all(ann, cup, "S1 T1 HLE")
+    (ann, cup) = ann_starts(drawn, "S1 T1 HLE")
     expect withdraw(ann, cup, "T1", 1).status() == 201
     enter_all(ann, cup, "S2 GEN DK, G KT NS")
     expect_stale(ann, cup, "S1", 2)
@@ -1175,7 +1118,7 @@ test "but not if the preview had each team leaving the place that it loses" {
 
 test "any ruling, withdrawal or reinstatement makes a ruling's preview stale" {
   with_server(() => {
-    (ann, cup) = arena_after("Q1 T1 HLE, Q3 KT NS")
+    (ann, cup) = ann_starts(quarterfinals(), "Q1 T1 HLE, Q3 KT NS")
     expect rule(ann, cup, "Q3", 2).int_at("revision") == 3
     expect_stale(ann, cup, "Q1", 2)
     expect withdraw(ann, cup, "BRO", 3).int_at("revision") == 4
@@ -1188,7 +1131,7 @@ test "any ruling, withdrawal or reinstatement makes a ruling's preview stale" {
 
 test "a ruling names a revision at which its match had a result, and isn't made twice" {
   with_server(() => {
-    (ann, cup) = arena_after("Q1 T1 HLE, Q3 KT NS")
+    (ann, cup) = ann_starts(quarterfinals(), "Q1 T1 HLE, Q3 KT NS")
     for revision in [-1, 0, 3, Int.min_value(), Int.max_value()] {
       expect_stale(ann, cup, "Q1", revision)
     }
@@ -1207,7 +1150,7 @@ test "a ruling names a revision at which its match had a result, and isn't made 
 
 test "a withdrawal or a reinstatement still needs the current revision" {
   with_server(() => {
-    (ann, cup) = arena_after("Q1 T1 HLE, Q3 KT NS")
+    (ann, cup) = ann_starts(quarterfinals(), "Q1 T1 HLE, Q3 KT NS")
     expect is_refused(withdraw(ann, cup, "HLE", 1), "stale_preview")
     expect withdraw(ann, cup, "HLE", 2).status() == 201
     enter_all(ann, cup, "Q4 DRX BRO")
@@ -1226,7 +1169,7 @@ type Ahead =
 test "a ruling that's queued behind another change only goes through if that's a result elsewhere" {
   ahead = each(Ahead.all)
   with_server(() => {
-    (ann, cup) = arena_after("Q1 T1 HLE, Q2 GEN DK")
+    (ann, cup) = ann_starts(quarterfinals(), "Q1 T1 HLE, Q2 GEN DK")
     expect withdraw(ann, cup, "DK", 2).status() == 201
     enter_all(ann, cup, "Q3 KT NS")
     (_, first, queued) = tasks.all(
@@ -1260,7 +1203,7 @@ test "a ruling that's queued behind another change only goes through if that's a
 test "whatever fails, a ruling that's sent again without a key overturns its match once" {
   set_time_limit(5m)
   with_server(() => {
-    (ann, cup) = arena_after("Q1 T1 HLE, Q2 GEN DK, Q3 KT NS")
+    (ann, cup) = ann_starts(quarterfinals(), "Q1 T1 HLE, Q2 GEN DK, Q3 KT NS")
     _ = simulate(() => tasks.map_index(2, _ => rule(ann, cup, "Q1", 2)))
     expect becomes_true(2m, () => rule(ann, cup, "Q1", 2).end is :status(409))
 
@@ -1271,16 +1214,9 @@ test "whatever fails, a ruling that's sent again without a key overturns its mat
 
 // ## Query parameters
 
-fn semifinals_after_one_game() -> (Person, Text) {
-  organizer = add_person("ann", :organizer)
-  cup = add_started(organizer, semifinals())
-  enter_all(organizer, cup, "S1 T1 HLE")
-  (organizer, cup)
-}
-
 test "a preview refuses a misspelled parameter, and the board ignores one" {
   with_server(() => {
-    (ann, cup) = semifinals_after_one_game()
+    (ann, cup) = ann_starts(semifinals(), "S1 T1 HLE")
     preview = "{cup}/matches/S1/ruling"
     expect is_bad_field(ann.get("{preview}?remedi=replay"), "remedi")
     expect is_bad_field(ann.get("{preview}?Remedy=replay"), "Remedy")
@@ -1319,7 +1255,7 @@ fn parameter_names() -> List<Text> {
 test "a preview names any parameter that it doesn't take, wherever that is in the query" {
   set_time_limit(5m)
   with_server(() => {
-    (ann, cup) = semifinals_after_one_game()
+    (ann, cup) = ann_starts(semifinals(), "S1 T1 HLE")
     previews = [("matches/S1/ruling", "remedy=replay"), ("withdrawal", "team=DK&action=withdraw")]
     for (path, good) in previews {
       taken = good.split('&').map(pair => copy pair.cut('=').0)
@@ -1346,7 +1282,7 @@ test "a preview names any parameter that it doesn't take, wherever that is in th
 test "every other route ignores a parameter that it doesn't take" {
   set_time_limit(5m)
   with_server(() => {
-    (ann, cup) = semifinals_after_one_game()
+    (ann, cup) = ann_starts(semifinals(), "S1 T1 HLE")
     sam = add_person("sam", :staff)
     for (method, pattern) in served_routes() {
       if method != "GET" {
@@ -1750,9 +1686,11 @@ test "so do long runs, which between them have every twist" {
 
 test "a captain sees where a rival could next be met, and a ruling changes that" {
   with_server(() => {
-    (ann, cho) = (add_person("ann", :organizer), add_person("cho", :captain))
-    cup = add_started(ann, plan_of("T1 W1.a, GEN W1.b, 한화 W2.a, DK W2.b", double_elimination))
-    enter_all(ann, cup, "W1 T1 GEN, W2 한화 DK")
+    (ann, cup) = ann_starts(
+      plan_of("T1 W1.a, GEN W1.b, 한화 W2.a, DK W2.b", double_elimination),
+      "W1 T1 GEN, W2 한화 DK",
+    )
+    cho = add_person("cho", :captain)
     path = "{cup}/meetings?team=t1&rival={"한화".percent_encode()}"
     expect cho.get(path).json_at("meetings")
       == `[{"code":"WF","status":"live","a":{"team":"T1"},"b":{"team":"한화"}}]`
@@ -1772,8 +1710,8 @@ test "a captain sees where a rival could next be met, and a ruling changes that"
 
 test "the record keeps undone results, with the ruling that undid them" {
   with_server(() => {
-    ann = add_person("ann", :organizer)
-    (cup, other_cup) = (add_started(ann), add_started(ann))
+    (ann, cup) = ann_starts()
+    other_cup = add_started(ann)
     enter_all(ann, cup, "W1 T1 GEN, W2 HLE DK, WF HLE T1")
     expect rule(ann, cup, "W1", 3).status() == 201
 
@@ -1877,8 +1815,8 @@ test "the database keeps the record, and a started tournament stays started" {
 
 test "the database keeps each withdrawal, and only lets a ruling or a reinstatement undo a result" {
   with_server(() => {
-    ann = add_person("ann", :organizer)
-    (cup, other_cup) = (add_started(ann), add_started(ann))
+    (ann, cup) = ann_starts()
+    other_cup = add_started(ann)
     for path in [cup, other_cup] {
       enter_all(ann, path, "W1 T1 GEN")
       expect withdraw(ann, path, "T1", 1).status() == 201
@@ -1923,9 +1861,7 @@ test "the database doesn't let a draft take a started tournament's id" {
 
 test "nor can any row that others refer to be given another key" {
   with_server(() => {
-    ann = add_person("ann", :organizer)
-    cup = add_started(ann)
-    enter_all(ann, cup, "W1 T1 GEN")
+    (ann, cup) = ann_starts(results: "W1 T1 GEN")
     expect rule(ann, cup, "W1", 1).status() == 201
 
     parents = test_db.rows(
@@ -2119,7 +2055,8 @@ test "each route keeps to its roles" {
 
 test "nobody but its organizer saves a tournament's bracket, starts it, picks its referees, rules or withdraws" {
   with_server(() => {
-    (ann, bo) = (add_person("ann", :organizer), add_person("bo", :organizer))
+    ann = add_person("ann", :organizer)
+    bo = add_person("bo", :organizer)
     (ryu, sol) = (add_person("ryu", :referee), add_person("sol", :referee))
     others = [add_person("cho", :captain), ryu, sol, bo, admin()]
     (draft, cup) = (add_draft(ann), add_started(ann))
@@ -2159,8 +2096,7 @@ fn Change.send(self, caller: Person) -> Reply { caller.client.call(@method, @pat
 
 // Sets up a request that this route takes from `staff`. A new route has to be added here.
 fn working_change(staff: Person, method: Str, pattern: Str) -> Change {
-  (draft, cup) = (add_draft(staff), add_started(staff))
-  enter_all(staff, cup, "W1 T1 GEN")
+  (draft, cup) = (add_draft(staff), add_started(staff, results: "W1 T1 GEN"))
   expect staff.put("{cup}/referees/1", "").status() == 204
   (path, body): (Text, Text) = match "{method} {pattern}" {
     "POST /accounts" => ("/accounts", `{"name":"me","role":"staff"}`)
@@ -2279,9 +2215,8 @@ test "no route lets an outsider queue for a tournament's lock" {
 
 test "no read shows a draft to anyone but its organizer" {
   with_server(() => {
-    (ann, ryu) = (add_person("ann", :organizer), add_person("ryu", :referee))
-    cup = add_draft(ann)
-    expect ann.put("{cup}/referees/{ryu.id}", "").status() == 204
+    (ann, cup) = ann_drafts()
+    ryu = add_referee(ann, cup, "ryu")
     reads = [
       "", "/bracket", "/referees", "/board", "/results", "/rulings", "/matches/W1/ruling",
       "/meetings?team=T1&rival=DK", "/withdrawal?team=T1", "/withdrawals",
@@ -2314,7 +2249,7 @@ test "no reply to anyone else depends on a draft's draw" {
 
   two_worlds.run(with_server, worlds => {
     (ann, outsider) = (add_person("ann", :organizer), admin())
-    cup = "/tournaments/{ann.post("/tournaments", `{"name":"Cup"}`).int_at("id")}"
+    cup = add_tournament(ann)
     expect ann.put("{cup}/referees/1", "").status() == 204
     _ = worlds.secretly_either(
       owner: ann.client,

@@ -3,25 +3,7 @@ import json
 import server/scenarios { Reply }
 import /src/plan { Plan }
 import /src/ripple { Action }
-import /src/samples { double_elimination, four_teams, plan_of }
 import ./people { Person }
-
-// Returns the new tournament's path.
-pub fn add_draft(organizer: Person, drawn: Plan = plan_of(four_teams, double_elimination)) -> Text {
-  body = json.object().text("name", "Cup of {organizer.client.name}").finish()
-  path = "/tournaments/{organizer.post("/tournaments", body).int_at("id")}"
-  expect organizer.put("{path}/bracket", json.encode(drawn)).status() == 200
-  path
-}
-
-pub fn add_started(
-  organizer: Person,
-  drawn: Plan = plan_of(four_teams, double_elimination),
-) -> Text {
-  path = add_draft(organizer, drawn)
-  expect organizer.post("{path}/start", "").status() == 204
-  path
-}
 
 pub fn save(caller: Person, cup: Str, drawn: Plan) -> Reply {
   caller.put("{cup}/bracket", json.encode(drawn))
