@@ -130,16 +130,16 @@ test "a bracket with a loop or an unfilled slot is saved, but can't start until 
       and refused.text_at("problems.0.kind") == "looping_links"
 
     unfilled = `[{"kind":"unfilled_slot","slot":"A.b"}]`
-    saved = ann.put("{cup}/bracket", json.encode(plan_of("T1 A.a, GEN B.a", "A B.b 3, B 1 2")))
+    saved = save(ann, cup, plan_of("T1 A.a, GEN B.a", "A B.b 3, B 1 2"))
     expect saved.json_at("problems") == unfilled
     expect ann.get("{cup}/bracket").json_at("problems") == unfilled
     expect ann.post("{cup}/start", "").json_at("problems") == unfilled
     expect ann.get(cup).json_at("started_at") == "null"
 
-    mended = json.encode(plan_of("T1 A.a, GEN B.a, bye A.b", "A B.b 3, B 1 2"))
-    expect ann.put("{cup}/bracket", mended).json_at("problems") == "[]"
+    mended = plan_of("T1 A.a, GEN B.a, bye A.b", "A B.b 3, B 1 2")
+    expect save(ann, cup, mended).json_at("problems") == "[]"
     expect ann.post("{cup}/start", "").status() == 204
-    expect ann.get("{cup}/bracket").json_at("bracket") == mended
+    expect ann.get("{cup}/bracket").json_at("bracket") == json.encode(mended)
   })
 }
 
@@ -164,7 +164,7 @@ test "a final that ranks its loser first can't start, though places may be share
 fn save_renamed(organizer: Person, cup: Str, seed: Size, name: Str) -> Reply {
   var drawn = semifinals()
   drawn.teams[seed].name = name
-  organizer.put("{cup}/bracket", json.encode(drawn))
+  save(organizer, cup, drawn)
 }
 
 test "a team's name can't hide a zero-width space or be a filler, but may look like another" {
@@ -172,7 +172,7 @@ test "a team's name can't hide a zero-width space or be a filler, but may look l
     (ann, cup) = ann_drafts(semifinals())
     for name in ["T1\u{200b}", "\u{3164}"] {
       expect is_bad_field(save_renamed(ann, cup, 0, name), "teams[0].name")
-      expect ann.get("{cup}/bracket").json_at("bracket") == json.encode(semifinals())
+      expect draw_of(ann, cup) == semifinals()
     }
 
     expect save_renamed(ann, cup, 1, "Ｔ１").json_at("problems") == "[]"
@@ -212,15 +212,15 @@ test "a draft is its organizer's alone, and a started bracket is public and fixe
   with_server(() => {
     (ann, cup) = ann_drafts()
     bo = add_person("bo", :organizer)
-    other = json.encode(plan_of("T1 F.a, GEN F.b", "F 1 2"))
+    other = plan_of("T1 F.a, GEN F.b", "F 1 2")
     expect bo.get("{cup}/bracket").status() == 404 and bo.post("{cup}/start", "").status() == 404
     expect bo.get("/tournaments").int_at("items.size") == 0
 
     expect ann.post("{cup}/start", "").status() == 204
     expect bo.get("{cup}/bracket").int_at("bracket.teams.size") == 4
     expect bo.get("/tournaments").text_at("items.0.name") == "Cup of ann"
-    expect bo.put("{cup}/bracket", other).status() == 403
-    expect is_refused(ann.put("{cup}/bracket", other), "already_started")
+    expect save(bo, cup, other).status() == 403
+    expect is_refused(save(ann, cup, other), "already_started")
     expect is_refused(ann.post("{cup}/start", ""), "already_started")
     with db.Pool = db.new_pool(), Db = test_db.of_scene() {
       expect db.transaction(tx => tx.execute("update bracket set plan = '[]'")) fails _
@@ -231,13 +231,13 @@ test "a draft is its organizer's alone, and a started bracket is public and fixe
 test "a broken bracket that's saved during the start never ends up started" {
   with_server(() => {
     (ann, cup) = ann_drafts()
-    broken = json.encode(plan_of("T1 F.a, GEN F.a", "F 1 2"))
+    broken = plan_of("T1 F.a, GEN F.a", "F 1 2")
     first = each(0, 1)
     statuses = tasks.map_index(2, i => {
       if i == first {
         ann.post("{cup}/start", "").status()
       } else {
-        ann.put("{cup}/bracket", broken).status()
+        save(ann, cup, broken).status()
       }
     })
 
@@ -381,7 +381,7 @@ test "results advance teams past byes to their places, and outlast a restart" {
     expect shown.json_at("teams.1.spot") == `{"live":"W2.a"}`
 
     enter_all(ann, cup, "W2 한화 dk, WF 한화 T1, LF DK T1")
-    expect ann.get("{cup}/board").json_at("is_finished") == "false"
+    expect not board_of(ann, cup).is_finished
     kill()
     start([])
     expect enter(ann, cup, "GF DK 한화").int_at("revision") == 4
@@ -405,7 +405,7 @@ test "a result is refused unless its match is live between those teams" {
     expect enter(ann, cup, "W1 T1 KT").text_at("field") == "loser"
     expect is_refused(enter(ann, cup, "W1 T1 DK"), "wrong_teams")
     expect is_refused(enter(ann, cup, "WF T1 DK"), "not_live")
-    expect ann.get("{cup}/board").int_at("revision") == 0
+    expect board_of(ann, cup).revision == 0
   })
 }
 
@@ -448,7 +448,7 @@ test "a referee enters results only where and while they're appointed" {
 
     expect enter(ryu, other_cup, "W1 T1 GEN").status() == 403
     expect enter(ryu, cup, "W1 T1 GEN").status() == 201
-    expect ann.get("{other_cup}/board").text_at("matches.0.status") == "live"
+    expect match_in(ann, other_cup, "W1") == "live"
     expect ann.delete("{cup}/referees/{ryu.id}").status() == 204
     expect enter(ryu, cup, "W2 HLE DK").status() == 403
   })
@@ -499,10 +499,8 @@ test "of results that arrive at once, each match takes one" {
     expect replies[2].status() == 201
       and is_refused(replies[0], "not_live") != is_refused(replies[1], "not_live")
 
-    shown = ann.get("{cup}/board")
-    expect shown.int_at("revision") == 2
-    expect shown.text_at("matches.0.winner")
-      == if replies[0].status() == 201 { "T1" } else { "GEN" }
+    winner = if replies[0].status() == 201 { "T1" } else { "GEN" }
+    expect board_of(ann, cup).revision == 2 and match_in(ann, cup, "W1") == "played {winner}"
   })
 }
 
@@ -548,14 +546,14 @@ test "a finished tournament reopens, and its voided matches are played again" {
     expect ann.get("{cup}/matches/W1/ruling?remedy=replay")
         .text_at("ripple.overturned.after.status")
       == "live"
-    expect rule(ann, cup, "W1", 6, "replay").int_at("ripple.voided.size") == 4
+    expect rule(ann, cup, "W1", 6, :replay).int_at("ripple.voided.size") == 4
     expect statuses_in(ann, cup) == "live played waiting waiting waiting waiting"
 
     // The same teams meet again, but the old results are gone for good.
     enter_all(ann, cup, "W1 T1 GEN", revision: 7)
     expect statuses_in(ann, cup) == "played played live live waiting waiting"
     enter_all(ann, cup, "WF T1 HLE, L1 GEN DK, LF GEN HLE, GF GEN T1", revision: 8)
-    expect ann.get("{cup}/board").json_at("teams.1.spot") == `{"place":1}`
+    expect board_of(ann, cup).teams[1].spot == :place(1)
   })
 }
 
@@ -584,7 +582,7 @@ test "a ruling needs a reason, which is saved with its outer spaces" {
       expect is_bad_field(rule(ann, cup, "S2", 1, reason: blank), "reason")
     }
 
-    expect ann.get("{cup}/board").int_at("revision") == 1
+    expect board_of(ann, cup).revision == 1
     expect rule(ann, cup, "S2", 1, reason: " 부정 선수 ").status() == 201
     expect ann.get("{cup}/rulings").text_at("items.0.reason") == " 부정 선수 "
   })
@@ -637,8 +635,7 @@ test "whatever fails, a retried ruling is made once and in full" {
     _ = simulate(() => rule(retrying, cup, "W1", 3))
     expect becomes_true(2m, () => rule(retrying, cup, "W1", 3).end is :status(201))
 
-    shown = ann.get("{cup}/board")
-    expect shown.int_at("revision") == 4 and shown.text_at("matches.0.winner") == "GEN"
+    expect board_of(ann, cup).revision == 4 and match_in(ann, cup, "W1") == "played GEN"
     expect statuses_in(ann, cup) == "played played live live waiting waiting"
   })
 }
@@ -659,7 +656,7 @@ test "a result that's sent again after a replay is ordered is refused, unless it
     (ann, cup) = ann_starts(semifinals())
     retrying = ann.with_key("result-1")
     enter_all(retrying, cup, "S2 GEN DK")
-    expect rule(ann, cup, "S2", 1, "replay").status() == 201
+    expect rule(ann, cup, "S2", 1, :replay).status() == 201
 
     repeated = enter(retrying, cup, "S2 GEN DK")
     expect repeated.status() == 201 and repeated.int_at("revision") == 1
@@ -681,12 +678,12 @@ test "a voided final's late result crowns nobody, once the same two teams are ba
 test "a replay's result needs the revision of a board that shows the replay" {
   with_server(() => {
     (ann, cup) = ann_starts(semifinals(), "S2 GEN DK")
-    expect rule(ann, cup, "S2", 1, "replay").status() == 201
+    expect rule(ann, cup, "S2", 1, :replay).status() == 201
     for revision in [none, some(0), some(1), some(3)] {
       expect is_refused(enter(ann, cup, "S2 GEN DK", revision), "stale_result")
     }
 
-    expect ann.get("{cup}/board").int_at("revision") == 2
+    expect board_of(ann, cup).revision == 2
     expect statuses_in(ann, cup) == "live live waiting"
     expect ann.get("{cup}/results").int_at("items.size") == 1
     replayed = enter(ann, cup, "S2 DK GEN", revision: 2)
@@ -697,7 +694,7 @@ test "a replay's result needs the revision of a board that shows the replay" {
 test "a replay makes results stale for the live match that it voids" {
   with_server(() => {
     (ann, cup) = ann_starts(semifinals(), "S1 T1 HLE, S2 GEN DK")
-    expect rule(ann, cup, "S2", 2, "replay").text_at("ripple.voided.0.before.code") == "F"
+    expect rule(ann, cup, "S2", 2, :replay).text_at("ripple.voided.0.before.code") == "F"
     expect is_refused(enter(ann, cup, "F T1 GEN", revision: 2), "not_live")
 
     enter_all(ann, cup, "S2 GEN DK", revision: 3)
@@ -735,7 +732,7 @@ test "a revision is a whole number from 0, and a captain is refused before it's 
   with_server(() => {
     (ann, cup) = ann_starts(semifinals(), "S2 GEN DK")
     cho = add_person("cho", :captain)
-    expect rule(ann, cup, "S2", 1, "replay").status() == 201
+    expect rule(ann, cup, "S2", 1, :replay).status() == 201
     for bad in ["-1", "1.5", `"2"`, "null"] {
       body = `{"winner":"GEN","loser":"DK","revision":` + bad + `}`
       expect is_bad_field(ann.post("{cup}/matches/S2/result", body), "revision")
@@ -754,7 +751,7 @@ test "a result that's queued behind the order to replay its match is refused" {
       () => hold_tournaments(2s),
       () => {
         wait(200ms)
-        expect rule(ann, cup, "S2", 1, "replay").status() == 201
+        expect rule(ann, cup, "S2", 1, :replay).status() == 201
       },
       () => {
         wait(400ms)
@@ -818,7 +815,7 @@ test "a disqualified team's played matches stand, and can still be overturned" {
     expect match_in(ann, cup, "W") == "forfeit T1"
     expect spots_in(ann, cup) == "T1 waits F.a, HLE plays L.a, GEN* waits LF.a, DK plays L.b"
 
-    expect rule(ann, cup, "S2", 6, "replay").int_at("revision") == 7
+    expect rule(ann, cup, "S2", 6, :replay).int_at("revision") == 7
     expect match_in(ann, cup, "S2") == "forfeit DK"
   })
 }
@@ -1033,7 +1030,7 @@ test "nor does a whole round elsewhere" {
   with_server(() => {
     (ann, cup) =
       ann_starts(quarterfinals(), "Q1 T1 HLE, Q2 GEN DK, Q3 KT NS, Q4 DRX BRO, S2 KT DRX")
-    ruled = rule(ann, cup, "Q1", 2, "replay")
+    ruled = rule(ann, cup, "Q1", 2, :replay)
     expect ruled.status() == 201 and ruled.int_at("revision") == 6
     expect ripple_in(ruled) == "voided [S1] changed [] stands [Q2 Q3 Q4 S2]"
     expect spots_in(ann, cup)
@@ -1178,7 +1175,7 @@ test "a ruling that's queued behind another change only goes through if that's a
         wait(200ms)
         match ahead {
           :same_ruling => rule(ann, cup, "Q1", 3)
-          :other_ruling => rule(ann, cup, "Q3", 4, "replay")
+          :other_ruling => rule(ann, cup, "Q3", 4, :replay)
           :withdrawal => withdraw(ann, cup, "NS", 4)
           :reinstatement => withdraw(ann, cup, "DK", 4, :reinstate)
           :result_nearby => enter(ann, cup, "S1 T1 GEN")
@@ -1400,7 +1397,7 @@ fn expect_run_agrees(organizer: Person, drawn: Plan, steps: [Step]) -> Set<Twist
 }
 
 fn Run.reload(edit self) -> ShownBoard {
-  shown = json.decode<ShownBoard>(@organizer.get("{@cup}/board").body)
+  shown = board_of(@organizer, @cup)
   expect shown == @expected.board()
   expect shown.is_finished != shown.matches.any(each => each.status is :live)
   expect not shown.teams.any(team => team.is_withdrawn and team.spot is :live(_))
@@ -1476,7 +1473,7 @@ fn Run.enter_late(edit self, game: MatchView, side: Side, taken_at: Int, cited: 
 
 fn Run.rule(edit self, before: ShownBoard, code: Str, remedy: Remedy) {
   shown = @organizer.get("{@cup}/matches/{code}/ruling?remedy={remedy.name}")
-  ruled = rule(@organizer, @cup, code, shown.int_at("revision"), remedy.name)
+  ruled = rule(@organizer, @cup, code, shown.int_at("revision"), remedy)
   expect ruled.status() == 201 and ruled.json_at("ripple") == shown.json_at("ripple")
 
   preview = json.decode<RippleView>(shown.json_at("ripple"))
@@ -1502,7 +1499,7 @@ fn Run.rule_late(edit self, before: ShownBoard, code: Str, remedy: Remedy, previ
     return
   }
 
-  ruled = rule(@organizer, @cup, code, previewed_at, remedy.name)
+  ruled = rule(@organizer, @cup, code, previewed_at, remedy)
   expect ruled.status() == 201 and ruled.int_at("revision") == before.revision + 1
   made = json.decode<RippleView>(ruled.json_at("ripple"))
   expect made == @expected.rule(code, remedy)
@@ -1915,7 +1912,7 @@ const older_rows: Sql = """
 test "a tournament with an invisible name and a blank reason is still read, and played to its end" {
   test_db.run(main, database.Migrations.steps, inserts: [older_rows], () => {
     (cup, name) = ("/tournaments/1", "T1\u{200b}")
-    expect admin().get("{cup}/board").text_at("teams.0.name") == name
+    expect board_of(admin(), cup).teams[0].name == name
     expect statuses_in(admin(), cup) == "live live waiting"
     expect admin().get("{cup}/rulings").text_at("items.0.reason") == " "
 
@@ -1923,17 +1920,17 @@ test "a tournament with an invisible name and a blank reason is still read, and 
     expect is_refused(enter(admin(), cup, "S2 GEN DK"), "stale_result")
     enter_all(admin(), cup, "S2 GEN DK", revision: 2)
     enter_all(admin(), cup, "F {name} GEN")
-    expect admin().get("{cup}/board").json_at("is_finished") == "true"
+    expect board_of(admin(), cup).is_finished
   })
 }
 
 test "a draft with an invisible name is still read, started and played" {
   test_db.run(main, database.Migrations.steps, inserts: [older_rows], () => {
     cup = "/tournaments/2"
-    expect admin().get("{cup}/bracket").text_at("bracket.teams.0.name") == invisible
+    expect draw_of(admin(), cup).teams[0].name == invisible
     expect admin().post("{cup}/start", "").status() == 204
     enter_all(admin(), cup, "S1 {invisible} HLE, S2 GEN DK, F {invisible} GEN")
-    expect admin().get("{cup}/board").json_at("teams.0.spot") == `{"place":1}`
+    expect board_of(admin(), cup).teams[0].spot == :place(1)
   })
 }
 
@@ -2061,14 +2058,14 @@ test "nobody but its organizer saves a tournament's bracket, starts it, picks it
     others = [add_person("cho", :captain), ryu, sol, bo, admin()]
     (draft, cup) = (add_draft(ann), add_started(ann))
     enter_all(ann, cup, "W1 T1 GEN")
-    redrawn = json.encode(plan_of("T1 F.a, GEN F.b", "F 1 2"))
+    redrawn = plan_of("T1 F.a, GEN F.b", "F 1 2")
     reads = ["", "/bracket", "/referees", "/results", "/rulings", "/withdrawals"]
     for (path, refusal) in [(draft, 404), (cup, 403)] {
       for id in [ryu.id, bo.id] { expect ann.put("{path}/referees/{id}", "").status() == 204 }
 
       before = reads.map(read => ann.get("{path}{read}").body)
       for other in others {
-        expect other.put("{path}/bracket", redrawn).status() == refusal
+        expect save(other, path, redrawn).status() == refusal
         expect other.post("{path}/start", "").status() == refusal
         expect other.put("{path}/referees/{sol.id}", "").status() == refusal
         expect other.delete("{path}/referees/{ryu.id}").status() == refusal
@@ -2079,7 +2076,7 @@ test "nobody but its organizer saves a tournament's bracket, starts it, picks it
       expect reads.map(read => ann.get("{path}{read}").body) == before
     }
 
-    expect ann.put("{draft}/bracket", redrawn).status() == 200
+    expect save(ann, draft, redrawn).status() == 200
     expect rule(ann, cup, "W1", 1).status() == 201
   })
 }
@@ -2233,8 +2230,8 @@ test "no read shows a draft to anyone but its organizer" {
 // The outsider is the most trusted that there can be: staff, and one of the draft's referees.
 test "no reply to anyone else depends on a draft's draw" {
   set_time_limit(5m)
-  playable = json.encode(plan_of("T1 F.a, GEN F.b", "F 1 2"))
-  broken = json.encode(plan_of("DK G.a, bye G.a", "G 1 2"))
+  playable = plan_of("T1 F.a, GEN F.b", "F 1 2")
+  broken = plan_of("DK G.a, bye G.a", "G 1 2")
 
   // The scene sends these itself, which is far quicker than two more worlds for each.
   sent_in_scene = [
@@ -2254,15 +2251,15 @@ test "no reply to anyone else depends on a draft's draw" {
     _ = worlds.secretly_either(
       owner: ann.client,
       outsiders: [outsider.client],
-      () => ann.put("{cup}/bracket", playable),
-      () => ann.put("{cup}/bracket", broken),
+      () => save(ann, cup, playable),
+      () => save(ann, cup, broken),
     )
 
     for read in ["matches/F/ruling", "meetings?team=T1&rival=GEN", "withdrawal?team=T1"] {
       _ = outsider.get("{cup}/{read}")
     }
 
-    _ = outsider.put("{cup}/bracket", playable)
+    _ = save(outsider, cup, playable)
     _ = outsider.post("{cup}/start", "")
     _ = outsider.put("{cup}/referees/{ann.id}", "")
     _ = outsider.delete("{cup}/referees/1")

@@ -2,7 +2,7 @@
 import json
 import server/scenarios { Reply }
 import /src/plan { Plan }
-import /src/ripple { Action }
+import /src/ripple { Action, Remedy }
 import ./people { Person }
 
 pub fn save(caller: Person, cup: Str, drawn: Plan) -> Reply {
@@ -26,11 +26,11 @@ pub fn rule(
   cup: Str,
   code: Str,
   revision: Int,
-  remedy: Str = "award_to_loser",
+  remedy: Remedy = :award_to_loser,
   reason: Str = "부정 선수",
 ) -> Reply {
-  body = json.object().text("remedy", remedy).text("reason", reason).int("revision", revision)
-  caller.post("{cup}/matches/{code}/ruling", body.finish())
+  body = json.object().text("remedy", remedy.name).text("reason", reason)
+  caller.post("{cup}/matches/{code}/ruling", body.int("revision", revision).finish())
 }
 
 pub fn withdraw(

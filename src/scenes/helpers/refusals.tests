@@ -22,7 +22,7 @@ pub fn expect_stale(
   remedy: Remedy = :award_to_loser,
 ) {
   before = record_of(caller, cup)
-  expect is_refused(rule(caller, cup, code, revision, remedy.name), "stale_preview")
+  expect is_refused(rule(caller, cup, code, revision, remedy), "stale_preview")
   expect record_of(caller, cup) == before
 }
 
