@@ -6,7 +6,7 @@ import sql
 import tasks
 import unicode
 import server/access_test { Customer }
-import server/db { Db, Schema }
+import server/db { Schema }
 import server/scenarios { Reply, anonymous, becomes_true, day, kill, served_routes, start, wait }
 import server/test_db
 import server/two_worlds
@@ -22,6 +22,7 @@ import ./samples {
 }
 import ./scenes/helpers/changes { enter, enter_all, rule, save, withdraw }
 import ./scenes/helpers/people { Person, add_person, admin, person_with_token }
+import ./scenes/helpers/postgres { execute_directly, queue, queue_gap, while_busy }
 import ./scenes/helpers/reads {
   board_of, draw_of, match_in, meetings_in, ripple_in, spots_in, statuses_in,
 }
@@ -66,12 +67,12 @@ test "a token that an older build stored for the admin is ended, and nobody else
     expect person_with_token(1, "admin", "the token of the admin").get("/tournaments").status()
       == 401
     expect person_with_token(2, "sam", "the token of sam").get("/tournaments").status() == 200
-    with db.Pool = db.new_pool(), Db = test_db.of_scene() {
-      expect db.transaction(
-        tx => tx.execute("update account set token_hash = 'a' where id = 1")
-      ) fails error.Error { status: 400, .. }
-      db.transaction(tx => tx.must_change("update account set token_hash = 'a' where id = 2"))
+    expect execute_directly("update account set token_hash = 'a' where id = 1") fails error.Error {
+      status: 400,
+      ..,
     }
+
+    expect execute_directly("update account set token_hash = 'a' where id = 2") == 1
   })
 }
 
@@ -222,9 +223,7 @@ test "a draft is its organizer's alone, and a started bracket is public and fixe
     expect save(bo, cup, other).status() == 403
     expect is_refused(save(ann, cup, other), "already_started")
     expect is_refused(ann.post("{cup}/start", ""), "already_started")
-    with db.Pool = db.new_pool(), Db = test_db.of_scene() {
-      expect db.transaction(tx => tx.execute("update bracket set plan = '[]'")) fails _
-    }
+    expect execute_directly("update bracket set plan = '[]'") fails _
   })
 }
 
@@ -312,14 +311,11 @@ test "nor does one that's sent while its first try and the correction are still 
   with_server(() => {
     (ann, cup) = ann_drafts()
     saves = [("A", semifinals()), ("B", redrawn_semifinals()), ("A", semifinals())]
-    (_, statuses) = tasks.all(
-      () => hold_tournaments(2s),
-      () => tasks.map_index(saves.size, turn => {
-        wait(200ms * (turn + 1))
-        (key, drawn) = saves[turn]
-        save(ann.with_key(key), cup, drawn).status()
-      }),
-    )
+    statuses = while_busy(() => tasks.map_index(saves.size, turn => {
+      wait(queue_gap * turn)
+      (key, drawn) = saves[turn]
+      save(ann.with_key(key), cup, drawn).status()
+    }))
 
     expect statuses == [200, 200, 200] and draw_of(ann, cup) == redrawn_semifinals()
   })
@@ -458,17 +454,9 @@ test "a result that's queued behind its referee's dismissal is refused" {
   with_server(() => {
     (ann, cup) = ann_starts()
     ryu = add_referee(ann, cup, "ryu")
-    _ = tasks.all(
-      () => hold_tournaments(2s),
-      () => {
-        wait(200ms)
-        expect ann.delete("{cup}/referees/{ryu.id}").status() == 204
-      },
-      () => {
-        wait(400ms)
-        expect enter(ryu, cup, "W1 T1 GEN").status() == 403
-      },
-    )
+    (dismissal, entry) =
+      queue(() => ann.delete("{cup}/referees/{ryu.id}"), () => enter(ryu, cup, "W1 T1 GEN"))
+    expect dismissal.status() == 204 and entry.status() == 403
   })
 }
 
@@ -477,17 +465,11 @@ test "a captain's results for a busy tournament don't hold up another tournament
     (ann, cup) = ann_starts()
     other_cup = add_started(ann)
     cho = add_person("cho", :captain)
-    _ = tasks.all(
-      () => hold_tournaments(2s),
-      () => {
-        wait(200ms)
-        tasks.map_index(20, _ => enter(cho, cup, "W1 T1 GEN"))
-      },
-      () => {
-        wait(400ms)
-        expect ann.with_timeout(1s).get("{other_cup}/board").end is :status(200)
-      },
+    (_, other_board) = queue(
+      () => tasks.map_index(20, _ => enter(cho, cup, "W1 T1 GEN")),
+      () => ann.with_timeout(1s).get("{other_cup}/board"),
     )
+    expect other_board.end is :status(200)
   })
 }
 
@@ -747,17 +729,9 @@ test "a result that's queued behind the order to replay its match is refused" {
     (ann, cup) = ann_starts(semifinals())
     ryu = add_referee(ann, cup, "ryu")
     enter_all(ryu, cup, "S2 GEN DK", revision: 0)
-    _ = tasks.all(
-      () => hold_tournaments(2s),
-      () => {
-        wait(200ms)
-        expect rule(ann, cup, "S2", 1, :replay).status() == 201
-      },
-      () => {
-        wait(400ms)
-        expect is_refused(enter(ryu, cup, "S2 GEN DK", revision: 0), "stale_result")
-      },
-    )
+    (ruled, entry) =
+      queue(() => rule(ann, cup, "S2", 1, :replay), () => enter(ryu, cup, "S2 GEN DK", revision: 0))
+    expect ruled.status() == 201 and is_refused(entry, "stale_result")
   })
 }
 
@@ -955,17 +929,11 @@ test "a stopped game's result is refused, even if it's queued behind its team's 
   with_server(() => {
     (ann, cup) = ann_starts(six_matches())
     expect withdraw(ann, cup, "HLE", 0).status() == 201
-    _ = tasks.all(
-      () => hold_tournaments(2s),
-      () => {
-        wait(200ms)
-        expect withdraw(ann, cup, "HLE", 1, :reinstate).status() == 201
-      },
-      () => {
-        wait(400ms)
-        expect is_refused(enter(ann, cup, "S1 T1 HLE", revision: 0), "stale_result")
-      },
+    (reinstated, entry) = queue(
+      () => withdraw(ann, cup, "HLE", 1, :reinstate),
+      () => enter(ann, cup, "S1 T1 HLE", revision: 0),
     )
+    expect reinstated.status() == 201 and is_refused(entry, "stale_result")
   })
 }
 
@@ -1169,23 +1137,16 @@ test "a ruling that's queued behind another change only goes through if that's a
     (ann, cup) = ann_starts(quarterfinals(), "Q1 T1 HLE, Q2 GEN DK")
     expect withdraw(ann, cup, "DK", 2).status() == 201
     enter_all(ann, cup, "Q3 KT NS")
-    (_, first, queued) = tasks.all(
-      () => hold_tournaments(2s),
-      () => {
-        wait(200ms)
-        match ahead {
-          :same_ruling => rule(ann, cup, "Q1", 3)
-          :other_ruling => rule(ann, cup, "Q3", 4, :replay)
-          :withdrawal => withdraw(ann, cup, "NS", 4)
-          :reinstatement => withdraw(ann, cup, "DK", 4, :reinstate)
-          :result_nearby => enter(ann, cup, "S1 T1 GEN")
-          :result_elsewhere => enter(ann, cup, "Q4 DRX BRO")
-        }
+    (first, queued) = queue(
+      () => match ahead {
+        :same_ruling => rule(ann, cup, "Q1", 3)
+        :other_ruling => rule(ann, cup, "Q3", 4, :replay)
+        :withdrawal => withdraw(ann, cup, "NS", 4)
+        :reinstatement => withdraw(ann, cup, "DK", 4, :reinstate)
+        :result_nearby => enter(ann, cup, "S1 T1 GEN")
+        :result_elsewhere => enter(ann, cup, "Q4 DRX BRO")
       },
-      () => {
-        wait(400ms)
-        rule(ann, cup, "Q1", 3)
-      },
+      () => rule(ann, cup, "Q1", 3),
     )
 
     expect first.int_at("revision") == 5
@@ -1728,30 +1689,22 @@ test "the record keeps undone results, with the ruling that undid them" {
       expect ann.get("{other_cup}/{list}").int_at("items.size") == 0
     }
 
-    with db.Pool = db.new_pool(), Db = test_db.of_scene() {
-      expect db.transaction(tx => tx.execute("""
-        insert into result (tournament_id, revision, match_code, winner, loser, entered_by)
-        values (1, 5, 'W2', 'DK', 'HLE', 1)
-        """)) fails error.Error { status: 409, .. }
-      expect db.transaction(tx => tx.execute("delete from result")) fails _
-      expect db.transaction(
-        tx => tx.execute("update result set undone_by = null where match_code = 'WF'")
-      ) fails _
-      expect db.transaction(
-        tx => tx.execute("update result set winner = 'KT' where match_code = 'W2'")
-      ) fails _
-    }
+    expect execute_directly("""
+      insert into result (tournament_id, revision, match_code, winner, loser, entered_by)
+      values (1, 5, 'W2', 'DK', 'HLE', 1)
+      """) fails error.Error { status: 409, .. }
+    expect execute_directly("delete from result") fails _
+    expect execute_directly("update result set undone_by = null where match_code = 'WF'") fails _
+    expect execute_directly("update result set winner = 'KT' where match_code = 'W2'") fails _
   })
 }
 
 // No route sends these, so they go straight to the database. Naming the rule shows that it wasn't a
 // foreign key or a slip in the statement that refused it.
 fn expect_breaks(rule_name: Str, statement: sql.Statement) {
-  with db.Pool = db.new_pool(), Db = test_db.of_scene() {
-    _ = db.transaction(tx => tx.execute(statement)) catch e {
-      expect "{e}".contains(rule_name)
-      return
-    }
+  _ = execute_directly(statement) catch e {
+    expect "{e}".contains(rule_name)
+    return
   }
 
   panic("the database took a statement that breaks a rule")
@@ -1767,12 +1720,10 @@ test "the database keeps the record, and a started tournament stays started" {
     expect rule(ann, cup, "W1", 2).status() == 201
 
     // No result refers to this copy of the ruling, so no foreign key keeps it.
-    with db.Pool = db.new_pool(), Db = test_db.of_scene() {
-      _ = db.transaction(tx => tx.execute("""
-        insert into ruling
-        select 2, revision, match_code, remedy, reason, voided, ruled_by from ruling
-        """))
-    }
+    _ = execute_directly("""
+      insert into ruling
+      select 2, revision, match_code, remedy, reason, voided, ruled_by from ruling
+      """)
 
     expect_breaks("ruling_is_kept", "delete from ruling where tournament_id = 2")
     expect_breaks("ruling_is_final", "update ruling set reason = 'Another'")
@@ -1802,9 +1753,7 @@ test "the database keeps the record, and a started tournament stays started" {
     expect_breaks("revision_never_falls", "update tournament set revision = 2 where id = 1")
 
     // This refusal doesn't name its rule.
-    with db.Pool = db.new_pool(), Db = test_db.of_scene() {
-      expect db.transaction(tx => tx.execute("truncate bracket, result, ruling")) fails _
-    }
+    expect execute_directly("truncate bracket, result, ruling") fails _
 
     enter_all(ann, cup, "WF GEN HLE", revision: 3)
   })
@@ -2115,29 +2064,13 @@ fn working_change(staff: Person, method: Str, pattern: Str) -> Change {
   Change { method, path, body }
 }
 
-// Stands for other changes that are ahead in the queue.
-fn hold_tournaments(time: Duration) {
-  with db.Pool = db.new_pool(), Db = test_db.of_scene() {
-    db.transaction_no_retry(tx => {
-      _ = tx.all<Int>("select id from tournament for no key update")
-      wait(time)
-    })
-  }
-}
-
 type Delay = slow_body | busy_tournament
 
 // The request is signed in at once, and can go on after two seconds.
 fn Change.send_delayed(self, caller: Person, delay: Delay) -> Reply {
   match delay {
     :slow_body => @send(caller.with_slow_body(2s))
-    :busy_tournament => tasks.all(
-      () => hold_tournaments(2s),
-      () => {
-        wait(200ms)
-        @send(caller)
-      },
-    ).1
+    :busy_tournament => while_busy(() => @send(caller))
   }
 }
 
