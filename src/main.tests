@@ -18,7 +18,8 @@ import ./model { Entry, Model, Ruling, ShownBoard, Withdrawal }
 import ./plan { Plan }
 import ./ripple { Action, Remedy }
 import ./samples {
-  Pick, double_elimination, four_teams, invisible, picked_plan, plan_of, quarterfinals, semifinals,
+  Pick, double_elimination, four_teams, invisible, picked_plan, plan_of, quarterfinals, random_pick,
+  random_shape, semifinals,
 }
 import ./scenes/helpers/changes { enter, enter_all, rule, save, withdraw }
 import ./scenes/helpers/people { Person, add_person, admin, person_with_token }
@@ -1568,34 +1569,39 @@ fn random_step(edit rng: random.Rng) -> Step {
   remedy: Remedy = if rng.below(4) == 0 { :replay } else { :award_to_loser }
   match rng.below(15) {
     0 => :appeal(remedy)
-    1 | 2 => :ruling(rng.below(35), remedy)
-    3 | 4 => :earliest_result(rng.below(35), Side.all[rng.below(2)])
-    5 | 6 => :late_result(rng.below(8), rng.below(35), Side.all[rng.below(2)], :its_board)
-    7 => :late_result(0, rng.below(35), :a, if rng.below(2) == 0 { :nothing } else { :next_board })
-    else => :result(rng.below(35), Side.all[rng.below(2)])
+    1 | 2 => :ruling(random_pick(edit rng), remedy)
+    3 | 4 => :earliest_result(random_pick(edit rng), Side.all[rng.below(2)])
+    5 | 6 => :late_result(rng.below(8), random_pick(edit rng), Side.all[rng.below(2)], :its_board)
+    7 => :late_result(
+      0,
+      random_pick(edit rng),
+      :a,
+      if rng.below(2) == 0 { :nothing } else { :next_board },
+    )
+    else => :result(random_pick(edit rng), Side.all[rng.below(2)])
   }
 }
 
 fn random_step_or_withdrawal(edit rng: random.Rng) -> Step {
   if rng.below(4) > 0 { return random_step(edit rng) }
-  :withdrawal(rng.below(35), Action.all[rng.below(2)])
+  :withdrawal(random_pick(edit rng), Action.all[rng.below(2)])
 }
 
 fn random_step_or_late_ruling(edit rng: random.Rng) -> Step {
   match rng.below(12) {
-    0 => :withdrawal(rng.below(35), Action.all[rng.below(2)])
-    1..=5 => :late_ruling(1 + rng.below(3), rng.below(35), Remedy.all[rng.below(2)])
-    else => :result(rng.below(35), Side.all[rng.below(2)])
+    0 => :withdrawal(random_pick(edit rng), Action.all[rng.below(2)])
+    1..=5 => :late_ruling(1 + rng.below(3), random_pick(edit rng), Remedy.all[rng.below(2)])
+    else => :result(random_pick(edit rng), Side.all[rng.below(2)])
   }
 }
 
 // Two teams leave, so that a result can hand out places by forfeits just before a late ruling.
 fn steps_of_a_walkout(edit rng: random.Rng) -> List<Step> {
-  var steps: List<Step> = [:result(rng.below(35), :a)]
-  for _ in 0..2 { steps.push(:withdrawal(rng.below(35), :withdraw)) }
+  var steps: List<Step> = [:result(random_pick(edit rng), :a)]
+  for _ in 0..2 { steps.push(:withdrawal(random_pick(edit rng), :withdraw)) }
   for _ in 0..3 {
-    steps.push(:result(rng.below(35), Side.all[rng.below(2)]))
-    for remedy in Remedy.all { steps.push(:late_ruling(1, rng.below(35), remedy)) }
+    steps.push(:result(random_pick(edit rng), Side.all[rng.below(2)]))
+    for remedy in Remedy.all { steps.push(:late_ruling(1, random_pick(edit rng), remedy)) }
   }
 
   steps
@@ -1611,7 +1617,7 @@ test "so do long runs, which between them have every twist" {
     var rng = random.new(1), twists = Set<Twist>()
     for round in 0..36 {
       openers = List<(Pick, Pick)>.filled(if round < 24 { 0 } else { 4 }, (0, 0))
-      picks = List<(Pick, Pick)>.filled_by(3 + rng.below(6), _ => (rng.below(35), rng.below(35)))
+      picks = random_shape(edit rng, 3 + rng.below(6))
       var drawn = picked_plan(openers + picks)
       rng.shuffle(edit drawn.matches)
       steps = List.filled_by(45, _ => match round / 12 {

@@ -1,8 +1,8 @@
 import random
 import ./pairing { Result }
 import ./samples {
-  Pick, after, after_picks, double_elimination, four_teams, new_board, picked_plan, plan_of,
-  team_called, after_toggles, without,
+  Pick, after, after_picks, after_toggles, double_elimination, four_teams, new_board, picked_plan,
+  plan_of, random_pick, random_results, random_shape, team_called, without,
 }
 
 fn meetings_of(played: Board, team: Str, rival: Str) -> Text {
@@ -89,12 +89,12 @@ test "the meetings are just those that some future has" (
 // Generated lists are mostly short, so these make sure of tangled brackets.
 test "they are in brackets of ten matches too" {
   var rng = random.new(each(0..100))
-  picks = List<(Pick, Pick)>.filled_by(9, _ => (rng.below(35), rng.below(35)))
-  steps = List<(Pick, Bool)>.filled_by(rng.below(3), _ => (rng.below(35), rng.below(2) == 0))
+  picks = random_shape(edit rng, 9)
+  steps = random_results(edit rng, rng.below(3))
   var played = after_picks(new_board(picked_plan(picks)), steps)
   expect_agreement(played)
   for _ in 0..3 {
-    played = after_toggles(played, [rng.below(35)])
+    played = after_toggles(played, [random_pick(edit rng)])
     expect_agreement(played)
   }
 }

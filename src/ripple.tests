@@ -2,8 +2,9 @@ import random
 import ./bracket { Outcome }
 import ./plan { Plan }
 import ./samples {
-  Pick, after, after_picks, double_elimination, four_teams, match_called, new_board, picked_plan,
-  plan_of, quarterfinals, team_called, after_toggles, without,
+  Pick, after, after_picks, after_toggles, double_elimination, four_teams, match_called, new_board,
+  picked_plan, plan_of, quarterfinals, random_pick, random_results, random_shape, team_called,
+  without,
 }
 import ./views
 
@@ -190,10 +191,10 @@ fn places_lost(before: Board, at: Size, remedy: Remedy) -> List<(Text, Int)> {
 test "while a preview holds, its moves have every place that the ruling takes" {
   var rng = random.new(1)
   for _ in 0..300 {
-    picks = List<(Pick, Pick)>.filled_by(1 + rng.below(5), _ => (rng.below(35), rng.below(35)))
+    picks = random_shape(edit rng, 1 + rng.below(5))
     start = new_board(picked_plan(List<(Pick, Pick)>.filled(2, (0, 0)) + picks))
-    steps = List<(Pick, Bool)>.filled_by(4, _ => (rng.below(35), rng.below(2) == 0))
-    toggles = List<Pick>.filled_by(3, _ => rng.below(35))
+    steps = random_results(edit rng, 4)
+    toggles = List<Pick>.filled_by(3, _ => random_pick(edit rng))
     earlier = after_toggles(after_picks(start, steps[..2]), toggles)
     now = after_picks(earlier, steps[2..])
     for at in 0..now.pairings.size {

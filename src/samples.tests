@@ -1,4 +1,5 @@
 // Plans for the tests of several modules.
+import random
 import ./board { Board }
 import ./pairing { Result }
 import ./plan { Link, Plan, PlannedMatch, PlannedTeam, SlotName }
@@ -50,7 +51,23 @@ pub fn quarterfinals() -> Plan {
 // These are all of the characters that a team's name is refused for hiding.
 pub const invisible: Str = "\u{ad}\u{115f}\u{1160}\u{200b}\u{2060}\u{3164}\u{feff}\u{ffa0}"
 
-pub type Pick = Int where 0 <= it < 35
+// `picked_plan` divides a pick by 5 and by 7, and this many give it every pair of remainders.
+const pick_count = 35
+
+// A generated choice, whose remainder selects one of however many things there are.
+pub type Pick = Int where 0 <= it < pick_count
+
+pub fn random_pick(edit rng: random.Rng) -> Pick { rng.below(pick_count) }
+
+// Returns the picks for this many matches of `picked_plan`.
+pub fn random_shape(edit rng: random.Rng, count: Size) -> List<(Pick, Pick)> {
+  List<(Pick, Pick)>.filled_by(count, _ => (random_pick(edit rng), random_pick(edit rng)))
+}
+
+// Returns this many steps for `after_picks`.
+pub fn random_results(edit rng: random.Rng, count: Size) -> List<(Pick, Bool)> {
+  List<(Pick, Bool)>.filled_by(count, _ => (random_pick(edit rng), rng.below(2) == 0))
+}
 
 // Builds a playable plan of any shape. Each match's slots pick a new team, a bye,
 // or a winner or loser that hasn't been sent on yet.
