@@ -289,7 +289,7 @@ test "a save's key is for one bracket, and its repeat gets the problems that it 
   })
 }
 
-test "a repeat that races a correction never undoes it, whatever fails" {
+test "a repeated save that races a correction never undoes it, whatever fails" {
   set_time_limit(5m)
   with_server(() => {
     (ann, cup) = ann_drafts()
@@ -308,7 +308,7 @@ test "a repeat that races a correction never undoes it, whatever fails" {
   })
 }
 
-test "nor does one that's sent while its first try and the correction are still queued" {
+test "a repeated save that's queued behind its first try and a correction doesn't undo that" {
   with_server(() => {
     (ann, cup) = ann_drafts()
     saves = [("A", semifinals()), ("B", redrawn_semifinals()), ("A", semifinals())]
@@ -686,7 +686,7 @@ test "a replay makes results stale for the live match that it voids" {
   })
 }
 
-test "so does each award that voids it, and the wrong teams are reported first" {
+test "an award makes results stale for the match that it voids, but wrong teams come first" {
   with_server(() => {
     (ann, cup) = ann_starts(semifinals(), "S1 T1 HLE, S2 GEN DK")
     expect rule(ann, cup, "S2", 2).status() == 201
@@ -988,7 +988,7 @@ test "results elsewhere don't hold a ruling up, and it's made on the board as it
   })
 }
 
-test "nor does a whole round elsewhere" {
+test "a whole round of results elsewhere doesn't hold a ruling up" {
   with_server(() => {
     (ann, cup) =
       ann_starts(quarterfinals(), "Q1 T1 HLE, Q2 GEN DK, Q3 KT NS, Q4 DRX BRO, S2 KT DRX")
@@ -1001,7 +1001,7 @@ test "nor does a whole round elsewhere" {
   })
 }
 
-test "nor does a forfeit that comes of one, unless the ruling would take the place that it gave" {
+test "a forfeit since a preview only holds up a ruling that would take the forfeit's place away" {
   forfeited_to = each(3, 5)
   with_server(() => {
     var drawn = quarterfinals()
@@ -1034,7 +1034,7 @@ test "a result that isn't elsewhere makes a ruling's preview stale" {
   })
 }
 
-test "so does one elsewhere, if it starts a game that the preview didn't void" {
+test "a ruling is stale if a result elsewhere starts a game that its preview didn't void" {
   with_server(() => {
     (ann, cup) = ann_starts(quarterfinals(), "Q1 T1 HLE")
     expect ripple_in(ann.get("{cup}/matches/Q1/ruling"))
@@ -1045,7 +1045,7 @@ test "so does one elsewhere, if it starts a game that the preview didn't void" {
   })
 }
 
-test "so does one that wins a team a title, if the preview didn't show the ruling taking it" {
+test "a ruling is stale if it would take a title that was won since its preview" {
   with_server(() => {
     (ann, cup) = ann_starts(semifinals(), "S1 T1 HLE")
     expect withdraw(ann, cup, "T1", 1).status() == 201
@@ -1059,7 +1059,7 @@ test "so does one that wins a team a title, if the preview didn't show the rulin
   })
 }
 
-test "but not if the preview had each team leaving the place that it loses" {
+test "a late ruling may take the places that its preview had each team leaving" {
   with_server(() => {
     drawn = plan_of(
       "T1 S1.a, HLE S1.b, GEN S2.a, DK S2.b, KT G.a, NS G.b",
@@ -1107,7 +1107,7 @@ test "a ruling names a revision at which its match had a result, and isn't made 
   })
 }
 
-test "a withdrawal or a reinstatement still needs the current revision" {
+test "a result elsewhere makes the preview of a withdrawal or a reinstatement stale" {
   with_server(() => {
     (ann, cup) = ann_starts(quarterfinals(), "Q1 T1 HLE, Q3 KT NS")
     expect is_refused(withdraw(ann, cup, "HLE", 1), "stale_preview")
@@ -1231,7 +1231,7 @@ test "a preview names any parameter that it doesn't take, wherever that is in th
   })
 }
 
-test "every other route ignores a parameter that it doesn't take" {
+test "every route but the two previews ignores a parameter that it doesn't take" {
   set_time_limit(5m)
   with_server(() => {
     (ann, cup) = ann_starts(semifinals(), "S1 T1 HLE")
@@ -1610,7 +1610,7 @@ fn steps_of_a_walkout(edit rng: random.Rng) -> List<Step> {
 // Generated runs are mostly short. These share one database, and their codes and teams' names too.
 // Nobody is withdrawn in the first third of them. The last third has late rulings, and four more
 // opening matches, so that there are results elsewhere. Some short walkouts follow them.
-test "so do long runs, which between them have every twist" {
+test "long runs leave the board that each preview showed, and between them have every twist" {
   set_time_limit(5m)
   with_server(() => {
     ann = add_person("ann", :organizer)
@@ -1804,7 +1804,7 @@ test "the database doesn't let a draft take a started tournament's id" {
   })
 }
 
-test "nor can any row that others refer to be given another key" {
+test "the database doesn't let a row that others refer to be given another key" {
   with_server(() => {
     (ann, cup) = ann_starts(results: "W1 T1 GEN")
     expect rule(ann, cup, "W1", 1).status() == 201
@@ -2160,7 +2160,7 @@ test "no read shows a draft to anyone but its organizer" {
 }
 
 // The outsider is the most trusted that there can be: staff, and one of the draft's referees.
-test "no reply to anyone else depends on a draft's draw" {
+test "no reply to anyone but its organizer depends on a draft's draw" {
   set_time_limit(5m)
   playable = plan_of("T1 F.a, GEN F.b", "F 1 2")
   broken = plan_of("DK G.a, bye G.a", "G 1 2")

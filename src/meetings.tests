@@ -40,7 +40,7 @@ test "a withdrawn team meets nobody, and nobody can lose to it" {
 }
 
 // DK is still waiting in B, but it's bound to lose there, and then to HLE in C.
-test "nor can a team lose to a withdrawn one that has yet to reach its match" {
+test "a team can't lose to a withdrawn one that has yet to reach its match" {
   drawn = plan_of("T1 A.a, GEN A.b, DK B.b, HLE C.b, KT D.b", "A B.a 5, B 1 C.a, C 2 D.a, D 3 4")
   expect meetings_of(new_board(drawn), "HLE", "KT") == "D"
   expect meetings_of(without(new_board(drawn), "DK"), "HLE", "KT") == ""
@@ -87,7 +87,7 @@ test "the meetings are just those that some future has" (
 }
 
 // Generated lists are mostly short, so these make sure of tangled brackets.
-test "they are in brackets of ten matches too" {
+test "in brackets of ten matches, the meetings are just those that some future has" {
   var rng = random.new(each(0..100))
   picks = random_shape(edit rng, 9)
   steps = random_results(edit rng, rng.below(3))

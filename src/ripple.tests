@@ -168,7 +168,7 @@ test "a preview doesn't hold once a result elsewhere starts a game that the ruli
   expect not holds_after(earlier, "Q2 GEN DK", "Q1", each(Remedy.all))
 }
 
-test "nor once forfeits have led to a result that the ruling would undo" {
+test "a preview doesn't hold once forfeits have led to a result that the ruling would undo" {
   drawn = plan_of(
     "T1 A.a, HLE A.b, DK B.a, NS B.b, GEN C.a, KT F.b",
     "A S.a 6, B C.b 5, C 4 S.b, S F.a 3, F 1 2",
