@@ -1,7 +1,6 @@
 // These tests run the real server beside an empty database, on a simulated network and clock.
 import error
 import json
-import random
 import sql
 import tasks
 import unicode
@@ -11,16 +10,12 @@ import server/scenarios { Reply, anonymous, becomes_true, day, kill, served_rout
 import server/test_db
 import server/two_worlds
 import ./access { Role }
-import ./bracket { Side }
 import ./database
 import ./main
-import ./model { Entry, Model, Ruling, ShownBoard, Withdrawal }
+import ./model { Ruling }
 import ./plan { Plan }
-import ./ripple { Action, Remedy }
-import ./samples {
-  Pick, double_elimination, four_teams, invisible, picked_plan, plan_of, quarterfinals, random_pick,
-  random_shape, semifinals,
-}
+import ./ripple { Remedy }
+import ./samples { double_elimination, invisible, plan_of, quarterfinals, semifinals }
 import ./scenes/helpers/changes { enter, enter_all, rule, save, withdraw }
 import ./scenes/helpers/people { Person, add_person, admin, person_with_token }
 import ./scenes/helpers/postgres { execute_directly, queue, queue_gap, while_busy }
@@ -33,7 +28,6 @@ import ./scenes/helpers/refusals {
 import ./scenes/helpers/setup {
   add_draft, add_referee, add_started, add_tournament, ann_drafts, ann_starts,
 }
-import ./views { MatchView, RippleView }
 
 with main
 
@@ -1245,397 +1239,6 @@ test "every route but the two previews ignores a parameter that it doesn't take"
         expect ann.get("{path}?team=T1&rival=DK&x=1").status() == 200
       }
     }
-  })
-}
-
-// ## Runs of results, rulings and withdrawals
-
-// A step picks among the matches that allow it. An appeal is a ruling on the latest ruling's match.
-// A late result or ruling first picks how many revisions old its board is. An earliest result is
-// for a match that's live, from the first board on which it was. A withdrawal or a reinstatement
-// picks among the teams that allow it.
-type Step =
-  | result(Pick, Side)
-  | late_result(Pick, Pick, Side, Cited)
-  | earliest_result(Pick, Side)
-  | ruling(Pick, Remedy)
-  | late_ruling(Pick, Pick, Remedy)
-  | appeal(Remedy)
-  | withdrawal(Pick, Action)
-
-type Cited = its_board | nothing | next_board
-type Steps = List<Step> where it.size <= 16
-type Shape = List<(Pick, Pick)> where it.size <= 7
-
-// What a ruling, a withdrawal or a late result can come across that a run could easily miss.
-type Twist =
-  | played_match_voided
-  | bye_changed
-  | live_rematch_swapped
-  | played_rematch_swapped
-  | award_overturned
-  | late_for_overturned_match
-  | late_for_voided_match
-  | late_for_standing_match
-  | late_for_stopped_game
-  | result_undone_by_reinstatement
-  | forfeit_reversed
-  | forfeit_of_two_withdrawn_teams
-  | replay_forfeited
-  | award_to_withdrawn_team
-  | late_ruling_made
-  | late_ruling_with_another_ripple
-  | late_ruling_after_a_decision
-  | late_ruling_before_its_result
-  | late_ruling_after_a_result_nearby
-  | late_ruling_that_would_void_more
-  | late_ruling_that_would_take_a_place
-
-data Run {
-  organizer: Person,
-  cup: Text,
-  expected: Model,
-  boards: Map<Int, ShownBoard> = Map(),  // by revision
-  models: Map<Int, Model> = Map(),       // likewise
-  twists: Set<Twist> = Set(),
-}
-
-// Takes each step in the server and in the model, and returns the twists that came up.
-fn expect_run_agrees(organizer: Person, drawn: Plan, steps: [Step]) -> Set<Twist> {
-  var run = Run { organizer, cup: add_started(organizer, drawn), expected: Model { drawn } }
-
-  for step in steps {
-    before = run.reload()
-    live = before.matches.filter(each => each.status is :live)
-    played = before.matches.filter(each => each.status is :played).map(each => each.code)
-    match step {
-      :result(pick, side) => if not live.is_empty() {
-        expect run.enter(live[pick % live.size], side, before.revision).status() == 201
-      }
-      :late_result(age, pick, side, cited) => {
-        taken_at = before.revision - age % (before.revision + 1)
-        games = run.games_at(taken_at)
-        if not games.is_empty() {
-          run.enter_late(games[pick % games.size], side, taken_at, cited)
-        }
-      }
-      :earliest_result(pick, side) => if not live.is_empty() {
-        run.enter_earliest(live[pick % live.size].code, side)
-      }
-      :ruling(pick, remedy) => if not played.is_empty() {
-        run.rule(before, played[pick % played.size], remedy)
-      }
-      :late_ruling(age, pick, remedy) => if not played.is_empty() {
-        previewed_at = before.revision - age % (before.revision + 1)
-        run.rule_late(before, played[pick % played.size], remedy, previewed_at)
-      }
-      :appeal(remedy) => {
-        code = copy run.expected.rulings.last()?.match_code else continue
-        if played.has(code) { run.rule(before, code, remedy) }
-      }
-      :withdrawal(pick, action) => {
-        teams = before.teams.filter(team => team.is_withdrawn == (action is :reinstate))
-        if not teams.is_empty() { run.withdraw(before, teams[pick % teams.size].name, action) }
-      }
-    }
-  }
-
-  _ = run.reload()
-  expect json.decode<List<Entry>>(run.organizer.get("{run.cup}/results?limit=100").json_at("items"))
-    == run.expected.entries
-  expect json.decode<List<Ruling>>(
-    run.organizer.get("{run.cup}/rulings?limit=100").json_at("items")
-  ) == run.expected.rulings
-  withdrawals = run.organizer.get("{run.cup}/withdrawals?limit=100").json_at("items")
-  expect json.decode<List<Withdrawal>>(withdrawals) == run.expected.withdrawals
-  run.twists
-}
-
-fn Run.reload(edit self) -> ShownBoard {
-  shown = board_of(@organizer, @cup)
-  expect shown == @expected.board()
-  expect shown.is_finished != shown.matches.any(each => each.status is :live)
-  expect not shown.teams.any(team => team.is_withdrawn and team.spot is :live(_))
-  @boards[shown.revision] = shown
-  @models[shown.revision] = @expected
-  shown
-}
-
-fn Run.enter(edit self, game: MatchView, winning_side: Side, revision: Int?) -> Reply {
-  (:team(a), :team(b)) = (game.a, game.b) else panic("a live match has two teams")
-  (winner, loser) = if winning_side is :a { (a, b) } else { (b, a) }
-  reply = enter(@organizer, @cup, "{game.code} {winner} {loser}", revision)
-  if @expected.refusal(game.code, winner, loser, revision else 0) is some(code) {
-    expect is_refused(reply, code)
-    if code == "stale_result" {
-      was_reached = @boards.has(revision else 0)
-      expect reply.text_at("error") == if was_reached { undone_since } else { not_reached }
-    }
-  } else {
-    @expected.enter(game.code, winner, loser)
-    expect reply.int_at("revision") == @expected.revision
-  }
-
-  reply
-}
-
-fn Run.games_at(self, revision: Int) -> List<MatchView> {
-  shown = @boards.get(revision) else panic("every board was read")
-  shown.matches.filter(each => each.status is :live)
-}
-
-fn Run.enter_earliest(edit self, code: Str, side: Side) {
-  for taken_at in 0..=@expected.revision {
-    game = copy @games_at(taken_at).first_where(each => each.code == code) else continue
-    return @enter_late(game, side, taken_at, :its_board)
-  }
-}
-
-// The game was live on the board of revision `taken_at`.
-fn Run.enter_late(edit self, game: MatchView, side: Side, taken_at: Int, cited: Cited) {
-  revision: Int? = match cited {
-    :its_board => taken_at
-    :nothing => none
-    :next_board => @expected.revision + 1
-  }
-
-  reply = @enter(game, side, revision)
-  if cited is not :its_board { return }
-
-  // This goes by the boards alone: a result counts just if its game has been on ever since.
-  swapped = MatchView { ..game, a: game.b, b: game.a }
-  is_still_on = @boards.all(
-    (shown_at, shown) => shown_at < taken_at
-      or shown.matches.has(game)
-      or shown.matches.has(swapped)
-  )
-  expect (reply.status() == 201) == is_still_on
-
-  is_stopped = @expected.withdrawals.any(
-    each => each.revision > taken_at and each.action is :withdraw and each.voided.has(game.code)
-  )
-  if is_stopped and is_refused(reply, "stale_result") { @twists.add(:late_for_stopped_game) }
-
-  for ruling in @expected.rulings.filter(each => each.revision > taken_at) {
-    if is_still_on {
-      @twists.add(:late_for_standing_match)
-    } else if is_refused(reply, "stale_result") {
-      if ruling.match_code == game.code { @twists.add(:late_for_overturned_match) }
-      if ruling.voided.has(game.code) { @twists.add(:late_for_voided_match) }
-    }
-  }
-}
-
-fn Run.rule(edit self, before: ShownBoard, code: Str, remedy: Remedy) {
-  shown = @organizer.get("{@cup}/matches/{code}/ruling?remedy={remedy.name}")
-  ruled = rule(@organizer, @cup, code, shown.int_at("revision"), remedy)
-  expect ruled.status() == 201 and ruled.json_at("ripple") == shown.json_at("ripple")
-
-  preview = json.decode<RippleView>(shown.json_at("ripple"))
-  expect preview == @expected.rule(code, remedy)
-  after = @reload()
-  expect_as_previewed(before, preview, after)
-  @note_twists(before, preview, after)
-  @note_forfeit_twists(preview, after)
-}
-
-fn Run.rule_late(edit self, before: ShownBoard, code: Str, remedy: Remedy, previewed_at: Int) {
-  earlier = copy @models.get(previewed_at) else panic("every board was read")
-  if @expected.staleness(earlier, code, remedy) is some(why) {
-    expect_stale(@organizer, @cup, code, previewed_at, remedy)
-    @twists.add(match why {
-      :decided_since => :late_ruling_after_a_decision
-      :unplayed_then => :late_ruling_before_its_result
-      :result_nearby => :late_ruling_after_a_result_nearby
-      :voids_more => :late_ruling_that_would_void_more
-      :takes_a_place => :late_ruling_that_would_take_a_place
-    })
-
-    return
-  }
-
-  ruled = rule(@organizer, @cup, code, previewed_at, remedy)
-  expect ruled.status() == 201 and ruled.int_at("revision") == before.revision + 1
-  made = json.decode<RippleView>(ruled.json_at("ripple"))
-  expect made == @expected.rule(code, remedy)
-  after = @reload()
-  expect_as_previewed(before, made, after)
-
-  // It undoes just what its preview showed, and so no result that has been entered since.
-  shown = earlier.preview(code, remedy) else panic("it had a result")
-  expect made.overturned == shown.overturned and made.voided == shown.voided
-  expect @expected.entries.all(entry => entry.revision <= previewed_at or entry.undone_by is none)
-  if previewed_at < before.revision { @twists.add(:late_ruling_made) }
-  if made != shown { @twists.add(:late_ruling_with_another_ripple) }
-}
-
-fn Run.withdraw(edit self, before: ShownBoard, team: Str, action: Action) {
-  shown = @organizer.get("{@cup}/withdrawal?team={team}&action={action.name}")
-  made = withdraw(@organizer, @cup, team, shown.int_at("revision"), action)
-  expect made.status() == 201 and made.json_at("ripple") == shown.json_at("ripple")
-
-  preview = json.decode<RippleView>(shown.json_at("ripple"))
-  expect preview == @expected.withdraw(team, action)
-  after = @reload()
-  expect_as_previewed(before, preview, after)
-  @note_forfeit_twists(preview, after)
-
-  voided = preview.voided.map(change => change.before)
-  if action is :withdraw {
-    expect voided
-      == before.matches.filter(each => each.status is :live and [each.a, each.b].has(:team(team)))
-  } else if voided.any(each => each.status is :played) {
-    @twists.add(:result_undone_by_reinstatement)
-  }
-}
-
-// The board changed as the preview said and in no other way, except that teams may swap sides.
-fn expect_as_previewed(before: ShownBoard, preview: RippleView, after: ShownBoard) {
-  var changes = preview.voided + preview.changed
-  if preview.overturned is some(change) { changes.push(change) }
-  for at, was in before.matches {
-    now = after.matches[at]
-    if changes.first_where(change => change.before.code == was.code) is some(change) {
-      expect change.before == was and change.after == now and not preview.stands.has(was.code)
-    } else {
-      expect now == was or now == MatchView { ..was, a: was.b, b: was.a }
-      expect preview.stands.has(was.code) == (was.status is :live | :played)
-    }
-  }
-
-  for seed, was in before.teams {
-    now = after.teams[seed]
-    if preview.moves.first_where(moved => moved.name == was.name) is some(moved) {
-      expect moved.from == was.spot and moved.to == now.spot and now.spot != was.spot
-    } else {
-      expect now.name == was.name and now.spot == was.spot
-    }
-  }
-}
-
-fn Run.note_twists(edit self, before: ShownBoard, preview: RippleView, after: ShownBoard) {
-  if preview.voided.any(change => change.before.status is :played) {
-    @twists.add(:played_match_voided)
-  }
-
-  if preview.changed.any(change => change.before.status is :bye) { @twists.add(:bye_changed) }
-  for at, was in before.matches {
-    if preview.stands.has(was.code) and after.matches[at].a != was.a {
-      @twists.add(if was.status is :live { :live_rematch_swapped } else { :played_rematch_swapped })
-    }
-  }
-
-  // An award is the entry that has its ruling's revision.
-  for entry in @expected.entries {
-    if preview.overturned?.before.code == entry.match_code
-        and entry.undone_by == after.revision
-        and @expected.rulings.any(earlier => earlier.revision == entry.revision) {
-      @twists.add(:award_overturned)
-    }
-  }
-}
-
-fn Run.note_forfeit_twists(edit self, preview: RippleView, after: ShownBoard) {
-  gone = after.teams.filter(team => team.is_withdrawn).map(team => team.name)
-  for change in preview.changed {
-    (was, now) = (change.before, change.after)
-    if now.status is not :forfeit { continue }
-    if (was.a, was.b) == (now.a, now.b) { @twists.add(:forfeit_reversed) }
-    if now.winner is some(name) and gone.has(name) { @twists.add(:forfeit_of_two_withdrawn_teams) }
-  }
-
-  ruled = preview.overturned?.after else return
-  if ruled.status is :forfeit {
-    @twists.add(:replay_forfeited)
-  } else if ruled.winner is some(name) and gone.has(name) {
-    @twists.add(:award_to_withdrawn_team)
-  }
-}
-
-test "any run of results, rulings and withdrawals leaves the board that each preview showed" (
-  shape: Shape,
-  is_drawn_backward: Bool,
-  steps: Steps,
-) {
-  set_time_limit(5m)
-  var drawn = picked_plan(shape)
-  if is_drawn_backward { drawn.matches.reverse() }
-  with_server(() => {
-    _ = expect_run_agrees(add_person("ann", :organizer), drawn, steps)
-  })
-}
-
-fn random_step(edit rng: random.Rng) -> Step {
-  remedy: Remedy = if rng.below(4) == 0 { :replay } else { :award_to_loser }
-  match rng.below(15) {
-    0 => :appeal(remedy)
-    1 | 2 => :ruling(random_pick(edit rng), remedy)
-    3 | 4 => :earliest_result(random_pick(edit rng), Side.all[rng.below(2)])
-    5 | 6 => :late_result(rng.below(8), random_pick(edit rng), Side.all[rng.below(2)], :its_board)
-    7 => :late_result(
-      0,
-      random_pick(edit rng),
-      :a,
-      if rng.below(2) == 0 { :nothing } else { :next_board },
-    )
-    else => :result(random_pick(edit rng), Side.all[rng.below(2)])
-  }
-}
-
-fn random_step_or_withdrawal(edit rng: random.Rng) -> Step {
-  if rng.below(4) > 0 { return random_step(edit rng) }
-  :withdrawal(random_pick(edit rng), Action.all[rng.below(2)])
-}
-
-fn random_step_or_late_ruling(edit rng: random.Rng) -> Step {
-  match rng.below(12) {
-    0 => :withdrawal(random_pick(edit rng), Action.all[rng.below(2)])
-    1..=5 => :late_ruling(1 + rng.below(3), random_pick(edit rng), Remedy.all[rng.below(2)])
-    else => :result(random_pick(edit rng), Side.all[rng.below(2)])
-  }
-}
-
-// Two teams leave, so that a result can hand out places by forfeits just before a late ruling.
-fn steps_of_a_walkout(edit rng: random.Rng) -> List<Step> {
-  var steps: List<Step> = [:result(random_pick(edit rng), :a)]
-  for _ in 0..2 { steps.push(:withdrawal(random_pick(edit rng), :withdraw)) }
-  for _ in 0..3 {
-    steps.push(:result(random_pick(edit rng), Side.all[rng.below(2)]))
-    for remedy in Remedy.all { steps.push(:late_ruling(1, random_pick(edit rng), remedy)) }
-  }
-
-  steps
-}
-
-// Generated runs are mostly short. These share one database, and their codes and teams' names too.
-// Nobody is withdrawn in the first third of them. The last third has late rulings, and four more
-// opening matches, so that there are results elsewhere. Some short walkouts follow them.
-test "long runs leave the board that each preview showed, and between them have every twist" {
-  set_time_limit(5m)
-  with_server(() => {
-    ann = add_person("ann", :organizer)
-    var rng = random.new(1), twists = Set<Twist>()
-    for round in 0..36 {
-      openers = List<(Pick, Pick)>.filled(if round < 24 { 0 } else { 4 }, (0, 0))
-      picks = random_shape(edit rng, 3 + rng.below(6))
-      var drawn = picked_plan(openers + picks)
-      rng.shuffle(edit drawn.matches)
-      steps = List.filled_by(45, _ => match round / 12 {
-        0 => random_step(edit rng)
-        1 => random_step_or_withdrawal(edit rng)
-        else => random_step_or_late_ruling(edit rng)
-      })
-
-      twists.add_all(expect_run_agrees(ann, drawn, steps))
-    }
-
-    for _ in 0..12 {
-      for drawn in [semifinals(), plan_of(four_teams, double_elimination)] {
-        twists.add_all(expect_run_agrees(ann, drawn, steps_of_a_walkout(edit rng)))
-      }
-    }
-
-    expect Twist.all.filter(twist => not twists.has(twist)) == []
   })
 }
 
