@@ -6,25 +6,25 @@ import tasks
 import unicode
 import server/access_test { Customer }
 import server/db { Schema }
-import server/scenarios { Reply, anonymous, becomes_true, day, kill, served_routes, start, wait }
+import server/scenarios { Reply, anonymous, becomes_true, kill, start, wait }
 import server/test_db
 import server/two_worlds
 import ./access { Role }
 import ./database
 import ./main
 import ./model { Ruling }
-import ./plan { Plan }
 import ./ripple { Remedy }
 import ./samples { double_elimination, invisible, plan_of, quarterfinals, semifinals }
 import ./scenes/helpers/changes { enter, enter_all, rule, save, withdraw }
 import ./scenes/helpers/people { Person, add_person, admin, person_with_token }
-import ./scenes/helpers/postgres { execute_directly, queue, queue_gap, while_busy }
+import ./scenes/helpers/postgres { execute_directly, queue }
 import ./scenes/helpers/reads {
   board_of, draw_of, match_in, meetings_in, ripple_in, spots_in, statuses_in,
 }
 import ./scenes/helpers/refusals {
   expect_stale, is_bad_field, is_refused, not_reached, reversed_final, undone_since,
 }
+import ./scenes/helpers/routes { Delay, changing_routes, working_change }
 import ./scenes/helpers/setup {
   add_draft, add_referee, add_started, add_tournament, ann_drafts, ann_starts,
 }
@@ -238,99 +238,6 @@ test "a broken bracket that's saved during the start never ends up started" {
     expect statuses.count(status => status == 409) == 1
     is_started = ann.get(cup).json_at("started_at") != "null"
     expect is_started == (ann.get("{cup}/bracket").json_at("problems") == "[]")
-  })
-}
-
-// ## Repeated saves
-
-fn redrawn_semifinals() -> Plan {
-  plan_of("T1 S1.a, HLE S2.a, GEN S1.b, DK S2.b", "S1 F.a 3, S2 F.b 3, F 1 2")
-}
-
-fn unfinished_semifinals() -> Plan {
-  plan_of("T1 S1.a, HLE S1.b, GEN S2.a", "S1 F.a 3, S2 F.b 3, F 1 2")
-}
-
-test "a late retry of a save doesn't undo the corrected draw, before the start or after it" {
-  with_server(() => {
-    (ann, cup) = ann_drafts()
-    expect save(ann.with_key("A"), cup, semifinals()).status() == 200
-    expect save(ann.with_key("B"), cup, redrawn_semifinals()).status() == 200
-    expect save(ann.with_key("A"), cup, semifinals()).status() == 200
-    expect draw_of(ann, cup) == redrawn_semifinals()
-
-    expect ann.post("{cup}/start", "").status() == 204
-    expect save(ann.with_key("A"), cup, semifinals()).status() == 200
-    expect is_refused(save(ann, cup, semifinals()), "already_started")
-    expect spots_in(ann, cup) == "T1 plays S1.a, HLE plays S2.a, GEN plays S1.b, DK plays S2.b"
-  })
-}
-
-test "a save's key is for one bracket, and its repeat gets the problems that it had" {
-  with_server(() => {
-    (ann, cup) = ann_drafts()
-    first = save(ann.with_key("A"), cup, unfinished_semifinals())
-    expect first.status() == 200
-    expect first.json_at("problems") == `[{"kind":"unfilled_slot","slot":"S2.b"}]`
-    expect is_refused(save(ann.with_key("A"), cup, semifinals()), "key_reused")
-    expect draw_of(ann, cup) == unfinished_semifinals()
-
-    expect save(ann, cup, semifinals()).status() == 200
-    repeated = save(ann.with_key("A"), cup, unfinished_semifinals())
-    expect repeated.status() == 200 and repeated.body == first.body
-    expect draw_of(ann, cup) == semifinals()
-    expect ann.get("{cup}/bracket").json_at("problems") == "[]"
-  })
-}
-
-test "a repeated save that races a correction never undoes it, whatever fails" {
-  set_time_limit(5m)
-  with_server(() => {
-    (ann, cup) = ann_drafts()
-    (first, correcting) = (ann.with_key("A"), ann.with_key("B"))
-    expect save(first, cup, semifinals()).status() == 200
-    _ = simulate(
-      () => tasks.all(
-        () => save(correcting, cup, redrawn_semifinals()),
-        () => save(first, cup, semifinals()),
-      )
-    )
-
-    expect becomes_true(2m, () => save(correcting, cup, redrawn_semifinals()).end is :status(200))
-    expect becomes_true(2m, () => save(first, cup, semifinals()).end is :status(200))
-    expect draw_of(ann, cup) == redrawn_semifinals()
-  })
-}
-
-test "a repeated save that's queued behind its first try and a correction doesn't undo that" {
-  with_server(() => {
-    (ann, cup) = ann_drafts()
-    saves = [("A", semifinals()), ("B", redrawn_semifinals()), ("A", semifinals())]
-    statuses = while_busy(() => tasks.map_index(saves.size, turn => {
-      wait(queue_gap * turn)
-      (key, drawn) = saves[turn]
-      save(ann.with_key(key), cup, drawn).status()
-    }))
-
-    expect statuses == [200, 200, 200] and draw_of(ann, cup) == redrawn_semifinals()
-  })
-}
-
-test "a key is kept for 24 hours, through a restart and a new token" {
-  with_server(() => {
-    (ann, cup) = ann_drafts()
-    first = save(ann.with_key("A"), cup, unfinished_semifinals())
-    expect save(ann, cup, semifinals()).status() == 200
-    renewed = ann.with_new_token()
-    kill()
-    wait(day - 1m)
-    start([])
-    expect save(renewed.with_key("A"), cup, unfinished_semifinals()).body == first.body
-    expect draw_of(renewed, cup) == semifinals()
-
-    wait(2m)
-    expect save(renewed.with_key("A"), cup, redrawn_semifinals()).status() == 200
-    expect draw_of(renewed, cup) == redrawn_semifinals()
   })
 }
 
@@ -1158,90 +1065,6 @@ test "whatever fails, a ruling that's sent again without a key overturns its mat
   })
 }
 
-// ## Query parameters
-
-test "a preview refuses a misspelled parameter, and the board ignores one" {
-  with_server(() => {
-    (ann, cup) = ann_starts(semifinals(), "S1 T1 HLE")
-    preview = "{cup}/matches/S1/ruling"
-    expect is_bad_field(ann.get("{preview}?remedi=replay"), "remedi")
-    expect is_bad_field(ann.get("{preview}?Remedy=replay"), "Remedy")
-    expect ann.get("{preview}?remedy=replay").status() == 200 and ann.get(preview).status() == 200
-    expect is_bad_field(ann.get("{cup}/withdrawal?team=DK&actoin=reinstate"), "actoin")
-    expect is_bad_field(ann.get("{cup}/withdrawal?taem=DK"), "taem")
-    expect ann.get("{cup}/board?x=1").status() == 200
-  })
-}
-
-// These are the previews' own names, each with a letter dropped, doubled or raised, and odd ones.
-fn parameter_names() -> List<Text> {
-  var names: List<Text> = [
-    " ",
-    "revision",
-    "limit",
-    "remedy[]",
-    "team.a",
-    "a&b=c",
-    "a\nb",
-    "\"",
-    "판정",
-    "x".repeat(999),
-  ]
-  for name in ["remedy", "team", "action"] {
-    names.extend([name, "{name} ", "?{name}"])
-    for at in 0..name.size {
-      (head, letter, tail) = (name[..at], name[at..at + 1], name[at + 1..])
-      for slip in ["", letter.repeat(2), letter.upper_ascii()] { names.push("{head}{slip}{tail}") }
-    }
-  }
-
-  names
-}
-
-test "a preview names any parameter that it doesn't take, wherever that is in the query" {
-  set_time_limit(5m)
-  with_server(() => {
-    (ann, cup) = ann_starts(semifinals(), "S1 T1 HLE")
-    previews = [("matches/S1/ruling", "remedy=replay"), ("withdrawal", "team=DK&action=withdraw")]
-    for (path, good) in previews {
-      taken = good.split('&').map(pair => copy pair.cut('=').0)
-      for name in parameter_names().filter(each => not taken.has(each)) {
-        sent = name.percent_encode()
-        for query in ["{sent}=replay", "{sent}=1&{good}", "{good}&{sent}="] {
-          refused = ann.get("{cup}/{path}?{query}")
-          expect refused.status() == 400 and refused.text_at("field") == name
-        }
-      }
-
-      expect is_bad_field(ann.get("{cup}/{path}?{good}&replay"), "replay")
-      nameless = ann.get("{cup}/{path}?{good}&=replay")
-      expect nameless.status() == 400 and not nameless.contains("field")
-
-      shown = ann.get("{cup}/{path}?{good}")
-      for query in ["&{good}&&", good.replace("e", "%65")] {
-        expect shown.status() == 200 and ann.get("{cup}/{path}?{query}").body == shown.body
-      }
-    }
-  })
-}
-
-test "every route but the two previews ignores a parameter that it doesn't take" {
-  set_time_limit(5m)
-  with_server(() => {
-    (ann, cup) = ann_starts(semifinals(), "S1 T1 HLE")
-    sam = add_person("sam", :staff)
-    for (method, pattern) in served_routes() {
-      if method != "GET" {
-        change = working_change(sam, method, pattern)
-        expect Change { ..change, path: "{change.path}?x=1" }.send(sam).status() is 200..=204
-      } else if not pattern.ends_with("/ruling") and not pattern.ends_with("/withdrawal") {
-        path = pattern.replace("/tournaments/:id", cup)
-        expect ann.get("{path}?team=T1&rival=DK&x=1").status() == 200
-      }
-    }
-  })
-}
-
 // ## Meetings
 
 test "a captain sees where a rival could next be met, and a ruling changes that" {
@@ -1632,50 +1455,6 @@ test "nobody but its organizer saves a tournament's bracket, starts it, picks it
   })
 }
 
-fn changing_routes() -> List<(Text, Text)> {
-  routes = served_routes().filter(((method, _)) => method != "GET")
-  expect not routes.is_empty()
-  routes
-}
-
-data Change { method: Text, path: Text, body: Text }
-
-fn Change.send(self, caller: Person) -> Reply { caller.client.call(@method, @path, @body) }
-
-// Sets up a request that this route takes from `staff`. A new route has to be added here.
-fn working_change(staff: Person, method: Str, pattern: Str) -> Change {
-  (draft, cup) = (add_draft(staff), add_started(staff, results: "W1 T1 GEN"))
-  expect staff.put("{cup}/referees/1", "").status() == 204
-  (path, body): (Text, Text) = match "{method} {pattern}" {
-    "POST /accounts" => ("/accounts", `{"name":"me","role":"staff"}`)
-    "POST /accounts/:id/token" => ("/accounts/{add_person("cho", :captain).id}/token", `{}`)
-    "POST /tournaments" => ("/tournaments", `{"name":"Cup"}`)
-    "PUT /tournaments/:id/bracket" => ("{draft}/bracket", `{"teams":[],"matches":[]}`)
-    "POST /tournaments/:id/start" => ("{draft}/start", `{}`)
-    "PUT /tournaments/:id/referees/:account_id" => ("{cup}/referees/{staff.id}", `{}`)
-    "DELETE /tournaments/:id/referees/:account_id" => ("{cup}/referees/1", `{}`)
-    "POST /tournaments/:id/matches/:code/result" =>
-      ("{cup}/matches/W2/result", `{"winner":"HLE","loser":"DK"}`)
-    "POST /tournaments/:id/matches/:code/ruling" =>
-      ("{cup}/matches/W1/ruling", `{"remedy":"replay","reason":"Lag","revision":1}`)
-    "POST /tournaments/:id/withdrawal" =>
-      ("{cup}/withdrawal", `{"team":"DK","action":"withdraw","reason":"Left","revision":1}`)
-    else => panic("this route needs a working request")
-  }
-
-  Change { method, path, body }
-}
-
-type Delay = slow_body | busy_tournament
-
-// The request is signed in at once, and can go on after two seconds.
-fn Change.send_delayed(self, caller: Person, delay: Delay) -> Reply {
-  match delay {
-    :slow_body => @send(caller.with_slow_body(2s))
-    :busy_tournament => while_busy(() => @send(caller))
-  }
-}
-
 test "no route makes a change for a token that was replaced while its request waited" {
   set_time_limit(5m)
   delay = each(Delay.all)
@@ -1694,37 +1473,6 @@ test "no route makes a change for a token that was replaced while its request wa
 
       expect held.status() == 401
       expect change.send(renewed).status() is 200..=204
-    }
-  })
-}
-
-// A row's xmin changes whenever it's written, even with the values that it had.
-fn row_versions() -> List<List<Text?>> {
-  test_db.rows("""
-    select xmin::text from account union all select xmin::text from tournament
-    union all select xmin::text from bracket union all select xmin::text from appointment
-    union all select xmin::text from result union all select xmin::text from ruling
-    union all select xmin::text from withdrawal
-    order by 1
-    """)
-}
-
-test "each route that takes a key gives a repeat the first reply, and writes nothing for it" {
-  set_time_limit(5m)
-  with_server(() => {
-    sam = add_person("sam", :staff)
-    for at, (method, pattern) in changing_routes() {
-      // A token is never stored, so a retry has to be given a new one.
-      if pattern == "/accounts/:id/token" { continue }
-      (change, retrying) = (working_change(sam, method, pattern), sam.with_key("key-{at}"))
-      first = change.send(retrying)
-      expect first.status() is 200..=204
-
-      before = row_versions()
-      repeated = change.send(retrying)
-      expect repeated.status() == first.status() and repeated.body == first.body
-      expect row_versions() == before
-      expect is_refused(retrying.post("/tournaments", `{"name":"Another"}`), "key_reused")
     }
   })
 }
