@@ -13,3 +13,9 @@ with Keys, KeyChecks =
   FakeKeys.with_keys([("DATABASE_URL", "".bytes), ("ADMIN_TOKEN", admin_token.bytes)])
 
 pub fn with_server(scene: fn()) { test_db.run(main, database.Migrations.steps, scene) }
+
+// The server starts on a database in which an older build ran this many migrations, and saved
+// `rows`.
+pub fn with_older_database(rows: Sql, migrations: Size, scene: fn()) {
+  test_db.run(main, database.Migrations.steps[..migrations], inserts: [rows], scene)
+}

@@ -1,7 +1,6 @@
 // Query parameters that a route doesn't take.
 import server/scenarios { served_routes }
 import /src/main { with_server }
-import /src/ripple { Remedy }
 import /src/samples { semifinals }
 import ./helpers/people { add_person }
 import ./helpers/refusals { is_bad_field }
