@@ -1,5 +1,6 @@
 // The fakes that every scene runs on. A file of scenes gets them by saying `with main`.
 import keys { FakeKeys }
+import sql
 import server/db { Schema }
 import server/scenarios
 import server/test_db
