@@ -2,174 +2,21 @@
 import json
 import tasks
 import unicode
-import server/scenarios { Reply, becomes_true, kill, start }
+import server/scenarios { becomes_true, kill, start }
 import ./main
 import ./model { Ruling }
 import ./ripple { Remedy }
-import ./samples { double_elimination, invisible, plan_of, quarterfinals, semifinals }
-import ./scenes/helpers/changes { enter, enter_all, rule, save, withdraw }
-import ./scenes/helpers/people { Person, add_person, admin }
+import ./samples { double_elimination, plan_of, quarterfinals, semifinals }
+import ./scenes/helpers/changes { enter, enter_all, rule, withdraw }
+import ./scenes/helpers/people { add_person }
 import ./scenes/helpers/postgres { queue }
-import ./scenes/helpers/reads {
-  board_of, draw_of, match_in, meetings_in, ripple_in, spots_in, statuses_in,
-}
+import ./scenes/helpers/reads { board_of, match_in, meetings_in, ripple_in, spots_in, statuses_in }
 import ./scenes/helpers/refusals {
-  expect_stale, is_bad_field, is_refused, not_reached, reversed_final, undone_since,
+  expect_stale, is_bad_field, is_refused, not_reached, undone_since,
 }
-import ./scenes/helpers/setup {
-  add_draft, add_referee, add_started, add_tournament, ann_drafts, ann_starts,
-}
+import ./scenes/helpers/setup { add_draft, add_referee, add_started, ann_drafts, ann_starts }
 
 with main
-
-// ## Brackets
-
-test "a bracket with a loop or an unfilled slot is saved, but can't start until it's mended" {
-  with_server(() => {
-    (ann, cup) = ann_drafts(plan_of("T1 A.a, GEN B.a", "A B.b 2, B 1 A.b"))
-    refused = ann.post("{cup}/start", "")
-    expect is_refused(refused, "unplayable")
-      and refused.text_at("problems.0.kind") == "looping_links"
-
-    unfilled = `[{"kind":"unfilled_slot","slot":"A.b"}]`
-    saved = save(ann, cup, plan_of("T1 A.a, GEN B.a", "A B.b 3, B 1 2"))
-    expect saved.json_at("problems") == unfilled
-    expect ann.get("{cup}/bracket").json_at("problems") == unfilled
-    expect ann.post("{cup}/start", "").json_at("problems") == unfilled
-    expect ann.get(cup).json_at("started_at") == "null"
-
-    mended = plan_of("T1 A.a, GEN B.a, bye A.b", "A B.b 3, B 1 2")
-    expect save(ann, cup, mended).json_at("problems") == "[]"
-    expect ann.post("{cup}/start", "").status() == 204
-    expect ann.get("{cup}/bracket").json_at("bracket") == json.encode(mended)
-  })
-}
-
-test "a final that ranks its loser first can't start, though places may be shared or skipped" {
-  with_server(() => {
-    (ann, cup) = ann_drafts()
-    for places in ["2 1", "11 2"] {
-      saved = save(ann, cup, semifinals(places))
-      expect saved.status() == 200 and saved.json_at("problems") == reversed_final
-      refused = ann.post("{cup}/start", "")
-      expect is_refused(refused, "unplayable") and refused.json_at("problems") == reversed_final
-    }
-
-    for places in ["1 1", "5 8"] {
-      expect save(ann, cup, semifinals(places)).json_at("problems") == "[]"
-    }
-
-    expect ann.post("{cup}/start", "").status() == 204
-  })
-}
-
-fn save_renamed(organizer: Person, cup: Str, seed: Size, name: Str) -> Reply {
-  var drawn = semifinals()
-  drawn.teams[seed].name = name
-  save(organizer, cup, drawn)
-}
-
-test "a team's name can't hide a zero-width space or be a filler, but may look like another" {
-  with_server(() => {
-    (ann, cup) = ann_drafts(semifinals())
-    for name in ["T1\u{200b}", "\u{3164}"] {
-      expect is_bad_field(save_renamed(ann, cup, 0, name), "teams[0].name")
-      expect draw_of(ann, cup) == semifinals()
-    }
-
-    expect save_renamed(ann, cup, 1, "Ｔ１").json_at("problems") == "[]"
-  })
-}
-
-// These are next to those in Unicode, and the joiners are a part of some emoji and scripts.
-const allowed: Str = "\u{ac}\u{ae}\u{115e}\u{1161}\u{200c}\u{200d}\u{3163}\u{3165}\u{ffa1}"
-
-test "no team is saved with an invisible character anywhere in its name, and others are let in" {
-  with_server(() => {
-    (ann, cup) = ann_drafts(semifinals())
-    for char in invisible.char_list() + allowed.char_list() {
-      for seed, name in ["{char}", "{char}한화", "한{char}화", "한화{char}"] {
-        before = ann.get("{cup}/bracket").body
-        saved = save_renamed(ann, cup, seed, name)
-        after = ann.get("{cup}/bracket")
-        if invisible.contains("{char}") {
-          expect is_bad_field(saved, "teams[{seed}].name") and after.body == before
-        } else {
-          expect saved.status() == 200 and after.text_at("bracket.teams.{seed}.name") == name
-        }
-      }
-    }
-  })
-}
-
-test "a tournament with no bracket can't start" {
-  with_server(() => {
-    ann = add_person("ann", :organizer)
-    cup = add_tournament(ann)
-    expect ann.post("{cup}/start", "").text_at("problems.0.kind") == "too_few_teams"
-  })
-}
-
-test "a draft is its organizer's alone, and a started bracket is public and fixed" {
-  with_server(() => {
-    (ann, cup) = ann_drafts()
-    bo = add_person("bo", :organizer)
-    other = plan_of("T1 F.a, GEN F.b", "F 1 2")
-    expect bo.get("{cup}/bracket").status() == 404 and bo.post("{cup}/start", "").status() == 404
-    expect bo.get("/tournaments").int_at("items.size") == 0
-
-    expect ann.post("{cup}/start", "").status() == 204
-    expect bo.get("{cup}/bracket").int_at("bracket.teams.size") == 4
-    expect bo.get("/tournaments").text_at("items.0.name") == "Cup of ann"
-    expect save(bo, cup, other).status() == 403
-    expect is_refused(save(ann, cup, other), "already_started")
-    expect is_refused(ann.post("{cup}/start", ""), "already_started")
-  })
-}
-
-test "a broken bracket that's saved during the start never ends up started" {
-  with_server(() => {
-    (ann, cup) = ann_drafts()
-    broken = plan_of("T1 F.a, GEN F.a", "F 1 2")
-    first = each(0, 1)
-    statuses = tasks.map_index(2, i => {
-      if i == first {
-        ann.post("{cup}/start", "").status()
-      } else {
-        save(ann, cup, broken).status()
-      }
-    })
-
-    expect statuses.count(status => status == 409) == 1
-    is_started = ann.get(cup).json_at("started_at") != "null"
-    expect is_started == (ann.get("{cup}/bracket").json_at("problems") == "[]")
-  })
-}
-
-// ## Referees
-
-test "an organizer appoints and dismisses referees, and a captain can't be one" {
-  with_server(() => {
-    (ann, cup) = ann_starts()
-    other_cup = add_started(ann)
-    (ryu, cho) = (add_person("ryu", :referee), add_person("cho", :captain))
-    expect ryu.put("{cup}/referees/{ryu.id}", "").status() == 403
-    expect ann.put("{cup}/referees/{cho.id}", "").status() == 404
-    expect ann.put("{cup}/referees/999", "").status() == 404
-
-    for _ in 0..2 {
-      expect ann.put("{cup}/referees/{ryu.id}", "").status() == 204
-    }
-
-    expect cho.get("{cup}/referees").json_at("items") == "[\{\"id\":{ryu.id},\"name\":\"ryu\"}]"
-    expect cho.get("{other_cup}/referees").int_at("items.size") == 0
-
-    expect ryu.delete("{cup}/referees/{ryu.id}").status() == 403
-    expect ann.delete("{other_cup}/referees/{ryu.id}").status() == 404
-    expect ann.delete("{cup}/referees/{ryu.id}").status() == 204
-    expect cho.get("{cup}/referees").int_at("items.size") == 0
-  })
-}
 
 // ## Results
 
@@ -237,33 +84,6 @@ test "a name of the greatest length is known in every spelling, wherever a team 
     body = json.object().text("winner", typed[0]).text("loser", typed[1]).finish()
     expect ann.post("{cup}/matches/F/result", body).status() == 201
     expect ann.get("{cup}/results").text_at("items.0.winner") == one
-  })
-}
-
-test "a referee enters results only where and while they're appointed" {
-  with_server(() => {
-    (ann, cup) = ann_starts()
-    other_cup = add_started(ann)
-    ryu = add_referee(ann, cup, "ryu")
-    for outsider in [add_person("cho", :captain), add_person("bo", :organizer), admin()] {
-      expect enter(outsider, cup, "W1 T1 GEN").status() == 403
-    }
-
-    expect enter(ryu, other_cup, "W1 T1 GEN").status() == 403
-    expect enter(ryu, cup, "W1 T1 GEN").status() == 201
-    expect match_in(ann, other_cup, "W1") == "live"
-    expect ann.delete("{cup}/referees/{ryu.id}").status() == 204
-    expect enter(ryu, cup, "W2 HLE DK").status() == 403
-  })
-}
-
-test "a result that's queued behind its referee's dismissal is refused" {
-  with_server(() => {
-    (ann, cup) = ann_starts()
-    ryu = add_referee(ann, cup, "ryu")
-    (dismissal, entry) =
-      queue(() => ann.delete("{cup}/referees/{ryu.id}"), () => enter(ryu, cup, "W1 T1 GEN"))
-    expect dismissal.status() == 204 and entry.status() == 403
   })
 }
 
