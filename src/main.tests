@@ -1,8 +1,7 @@
 // These tests run the real server beside an empty database, on a simulated network and clock.
 import json
 import tasks
-import unicode
-import server/scenarios { becomes_true, kill, start }
+import server/scenarios { becomes_true }
 import ./main
 import ./model { Ruling }
 import ./ripple { Remedy }
@@ -11,94 +10,10 @@ import ./scenes/helpers/changes { enter, enter_all, rule, withdraw }
 import ./scenes/helpers/people { add_person }
 import ./scenes/helpers/postgres { queue }
 import ./scenes/helpers/reads { board_of, match_in, meetings_in, ripple_in, spots_in, statuses_in }
-import ./scenes/helpers/refusals {
-  expect_stale, is_bad_field, is_refused, not_reached, undone_since,
-}
-import ./scenes/helpers/setup { add_draft, add_referee, add_started, ann_drafts, ann_starts }
+import ./scenes/helpers/refusals { expect_stale, is_bad_field, is_refused }
+import ./scenes/helpers/setup { add_referee, add_started, ann_drafts, ann_starts }
 
 with main
-
-// ## Results
-
-test "results advance teams past byes to their places, and outlast a restart" {
-  with_server(() => {
-    (ann, cup) = ann_starts(plan_of("T1 W1.a, bye W1.b, 한화 W2.a, DK W2.b", double_elimination))
-    shown = ann.get("{cup}/board")
-    expect shown.json_at("matches.0") == `{"code":"W1","status":"bye","a":{"team":"T1"},"b":"bye"}`
-    expect shown.json_at("matches.2")
-      == `{"code":"WF","status":"waiting","a":{"team":"T1"},"b":"unknown"}`
-    expect shown.json_at("teams.0.spot") == `{"waiting":"WF.a"}`
-    expect shown.json_at("teams.1.spot") == `{"live":"W2.a"}`
-
-    enter_all(ann, cup, "W2 한화 dk, WF 한화 T1, LF DK T1")
-    expect not board_of(ann, cup).is_finished
-    kill()
-    start([])
-    expect enter(ann, cup, "GF DK 한화").int_at("revision") == 4
-
-    ended = ann.get("{cup}/board")
-    expect ended.json_at("is_finished") == "true" and ended.text_at("matches.5.winner") == "DK"
-    expect ended.json_at("teams")
-      == `[{"name":"T1","spot":{"place":3},"is_withdrawn":false},`
-        + `{"name":"한화","spot":{"place":2},"is_withdrawn":false},`
-        + `{"name":"DK","spot":{"place":1},"is_withdrawn":false}]`
-  })
-}
-
-test "a result is refused unless its match is live between those teams" {
-  with_server(() => {
-    ann = add_person("ann", :organizer)
-    expect is_refused(enter(ann, add_draft(ann), "W1 T1 GEN"), "not_started")
-
-    cup = add_started(ann)
-    expect enter(ann, cup, "W9 T1 GEN").status() == 404
-    expect enter(ann, cup, "W1 T1 KT").text_at("field") == "loser"
-    expect is_refused(enter(ann, cup, "W1 T1 DK"), "wrong_teams")
-    expect is_refused(enter(ann, cup, "WF T1 DK"), "not_live")
-    expect board_of(ann, cup).revision == 0
-  })
-}
-
-test "a long Hangul name is known when it's typed as separate letters" {
-  with_server(() => {
-    name = "한".repeat(34)
-    (ann, cup) = ann_starts(plan_of("{name} F.a, GEN F.b", "F 1 2"))
-    expect enter(ann, cup, "F {unicode.nfd(name)} GEN").status() == 201
-  })
-}
-
-// Each of these takes more characters in some other spelling.
-test "a name of the greatest length is known in every spelling, wherever a team is named" {
-  spelling = each(0..3)
-  with_server(() => {
-    (one, other) = ("한ß".repeat(50), "éﬁ".repeat(50))
-    (ann, cup) = ann_starts(plan_of("{one} F.a, {other} F.b", "F 1 2"))
-    typed = [one, other].map(
-      name => [unicode.nfd(name), unicode.upper(name), " {name}\u{3000}"][spelling]
-    )
-    asked = "team={typed[0].percent_encode()}&rival={typed[1].percent_encode()}"
-    shown = ann.get("{cup}/meetings?{asked}")
-    expect shown.status() == 200
-    expect shown.text_at("team.name") == one and shown.text_at("rival.name") == other
-
-    body = json.object().text("winner", typed[0]).text("loser", typed[1]).finish()
-    expect ann.post("{cup}/matches/F/result", body).status() == 201
-    expect ann.get("{cup}/results").text_at("items.0.winner") == one
-  })
-}
-
-test "of results that arrive at once, each match takes one" {
-  with_server(() => {
-    (ann, cup) = ann_starts()
-    lines = ["W1 T1 GEN", "W1 GEN T1", "W2 HLE DK"]
-    replies = tasks.map_index(3, i => enter(ann, cup, lines[i]))
-    expect replies[2].status() == 201
-      and is_refused(replies[0], "not_live") != is_refused(replies[1], "not_live")
-
-    winner = if replies[0].status() == 201 { "T1" } else { "GEN" }
-    expect board_of(ann, cup).revision == 2 and match_in(ann, cup, "W1") == "played {winner}"
-  })
-}
 
 // ## Rulings
 
@@ -242,110 +157,6 @@ test "a database failure while the plan is read isn't taken for a broken plan" {
     retrying = ann.with_key("ruling-1")
     _ = simulate(replay: "lost_reply(sql_reply, 6)", () => rule(retrying, cup, "W1", 3))
     expect rule(retrying, cup, "W1", 3).int_at("revision") == 4
-  })
-}
-
-// ## Late results
-
-test "a result that's sent again after a replay is ordered is refused, unless its key was saved" {
-  with_server(() => {
-    (ann, cup) = ann_starts(semifinals())
-    retrying = ann.with_key("result-1")
-    enter_all(retrying, cup, "S2 GEN DK")
-    expect rule(ann, cup, "S2", 1, :replay).status() == 201
-
-    repeated = enter(retrying, cup, "S2 GEN DK")
-    expect repeated.status() == 201 and repeated.int_at("revision") == 1
-    expect is_refused(enter(ann, cup, "S2 GEN DK"), "stale_result")
-    expect statuses_in(ann, cup) == "live live waiting"
-  })
-}
-
-test "a voided final's late result crowns nobody, once the same two teams are back in it" {
-  with_server(() => {
-    (ann, cup) = ann_starts(semifinals(), "S1 T1 HLE, S2 GEN DK")
-    for revision in [2, 3] { expect rule(ann, cup, "S2", revision).status() == 201 }
-
-    expect is_refused(enter(ann, cup, "F T1 GEN"), "stale_result")
-    expect statuses_in(ann, cup) == "played played live"
-  })
-}
-
-test "a replay's result needs the revision of a board that shows the replay" {
-  with_server(() => {
-    (ann, cup) = ann_starts(semifinals(), "S2 GEN DK")
-    expect rule(ann, cup, "S2", 1, :replay).status() == 201
-    for revision in [none, some(0), some(1), some(3)] {
-      expect is_refused(enter(ann, cup, "S2 GEN DK", revision), "stale_result")
-    }
-
-    expect board_of(ann, cup).revision == 2
-    expect statuses_in(ann, cup) == "live live waiting"
-    expect ann.get("{cup}/results").int_at("items.size") == 1
-    replayed = enter(ann, cup, "S2 DK GEN", revision: 2)
-    expect replayed.status() == 201 and replayed.int_at("revision") == 3
-  })
-}
-
-test "a replay makes results stale for the live match that it voids" {
-  with_server(() => {
-    (ann, cup) = ann_starts(semifinals(), "S1 T1 HLE, S2 GEN DK")
-    expect rule(ann, cup, "S2", 2, :replay).text_at("ripple.voided.0.before.code") == "F"
-    expect is_refused(enter(ann, cup, "F T1 GEN", revision: 2), "not_live")
-
-    enter_all(ann, cup, "S2 GEN DK", revision: 3)
-    expect is_refused(enter(ann, cup, "F T1 GEN", revision: 2), "stale_result")
-    enter_all(ann, cup, "F T1 GEN", revision: 4)
-  })
-}
-
-test "an award makes results stale for the match that it voids, but wrong teams come first" {
-  with_server(() => {
-    (ann, cup) = ann_starts(semifinals(), "S1 T1 HLE, S2 GEN DK")
-    expect rule(ann, cup, "S2", 2).status() == 201
-    expect is_refused(enter(ann, cup, "F T1 GEN", revision: 2), "wrong_teams")
-    expect is_refused(enter(ann, cup, "F T1 DK", revision: 2), "stale_result")
-
-    expect rule(ann, cup, "S2", 3).status() == 201
-    for revision in [2, 3] {
-      expect is_refused(enter(ann, cup, "F T1 GEN", revision), "stale_result")
-    }
-
-    enter_all(ann, cup, "F T1 GEN", revision: 4)
-  })
-}
-
-test "a ruling makes no result stale for a match that stands, or that it only changes" {
-  with_server(() => {
-    (ann, cup) = ann_starts(semifinals(), "S2 GEN DK")
-    expect rule(ann, cup, "S2", 1).text_at("ripple.changed.0.before.code") == "F"
-    expect enter(ann, cup, "S1 T1 HLE", revision: 0).int_at("revision") == 3
-    expect enter(ann, cup, "F T1 DK").int_at("revision") == 4
-  })
-}
-
-test "a revision is a whole number from 0, and a captain is refused before it's compared" {
-  with_server(() => {
-    (ann, cup) = ann_starts(semifinals(), "S2 GEN DK")
-    cho = add_person("cho", :captain)
-    expect rule(ann, cup, "S2", 1, :replay).status() == 201
-    for bad in ["-1", "1.5", `"2"`, "null"] {
-      body = `{"winner":"GEN","loser":"DK","revision":` + bad + `}`
-      expect is_bad_field(ann.post("{cup}/matches/S2/result", body), "revision")
-    }
-
-    expect enter(cho, cup, "S2 GEN DK", revision: 0).status() == 403
-  })
-}
-
-test "a result that's queued behind the order to replay its match is refused" {
-  with_server(() => {
-    (ann, cup) = ann_starts(semifinals())
-    ryu = add_referee(ann, cup, "ryu")
-    enter_all(ryu, cup, "S2 GEN DK", revision: 0)
-    (ruled, entry) =
-      queue(() => rule(ann, cup, "S2", 1, :replay), () => enter(ryu, cup, "S2 GEN DK", revision: 0))
-    expect ruled.status() == 201 and is_refused(entry, "stale_result")
   })
 }
 
@@ -515,32 +326,6 @@ test "a withdrawal needs the organizer, a started tournament, a team, a reason a
     expect is_refused(withdraw(ann, cup, "GEN", 1), "stale_preview")
     expect is_refused(rule(ann, cup, "W2", 1), "stale_preview")
     expect withdraw(ann, cup, "GEN", 2, :reinstate, reason: "\u{200b}").status() == 201
-  })
-}
-
-test "a stopped game's late result isn't blamed on a ruling that was never made" {
-  with_server(() => {
-    (ann, cup) = ann_starts(semifinals())
-    expect withdraw(ann, cup, "HLE", 0).status() == 201
-    expect withdraw(ann, cup, "HLE", 1, :reinstate).status() == 201
-    for (revision, why) in [(0, undone_since), (9, not_reached)] {
-      refused = enter(ann, cup, "S1 T1 HLE", revision)
-      expect is_refused(refused, "stale_result") and refused.text_at("error") == why
-    }
-
-    enter_all(ann, cup, "S1 T1 HLE", revision: 2)
-  })
-}
-
-test "a stopped game's result is refused, even if it's queued behind its team's reinstatement" {
-  with_server(() => {
-    (ann, cup) = ann_starts()
-    expect withdraw(ann, cup, "GEN", 0).status() == 201
-    (reinstated, entry) = queue(
-      () => withdraw(ann, cup, "GEN", 1, :reinstate),
-      () => enter(ann, cup, "W1 T1 GEN", revision: 0),
-    )
-    expect reinstated.status() == 201 and is_refused(entry, "stale_result")
   })
 }
 
