@@ -2,7 +2,7 @@
 import tasks
 import server/scenarios { wait }
 import /src/main { admin_token, with_server }
-import ./helpers/people { add_person, admin }
+import ./helpers/people { add_person, admin, issue_token, person_with_token }
 import ./helpers/refusals { is_refused }
 import ./helpers/routes { Delay, changing_routes, working_change }
 
@@ -16,6 +16,20 @@ test "only staff hand out tokens, and a new token ends the last one" {
     expect ann.post("/accounts", `{"name":"me","role":"staff"}`).status() == 403
     expect admin().post("/accounts/{ann.id}/token", "").status() == 201
     expect ann.post("/tournaments", `{"name":"Cup"}`).status() == 401
+  })
+}
+
+test "a repeat under a key gets a new token, which outlasts that of the staff who issued it" {
+  with_server(() => {
+    sam = add_person("sam", :staff)
+    id = sam.post("/accounts", `{"name":"ryu","role":"referee"}`).int_at("id")
+    first = issue_token(sam.with_key("A"), id)
+    second = issue_token(sam.with_key("A"), id)
+    _ = sam.with_new_token()
+
+    expect sam.get("/tournaments").status() == 401
+    expect person_with_token(id, "ryu", first).get("/tournaments").status() == 401
+    expect person_with_token(id, "ryu", second).get("/tournaments").status() == 200
   })
 }
 

@@ -3,10 +3,11 @@ import json
 import tasks
 import server/scenarios { Reply }
 import /src/main { with_server }
+import /src/plan { Plan }
 import /src/samples { invisible, plan_of, semifinals }
-import ./helpers/changes { save }
+import ./helpers/changes { enter, save }
 import ./helpers/people { Person, add_person }
-import ./helpers/reads { draw_of }
+import ./helpers/reads { draw_of, spots_in }
 import ./helpers/refusals { is_bad_field, is_refused, reversed_final }
 import ./helpers/setup { add_tournament, ann_drafts }
 
@@ -48,6 +49,36 @@ test "a final that ranks its loser first can't start, though places may be share
     }
 
     expect ann.post("{cup}/start", "").status() == 204
+  })
+}
+
+// These are the semifinals, and one more match, in which KT has a bye.
+fn semifinals_with_bye(code: Str, places: Str) -> Plan {
+  (drawn, added) = (semifinals(), plan_of("KT {code}.a, bye {code}.b", "{code} {places}"))
+  Plan { ..added, teams: drawn.teams + added.teams, matches: drawn.matches + added.matches }
+}
+
+test "a bye's match can't have reversed places, and codes that differ in case are different" {
+  with_server(() => {
+    (ann, cup) = ann_drafts()
+    expect save(ann, cup, semifinals_with_bye("G", "6 5")).json_at("problems")
+      == `[{"kind":"reversed_places","code":"G"}]`
+
+    expect save(ann, cup, semifinals_with_bye("f", "1 1")).json_at("problems") == "[]"
+    expect ann.post("{cup}/start", "").status() == 204
+    expect spots_in(ann, cup).ends_with("KT place 1")
+    expect enter(ann, cup, "s1 T1 HLE").status() == 404
+  })
+}
+
+test "a match that's listed twice hides its reversed places, but not a repeated team" {
+  with_server(() => {
+    (ann, cup) = ann_drafts()
+    var drawn = semifinals("2 1")
+    drawn.teams[1].name = "t1"
+    drawn.matches.push(drawn.matches[2])
+    expect save(ann, cup, drawn).json_at("problems")
+      == `[{"kind":"duplicate_team","team":"t1"},{"kind":"duplicate_match","code":"F"}]`
   })
 }
 

@@ -5,13 +5,13 @@ import server/test_db
 import /src/main { with_server }
 import /src/plan { Plan }
 import /src/samples { plan_of, semifinals }
-import ./helpers/changes { save }
+import ./helpers/changes { enter, save }
 import ./helpers/people { add_person }
 import ./helpers/postgres { queue_gap, while_busy }
 import ./helpers/reads { draw_of, spots_in }
 import ./helpers/refusals { is_refused }
 import ./helpers/routes { changing_routes, working_change }
-import ./helpers/setup { ann_drafts }
+import ./helpers/setup { add_referee, ann_drafts, ann_starts }
 
 with main
 
@@ -85,6 +85,20 @@ test "a repeated save that's queued behind its first try and a correction doesn'
     }))
 
     expect statuses == [200, 200, 200] and draw_of(ann, cup) == redrawn_semifinals()
+  })
+}
+
+test "a refused request doesn't use its key up, and each account has its own keys" {
+  with_server(() => {
+    (ann, cup) = ann_starts(semifinals())
+    ryu = add_referee(ann, cup, "ryu")
+    expect is_refused(enter(ann.with_key("A"), cup, "S1 T1 DK"), "wrong_teams")
+    corrected = enter(ann.with_key("A"), cup, "S1 T1 HLE")
+    expect corrected.status() == 201 and corrected.int_at("revision") == 1
+
+    expect is_refused(enter(ann.with_key("A"), cup, "S2 GEN DK"), "key_reused")
+    by_referee = enter(ryu.with_key("A"), cup, "S2 GEN DK")
+    expect by_referee.status() == 201 and by_referee.int_at("revision") == 2
   })
 }
 

@@ -9,7 +9,7 @@ import /src/samples { plan_of, quarterfinals, semifinals }
 import ./helpers/changes { enter, enter_all, rule, withdraw }
 import ./helpers/postgres { queue }
 import ./helpers/reads { board_of, match_in, ripple_in, spots_in }
-import ./helpers/refusals { expect_stale, is_refused }
+import ./helpers/refusals { expect_stale, is_bad_field, is_refused }
 import ./helpers/setup { ann_starts }
 
 with main
@@ -152,6 +152,22 @@ test "a ruling names a revision at which its match had a result, and isn't made 
 
     enter_all(ann, cup, "Q4 DRX BRO")
     expect_stale(ann, cup, "Q2", 3)
+  })
+}
+
+test "a preview from a revision that never was is stale, but a bad match or team comes first" {
+  with_server(() => {
+    (ann, cup) = ann_starts(semifinals(), "S1 T1 HLE")
+    ruled = rule(ann, cup, "S1", 9)
+    expect is_refused(ruled, "stale_preview")
+    expect ruled.text_at("error") == "The board has changed. Preview the ruling again."
+    withdrawn = withdraw(ann, cup, "DK", 9)
+    expect is_refused(withdrawn, "stale_preview")
+    expect withdrawn.text_at("error") == "The board has changed. Preview this again."
+
+    expect rule(ann, cup, "X", 9).status() == 404
+    expect is_bad_field(withdraw(ann, cup, "KT", 9), "team")
+    expect is_refused(withdraw(ann, cup, "DK", -1), "stale_preview")
   })
 }
 

@@ -2,7 +2,7 @@
 import tasks
 import server/scenarios { becomes_true }
 import /src/main { with_server }
-import /src/samples { double_elimination, plan_of, quarterfinals }
+import /src/samples { double_elimination, plan_of, quarterfinals, semifinals }
 import ./helpers/changes { enter, enter_all, rule, withdraw }
 import ./helpers/people { add_person }
 import ./helpers/reads { board_of, match_in, meetings_in, ripple_in, spots_in, statuses_in }
@@ -131,6 +131,30 @@ test "a reinstatement undoes the results that came of the team's forfeits" {
 
     next = ann.get("{cup}/withdrawals?limit=1").text_at("next")
     expect ann.get("{cup}/withdrawals?after={next}").json_at("items.0") == listed.json_at("items.1")
+  })
+}
+
+test "a withdrawn team can be champion, and reinstating both finalists reopens the final" {
+  with_server(() => {
+    (ann, cup) = ann_starts(semifinals(), "S1 T1 HLE, S2 GEN DK")
+    expect withdraw(ann, cup, "T1", 2).int_at("revision") == 3
+    expect withdraw(ann, cup, "GEN", 3).int_at("revision") == 4
+    expect board_of(ann, cup).is_finished
+    expect spots_in(ann, cup) == "T1* place 2, HLE place 3, GEN* place 1, DK place 3"
+    shown = ann.get("{cup}/meetings?team=GEN&rival=T1")
+    expect shown.json_at("meetings") == "[]"
+    expect shown.json_at("team") == `{"name":"GEN","spot":{"place":1}}`
+
+    reinstated = withdraw(ann, cup, "T1", 4, :reinstate)
+    expect reinstated.int_at("revision") == 5
+    expect ripple_in(reinstated) == "voided [] changed [F] stands [S1 S2]"
+    expect spots_in(ann, cup) == "T1 place 1, HLE place 3, GEN* place 2, DK place 3"
+
+    expect withdraw(ann, cup, "GEN", 5, :reinstate).int_at("revision") == 6
+    expect not board_of(ann, cup).is_finished
+    expect is_refused(enter(ann, cup, "F T1 GEN", revision: 2), "stale_result")
+    entered = enter(ann, cup, "F T1 GEN", revision: 3)
+    expect entered.status() == 201 and entered.int_at("revision") == 7
   })
 }
 
