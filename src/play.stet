@@ -1,16 +1,16 @@
-// The routes for a tournament in play, and how its board is loaded and its results are saved.
+// The routes that show a tournament's board and its teams' meetings, and enter a result.
 import error
 import json { Json }
-import sql { Row }
 import server/db { Tx }
 import server/http { Created }
-import server/row
 import server/verbs { Verbs }
 import ./access { Bearer, Official, Viewer }
 import ./board { Board }
+import ./lookups
 import ./meetings
 import ./pairing { Result }
 import ./plan
+import ./storage
 import ./tournaments
 import ./views { EntrantView, MatchView, TeamView }
 
@@ -18,60 +18,6 @@ pub fn add_routes(edit router: http.Router<Bearer>) {
   router.query("GET /tournaments/:id/board", show_board)
   router.query("GET /tournaments/:id/meetings", show_meetings)
   router.change("POST /tournaments/:id/matches/:code/result", enter_result)
-}
-
-data SavedResult is Row { match_code: Text, winner: Text, loser: Text }
-
-pub fn load_board(edit tx: Tx, viewer: Viewer) -> Board {
-  // What's played is the plan that this tournament has saved.
-  claim if succeeds {
-    any tournaments.load_plan(_, whose) returned drawn {
-      whose == viewer and drawn.is_played_as(result.bracket)
-    }
-  }
-
-  if viewer.tournament.started_at is none {
-    fail error.conflict("The tournament hasn't started.", code: "not_started")
-  }
-
-  drawn = tournaments.load_plan(edit tx, viewer)
-  playable = drawn.to_bracket() catch plan.Unplayable(_) { panic("a started plan is playable") }
-  saved = tx.all<SavedResult>("select * from {viewer.results()} where undone_by is null")
-  by_code = Map.of(saved, each => (each.match_code, each))
-  var seeds = Map<Text, Size>()
-  for seed, team in playable.teams { seeds[team.name] = seed }
-
-  results = playable.matches.map(planned => by_code.get(planned.code).map(found => Result {
-    winner: seeds.get(found.winner) else panic("a saved winner is in the bracket"),
-    loser: seeds.get(found.loser) else panic("a saved loser is in the bracket"),
-  }))
-
-  withdrawn = load_withdrawn(edit tx, viewer)
-    .map(name => seeds.get(name) else panic("a withdrawn team is in the bracket"))
-
-  played = Board.of(playable, withdrawn, results)
-  if played.pairings.count(each => each.result is not none) != saved.size {
-    panic("every saved result fits its match")
-  }
-
-  played
-}
-
-// Returns the teams that are withdrawn, in the order of their latest withdrawals.
-fn load_withdrawn(edit tx: Tx, viewer: Viewer) -> List<Text> {
-  tx.all<Text>("""
-    select team from {viewer.withdrawals()}
-    group by team having max(revision) = max(revision) filter (where action = 'withdraw')
-    order by max(revision)
-    """)
-}
-
-pub fn match_in_path(played: Board, code: Str) -> Size {
-  error.found(played.bracket.matches.find_where(each => each.code == code))
-}
-
-pub fn team_in_field(played: Board, field: Str, name: Str) -> Size {
-  error.check_field(field, played.bracket.team_called(name), "isn't a team of this tournament")
 }
 
 data BoardView is Json {
@@ -92,10 +38,10 @@ spec fn BoardView.shows(self, played: Board) -> Bool {
 fn show_board(viewer: Viewer, edit tx: Tx) -> BoardView {
   claim if succeeds { result.revision == viewer.tournament.revision }
   claim if succeeds {
-    any load_board(_, _) returned played { result.shows(played) }
+    any storage.load_board(_, _) returned played { result.shows(played) }
   }
 
-  played = load_board(edit tx, viewer)
+  played = storage.load_board(edit tx, viewer)
   BoardView {
     revision: viewer.tournament.revision,
     is_finished: played.is_finished(),
@@ -117,7 +63,7 @@ fn show_meetings(viewer: Viewer, edit tx: Tx, asked: Rivals) -> MeetingsView {
   claim if succeeds { result.revision == viewer.tournament.revision }
   claim if succeeds {
     any meetings.next_meetings(loaded, one, other) returned found {
-      (any load_board(_, _) returned saved { saved == loaded })
+      (any storage.load_board(_, _) returned saved { saved == loaded })
         and loaded.bracket.team_called(asked.team) == one
         and loaded.bracket.team_called(asked.rival) == other
         and result.team.shows(loaded, one)
@@ -127,9 +73,9 @@ fn show_meetings(viewer: Viewer, edit tx: Tx, asked: Rivals) -> MeetingsView {
     }
   }
 
-  played = load_board(edit tx, viewer)
-  team = team_in_field(played, "team", asked.team)
-  rival = team_in_field(played, "rival", asked.rival)
+  played = storage.load_board(edit tx, viewer)
+  team = lookups.team_in_field(played, "team", asked.team)
+  rival = lookups.team_in_field(played, "rival", asked.rival)
   if team == rival {
     fail error.bad_request("A team can't be its own rival.", code: "same_team")
   }
@@ -151,18 +97,18 @@ data Entered is Json { revision: Int }
 
 fn enter_result(viewer: Viewer, edit tx: Tx, code: Str, new: NewResult) -> Created<Entered> {
   // The board is read under the lock, and only a result that it took is saved.
-  claim before load_board(_, _) { Viewer.lock_as_official returned _ }
-  claim before save_result(_, _, _, saved, saved_at) {
+  claim before storage.load_board(_, _) { Viewer.lock_as_official returned _ }
+  claim before storage.save_result(_, _, _, saved, saved_at) {
     any Board.enter(from, taken_at, _) returned taken {
       taken == saved
         and taken_at == saved_at
-        and any load_board(_, _) returned loaded { loaded == from }
+        and any storage.load_board(_, _) returned loaded { loaded == from }
     }
   }
 
   // A referee is only told that it's entered once their winner and loser are saved for their match.
   claim if succeeds {
-    any save_result(_, _, saved_revision, saved, saved_at) returned _ {
+    any storage.save_result(_, _, saved_revision, saved, saved_at) returned _ {
       saved_revision == result.value.revision and new.is_result_of(code, saved, saved_at)
     }
   }
@@ -180,11 +126,11 @@ fn enter_result(viewer: Viewer, edit tx: Tx, code: Str, new: NewResult) -> Creat
   }
 
   official = viewer.lock_as_official(edit tx)
-  played = load_board(edit tx, official.viewer)
-  at = match_in_path(played, code)
+  played = storage.load_board(edit tx, official.viewer)
+  at = lookups.match_in_path(played, code)
   entered = Result {
-    winner: team_in_field(played, "winner", new.winner),
-    loser: team_in_field(played, "loser", new.loser),
+    winner: lookups.team_in_field(played, "winner", new.winner),
+    loser: lookups.team_in_field(played, "loser", new.loser),
   }
 
   advanced = played.enter(at, entered) catch e {
@@ -205,8 +151,8 @@ fn enter_result(viewer: Viewer, edit tx: Tx, code: Str, new: NewResult) -> Creat
     )
   }
 
-  revision = next_revision(edit tx, official)
-  save_result(edit tx, official, revision, advanced, at)
+  revision = storage.next_revision(edit tx, official)
+  storage.save_result(edit tx, official, revision, advanced, at)
   Created(Entered { revision })
 }
 
@@ -230,20 +176,4 @@ spec fn NewResult.is_result_of(self, code: Str, played: Board, at: Size) -> Bool
     and played.pairings[at].result is some(entered)
     and played.bracket.team_called(@winner) == entered.winner
     and played.bracket.team_called(@loser) == entered.loser
-}
-
-pub fn next_revision(edit tx: Tx, official: Official) -> Int {
-  row.required(tx.execute_one<Int>(official.raise_revision()))
-}
-
-// Saves the result that the board has for this match.
-pub fn save_result(edit tx: Tx, official: Official, revision: Int, played: Board, at: Size) {
-  entered = played.pairings[at].result else panic("the match has just been given a result")
-  teams = played.bracket.teams
-  tx.execute("""
-    insert into {official.results()} (revision, match_code, winner, loser, entered_by)
-    values (
-      {revision}, {played.bracket.matches[at].code}, {teams[entered.winner].name},
-      {teams[entered.loser].name}, {official.viewer.account_id()})
-    """)
 }

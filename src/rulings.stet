@@ -8,9 +8,11 @@ import server/row_ids
 import server/verbs { Verbs }
 import ./access { Bearer, Viewer }
 import ./board { Board }
+import ./lookups
 import ./play
 import ./queries { OnlyFieldsOf }
 import ./ripple { Remedy, Ripple }
+import ./storage
 import ./views { RippleView }
 
 pub fn add_routes(edit router: http.Router<Bearer>) {
@@ -41,15 +43,15 @@ fn preview(
   claim if succeeds { result.revision == viewer.tournament.revision }
   claim if succeeds { reports_the_ruling(result.ripple, code, proposal.remedy) }
 
-  before = play.load_board(edit tx, viewer)
-  outcome = ripple_of(before, play.match_in_path(before, code), proposal.remedy)
+  before = storage.load_board(edit tx, viewer)
+  outcome = ripple_of(before, lookups.match_in_path(before, code), proposal.remedy)
   Report { revision: viewer.tournament.revision, ripple: views.ripple_view(before, outcome) }
 }
 
 // It shows what this remedy for this match does to the board that was loaded.
 spec fn reports_the_ruling(shown: RippleView, code: Str, asked: Remedy) -> Bool {
   any ripple.overturn(before, at, remedy) returned outcome {
-    (any play.load_board(_, _) returned loaded { loaded == before })
+    (any storage.load_board(_, _) returned loaded { loaded == before })
       and before.bracket.matches.get(at) is some(disputed)
       and disputed.code == code
       and remedy == asked
@@ -69,31 +71,34 @@ fn rule(viewer: Viewer, edit tx: Tx, code: Str, new: NewRuling) -> Created<Repor
 
   // It's only made if its preview is fresh. That's checked under the lock, so no other change can
   // slip in between, and before anything is saved.
-  claim before play.load_board(_, _) { Viewer.lock_as_organizer returned _ }
+  claim before storage.load_board(_, _) { Viewer.lock_as_organizer returned _ }
   claim before is_fresh(_, whose, now, disputed, asked) {
     (any Viewer.lock_as_organizer(_, _) returned held { held.viewer == whose })
-      and (any play.load_board(_, _) returned loaded { loaded == now })
+      and (any storage.load_board(_, _) returned loaded { loaded == now })
       and now.bracket.matches.get(disputed) is some(planned)
       and planned.code == code
       and asked == new
   }
 
-  claim before play.next_revision(_, _) { is_fresh returned true }
+  claim before storage.next_revision(_, _) { is_fresh returned true }
   claim if succeeds { is_fresh returned true }
 
   // An award saves the result that the reply shows, and a replay saves none.
-  claim if succeeds { (play.save_result called) == (new.remedy is :award_to_loser) }
-  claim before play.save_result(_, _, _, saved, saved_at) {
+  claim if succeeds {
+    (storage.save_result called) == (new.remedy is :award_to_loser)
+  }
+
+  claim before storage.save_result(_, _, _, saved, saved_at) {
     any ripple.overturn(from, disputed, _) returned ruled {
       saved == ruled.after
         and saved_at == disputed
-        and any play.load_board(_, _) returned loaded { loaded == from }
+        and any storage.load_board(_, _) returned loaded { loaded == from }
     }
   }
 
   organizer = viewer.lock_as_organizer(edit tx)
-  before = play.load_board(edit tx, organizer.viewer)
-  at = play.match_in_path(before, code)
+  before = storage.load_board(edit tx, organizer.viewer)
+  at = lookups.match_in_path(before, code)
   if not is_fresh(edit tx, organizer.viewer, before, at, new) {
     fail error.conflict("The board has changed. Preview the ruling again.", code: "stale_preview")
   }
@@ -101,7 +106,7 @@ fn rule(viewer: Viewer, edit tx: Tx, code: Str, new: NewRuling) -> Created<Repor
   outcome = ripple_of(before, at, new.remedy)
   voided = outcome.codes_of(:voided)
   official = organizer.as_official()
-  revision = play.next_revision(edit tx, official)
+  revision = storage.next_revision(edit tx, official)
   tx.execute("""
     insert into {organizer.rulings()} (revision, match_code, remedy, reason, voided, ruled_by)
     values ({revision}, {code}, {new.remedy}, {new.reason}, {voided}::text[], {viewer.account_id()})
@@ -111,7 +116,7 @@ fn rule(viewer: Viewer, edit tx: Tx, code: Str, new: NewRuling) -> Created<Repor
     where undone_by is null and (match_code = {code} or match_code = any({voided}))
     """)
   if new.remedy is :award_to_loser {
-    play.save_result(edit tx, official, revision, outcome.after, at)
+    storage.save_result(edit tx, official, revision, outcome.after, at)
   }
 
   Created(Report { revision, ripple: views.ripple_view(before, outcome) })

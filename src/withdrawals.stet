@@ -6,10 +6,12 @@ import server/http { Created }
 import server/verbs { Verbs }
 import ./access { Bearer, Viewer }
 import ./board { Board }
+import ./lookups
 import ./play
 import ./queries { OnlyFieldsOf }
 import ./ripple { Action, Ripple }
 import ./rulings { Reason, Report }
+import ./storage
 import ./views { RippleView }
 
 pub fn add_routes(edit router: http.Router<Bearer>) {
@@ -35,15 +37,15 @@ fn preview(viewer: Viewer, edit tx: Tx, _: OnlyFieldsOf<Proposal>, proposal: Pro
     reports_the_action(result.ripple, proposal.team, proposal.action)
   }
 
-  before = play.load_board(edit tx, viewer)
-  outcome = ripple_of(before, play.team_in_field(before, "team", proposal.team), proposal.action)
+  before = storage.load_board(edit tx, viewer)
+  outcome = ripple_of(before, lookups.team_in_field(before, "team", proposal.team), proposal.action)
   Report { revision: viewer.tournament.revision, ripple: views.ripple_view(before, outcome) }
 }
 
 // It shows what this action for this team does to the board that was loaded.
 spec fn reports_the_action(shown: RippleView, team: Str, asked: Action) -> Bool {
   any ripple.take_action(before, seed, action) returned outcome {
-    (any play.load_board(_, _) returned loaded { loaded == before })
+    (any storage.load_board(_, _) returned loaded { loaded == before })
       and before.bracket.team_called(team) == seed
       and action == asked
       and shown.shows(before, outcome.after, none)
@@ -65,11 +67,11 @@ fn withdraw_or_reinstate(viewer: Viewer, edit tx: Tx, new: NewWithdrawal) -> Cre
     }
   }
 
-  claim before play.load_board(_, _) { Viewer.lock_as_organizer returned _ }
+  claim before storage.load_board(_, _) { Viewer.lock_as_organizer returned _ }
 
   organizer = viewer.lock_as_organizer(edit tx)
-  before = play.load_board(edit tx, organizer.viewer)
-  seed = play.team_in_field(before, "team", new.team)
+  before = storage.load_board(edit tx, organizer.viewer)
+  seed = lookups.team_in_field(before, "team", new.team)
   if new.revision != organizer.viewer.tournament.revision {
     fail error.conflict("The board has changed. Preview this again.", code: "stale_preview")
   }
@@ -77,7 +79,7 @@ fn withdraw_or_reinstate(viewer: Viewer, edit tx: Tx, new: NewWithdrawal) -> Cre
   outcome = ripple_of(before, seed, new.action)
   voided = outcome.codes_of(:voided)
   official = organizer.as_official()
-  revision = play.next_revision(edit tx, official)
+  revision = storage.next_revision(edit tx, official)
   tx.execute("""
     insert into {organizer.withdrawals()} (revision, team, action, reason, voided, ruled_by)
     values (
