@@ -1,13 +1,12 @@
 // The routes that preview a ruling on a disputed match, and make one.
 import error
 import json { Json }
-import unicode
 import server/db { Tx }
 import server/http { Created }
-import server/row_ids
 import server/verbs { Verbs }
 import ./access { Bearer, Viewer }
 import ./board { Board }
+import ./interventions { Reason, Report }
 import ./lookups
 import ./play
 import ./queries { OnlyFieldsOf }
@@ -28,11 +27,6 @@ fn ripple_of(before: Board, at: Size, remedy: Remedy) -> Ripple {
 
 data Proposal is http.Query { remedy: Remedy = :award_to_loser }
 
-pub data Report is Json { revision: Int, ripple: RippleView }
-
-// A started tournament is public and is never deleted, so a repeat may always show its names.
-pub Report is row_ids.Searchable { skip ripple }
-
 fn preview(
   viewer: Viewer,
   edit tx: Tx,
@@ -45,7 +39,7 @@ fn preview(
 
   before = storage.load_board(edit tx, viewer)
   outcome = ripple_of(before, lookups.match_in_path(before, code), proposal.remedy)
-  Report { revision: viewer.tournament.revision, ripple: views.ripple_view(before, outcome) }
+  Report.of(viewer.tournament.revision, before, outcome)
 }
 
 // It shows what this remedy for this match does to the board that was loaded.
@@ -58,10 +52,6 @@ spec fn reports_the_ruling(shown: RippleView, code: Str, asked: Remedy) -> Bool 
       and shown.shows(before, outcome.after, at)
   }
 }
-
-pub type Reason = Text
-  where it.char_count() <= 2_000 and not unicode.trim(it).is_empty(),
-    "must be 1 to 2,000 characters, and not blank"
 
 // `revision` is the preview's, so that this can't undo more than it showed.
 data NewRuling is Json { remedy: Remedy, reason: Reason, revision: Int }
@@ -104,22 +94,15 @@ fn rule(viewer: Viewer, edit tx: Tx, code: Str, new: NewRuling) -> Created<Repor
   }
 
   outcome = ripple_of(before, at, new.remedy)
-  voided = outcome.codes_of(:voided)
-  official = organizer.as_official()
-  revision = storage.next_revision(edit tx, official)
-  tx.execute("""
+  report = interventions.carry_out(edit tx, organizer, before, outcome, (revision, voided) => """
     insert into {organizer.rulings()} (revision, match_code, remedy, reason, voided, ruled_by)
     values ({revision}, {code}, {new.remedy}, {new.reason}, {voided}::text[], {viewer.account_id()})
     """)
-  tx.execute("""
-    update {official.results()} set undone_by = {revision}
-    where undone_by is null and (match_code = {code} or match_code = any({voided}))
-    """)
   if new.remedy is :award_to_loser {
-    storage.save_result(edit tx, official, revision, outcome.after, at)
+    storage.save_result(edit tx, organizer.as_official(), report.revision, outcome.after, at)
   }
 
-  Created(Report { revision, ripple: views.ripple_view(before, outcome) })
+  Created(report)
 }
 
 fn is_fresh(edit tx: Tx, viewer: Viewer, now: Board, at: Size, new: NewRuling) -> Bool {

@@ -6,11 +6,11 @@ import server/http { Created }
 import server/verbs { Verbs }
 import ./access { Bearer, Viewer }
 import ./board { Board }
+import ./interventions { Reason, Report }
 import ./lookups
 import ./play
 import ./queries { OnlyFieldsOf }
 import ./ripple { Action, Ripple }
-import ./rulings { Reason, Report }
 import ./storage
 import ./views { RippleView }
 
@@ -39,7 +39,7 @@ fn preview(viewer: Viewer, edit tx: Tx, _: OnlyFieldsOf<Proposal>, proposal: Pro
 
   before = storage.load_board(edit tx, viewer)
   outcome = ripple_of(before, lookups.team_in_field(before, "team", proposal.team), proposal.action)
-  Report { revision: viewer.tournament.revision, ripple: views.ripple_view(before, outcome) }
+  Report.of(viewer.tournament.revision, before, outcome)
 }
 
 // It shows what this action for this team does to the board that was loaded.
@@ -77,18 +77,11 @@ fn withdraw_or_reinstate(viewer: Viewer, edit tx: Tx, new: NewWithdrawal) -> Cre
   }
 
   outcome = ripple_of(before, seed, new.action)
-  voided = outcome.codes_of(:voided)
-  official = organizer.as_official()
-  revision = storage.next_revision(edit tx, official)
-  tx.execute("""
+  report = interventions.carry_out(edit tx, organizer, before, outcome, (revision, voided) => """
     insert into {organizer.withdrawals()} (revision, team, action, reason, voided, ruled_by)
     values (
       {revision}, {before.bracket.teams[seed].name}, {new.action}, {new.reason}, {voided}::text[],
       {viewer.account_id()})
     """)
-  tx.execute("""
-    update {official.results()} set undone_by = {revision}
-    where undone_by is null and match_code = any({voided})
-    """)
-  Created(Report { revision, ripple: views.ripple_view(before, outcome) })
+  Created(report)
 }
