@@ -138,11 +138,14 @@ pub fn Model.preview(self, match_code: Str, remedy: Remedy) -> RippleView? {
   trial.rule(match_code, remedy)
 }
 
-pub type Staleness = decided_since | unplayed_then | result_nearby | voids_more | takes_a_place
+pub type Staleness = intervention_since | unplayed_then | result_nearby | voids_more | takes_a_place
 
 // Returns why a ruling is refused, if it names the revision of the `earlier` tournament.
 pub fn Model.staleness(self, earlier: Model, match_code: Str, remedy: Remedy) -> Staleness? {
-  if @rulings != earlier.rulings or @withdrawals != earlier.withdrawals { return :decided_since }
+  if @rulings != earlier.rulings or @withdrawals != earlier.withdrawals {
+    return :intervention_since
+  }
+
   shown = earlier.preview(match_code, remedy) else return :unplayed_then
   nearby = [copy match_code] + (shown.voided + shown.changed).map(change => change.before.code)
   if @entries[earlier.entries.size..].any(entry => nearby.has(entry.match_code)) {

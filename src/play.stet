@@ -11,6 +11,7 @@ import ./meetings
 import ./pairing { Result }
 import ./plan
 import ./storage
+import ./timeline { is_undone_since }
 import ./tournaments
 import ./views { EntrantView, MatchView, TeamView }
 
@@ -154,20 +155,6 @@ fn enter_result(viewer: Viewer, edit tx: Tx, code: Str, new: NewResult) -> Creat
   revision = storage.next_revision(edit tx, official)
   storage.save_result(edit tx, official, revision, advanced, at)
   Created(Entered { revision })
-}
-
-// This asks the rulings and the withdrawals, and not the undone results, since a match that's
-// voided while it's live has no result to undo.
-fn is_undone_since(edit tx: Tx, viewer: Viewer, code: Str, revision: Revision) -> Bool {
-  undone_at = tx.one<Int>("""
-    select revision from {viewer.rulings()}
-    where revision > {revision} and (match_code = {code} or {code} = any(voided))
-    union all
-    select revision from {viewer.withdrawals()}
-    where revision > {revision} and {code} = any(voided)
-    limit 1
-    """)
-  undone_at is not none
 }
 
 spec fn NewResult.is_result_of(self, code: Str, played: Board, at: Size) -> Bool {

@@ -12,6 +12,7 @@ import ./play
 import ./queries { OnlyFieldsOf }
 import ./ripple { Remedy, Ripple }
 import ./storage
+import ./timeline { has_intervention_since, played_since }
 import ./views { RippleView }
 
 pub fn add_routes(edit router: http.Router<Bearer>) {
@@ -109,11 +110,11 @@ fn is_fresh(edit tx: Tx, viewer: Viewer, now: Board, at: Size, new: NewRuling) -
   require at < now.pairings.size
   claim if succeeds and new.revision == viewer.tournament.revision { result }
 
-  // An earlier revision needs a search that found no decision since, and a preview that holds from
-  // the board without the results since.
+  // An earlier revision needs a search that found no intervention since, and a preview that holds
+  // from the board without the results since.
   claim if succeeds and result and new.revision != viewer.tournament.revision {
     0 <= new.revision < viewer.tournament.revision
-      and (any has_decided_since(_, whose, since) returned false {
+      and (any has_intervention_since(_, whose, since) returned false {
         whose == viewer and since == new.revision
       })
       and any played_since(_, whose, since) returned codes {
@@ -125,22 +126,7 @@ fn is_fresh(edit tx: Tx, viewer: Viewer, now: Board, at: Size, new: NewRuling) -
 
   if new.revision == viewer.tournament.revision { return true }
   if new.revision < 0 or new.revision > viewer.tournament.revision { return false }
-  if has_decided_since(edit tx, viewer, new.revision) { return false }
+  if has_intervention_since(edit tx, viewer, new.revision) { return false }
   earlier = now.without_results(played_since(edit tx, viewer, new.revision))
   ripple.preview_holds(earlier, now, at, new.remedy)
-}
-
-// Returns true if there's been a ruling, a withdrawal or a reinstatement.
-fn has_decided_since(edit tx: Tx, viewer: Viewer, revision: Int) -> Bool {
-  decided_at = tx.one<Int>("""
-    select revision from {viewer.rulings()} where revision > {revision}
-    union all
-    select revision from {viewer.withdrawals()} where revision > {revision}
-    limit 1
-    """)
-  decided_at is not none
-}
-
-fn played_since(edit tx: Tx, viewer: Viewer, revision: Int) -> Set<Text> {
-  Set.of(tx.all<Text>("select match_code from {viewer.results()} where revision > {revision}"))
 }

@@ -46,7 +46,7 @@ pub type Twist =
   | award_to_withdrawn_team
   | late_ruling_made
   | late_ruling_with_another_ripple
-  | late_ruling_after_a_decision
+  | late_ruling_after_an_intervention
   | late_ruling_before_its_result
   | late_ruling_after_a_result_nearby
   | late_ruling_that_would_void_more
@@ -205,7 +205,7 @@ fn Run.rule_late(edit self, before: ShownBoard, code: Str, remedy: Remedy, previ
   if @expected.staleness(earlier, code, remedy) is some(why) {
     expect_stale(@organizer, @cup, code, previewed_at, remedy)
     @twists.add(match why {
-      :decided_since => :late_ruling_after_a_decision
+      :intervention_since => :late_ruling_after_an_intervention
       :unplayed_then => :late_ruling_before_its_result
       :result_nearby => :late_ruling_after_a_result_nearby
       :voids_more => :late_ruling_that_would_void_more
