@@ -54,32 +54,32 @@ pub type Problem =
 
 pub Problem is Json { tag = :member("kind") }
 
-pub data Unplayable { problems: List<Problem> }
+// These stop a plan from being played. They may be of any kind but `reversed_places`.
+pub data Unplayable { problems: List<Problem>, were_links_checked: Bool = true }
+  where not problems.is_empty()
 
-// Returns all that stops the plan from starting.
+// Returns all that stops the plan from starting: what stops it from being played, and then its
+// reversed places. Those only stop a start, since older tournaments started with them, and still
+// have to be played.
 pub fn Plan.problems(self) -> List<Problem> {
-  @check_can_start() catch e { return e.problems }
-  []
+  claim if result.is_empty() { @never_rewards_a_loss() }
+
+  _ = @to_bracket() catch e {
+    return if e.were_links_checked { e.problems + reversed_places(self) } else { e.problems }
+  }
+
+  reversed_places(self)
 }
 
-// Reversed places only stop a start. `to_bracket` takes them, since older tournaments started with
-// them, and still have to be played.
-pub fn Plan.check_can_start(self) {
-  claim if succeeds { @never_rewards_a_loss() }
-
-  var reversed = List<Problem>()
-  for planned in @matches {
+fn reversed_places(plan: Plan) -> List<Problem> {
+  var problems = List<Problem>()
+  for planned in plan.matches {
     if planned.winner is :place(won) and planned.loser is :place(lost) and won > lost {
-      reversed.push(:reversed_places(AboutMatch { code: planned.code }))
+      problems.push(:reversed_places(AboutMatch { code: planned.code }))
     }
   }
 
-  _ = @to_bracket() catch e {
-    if e.problems.any(problem => problem is :duplicate_match(_)) { fail e }
-    fail Unplayable { problems: e.problems + reversed }
-  }
-
-  if not reversed.is_empty() { fail Unplayable { problems: reversed } }
+  problems
 }
 
 pub spec fn Plan.never_rewards_a_loss(self) -> Bool {
@@ -92,28 +92,15 @@ pub spec fn Plan.never_rewards_a_loss(self) -> Bool {
 pub fn Plan.to_bracket(self) -> Bracket {
   claim if succeeds { @is_played_as(result) }
 
-  var problems = naming_problems(self)
+  var problems = team_problems(@teams)
   positions = positions_of(@matches)
 
-  // A link to a code that two matches share could mean either.
-  if positions.size < @matches.size { fail Unplayable { problems } }
-
-  feeds = feeds_of(self)
-  for slot, sources in feeds {
-    if not positions.has(slot.code) {
-      problems.push(:unknown_slot(AboutSlot { slot }))
-    } else if sources.size > 1 {
-      problems.push(:crowded_slot(AboutSlot { slot }))
-    }
+  // A link to a code that two matches share could mean either, so none is checked.
+  if positions.size < @matches.size {
+    fail Unplayable { problems: problems + duplicate_matches(@matches), were_links_checked: false }
   }
 
-  for planned in @matches {
-    for side in Side.all {
-      slot = SlotName { code: planned.code, side }
-      if not feeds.has(slot) { problems.push(:unfilled_slot(AboutSlot { slot })) }
-    }
-  }
-
+  problems.append(slot_problems(self, positions))
   onward = @matches.map(planned => planned.next_codes().filter_map(code => positions.get(code)))
   order = playing_order(onward) catch e {
     problems.push(:looping_links(AboutLoop { matches: e.steps.map(at => @matches[at].code) }))
@@ -123,6 +110,50 @@ pub fn Plan.to_bracket(self) -> Bracket {
   if not problems.is_empty() { fail Unplayable { problems } }
   proof has_no_repeats(order)
   wire(Plan { ..self, matches: order.map(at => @matches[at]) })
+}
+
+fn team_problems(teams: [PlannedTeam]) -> List<Problem> {
+  var problems = List<Problem>(), keys = Set<Text>()
+  if teams.size < 2 { problems.push(:too_few_teams) }
+  for team in teams {
+    if not keys.add(unicode.name_key(team.name)) {
+      problems.push(:duplicate_team(AboutTeam { team: team.name }))
+    }
+  }
+
+  problems
+}
+
+fn duplicate_matches(matches: [PlannedMatch]) -> List<Problem> {
+  var problems = List<Problem>(), codes = Set<Text>()
+  for planned in matches {
+    if not codes.add(planned.code) {
+      problems.push(:duplicate_match(AboutMatch { code: planned.code }))
+    }
+  }
+
+  problems
+}
+
+fn slot_problems(plan: Plan, positions: Map<Text, Size>) -> List<Problem> {
+  var problems = List<Problem>()
+  feeds = feeds_of(plan)
+  for slot, sources in feeds {
+    if not positions.has(slot.code) {
+      problems.push(:unknown_slot(AboutSlot { slot }))
+    } else if sources.size > 1 {
+      problems.push(:crowded_slot(AboutSlot { slot }))
+    }
+  }
+
+  for planned in plan.matches {
+    for side in Side.all {
+      slot = SlotName { code: planned.code, side }
+      if not feeds.has(slot) { problems.push(:unfilled_slot(AboutSlot { slot })) }
+    }
+  }
+
+  problems
 }
 
 // The bracket has the plan's teams, matches, links and byes, and no others.
@@ -218,24 +249,6 @@ spec fn PlannedMatch.feeds(self, next: PlannedMatch) -> Bool {
     or (@loser is :slot(lost) and lost.code == next.code)
 }
 
-fn naming_problems(plan: Plan) -> List<Problem> {
-  var problems = List<Problem>(), team_keys = Set<Text>(), codes = Set<Text>()
-  if plan.teams.size < 2 { problems.push(:too_few_teams) }
-  for team in plan.teams {
-    if not team_keys.add(unicode.name_key(team.name)) {
-      problems.push(:duplicate_team(AboutTeam { team: team.name }))
-    }
-  }
-
-  for planned in plan.matches {
-    if not codes.add(planned.code) {
-      problems.push(:duplicate_match(AboutMatch { code: planned.code }))
-    }
-  }
-
-  problems
-}
-
 fn positions_of(matches: [PlannedMatch]) -> Map<Text, Size> {
   claim every code, at in result { at < matches.size and matches[at].code == code }
   claim result.size < matches.size or has_distinct_codes(matches)
@@ -285,7 +298,7 @@ fn PlannedMatch.next_codes(self) -> List<Text> {
   codes
 }
 
-// The plan has no problems, and its matches are in playing order.
+// Nothing stops the plan from being played, and its matches are in playing order.
 fn wire(plan: Plan) -> Bracket {
   claim has_teams(result, plan.teams)
   claim has_byes(result, plan.byes)
@@ -303,7 +316,7 @@ fn wire(plan: Plan) -> Bracket {
     loser_to: planned.loser.among(positions),
   })
 
-  Bracket.of(teams, matches) else panic("a plan with no problems is wired correctly")
+  Bracket.of(teams, matches) else panic("a playable plan is wired correctly")
 }
 
 fn only_source(feeds: Map<SlotName, List<Source>>, slot: SlotName) -> Source {

@@ -45,6 +45,8 @@ pub fn load_plan(edit tx: Tx, viewer: Viewer) -> Plan {
 
 data PlanView is Json { bracket: Plan, problems: List<Problem> }
 
+// Problems are what stops a start, so only a draft has any. An older tournament that started with
+// reversed places plays as drawn.
 fn show_plan(viewer: Viewer, edit tx: Tx) -> PlanView {
   drawn = load_plan(edit tx, viewer)
   is_draft = viewer.tournament.started_at is none
@@ -80,13 +82,9 @@ data CannotStart is Json { error: Text, code: Text, problems: List<Problem> }
 fn start(viewer: Viewer, edit tx: Tx) -> http.Response {
   organizer = viewer.lock_as_organizer(edit tx)
   check_is_draft(organizer.viewer.tournament)
-  load_plan(edit tx, organizer.viewer).check_can_start() catch plan.Unplayable(e) {
-    refusal = CannotStart {
-      error: "The bracket has problems.",
-      code: "unplayable",
-      problems: e.problems,
-    }
-
+  problems = load_plan(edit tx, organizer.viewer).problems()
+  if not problems.is_empty() {
+    refusal = CannotStart { error: "The bracket has problems.", code: "unplayable", problems }
     return http.json(409, json.encode(refusal))
   }
 
