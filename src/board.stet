@@ -211,15 +211,15 @@ pub fn Board.reinstate(self, seed: Size) -> Board {
 }
 
 // A team is in a slot of a match that's waiting or live, or was placed by the last that it was in.
-pub type Spot = in_slot(Slot) | placed(Size, Outcome)
+pub type Spot = in_slot(Slot) | placed(Size, Outcome, Place)
 
 // This goes by what the matches show, and not by the team's path through them.
 pub spec fn Board.occupies(self, seed: Size, spot: Spot) -> Bool {
   match spot {
     :in_slot(slot) => @holds(slot, seed) and @pairings[slot.at].status() is :waiting | :live
-    :placed(at, outcome) => at < @pairings.size
+    :placed(at, outcome, place) => at < @pairings.size
       and @pairings[at].sends(outcome) == :team(seed)
-      and @bracket.matches[at].destination(outcome) is :place(_)
+      and @bracket.matches[at].destination(outcome) == :place(place)
   }
 }
 
@@ -248,18 +248,17 @@ pub fn Board.spot_of(self, seed: Size) -> Spot {
     current = @pairings[here.at]
     if current.status() is :waiting | :live { return :in_slot(here) }
     outcome: Outcome = if current.sends(:winner) == :team(seed) { :winner } else { :loser }
-    :slot(next) =
-      @bracket.matches[here.at].destination(outcome) else return :placed(here.at, outcome)
-    here = next
+    match @bracket.matches[here.at].destination(outcome) {
+      :slot(next) => here = next
+      :place(place) => return :placed(here.at, outcome, place)
+    }
   }
 }
 
 // A place is known by its number, whichever link led to it.
 pub spec fn Board.has_place(self, seed: Size, place: Place) -> Bool {
   any spot: Spot {
-    @occupies(seed, spot)
-      and spot is :placed(at, outcome)
-      and @bracket.matches[at].destination(outcome) == :place(place)
+    @occupies(seed, spot) and spot is :placed(_, _, reached) and reached == place
   }
 }
 
@@ -267,9 +266,7 @@ pub fn Board.place_of(self, seed: Size) -> Place? {
   require seed < @bracket.teams.size
   claim every place: Place { @has_place(seed, place) == (result == place) }
 
-  :placed(at, outcome) = @spot_of(seed) else return none
-  :place(place) =
-    @bracket.matches[at].destination(outcome) else panic("a placed team's link is to a place")
+  :placed(_, _, place) = @spot_of(seed) else return none
   place
 }
 

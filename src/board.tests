@@ -7,7 +7,7 @@ fn spots(played: Board) -> Text {
   List
     .filled_by(played.bracket.teams.size, seed => match played.spot_of(seed) {
       :in_slot(slot) => "{played.bracket.matches[slot.at].code}.{slot.side.name}"
-      :placed(at, outcome) => "{played.bracket.matches[at].destination(outcome)}"
+      :placed(_, _, place) => "place({place})"
     })
     .join(" ")
 }
@@ -99,15 +99,15 @@ fn expect_each_in_one_spot(played: Board) {
     }
 
     for outcome in Outcome.all {
-      if played.bracket.matches[at].destination(outcome) is :place(_)
+      if played.bracket.matches[at].destination(outcome) is :place(place)
           and current.sends(outcome) is :team(seed) {
-        found.push((seed, :placed(at, outcome)))
+        found.push((seed, :placed(at, outcome, place)))
       }
     }
   }
 
   expect found.sorted_by(entry => entry.0)
     == List.filled_by(played.bracket.teams.size, seed => (seed, played.spot_of(seed)))
-  expect played.is_finished() == found.all(entry => entry.1 is :placed(_, _))
+  expect played.is_finished() == found.all(entry => entry.1 is :placed(_, _, _))
   expect played.is_finished() != played.pairings.any(current => current.status() is :live)
 }

@@ -113,7 +113,7 @@ spec fn SpotView.names(self, played: Board, spot: Spot) -> Bool {
         :place(_) => false
       }
     }
-    :placed(at, outcome) => {
+    :placed(at, outcome, _) => {
       planned = played.bracket.matches.get(at) else return false
       link = if outcome is :winner { planned.winner_to } else { planned.loser_to }
       self is :place(shown) and link is :place(place) and shown == place
@@ -132,11 +132,7 @@ fn spot_view(played: Board, seed: Size) -> SpotView {
       name = SlotName { code: played.bracket.matches[slot.at].code, side: slot.side }
       if played.pairings[slot.at].status() is :live { :live(name) } else { :waiting(name) }
     }
-    :placed(at, outcome) => {
-      :place(place) = played.bracket.matches[at].destination(outcome)
-        else panic("a placed team's link is to a place")
-      :place(place)
-    }
+    :placed(_, _, place) => :place(place)
   }
 }
 

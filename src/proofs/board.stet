@@ -62,7 +62,7 @@ proof fn starts_the_path(board: Board, seed: Size, slot: Slot) {
 spec fn last_slot(board: Board, seed: Size, spot: Spot) -> Slot {
   match spot {
     :in_slot(slot) => slot
-    :placed(at, _) => came_from(board, at, seed)
+    :placed(at, _, _) => came_from(board, at, seed)
   }
 }
 
