@@ -74,15 +74,11 @@ pub data NotPlayed {}
 pub fn overturn(before: Board, at: Size, remedy: Remedy) -> Ripple {
   require at < before.pairings.size
   claim fails == (before.pairings[at].result is none)
-  claim if succeeds {
-    result.after.bracket == before.bracket and result.effects.size == before.pairings.size
-  }
-
+  claim if succeeds { result.is_of(before, at) }
   claim if succeeds {
     is_remedied(before.pairings[at], result.after.pairings[at], remedy)
   }
 
-  claim if succeeds { result.effects[at] is :overturned }
   claim if succeeds { result.after.withdrawn == before.withdrawn }
 
   // Any other match keeps its result if it keeps its participants, and only then.
@@ -90,13 +86,6 @@ pub fn overturn(before: Board, at: Size, remedy: Remedy) -> Ripple {
     every other, now in result.after.pairings {
       was = before.pairings[other]
       other == at or now.result == if has_same_participants(was, now) { was.result } else { none }
-    }
-  }
-
-  // What's reported of each is what happened to it.
-  claim if succeeds {
-    every other, effect in result.effects {
-      other == at or describes(effect, before.pairings[other], result.after.pairings[other])
     }
   }
 
