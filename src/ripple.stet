@@ -107,7 +107,8 @@ pub fn overturn(before: Board, at: Size, remedy: Remedy) -> Ripple {
 }
 
 // Returns true if a ruling that was previewed on the `earlier` board may be made on this one. Only
-// results have been entered in between.
+// results have been entered in between. They all have to be elsewhere, the ruling has to void the
+// matches that its preview did, and it may only take a place that its preview had the team leaving.
 pub fn preview_holds(earlier: Board, now: Board, at: Size, remedy: Remedy) -> Bool {
   require at < now.pairings.size, earlier.pairings.size == now.pairings.size
   require earlier.bracket.teams.size == now.bracket.teams.size
@@ -131,16 +132,33 @@ pub fn preview_holds(earlier: Board, now: Board, at: Size, remedy: Remedy) -> Bo
 
   shown = overturn(earlier, at, remedy) catch _ { return false }
   made = overturn(now, at, remedy) catch _ { panic("no result is undone by another") }
-  for other, effect in shown.effects {
-    is_elsewhere = effect is :stands | :untouched
-    is_new = now.pairings[other].result != earlier.pairings[other].result
-    if is_new and not is_elsewhere { return false }
+  are_new_results_elsewhere(earlier, shown, now)
+    and voids_as_shown(shown, made)
+    and was_each_lost_place_shown(earlier, shown, now, made)
+}
 
-    // Even a result elsewhere can start a game that the ruling would void without having shown it.
-    if (made.effects[other] is :voided) != (effect is :voided) { return false }
+// A match is elsewhere if the preview didn't overturn, void or change it.
+fn are_new_results_elsewhere(earlier: Board, shown: Ripple, now: Board) -> Bool {
+  for at, effect in shown.effects {
+    is_elsewhere = effect is :stands | :untouched
+    is_new = now.pairings[at].result != earlier.pairings[at].result
+    if is_new and not is_elsewhere { return false }
   }
 
-  // Through forfeits, it can also hand out places that the ruling would take back.
+  true
+}
+
+// Even a result elsewhere can start a game that the ruling would void without having shown it.
+fn voids_as_shown(shown: Ripple, made: Ripple) -> Bool {
+  for at, effect in shown.effects {
+    if (made.effects[at] is :voided) != (effect is :voided) { return false }
+  }
+
+  true
+}
+
+// Through forfeits, a result elsewhere can also hand out places that the ruling would take back.
+fn was_each_lost_place_shown(earlier: Board, shown: Ripple, now: Board, made: Ripple) -> Bool {
   for seed in 0..now.bracket.teams.size {
     lost = place_lost(now, made.after, seed)
     if lost is not none and lost != place_lost(earlier, shown.after, seed) { return false }
