@@ -139,6 +139,11 @@ pub fn preview_holds(earlier: Board, now: Board, at: Size, remedy: Remedy) -> Bo
 
 // A match is elsewhere if the preview didn't overturn, void or change it.
 fn are_new_results_elsewhere(earlier: Board, shown: Ripple, now: Board) -> Bool {
+  require earlier.pairings.size == shown.effects.size, now.pairings.size == shown.effects.size
+  claim result == every at, effect in shown.effects {
+    effect is :stands | :untouched or now.pairings[at].result == earlier.pairings[at].result
+  }
+
   for at, effect in shown.effects {
     is_elsewhere = effect is :stands | :untouched
     is_new = now.pairings[at].result != earlier.pairings[at].result
@@ -150,6 +155,10 @@ fn are_new_results_elsewhere(earlier: Board, shown: Ripple, now: Board) -> Bool 
 
 // Even a result elsewhere can start a game that the ruling would void without having shown it.
 fn voids_as_shown(shown: Ripple, made: Ripple) -> Bool {
+  require made.effects.size == shown.effects.size
+  claim result
+    == every at, effect in shown.effects { (made.effects[at] is :voided) == (effect is :voided) }
+
   for at, effect in shown.effects {
     if (made.effects[at] is :voided) != (effect is :voided) { return false }
   }
@@ -159,6 +168,8 @@ fn voids_as_shown(shown: Ripple, made: Ripple) -> Bool {
 
 // Through forfeits, a result elsewhere can also hand out places that the ruling would take back.
 fn was_each_lost_place_shown(earlier: Board, shown: Ripple, now: Board, made: Ripple) -> Bool {
+  claim result == takes_only_places_shown(earlier, shown, now, made)
+
   for seed in 0..now.bracket.teams.size {
     lost = place_lost(now, made.after, seed)
     if lost is not none and lost != place_lost(earlier, shown.after, seed) { return false }
