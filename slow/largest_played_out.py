@@ -7,18 +7,21 @@ import sys
 
 sys.path.insert(0, str(pathlib.Path(__file__).resolve().parent.parent / "test"))
 from desk import code, running, swiss_plan, team
-from largest import check, check_late_ruling
+from largest import check_late_ruling, check_reads, check_replay, check_withdrawal, start_and_play
 
-with running() as desk:
-    before, ripple = check(desk, matches_per_round=512)
-    assert before["is_finished"]
+
+def check_finished_tournament(desk):
+    cup = start_and_play(desk, matches_per_round=512)
+    assert desk.ok("GET", cup + "/board")["is_finished"]
 
     # Each voided match voids two in the next round.
-    assert len(ripple["voided"]) == 2 + 4 + 8 + 16 + 32 + 64 + 128
+    assert len(check_replay(desk, cup)["voided"]) == 2 + 4 + 8 + 16 + 32 + 64 + 128
+    check_reads(desk, cup)
+    check_withdrawal(desk, cup, team(1023))
 
-    check_late_ruling(desk, matches_per_round=512)
 
-    # The longest ripple: two teams play every match, and the first is to be played again.
+def check_longest_ripple(desk):
+    """Two teams play every match, and the first is to be played again."""
     cup = desk.start_tournament(swiss_plan(teams=2, rounds=4096))
     for game in range(4096):
         desk.ok("POST", f"{cup}/matches/{code(game, 0)}/result", {"winner": team(0), "loser": team(1)})
@@ -32,8 +35,9 @@ with running() as desk:
         ripple = desk.ok("POST", cup + "/withdrawal", change)["ripple"]
         assert len(ripple["voided"] + ripple["changed"]) == 4096
 
-    # Every team of the largest bracket leaves. The last to go wins all eight of its forfeits, and
-    # each halves its seat, from 1,023 down to 3.
+
+def check_everyone_leaves(desk):
+    """The last to go wins all eight of its forfeits, and each halves its seat, from 1,023 to 3."""
     cup = desk.start_tournament(swiss_plan(teams=1024, rounds=8))
     for seed in range(1024):
         change = {"team": team(seed), "action": "withdraw", "reason": "Left.", "revision": seed}
@@ -42,3 +46,10 @@ with running() as desk:
     assert all(match["status"] == "forfeit" for match in board["matches"])
     assert sum(match["winner"] == team(1023) for match in board["matches"]) == 8
     assert board["is_finished"] and board["teams"][-1]["spot"] == {"place": 4}
+
+
+with running() as desk:
+    check_finished_tournament(desk)
+    check_late_ruling(desk, matches_per_round=512)
+    check_longest_ripple(desk)
+    check_everyone_leaves(desk)

@@ -33,8 +33,19 @@ class Desk:
         assert 200 <= status < 300, (method, path, status, reply)
         return reply
 
+    def timed(self, method, path, body=None):
+        """Like `ok`, but also prints how long it took."""
+        began = time.monotonic()
+        reply = self.ok(method, path, body)
+        print(f"{time.monotonic() - began:6.3f} s  {method} {path[:75]}")
+        return reply
+
+    def add_draft(self):
+        """Returns the path of a new tournament, which has no bracket yet."""
+        return "/tournaments/%d" % self.ok("POST", "/tournaments", {"name": "Cup"})["id"]
+
     def start_tournament(self, plan):
-        cup = "/tournaments/%d" % self.ok("POST", "/tournaments", {"name": "Cup"})["id"]
+        cup = self.add_draft()
         assert self.ok("PUT", cup + "/bracket", plan) == {"problems": []}
         self.ok("POST", cup + "/start")
         return cup
